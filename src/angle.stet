@@ -1,0 +1,69 @@
+// Exact angles that remember how precisely they were written.
+
+import big { Nat }
+
+pub table Unit | per_degree: u64 {
+  degrees      | 1
+  minutes      | 60
+  seconds      | 3600
+}
+
+// The place of an angle's last digit. 40°42.767′ is written to three places of minutes.
+pub data Precision { unit: Unit, places: Size }
+
+// A whole number of steps, each worth one in the last digit, so no angle is ever approximated. The
+// sign is apart from the count, so that it survives when the degrees, or all of the digits, are 0.
+pub data Angle { is_negative: Bool, steps: Nat, precision: Precision }
+
+pub fn Precision.steps_per_unit(self) -> Nat { Nat.from_u64(10).pow(@places) }
+
+fn Precision.steps_per_degree(self) -> Nat { @steps_per_unit().mul(Nat.from_u64(@unit.per_degree)) }
+
+// Returns the shortest precision that's at least as fine as this one, and whose unit is no smaller
+// than `smallest`. Only that unit gets decimal places.
+pub fn Precision.equivalent(self, smallest: Unit) -> Precision {
+  if @places == 0 and @unit.per_degree <= smallest.per_degree { return self }
+
+  // A tenth of a degree is a whole number of minutes, so seconds would only add false precision.
+  if @unit == :degrees and @places == 1 and smallest == :seconds {
+    return Precision { unit: :minutes, places: 0 }
+  }
+
+  Precision { unit: smallest, places: max(@places + extra_places(@unit, smallest), 0) }
+}
+
+// The base 10 logarithm of the ratio of two units, rounded up.
+table extra_places(from: Unit, to: Unit) -> Int {
+  :degrees | :degrees => 0
+  :degrees | :minutes => -1
+  :degrees | :seconds => -3
+  :minutes | :degrees => 2
+  :minutes | :minutes => 0
+  :minutes | :seconds => -1
+  :seconds | :degrees => 4
+  :seconds | :minutes => 2
+  :seconds | :seconds => 0
+}
+
+// Returns the nearest angle at another precision. A tie goes away from zero, so that the two
+// hemispheres round alike.
+pub fn Angle.rounded(self, precision: Precision) -> Angle {
+  divisor = @precision.steps_per_degree()
+  division = @steps.mul(precision.steps_per_degree()).div_rem(divisor)
+    else panic("a degree has at least one step")
+
+  rounds_up = division.remainder.add(division.remainder).compare(divisor) >= 0
+  steps = if rounds_up { division.quotient.add(Nat.from_u64(1)) } else { division.quotient }
+  Angle { is_negative: @is_negative, steps, precision }
+}
+
+// Whether the angle is no more than this many degrees from zero, on either side.
+pub fn Angle.is_within(self, degrees: u64) -> Bool {
+  @steps.compare(@precision.steps_per_degree().mul(Nat.from_u64(degrees))) <= 0
+}
+
+// Returns the float that's nearest to the angle in degrees, or none if it's too large for a float.
+pub fn Angle.to_degrees(self) -> F64? {
+  size = try @steps.to_integer().divide_to_float(@precision.steps_per_degree().to_integer())
+  if @is_negative { -size } else { size }
+}
