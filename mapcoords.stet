@@ -3,7 +3,11 @@
 pub module
 
 import ./src/angle
+import ./src/position
 
 pub type Angle = angle.Angle
 pub type Precision = angle.Precision
 pub type Unit = angle.Unit
+pub type Position = position.Position
+pub type Order = position.Order
+pub type Basis = position.Basis
