@@ -6,7 +6,7 @@
   places. Shorter ones are left alone and listed. The caller can change the three.
 - **Should labels survive a rewrite?** They do, and the numbers stay in their labels' order. So
   "one style" covers the numbers, and no word of the note is deleted.
-- **Is `40°59′60″` a mistake?** Careless converters print it and it has one meaning, so exactly
+- **Is `40°59'60"` a mistake?** Careless converters print it and it has one meaning, so exactly
   sixty is read and carried. Anything over sixty is refused.
 
 ## Rules that must always hold

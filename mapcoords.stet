@@ -4,6 +4,7 @@ pub module
 
 import ./src/angle
 import ./src/position
+import ./src/style
 
 pub type Angle = angle.Angle
 pub type Precision = angle.Precision
@@ -11,3 +12,4 @@ pub type Unit = angle.Unit
 pub type Position = position.Position
 pub type Order = position.Order
 pub type Basis = position.Basis
+pub type Style = style.Style

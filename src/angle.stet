@@ -8,7 +8,7 @@ pub table Unit | per_degree: u64 {
   seconds      | 3600
 }
 
-// The place of an angle's last digit. 40°42.767′ is written to three places of minutes.
+// The place of an angle's last digit. 40°42.767' is written to three places of minutes.
 pub data Precision { unit: Unit, places: Size }
 
 // A whole number of steps, each worth one in the last digit, so no angle is ever approximated. The
