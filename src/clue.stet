@@ -1,0 +1,67 @@
+// Compass letters and labels, which say what axis a number is on.
+
+import ./chars { is_digit_at, skip_spaces }
+import ./position { Axis }
+import ./words { ascii_letters, continues_word }
+
+// A compass clue is a letter or a word such as "north", and a label is a word such as "lat".
+pub type ClueKind = compass | label
+
+// An everyday word, such as "south" or "long", may be there for some other reason. A term isn't.
+pub type Spelling = capital | small_letter | everyday_word | term
+
+pub data Clue {
+  start: Int,
+  end: Int,
+  kind: ClueKind,
+  axis: Axis,
+  is_negative: Bool,
+  spelling: Spelling,
+  // It's a label that ends with a colon or an equals sign, so it belongs to what follows.
+  introduces: Bool,
+}
+
+pub table meaning(word: Str) -> (ClueKind, Axis, Bool)? {
+  "n" or "north"                          => (:compass, :latitude, false)
+  "s" or "south"                          => (:compass, :latitude, true)
+  "e" or "east"                           => (:compass, :longitude, false)
+  "w" or "west"                           => (:compass, :longitude, true)
+  "lat" or "latitude"                     => (:label, :latitude, false)
+  "lon" or "lng" or "long" or "longitude" => (:label, :longitude, false)
+  else                                    => none
+}
+
+pub fn read_clue(text: Str, start: Int) -> Clue? {
+  var end = text.bytes.skip(start, ascii_letters)
+  word = text[start..end].lower_ascii()
+  (kind, axis, is_negative) = try meaning(word)
+  spelling: Spelling = if word.size == 1 {
+    if text[start] is 'A'..='Z' { :capital } else { :small_letter }
+  } else if kind == :compass or word == "long" {
+    :everyday_word
+  } else {
+    :term
+  }
+
+  if continues_word(text, end) and not (spelling == :capital and is_digit_at(text, end)) {
+    return none
+  }
+
+  if kind == :label and text.get(end) == '.' { end += 1 }
+  colon = if kind == :label { after_colon(text, end) } else { none }
+  Clue {
+    start,
+    end: colon else end,
+    kind,
+    axis,
+    is_negative,
+    spelling,
+    introduces: colon is not none,
+  }
+}
+
+// Returns the end of the colon or equals sign that comes next, if one does.
+pub fn after_colon(text: Str, from: Int) -> Int? {
+  at = skip_spaces(text, from)
+  if text.get(at) is some(':' | '=') { at + 1 } else { none }
+}
