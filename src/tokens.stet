@@ -1,0 +1,107 @@
+// Breaks text into runs of the figures, clues and separators that coordinates are made of. Anything
+// else ends a run, so no pair can reach across it.
+
+import ./chars { char_at, char_before, is_dash, is_letter, is_word_char, match_any, skip_spaces }
+import ./clue { Clue, read_clue }
+import ./figure { Figure, read_figure }
+import ./half { Half }
+import ./words { ascii_letters, continues_word, em_dash, skip_word }
+
+pub type Separator = comma | slash | semicolon | and_word | to_word | dash | bracket | line_break
+
+pub type Token = half(Half) | clue(Clue) | separator(Separator)
+
+const and_words: List<Text> = ["and"]
+const to_words: List<Text> = ["to"]
+
+// Returns the run that starts at `at`, which may be empty, and moves past whatever ended it.
+pub fn read_run(text: Str, edit at: Int) -> List<Token> {
+  var run = List<Token>()
+  loop {
+    at = skip_spaces(text, at)
+    if at == text.size { return run }
+
+    (token, end) = read_token(text, at) else {
+      at = skip_other(text, at)
+      return run
+    }
+
+    at = end
+    is_blank_line = token is :separator(:line_break) and run.last() is some(:separator(:line_break))
+    if is_blank_line { return run }
+    run.push(token)
+  }
+}
+
+fn read_token(text: Str, at: Int) -> (Token, Int)? {
+  if read_figure(text, at) is some(figure) {
+    if not stands_alone(text, figure) { return none }
+    end = figure.end
+    return (:half(Half { figure }), end)
+  }
+
+  if read_clue(text, at) is some(clue) { return (:clue(clue), clue.end) }
+  (separator, end) = try read_separator(text, at)
+  (:separator(separator), end)
+}
+
+fn read_separator(text: Str, at: Int) -> (Separator, Int)? {
+  c = try char_at(text, at)
+  end = at + c.utf8_size()
+  match c {
+    ',' | '\u{ff0c}' => (:comma, end)
+    '.' if text.get(end) == ',' => (:comma, end + 1)  // As in "40° N., 74° W."
+    '/' => (:slash, end)
+    ';' => (:semicolon, end)
+    '(' | ')' | '[' | ']' => (:bracket, end)
+    '\r' if text.get(end) == '\n' => (:line_break, end + 1)
+    '\r' | '\n' => (:line_break, end)
+    _ if is_dash(c) => (:dash, end)
+    else => {
+      if match_word(text, at, and_words) is some(after) { return (:and_word, after) }
+      (:to_word, try match_word(text, at, to_words))
+    }
+  }
+}
+
+fn match_word(text: Str, at: Int, spellings: [Text]) -> Int? {
+  end = try match_any(text, at, spellings)
+  if continues_word(text, end) { none } else { end }
+}
+
+// Moves past something that isn't a token, along with any number that's stuck to it.
+fn skip_other(text: Str, at: Int) -> Int {
+  c = char_at(text, at) else panic("the text hasn't ended")
+  if is_word_char(c) or c == '+' or is_dash(c) and c != em_dash { return skip_word(text, at) }
+  at + c.utf8_size()
+}
+
+// Whether a figure is free of anything that makes it a price, a quantity or part of a word.
+fn stands_alone(text: Str, figure: Figure) -> Bool {
+  before = char_before(text, figure.start)
+  if before is some('$' | '€' | '£' | '¥' | '#' | '±' | '°' | 'º') { return false }
+
+  // In "camp--40.7" or "camp—40.7", the dash is punctuation.
+  if figure.sign != :absent and (is_dash(before) or is_word_char(before)) { return false }
+
+  // This is .5, and not 5 after an ellipsis.
+  if before == '.' and char_before(text, figure.start - 1) != '.' { return false }
+
+  if is_letter(char_at(text, figure.end)) { return read_clue(text, figure.end) is not none }
+  figure.fields.size > 1 or not is_quantity(text, figure)
+}
+
+fn is_quantity(text: Str, figure: Figure) -> Bool {
+  at = skip_spaces(text, figure.end)
+  if char_at(text, at) is some('%' | '€') { return true }
+  end = text.bytes.skip(at, ascii_letters)
+  if is_word_char(char_at(text, end)) { return false }
+  if figure.form == :marked { text[at..end] is "C" | "F" } else { is_unit(text[at..end]) }
+}
+
+table is_unit(word: Str) -> Bool {
+  "mm" or "cm" or "m" or "km" or "meters" or "metres" => true
+  "ft" or "feet" or "mi" or "miles" or "mph" => true
+  "g" or "kg" or "lb" or "ms" or "sec" or "seconds" => true
+  else                                       => false
+}
