@@ -20,3 +20,25 @@ pub fn Half.end(self) -> Int { max(@figure.end, @compass?.end else @figure.end) 
 pub fn Half.axis(self) -> Axis? { @compass?.axis else @label?.axis }
 
 pub fn Half.has_clue(self) -> Bool { @axis() is not none or @is_unclear }
+
+pub fn Half.start_with_label(self) -> Int { min(@start(), @label?.start else @start()) }
+
+pub fn Half.end_with_label(self) -> Int { max(@end(), @label?.end else @end()) }
+
+// Whether it could be a coordinate at all, unlike 12, 12:30, 1,234 or the S01 of S01E05.
+pub fn Half.is_candidate(self) -> Bool {
+  if @label is not none or @is_unclear { return true }
+  match @figure.form {
+    :whole => @compass is some(clue) and clue.end != @figure.start
+    :decimal => true
+    :decimal_comma | :unmarked_fields => @compass is not none
+    :marked => @compass is not none or @figure.places() > 0 or @figure.fields.size > 1
+  }
+}
+
+// Whether it's unlikely to be anything but a coordinate, unlike 12.50, 21.5° or "3 north".
+pub fn Half.is_convincing(self, min_plain_places: Size) -> Bool {
+  if @label is not none or @figure.places() >= min_plain_places { return true }
+  if @figure.fields.size > 1 and not @figure.ends_loosely { return true }
+  @compass is some(clue) and (@figure.form != :whole or clue.spelling == :capital)
+}

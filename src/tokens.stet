@@ -87,7 +87,7 @@ fn stands_alone(text: Str, figure: Figure) -> Bool {
   // This is .5, and not 5 after an ellipsis.
   if before == '.' and char_before(text, figure.start - 1) != '.' { return false }
 
-  if is_letter(char_at(text, figure.end)) { return read_clue(text, figure.end) is not none }
+  if is_letter(char_at(text, figure.end)) { return read_clue(text, figure.end)?.kind == :compass }
   figure.fields.size > 1 or not is_quantity(text, figure)
 }
 

@@ -1,0 +1,132 @@
+// Works out which of a run's figures go together.
+
+import ./half { Half }
+import ./tokens { Separator, Token }
+
+// A crowd is three or more figures in a row, with nothing to show which of them are pairs.
+pub type Group = pair(Half, Half) | crowd(start: Int, end: Int)
+
+// What stands between two figures.
+type Gap = space | single(Separator) | comma_and_line_break | apart
+
+data Item { half: Half, gap_before: Gap }
+
+pub fn group(take run: List<Token>, min_plain_places: Size) -> List<Group> {
+  items = items_of(run)
+  var groups = List<Group>(), start = 0
+  for end in 1..=items.size {
+    if continues_row(items, end) { continue }
+    groups.append(group_row(items[start..end], min_plain_places))
+    start = end
+  }
+
+  groups
+}
+
+fn items_of(take run: List<Token>) -> List<Item> {
+  var items = List<Item>(), gap = Gap.apart
+  for token in take run {
+    match take token {
+      :half(half) => if half.is_candidate() {
+        items.push(Item { half, gap_before: gap })
+        gap = :space
+      } else {
+        gap = :apart
+      }
+      :clue(_) => gap = :apart
+      :separator(separator) => gap = widened(gap, separator)
+    }
+  }
+
+  items
+}
+
+fn widened(gap: Gap, next: Separator) -> Gap {
+  match (gap, next) {
+    (_, :bracket) => :apart
+    (:space, _) | (:single(:comma), :and_word) => :single(next)
+    (:single(:comma), :line_break) => :comma_and_line_break
+    (:single(:semicolon | :and_word), :line_break) => :single(:line_break)
+    (:single(:line_break), :dash) => gap  // The dash is a bullet.
+    else => :apart
+  }
+}
+
+// A row is the figures that follow one another on a line. It only goes on to the next line if each
+// of the two has a single figure, so that a line with a figure missing can't shift all the others.
+fn continues_row(items: [Item], index: Int) -> Bool {
+  if is_on_same_line(items, index) { return true }
+  item = items.get(index) else return false
+  if is_on_same_line(items, index - 1) or is_on_same_line(items, index + 1) { return false }
+  match item.gap_before {
+    :comma_and_line_break => true
+    :single(:line_break) => item.half.has_clue() and items[index - 1].half.has_clue()
+    else => false
+  }
+}
+
+fn is_on_same_line(items: [Item], index: Int) -> Bool {
+  item = items.get(index) else return false
+  item.gap_before is not :apart | :comma_and_line_break | :single(:line_break)
+}
+
+fn group_row(row: [Item], min_plain_places: Size) -> List<Group> {
+  if row.size <= 2 { return group_short(row) }
+
+  // Plain numbers beside lettered pairs, such as heights, are considered apart from them.
+  parts = row.chunks_by(item => item.half.has_clue())
+  if parts.all(part => part.size % 2 == 0 or not part[0].half.has_clue()) {
+    return parts.flat_map(part => group_alike(part, min_plain_places))
+  }
+
+  crowd_of(row, min_plain_places)
+}
+
+fn group_short(row: [Item]) -> List<Group> {
+  if row.size == 2 and can_pair(row[0], row[1]) { pairs_of(row) } else { [] }
+}
+
+// Either all of these figures have clues, or none does.
+fn group_alike(row: [Item], min_plain_places: Size) -> List<Group> {
+  if row.size <= 2 { return group_short(row) }
+  if divides_into_pairs(row, min_plain_places) {
+    pairs_of(row)
+  } else {
+    crowd_of(row, min_plain_places)
+  }
+}
+
+fn divides_into_pairs(row: [Item], min_plain_places: Size) -> Bool {
+  if row.size % 2 == 1 or not row.chunks(2).all(two => can_pair(two[0], two[1])) { return false }
+  if row[0].half.has_clue() {
+    return row.chunks(2).all(two => two[0].half.axis() != two[1].half.axis())
+  }
+
+  // Without clues, it takes one separator inside the pairs and another between them.
+  inner = row[1].gap_before
+  for index, item in row {
+    if not item.half.is_convincing(min_plain_places) { return false }
+    if index > 0 and (item.gap_before == inner) != (index % 2 == 1) { return false }
+  }
+
+  true
+}
+
+fn can_pair(first: Item, second: Item) -> Bool {
+  match second.gap_before {
+    :space | :comma_and_line_break | :single(:comma | :slash | :semicolon) => true
+    :single(:and_word | :dash | :line_break) => first.half.has_clue() and second.half.has_clue()
+    :single(:to_word | :bracket) | :apart => false
+  }
+}
+
+fn pairs_of(row: [Item]) -> List<Group> {
+  row.chunks(2).map(two => :pair(two[0].half, two[1].half))
+}
+
+// A list of ordinary numbers isn't worth reporting.
+fn crowd_of(row: [Item], min_plain_places: Size) -> List<Group> {
+  convincing = row.count(item => item.half.has_clue() or item.half.is_convincing(min_plain_places))
+  if convincing < 2 { return [] }
+  [:crowd(row[0].half.start_with_label(), row[row.size - 1].half.end_with_label())]
+}
