@@ -4,6 +4,8 @@ pub module
 
 import ./src/angle
 import ./src/position
+import ./src/reading
+import ./src/search
 import ./src/style
 
 pub type Angle = angle.Angle
@@ -13,3 +15,28 @@ pub type Position = position.Position
 pub type Order = position.Order
 pub type Basis = position.Basis
 pub type Style = style.Style
+pub type Found = search.Found
+pub type Reading = reading.Reading
+pub type Problem = reading.Problem
+
+// Prices and measurements seldom have three decimal places, and locations seldom have fewer.
+pub const default_min_plain_places = 3
+
+// Returns each pair in the text, in order, with what it means or why that can't be told.
+//
+// `convention` is the order of a pair that has no letters or labels and works either way. Numbers
+// with no letter, label or minutes need `min_plain_places` decimal places to count as a position.
+pub fn find(
+  text: Str,
+  convention: Order? = none,
+  min_plain_places: Size = default_min_plain_places,
+) -> List<Found> {
+  var all = List<Found>()
+  search.search(text, convention, min_plain_places, (found, _) => all.push(found))
+  all
+}
+
+// Writes one position. With `max_places`, its last unit is rounded to at most that many places.
+pub fn format(place: Position, in_style: Style, max_places: Size? = none) -> Text {
+  style.format(place, in_style, max_places)
+}

@@ -37,6 +37,15 @@ pub fn skip_spaces(text: Str, from: Int) -> Int {
   text.size
 }
 
+pub fn skip_spaces_back(text: Str, from: Int) -> Int {
+  var rest = text[..from]
+  while rest.next_back() is some(c) {
+    if not is_space(c) { return rest.size + c.utf8_size() }
+  }
+
+  0
+}
+
 // Returns the end of the first spelling that's at this offset, in either case. One that ends in a
 // letter has to end its word too.
 pub fn match_any(text: Str, at: Int, spellings: [Text]) -> Int? {

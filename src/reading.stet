@@ -1,0 +1,140 @@
+// Decides what a pair means, or why it has to be left alone.
+
+import ./chars {
+  char_at, char_before, is_dash, is_letter, is_word_char, skip_spaces, skip_spaces_back,
+}
+import ./clue { Clue }
+import ./half { Half }
+import ./position { Basis, Order, Position, decide }
+import ./words { em_dash }
+
+pub type Problem =
+  | out_of_range      // 95°N, 74°W
+  | malformed         // 40°75'N, 74°W
+  | conflicting_sign  // -40.7°N, 74°W
+  | conflicting_axes  // 40°N, 74°S
+  | unclear_grouping  // 40.7 N 74.0, where the N may be either number's
+  | too_few_places    // 120.50, 13.75
+
+pub Problem is Shown {
+  fn text(self) -> Text {
+    match self {
+      :out_of_range => "a latitude is over 90 degrees, or a longitude is over 180"
+      :malformed => "the degrees, minutes and seconds don't make an angle"
+      :conflicting_sign => "a sign contradicts a compass letter"
+      :conflicting_axes => "the letters and labels don't name one latitude and one longitude"
+      :unclear_grouping => "it's unclear which numbers, letters and labels go together"
+      :too_few_places => "the numbers have too few decimal places to be taken for coordinates"
+    }
+  }
+}
+
+pub type Reading =
+  // `order` is the order that the text has them in.
+  | position(position: Position, order: Order, basis: Basis)
+  | ambiguous(latitude_first: Position, longitude_first: Position)
+  | refused(Problem)
+
+pub data Pair { first: Half, second: Half }
+
+// Returns none if there's no reason to think that the pair was meant as a location.
+pub fn Pair.read(self, text: Str, convention: Order?, min_plain_places: Size) -> Reading? {
+  // As in 1.234E5, it's part of something longer.
+  if is_word_char(char_before(text, @first.start())) { return none }
+  if is_word_char(char_at(text, @second.end())) { return none }
+
+  reading = @interpret(text, convention, min_plain_places) catch problem {
+    is_plain = not is_marked_out(@first) and not is_marked_out(@second)
+    return if is_plain and problem is :out_of_range | :malformed { none } else { :refused(problem) }
+  }
+
+  reading
+}
+
+fn is_marked_out(half: Half) -> Bool { half.has_clue() or half.figure.fields.size > 1 }
+
+fn Pair.interpret(self, text: Str, convention: Order?, min_plain_places: Size) -> Reading {
+  if @is_unclear(text) { fail Problem.unclear_grouping }
+  first = @first.figure.angle(is_negative(@first)) else fail Problem.malformed
+  second = @second.figure.angle(is_negative(@second)) else fail Problem.malformed
+  match decide(first, second, @stated_order(), convention) {
+    :out_of_range => fail Problem.out_of_range
+    :ambiguous(one, other) => :ambiguous(one, other)
+    :settled(position, order, basis) => {
+      if not @is_convincing(min_plain_places) { fail Problem.too_few_places }
+      :position(position, order, basis)
+    }
+  }
+}
+
+fn Pair.is_convincing(self, min_plain_places: Size) -> Bool {
+  @first.is_convincing(min_plain_places) and @second.is_convincing(min_plain_places)
+}
+
+// "-74 W" says west twice, and is never meant as a double negative.
+fn is_negative(half: Half) -> Bool {
+  sign = half.figure.sign
+  compass = half.compass else return sign == :minus
+  if sign != :absent and (sign == :minus) != compass.is_negative { fail Problem.conflicting_sign }
+  compass.is_negative
+}
+
+// Returns the order that every clue agrees on, or none if there are no clues.
+fn Pair.stated_order(self) -> Order? {
+  votes = [
+    order_by(@first.compass, true),
+    order_by(@first.label, true),
+    order_by(@second.compass, false),
+    order_by(@second.label, false),
+  ].filter_map(vote => vote)
+
+  if votes.any(vote => vote != votes[0]) { fail Problem.conflicting_axes }
+  votes.first()
+}
+
+fn order_by(clue: Clue?, is_on_first: Bool) -> Order? {
+  if ((try clue).axis == :latitude) == is_on_first { :latitude_first } else { :longitude_first }
+}
+
+fn Pair.is_unclear(self, text: Str) -> Bool {
+  if @first.is_unclear or @second.is_unclear { return true }
+
+  // The 12 of "N 40° W 74° 12 people" isn't minutes, since the other half has none.
+  is_loose = @first.figure.ends_loosely or @second.figure.ends_loosely
+  if is_loose and @first.figure.fields.size != @second.figure.fields.size { return true }
+
+  // In "-N40.7" the hyphen would become a minus sign when the letter moves.
+  before = char_before(text, @first.start())
+  if is_dash(before) and before != em_dash { return true }
+
+  // A long dash before the pair may be a minus sign, or may open an aside.
+  if char_at(text, @first.start()) == em_dash { return true }
+
+  match (@first.has_clue(), @second.has_clue()) {
+    (true, false) => not @can_trust_lone_clue(text, @first, @second)
+    (false, true) => @second.label is not none or not @can_trust_lone_clue(text, @second, @first)
+    else => false
+  }
+}
+
+// A clue on just one half is all that the order rests on, and it may be part of the sentence.
+fn Pair.can_trust_lone_clue(self, text: Str, half: Half, other: Half) -> Bool {
+  if half.label is some(label) {
+    return label.spelling == :term and label.start < half.start()
+  }
+
+  compass = half.compass else panic("a clear half with a clue has a letter or a label")
+  if compass.spelling == :small_letter or half.figure.form == :whole { return false }
+
+  // A word on the letter's side may go with the letter, as in "74.006 W entrance". Or it may be
+  // the other half's direction in another language, as in "40°25' N, 3°42' O".
+  is_prefix = compass.start < half.figure.start
+  neighbor = if is_prefix {
+    char_before(text, skip_spaces_back(text, @first.start()))
+  } else {
+    char_at(text, skip_spaces(text, @second.end()))
+  }
+
+  touches_figure = compass.end == half.figure.start or compass.start == half.figure.end
+  not is_letter(neighbor) or (touches_figure and other.figure.sign != :absent)
+}

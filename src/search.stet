@@ -1,0 +1,34 @@
+// Goes through a text, and reads each pair in it.
+
+import ./attach { attach_clues }
+import ./pairing { group }
+import ./position { Order }
+import ./reading { Pair, Reading }
+import ./tokens { read_run }
+
+// `start` and `end` are byte offsets into the text, and take in the pair's letters and labels.
+pub data Found { start: Int, end: Int, reading: Reading }
+
+// Calls `visit` for each find, in order. It gets the pair too, unless the find is a crowd of
+// numbers.
+pub fn search(text: Str, convention: Order?, min_plain_places: Size, visit: fn(Found, Pair?)) {
+  var at = 0
+  while at < text.size {
+    run = read_run(text, edit at)
+    if run.count(token => token is :half(_)) < 2 { continue }
+
+    for found in take group(attach_clues(run), min_plain_places) {
+      match take found {
+        :crowd(start, end) =>
+          visit(Found { start, end, reading: :refused(:unclear_grouping) }, none)
+        :pair(first, second) => {
+          start = first.start_with_label()
+          end = second.end_with_label()
+          pair = Pair { first, second }
+          reading = pair.read(text, convention, min_plain_places) else continue
+          visit(Found { start, end, reading }, pair)
+        }
+      }
+    }
+  }
+}
