@@ -5,6 +5,7 @@ pub module
 import ./src/angle
 import ./src/position
 import ./src/reading
+import ./src/rewriting
 import ./src/search
 import ./src/style
 
@@ -18,14 +19,29 @@ pub type Style = style.Style
 pub type Found = search.Found
 pub type Reading = reading.Reading
 pub type Problem = reading.Problem
+pub type Rewritten = rewriting.Rewritten
+pub type Ambiguous = rewriting.Ambiguous
+pub type Refused = rewriting.Refused
 
 // Prices and measurements seldom have three decimal places, and locations seldom have fewer.
 pub const default_min_plain_places = 3
 
-// Returns each pair in the text, in order, with what it means or why that can't be told.
+// Rewrites each position in the text, and lists the pairs that it left alone.
 //
-// `convention` is the order of a pair that has no letters or labels and works either way. Numbers
-// with no letter, label or minutes need `min_plain_places` decimal places to count as a position.
+// `convention` is the order of a pair that has no letters or labels and works either way. With
+// `max_places`, an angle's last unit is rounded to at most that many places. Numbers with no
+// letter, label or minutes need `min_plain_places` decimal places to count as a position.
+pub fn rewrite(
+  text: Str,
+  in_style: Style,
+  convention: Order? = none,
+  max_places: Size? = none,
+  min_plain_places: Size = default_min_plain_places,
+) -> Rewritten {
+  rewriting.rewrite(text, in_style, convention, max_places, min_plain_places)
+}
+
+// Returns each pair in the text, in order, as `rewrite` would read it.
 pub fn find(
   text: Str,
   convention: Order? = none,
@@ -36,7 +52,7 @@ pub fn find(
   all
 }
 
-// Writes one position. With `max_places`, its last unit is rounded to at most that many places.
+// Writes one position, as `rewrite` would.
 pub fn format(place: Position, in_style: Style, max_places: Size? = none) -> Text {
   style.format(place, in_style, max_places)
 }

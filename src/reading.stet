@@ -37,6 +37,8 @@ pub type Reading =
 
 pub data Pair { first: Half, second: Half }
 
+pub fn Pair.is_labeled(self) -> Bool { @first.label is not none or @second.label is not none }
+
 // Returns none if there's no reason to think that the pair was meant as a location.
 pub fn Pair.read(self, text: Str, convention: Order?, min_plain_places: Size) -> Reading? {
   // As in 1.234E5, it's part of something longer.
