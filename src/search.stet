@@ -4,6 +4,7 @@ import ./attach { attach_clues }
 import ./pairing { group }
 import ./position { Order }
 import ./reading { Pair, Reading }
+import ./spaced { join_spaced_fields }
 import ./tokens { read_run }
 
 // `start` and `end` are byte offsets into the text, and take in the pair's letters and labels.
@@ -17,7 +18,7 @@ pub fn search(text: Str, convention: Order?, min_plain_places: Size, visit: fn(F
     run = read_run(text, edit at)
     if run.count(token => token is :half(_)) < 2 { continue }
 
-    for found in take group(attach_clues(run), min_plain_places) {
+    for found in take group(attach_clues(join_spaced_fields(run)), min_plain_places) {
       match take found {
         :crowd(start, end) =>
           visit(Found { start, end, reading: :refused(:unclear_grouping) }, none)

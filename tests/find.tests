@@ -31,6 +31,11 @@ test "New York is found in every notation" {
     "40Â°42â€²46â€³N 74Â°00â€²22â€³W",
     "40&deg;42&#39;46&quot;N 74&deg;00&#39;22&quot;W",
     "40:42:46N 74:00:22W",
+    "40 42 46 N, 74 00 22 W",
+    "N40 42 46 W74 00 22",
+    "Lat: 40 42 46 N\nLon: 74 00 22 W",
+    "lat 40 42 46, lon -74 00 22",
+    "site 3 40.7128N 74.0061W",
     "N 40° 42 46 W 074° 00 22",
   )
 
@@ -68,6 +73,9 @@ test refusal {
   "120.345, 13.456 s"                => "unclear_grouping"
   "N 40° W 74° 12 people"            => "unclear_grouping"
   "20° 40.7128, -74.0060"            => "unclear_grouping"
+  "40 42 46 N, 74.5 W"               => "unclear_grouping"
+  "40 42 46 N 74 00 W"               => "unclear_grouping"
+  "N 40.7 W 74 12 people"            => "unclear_grouping"
   "-N40.7 W74.0"                     => "unclear_grouping"
   "camp \u{2014}40.7128, 74.0060"    => "unclear_grouping"
   "120.50, 13.75"                    => "too_few_places"
@@ -80,6 +88,7 @@ test "other numbers aren't mentioned" {
     "",
     "123.456, 789.012",
     "1,234, 5,678",
+    "10 20 30, 40 50 55",
     "2.345, 1.234E5",
     "12:30:45, 13:45:10",
     "$12.345, $13.456",

@@ -1,0 +1,96 @@
+// Joins degrees, minutes and seconds that have only spaces between them, as in "40 42 46 N".
+//
+// It takes some evidence, since the 3 of "site 3 40.7N 74.0W" isn't degrees.
+
+import ./attach { is_compass }
+import ./figure { Figure }
+import ./half { Half }
+import ./tokens { Token }
+
+// Tokens that could be the fields of one angle, or else a single token of any kind.
+data Span { start: Int, end: Int }
+
+fn Span.size(self) -> Int { @end - @start }
+
+pub fn join_spaced_fields(take run: List<Token>) -> List<Token> {
+  spans = spans_of(run)
+  if spans.size == run.size { return run }
+
+  var tokens = List<Token>()
+  for index, span in spans {
+    if is_one_angle(run, spans, index) {
+      tokens.push(:half(Half { figure: joined(run[span.start..span.end]) }))
+      continue
+    }
+
+    tokens.extend(run[span.start..span.end])
+
+    // Otherwise "40 42 46 N, 74.5 W" would be read as 46°N.
+    if span.size() > 1 and is_compass(run.get(span.end)) {
+      if edit tokens[tokens.size - 1] is :half(half) {
+        half.is_unclear = span.size() > 2 or half.figure.form == :whole
+      }
+    }
+  }
+
+  tokens
+}
+
+fn spans_of(run: [Token]) -> List<Span> {
+  var spans = List<Span>(), start = 0
+  for end in 1..=run.size {
+    if end < run.size and could_be_next_field(run[end - 1], run[end]) { continue }
+    spans.push(Span { start, end })
+    start = end
+  }
+
+  spans
+}
+
+fn could_be_next_field(previous: Token, next: Token) -> Bool {
+  :half(left) = previous else return false
+  :half(right) = next else return false
+  left.figure.form == :whole
+    and right.figure.form is :whole | :decimal | :decimal_comma
+    and right.figure.sign == :absent
+    and right.figure.fields[0].whole.size <= 2
+}
+
+// A clue in front shows where the degrees start. Without one, the other half has to match.
+fn is_one_angle(run: [Token], spans: [Span], index: Int) -> Bool {
+  span = spans[index]
+  if span.size() is not 2 | 3 { return false }
+  if run.get(span.start - 1) is some(:clue(_)) { return true }
+  is_compass(run.get(span.end))
+    and [-1, 1].any(step => { neighbor_size(run, spans, index, step) == span.size() })
+}
+
+// The size of the nearest span of figures in one direction, past a letter and a separator.
+fn neighbor_size(run: [Token], spans: [Span], index: Int, step: Int) -> Int? {
+  for distance in 1..=3 {
+    span = try spans.get(index + step * distance)
+    match run[span.start] {
+      :half(_) => return span.size()
+      :clue(_) | :separator(:comma | :slash | :semicolon | :and_word) => {}
+      else => return none
+    }
+  }
+
+  none
+}
+
+fn joined(tokens: [Token]) -> Figure {
+  figures = tokens.map(token => {
+    :half(half) = token else panic("a span of several tokens has only figures")
+    half.figure
+  })
+
+  Figure {
+    start: figures[0].start,
+    end: figures[figures.size - 1].end,
+    sign: figures[0].sign,
+    form: :unmarked_fields,
+    fields: figures.map(figure => figure.fields[0]),
+    ends_loosely: true,
+  }
+}
