@@ -131,6 +131,6 @@ fn is_everyday(token: Token) -> Bool {
   match token {
     :half(half) => half.figure.form is :whole | :unmarked_fields
     :clue(clue) => clue.spelling is :everyday_word | :small_letter
-    :separator(_) => false
+    :heading(_) | :separator(_) => false
   }
 }

@@ -2,12 +2,15 @@
 
 import ./clue { Clue }
 import ./figure { Figure }
-import ./position { Axis }
+import ./position { Axis, Order }
 
 pub data Half {
   figure: Figure,
   compass: Clue? = none,
   label: Clue? = none,
+  heading: Order? = none,
+  // It's one of the two figures next to a heading, so even a whole number counts.
+  is_announced: Bool = false,
   // A clue beside it may or may not be its own.
   is_unclear: Bool = false,
 }
@@ -21,13 +24,15 @@ pub fn Half.axis(self) -> Axis? { @compass?.axis else @label?.axis }
 
 pub fn Half.has_clue(self) -> Bool { @axis() is not none or @is_unclear }
 
+pub fn Half.is_labeled(self) -> Bool { @label is not none or @heading is not none }
+
 pub fn Half.start_with_label(self) -> Int { min(@start(), @label?.start else @start()) }
 
 pub fn Half.end_with_label(self) -> Int { max(@end(), @label?.end else @end()) }
 
 // Whether it could be a coordinate at all, unlike 12, 12:30, 1,234 or the S01 of S01E05.
 pub fn Half.is_candidate(self) -> Bool {
-  if @label is not none or @is_unclear { return true }
+  if @label is not none or @is_announced or @is_unclear { return true }
   match @figure.form {
     :whole => @compass is some(clue) and clue.end != @figure.start
     :decimal => true
@@ -38,7 +43,7 @@ pub fn Half.is_candidate(self) -> Bool {
 
 // Whether it's unlikely to be anything but a coordinate, unlike 12.50, 21.5° or "3 north".
 pub fn Half.is_convincing(self, min_plain_places: Size) -> Bool {
-  if @label is not none or @figure.places() >= min_plain_places { return true }
+  if @is_labeled() or @figure.places() >= min_plain_places { return true }
   if @figure.fields.size > 1 and not @figure.ends_loosely { return true }
   @compass is some(clue) and (@figure.form != :whole or clue.spelling == :capital)
 }

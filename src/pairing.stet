@@ -33,7 +33,7 @@ fn items_of(take run: List<Token>) -> List<Item> {
       } else {
         gap = :apart
       }
-      :clue(_) => gap = :apart
+      :clue(_) | :heading(_) => gap = :apart
       :separator(separator) => gap = widened(gap, separator)
     }
   }

@@ -37,7 +37,7 @@ pub type Reading =
 
 pub data Pair { first: Half, second: Half }
 
-pub fn Pair.is_labeled(self) -> Bool { @first.label is not none or @second.label is not none }
+pub fn Pair.is_labeled(self) -> Bool { @first.is_labeled() or @second.is_labeled() }
 
 // Returns none if there's no reason to think that the pair was meant as a location.
 pub fn Pair.read(self, text: Str, convention: Order?, min_plain_places: Size) -> Reading? {
@@ -53,7 +53,9 @@ pub fn Pair.read(self, text: Str, convention: Order?, min_plain_places: Size) ->
   reading
 }
 
-fn is_marked_out(half: Half) -> Bool { half.has_clue() or half.figure.fields.size > 1 }
+fn is_marked_out(half: Half) -> Bool {
+  half.has_clue() or half.is_labeled() or half.figure.fields.size > 1
+}
 
 fn Pair.interpret(self, text: Str, convention: Order?, min_plain_places: Size) -> Reading {
   if @is_unclear(text) { fail Problem.unclear_grouping }
@@ -84,6 +86,8 @@ fn is_negative(half: Half) -> Bool {
 // Returns the order that every clue agrees on, or none if there are no clues.
 fn Pair.stated_order(self) -> Order? {
   votes = [
+    @first.heading,
+    @second.heading,
     order_by(@first.compass, true),
     order_by(@first.label, true),
     order_by(@second.compass, false),

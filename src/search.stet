@@ -1,6 +1,7 @@
 // Goes through a text, and reads each pair in it.
 
 import ./attach { attach_clues }
+import ./heading_scope { apply_headings }
 import ./pairing { group }
 import ./position { Order }
 import ./reading { Pair, Reading }
@@ -18,7 +19,9 @@ pub fn search(text: Str, convention: Order?, min_plain_places: Size, visit: fn(F
     run = read_run(text, edit at)
     if run.count(token => token is :half(_)) < 2 { continue }
 
-    for found in take group(attach_clues(join_spaced_fields(run)), min_plain_places) {
+    var tokens = attach_clues(join_spaced_fields(run))
+    apply_headings(edit tokens)
+    for found in take group(tokens, min_plain_places) {
       match take found {
         :crowd(start, end) =>
           visit(Found { start, end, reading: :refused(:unclear_grouping) }, none)

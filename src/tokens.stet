@@ -5,11 +5,12 @@ import ./chars { char_at, char_before, is_dash, is_letter, is_word_char, match_a
 import ./clue { Clue, read_clue }
 import ./figure { Figure, read_figure }
 import ./half { Half }
+import ./heading { Heading, read_heading }
 import ./words { ascii_letters, continues_word, em_dash, skip_word }
 
 pub type Separator = comma | slash | semicolon | and_word | to_word | dash | bracket | line_break
 
-pub type Token = half(Half) | clue(Clue) | separator(Separator)
+pub type Token = half(Half) | clue(Clue) | heading(Heading) | separator(Separator)
 
 const and_words: List<Text> = ["and"]
 const to_words: List<Text> = ["to"]
@@ -40,6 +41,7 @@ fn read_token(text: Str, at: Int) -> (Token, Int)? {
     return (:half(Half { figure }), end)
   }
 
+  if read_heading(text, at) is some(heading) { return (:heading(heading), heading.end) }
   if read_clue(text, at) is some(clue) { return (:clue(clue), clue.end) }
   (separator, end) = try read_separator(text, at)
   (:separator(separator), end)

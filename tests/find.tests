@@ -35,6 +35,12 @@ test "New York is found in every notation" {
     "N40 42 46 W74 00 22",
     "Lat: 40 42 46 N\nLon: 74 00 22 W",
     "lat 40 42 46, lon -74 00 22",
+    "lat/long: 40.7128, -74.0061",
+    "(lon, lat) = (-74.0061, 40.7128)",
+    "LatLng(40.7128, -74.0061)",
+    "Latitude and longitude 40.7128 -74.0061",
+    "40.7128, -74.0061 (lat, lon)",
+    "May 5, 2024 lat/lon 40.7128, -74.0061",
     "site 3 40.7128N 74.0061W",
     "N 40° 42 46 W 074° 00 22",
   )
@@ -55,32 +61,35 @@ test "a pair that works either way follows the convention, if there is one" {
 fn refusal(text: Str) -> Text { read(text, :latitude_first) }
 
 test refusal {
-  "95°N, 74°W"                       => "out_of_range"
-  "lat -122.4, lon 37.7"             => "out_of_range"
-  "90.00000000000000000000001N 0.5E" => "out_of_range"
-  "40°75'N, 74°W"                    => "malformed"
-  "4042.767N 07400.360W"             => "malformed"
-  "-40.7°N, 74°W"                    => "conflicting_sign"
-  "40°N, +74°W"                      => "conflicting_sign"
-  "40°N, 74°S"                       => "conflicting_axes"
-  "lat 74°W, lon 40°N"               => "conflicting_axes"
-  "40.7128 N 74.0060"                => "unclear_grouping"
-  "40.7128, 74.0060 south entrance"  => "unclear_grouping"
-  "Gate E 40.7128, -74.0060"         => "unclear_grouping"
-  "40°25' N, 3°42' O"                => "unclear_grouping"
-  "It took long. 40.7128, -74.0060"  => "unclear_grouping"
-  "depth 12.345, lat 40.7128"        => "unclear_grouping"
-  "120.345, 13.456 s"                => "unclear_grouping"
-  "N 40° W 74° 12 people"            => "unclear_grouping"
-  "20° 40.7128, -74.0060"            => "unclear_grouping"
-  "40 42 46 N, 74.5 W"               => "unclear_grouping"
-  "40 42 46 N 74 00 W"               => "unclear_grouping"
-  "N 40.7 W 74 12 people"            => "unclear_grouping"
-  "-N40.7 W74.0"                     => "unclear_grouping"
-  "camp \u{2014}40.7128, 74.0060"    => "unclear_grouping"
-  "120.50, 13.75"                    => "too_few_places"
-  "20.5°, 21.3°"                     => "too_few_places"
-  "go 3 north, 4 east"               => "too_few_places"
+  "95°N, 74°W"                        => "out_of_range"
+  "lat -122.4, lon 37.7"              => "out_of_range"
+  "90.00000000000000000000001N 0.5E"  => "out_of_range"
+  "40°75'N, 74°W"                     => "malformed"
+  "4042.767N 07400.360W"              => "malformed"
+  "-40.7°N, 74°W"                     => "conflicting_sign"
+  "40°N, +74°W"                       => "conflicting_sign"
+  "40°N, 74°S"                        => "conflicting_axes"
+  "lat 74°W, lon 40°N"                => "conflicting_axes"
+  "40.7128 N 74.0060"                 => "unclear_grouping"
+  "40.7128, 74.0060 south entrance"   => "unclear_grouping"
+  "Gate E 40.7128, -74.0060"          => "unclear_grouping"
+  "40°25' N, 3°42' O"                 => "unclear_grouping"
+  "It took long. 40.7128, -74.0060"   => "unclear_grouping"
+  "depth 12.345, lat 40.7128"         => "unclear_grouping"
+  "120.345, 13.456 s"                 => "unclear_grouping"
+  "N 40° W 74° 12 people"             => "unclear_grouping"
+  "20° 40.7128, -74.0060"             => "unclear_grouping"
+  "40 42 46 N, 74.5 W"                => "unclear_grouping"
+  "40 42 46 N 74 00 W"                => "unclear_grouping"
+  "N 40.7 W 74 12 people"             => "unclear_grouping"
+  "lat/lon: -122.4, 37.7"             => "out_of_range"
+  "lat/lon: 74W 40N"                  => "conflicting_axes"
+  "1.111, 2.222 lon/lat 3.333, 4.444" => "unclear_grouping | unclear_grouping"
+  "-N40.7 W74.0"                      => "unclear_grouping"
+  "camp \u{2014}40.7128, 74.0060"     => "unclear_grouping"
+  "120.50, 13.75"                     => "too_few_places"
+  "20.5°, 21.3°"                      => "too_few_places"
+  "go 3 north, 4 east"                => "too_few_places"
 }
 
 test "other numbers aren't mentioned" {
@@ -99,6 +108,20 @@ test "other numbers aren't mentioned" {
   )
 
   expect read(text, :latitude_first) == ""
+}
+
+test "a heading covers the rows below it, up to a blank line" {
+  expect read("lon,lat\n1.5,2.5\n3.5,4.5\n\n5.5,6.5") == "2.5, 1.5 | 4.5, 3.5 | ambiguous"
+}
+
+test "each pair follows its own heading" {
+  expect read("lon/lat: 1, 2 lat/lon: 3, 4") == "2, 1 | 3, 4"
+  expect read("1.5, 2.5 (lon, lat)\n3.5, 4.5 (lat, lon)\n5.5, 6.5")
+    == "2.5, 1.5 | 3.5, 4.5 | ambiguous"
+}
+
+test "a heading doesn't make a pair of one angle's degrees and minutes" {
+  expect read("lat/lon: 40 42, 74 10") == ""
 }
 
 test "a caller who expects short pairs can have them" {

@@ -11,6 +11,7 @@ test in_decimal {
   "40° south latitude, 74 longitude"   => "40°S latitude, 74°E longitude"
   "camp\t40.7N\t74.0W\t12"             => "camp\t40.7°N\t74.0°W\t12"
   `10°59'60"N 0°60'E`                  => "11.0000°N, 1.00°E"
+  "lon/lat: -74.0 40.7"                => "lon/lat: 74.0°W, 40.7°N"
   "No places here."                    => "No places here."
 }
 

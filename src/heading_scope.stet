@@ -1,0 +1,56 @@
+// Gives each heading to the figures that it's about.
+
+import ./position { Order }
+import ./tokens { Token }
+
+// A heading covers the rest of its run, as a table's does. But in "-74.0, 40.7 (lon, lat)" it
+// covers the pair before it.
+pub fn apply_headings(edit run: List<Token>) {
+  var in_force: Order? = none
+  for index in 0..run.size {
+    if edit run[index] is :half(half) { half.heading = in_force }
+    :heading(heading) = run[index] else continue
+    order = heading.order
+    before = figures_beside(run, index, -1)
+    after = figures_beside(run, index, 1)
+    follows_pair =
+      before.size >= 2 and before[..2].all(at => run[at] is :half(half) and half.is_candidate())
+
+    if heading.introduces or in_force is not none or not follows_pair {
+      in_force = order
+      if after.size == 2 { announce(edit run, after, order) }
+    } else if after.size < 2 {
+      announce(edit run, before[..2], order)
+    } else {
+      // With a pair on each side, it could be about either.
+      for at in [before[0], before[1], after[0], after[1]] {
+        if edit run[at] is :half(half) { half.is_unclear = true }
+      }
+    }
+  }
+}
+
+// The positions of the figures on one side of a heading, nearest first, as far as the line's end or
+// another heading.
+fn figures_beside(run: [Token], heading: Int, step: Int) -> List<Int> {
+  var found = List<Int>()
+  for distance in 1..run.size {
+    at = heading + step * distance
+    match run.get(at) {
+      some(:half(_)) => found.push(at)
+      some(:heading(_) | :separator(:line_break)) | none => break
+      some(:clue(_) | :separator(_)) => {}
+    }
+  }
+
+  found
+}
+
+fn announce(edit run: List<Token>, positions: [Int], order: Order) {
+  for at in positions {
+    if edit run[at] is :half(half) {
+      half.heading = order
+      half.is_announced = true
+    }
+  }
+}
