@@ -74,15 +74,15 @@ fn attach_chain(chain: [Token], edit attached: List<Token>) {
 
   match if last == 0 { some(End.first) } else { stray_end(chain) } {
     some(:first) => {
-      attached.push(chain[0])
+      attached.push(copy chain[0])
       attached.extend(couples(chain[1..]))
     }
     some(:last) => {
       attached.extend(couples(chain[..last]))
-      attached.push(chain[last])
+      attached.push(copy chain[last])
     }
     none => for token in chain {
-      if token is :half(half) { attached.push(:half(Half { ..half, is_unclear: true })) }
+      if token is :half(half) { attached.push(:half(Half { ..copy half, is_unclear: true })) }
     }
   }
 }

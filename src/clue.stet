@@ -1,6 +1,6 @@
 // Compass letters and labels, which say what axis a number is on.
 
-import ./chars { is_digit_at, skip_spaces }
+import ./chars { char_at, char_before, is_digit_at, is_word_char, skip_spaces }
 import ./position { Axis }
 import ./words { ascii_letters, continues_word }
 
@@ -43,7 +43,7 @@ pub fn read_clue(text: Str, start: Int) -> Clue? {
     :term
   }
 
-  if continues_word(text, end) and not (spelling == :capital and is_digit_at(text, end)) {
+  if continues_word(text, end) and not (spelling == :capital and ends_early(text, start)) {
     return none
   }
 
@@ -58,6 +58,12 @@ pub fn read_clue(text: Str, start: Int) -> Clue? {
     spelling,
     introduces: colon is not none,
   }
+}
+
+// Whether a capital is a compass letter though its word seems to go on, as in N40.7 or 74°W/camp.
+fn ends_early(text: Str, at: Int) -> Bool {
+  is_digit_at(text, at + 1)
+    or (char_before(text, at) is some('°' | '\'' | '"') and not is_word_char(char_at(text, at + 1)))
 }
 
 // Returns the end of the colon or equals sign that comes next, if one does.

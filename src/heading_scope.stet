@@ -36,10 +36,11 @@ fn figures_beside(run: [Token], heading: Int, step: Int) -> List<Int> {
   var found = List<Int>()
   for distance in 1..run.size {
     at = heading + step * distance
-    match run.get(at) {
-      some(:half(_)) => found.push(at)
-      some(:heading(_) | :separator(:line_break)) | none => break
-      some(:clue(_) | :separator(_)) => {}
+    token = run.get(at) else break
+    match token {
+      :half(_) => found.push(at)
+      :heading(_) | :separator(:line_break) => break
+      :clue(_) | :separator(_) => {}
     }
   }
 

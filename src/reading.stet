@@ -1,7 +1,8 @@
 // Decides what a pair means, or why it has to be left alone.
 
 import ./chars {
-  char_at, char_before, is_dash, is_letter, is_word_char, skip_spaces, skip_spaces_back,
+  char_at, char_before, is_dash, is_digit_at, is_space, is_letter, is_word_char, skip_spaces,
+  skip_spaces_back,
 }
 import ./clue { Clue }
 import ./half { Half }
@@ -109,18 +110,28 @@ fn Pair.is_unclear(self, text: Str) -> Bool {
   is_loose = @first.figure.ends_loosely or @second.figure.ends_loosely
   if is_loose and @first.figure.fields.size != @second.figure.fields.size { return true }
 
-  // In "-N40.7" the hyphen would become a minus sign when the letter moves.
-  before = char_before(text, @first.start())
-  if is_dash(before) and before != em_dash { return true }
-
-  // A long dash before the pair may be a minus sign, or may open an aside.
-  if char_at(text, @first.start()) == em_dash { return true }
+  if starts_unclearly(text, @first) { return true }
 
   match (@first.has_clue(), @second.has_clue()) {
     (true, false) => not @can_trust_lone_clue(text, @first, @second)
     (false, true) => @second.label is not none or not @can_trust_lone_clue(text, @second, @first)
     else => false
   }
+}
+
+// Whether what touches the front of a half could change its meaning, now or once it's rewritten.
+fn starts_unclearly(text: Str, half: Half) -> Bool {
+  // A long dash may be a minus sign, or may open an aside.
+  if char_at(text, half.start()) == em_dash { return true }
+  before = char_before(text, half.start()) else return false
+
+  // The dash of "-N40.7" would become a minus sign when the letter moves.
+  if is_dash(before) and half.start() < half.figure.start { return true }
+
+  // And "17,N40.7" would become one number.
+  is_digit_at(text, half.start() - before.utf8_size() - 1)
+    and not is_space(before)
+    and before is not '\n' | '\r' | ';' | '(' | '['
 }
 
 // A clue on just one half is all that the order rests on, and it may be part of the sentence.

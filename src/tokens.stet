@@ -1,7 +1,9 @@
 // Breaks text into runs of the figures, clues and separators that coordinates are made of. Anything
 // else ends a run, so no pair can reach across it.
 
-import ./chars { char_at, char_before, is_dash, is_letter, is_word_char, match_any, skip_spaces }
+import ./chars {
+  char_at, char_before, is_dash, is_digit_at, is_letter, is_word_char, match_any, skip_spaces,
+}
 import ./clue { Clue, read_clue }
 import ./figure { Figure, read_figure }
 import ./half { Half }
@@ -17,6 +19,8 @@ const to_words: List<Text> = ["to"]
 
 // Returns the run that starts at `at`, which may be empty, and moves past whatever ended it.
 pub fn read_run(text: Str, edit at: Int) -> List<Token> {
+  require 0 <= at <= text.size and text.is_boundary(at)
+
   var run = List<Token>()
   loop {
     at = skip_spaces(text, at)
@@ -75,7 +79,14 @@ fn match_word(text: Str, at: Int, spellings: [Text]) -> Int? {
 fn skip_other(text: Str, at: Int) -> Int {
   c = char_at(text, at) else panic("the text hasn't ended")
   if is_word_char(c) or c == '+' or is_dash(c) and c != em_dash { return skip_word(text, at) }
-  at + c.utf8_size()
+  end = at + c.utf8_size()
+
+  // The degrees were passed over, as in "39-40° 07.656 N", so the minutes mustn't stand in for
+  // them.
+  next = skip_spaces(text, end)
+  has_minutes =
+    c is '°' | 'º' and is_digit_at(text, next) and read_figure(text, next)?.form != :marked
+  if has_minutes { skip_word(text, next) } else { end }
 }
 
 // Whether a figure is free of anything that makes it a price, a quantity or part of a word.

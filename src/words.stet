@@ -11,7 +11,7 @@ const link_prefixes: List<Text> = ["www.", "geo:"]
 pub fn continues_word(text: Str, at: Int) -> Bool {
   c = char_at(text, at) else return false
   if is_word_char(c) { return true }
-  if ends_link(c) { return false }
+  if ends_link(c) or c is ';' | '(' | '[' { return false }
 
   next = at + c.utf8_size()
   is_hyphen = is_dash(c) and c != em_dash
@@ -24,6 +24,8 @@ pub fn continues_word(text: Str, at: Int) -> Bool {
 
 // Returns the end of the word that starts here, or of the whole link if the word begins one.
 pub fn skip_word(text: Str, start: Int) -> Int {
+  require 0 <= start < text.size and text.is_boundary(start)
+
   var end = after_char(text, start)
   while continues_word(text, end) { end = after_char(text, end) }
   if not begins_link(text, start, end) { return end }

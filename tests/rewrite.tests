@@ -44,3 +44,24 @@ test "digits beyond any float's are converted exactly" {
   result = rewrite("0.{third}S 1E", :degrees_minutes)
   expect result.text == "0°19.{"9".repeat(5998)}8'S, 1°E"
 }
+
+test "a letter that's written against the next word still reads as a letter" {
+  once = rewrite("74.1W\n40.7128, 74°00'/N", :degrees_minutes, :latitude_first).text
+  expect once == "74.1W\n40°42.768'N, 74°00'E/N"
+  expect rewrite(once, :degrees_minutes, :latitude_first).text == once
+}
+
+test "a pair isn't rewritten where it would run into what's before it" {
+  text = each("74°00'-40.7128,0.500", "17,N40.7 W74.0", "camp\u{2014}N40.7 W74.0")
+  result = rewrite(text, :decimal_degrees, :latitude_first)
+  expect result.text == text and result.refused.size == 1
+}
+
+test "minutes aren't taken for degrees when their own degrees can't be read" {
+  expect in_decimal("39-40° 07.656 S, 74.5 W") == "39-40° 07.656 S, 74.5 W"
+  expect in_decimal("20-21° 33°54'S, 74°06'W") == "20-21° 33.90°S, 74.10°W"
+}
+
+test "a bracket parts a pair from the number before it" {
+  expect in_decimal("A1(E151.2 S33.9)") == "A1(33.9°S, 151.2°E)"
+}
