@@ -1,0 +1,29 @@
+// Rewrites large texts, including ones that would stall a scanner that looked back or ahead too
+// far.
+
+import mapcoords { rewrite }
+
+data WrongText { name: Text }
+
+fn check(name: Str, text: Str, expected: Str) {
+  started = Clock.monotonic()
+  if rewrite(text, :degrees_minutes).text != expected { fail WrongText { name } }
+  Console.print("{name}: {text.size} bytes in {Clock.monotonic() - started}")
+}
+
+fn main() {
+  prose = "We walked 12 km along the ridge, and had lunch at the second cairn by 12:30. ".repeat(9)
+  check(
+    "notes",
+    "{prose}Camp is at 40.7128N 74.0060W.\n".repeat(10_000),
+    "{prose}Camp is at 40°42.768'N, 74°00.360'W.\n".repeat(10_000),
+  )
+
+  check("track", "-122.419,37.774\n".repeat(100_000), "37°46.44'N, 122°25.14'W\n".repeat(100_000))
+  check("digits", "0.{"3".repeat(100_000)}S 1E", "0°19.{"9".repeat(99_998)}8'S, 1°E")
+
+  for piece in ["1", "1 ", "1.5, ", "1.5 N ", "1.", "lat/lon 1 ", "a.", " ", "-", "1°"] {
+    text = piece.repeat(200_000)
+    check("repeated <{piece}>", text, text)
+  }
+}
