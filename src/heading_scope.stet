@@ -3,10 +3,9 @@
 import ./position { Order }
 import ./tokens { Token }
 
-// A heading covers the rest of its run, as a table's does. But in "-74.0, 40.7 (lon, lat)" it
-// covers the pair before it.
-pub fn apply_headings(edit run: List<Token>) {
-  var in_force: Order? = none
+// A heading stays in force for the figures that follow, as a table's does. But in "-74.0, 40.7
+// (lon, lat)" it covers the pair before it.
+pub fn apply_headings(edit run: List<Token>, edit in_force: Order?) {
   for index in 0..run.size {
     if edit run[index] is :half(half) { half.heading = in_force }
     :heading(heading) = run[index] else continue

@@ -11,34 +11,39 @@ type Gap = space | single(Separator) | comma_and_line_break | apart
 
 data Item { half: Half, gap_before: Gap }
 
-pub fn group(take run: List<Token>, min_plain_places: Size) -> List<Group> {
-  items = items_of(run)
+// Takes a text's runs one at a time. It holds back the last row, which the next line may add to.
+pub type Grouper { min_plain_places: Size, items: List<Item> = [], gap: Gap = :apart }
+
+pub fn Grouper.new(min_plain_places: Size) -> Grouper { Grouper { min_plain_places } }
+
+// Returns the groups that are now complete. Unless the run `leads_on`, that's all of them.
+pub fn Grouper.add(edit self, take run: List<Token>, leads_on: Bool) -> List<Group> {
+  first_new = @items.size
+  for token in take run { @add_token(token) }
+  if not leads_on { @gap = :apart }
+
   var groups = List<Group>(), start = 0
-  for end in 1..=items.size {
-    if continues_row(items, end) { continue }
-    groups.append(group_row(items[start..end], min_plain_places))
+  for end in max(first_new, 1)..=@items.size {
+    if continues_row(@items, end) or (end == @items.size and leads_on) { continue }
+    groups.append(group_row(@items[start..end], @min_plain_places))
     start = end
   }
 
+  @items.remove_range(0, start)
   groups
 }
 
-fn items_of(take run: List<Token>) -> List<Item> {
-  var items = List<Item>(), gap = Gap.apart
-  for token in take run {
-    match take token {
-      :half(half) => if half.is_candidate() {
-        items.push(Item { half, gap_before: gap })
-        gap = :space
-      } else {
-        gap = :apart
-      }
-      :clue(_) | :heading(_) => gap = :apart
-      :separator(separator) => gap = widened(gap, separator)
+fn Grouper.add_token(edit self, take token: Token) {
+  match take token {
+    :half(half) => if half.is_candidate() {
+      @items.push(Item { half, gap_before: @gap })
+      @gap = :space
+    } else {
+      @gap = :apart
     }
+    :clue(_) | :heading(_) => @gap = :apart
+    :separator(separator) => @gap = widened(@gap, separator)
   }
-
-  items
 }
 
 fn widened(gap: Gap, next: Separator) -> Gap {

@@ -1,10 +1,15 @@
 import ./attach { attach_clues }
-import ./tokens { read_run }
+import ./tokens { leads_on, read_run }
 
-// The first run's pairs in angle brackets, and "crowd" for each crowd.
+// The text's pairs in angle brackets, and "crowd" for each crowd.
 fn groups_of(text: Str) -> Text {
-  var at = 0
-  group(attach_clues(read_run(text, edit at)), 3)
+  var at = 0, grouper = Grouper(3), groups = List<Group>()
+  while at < text.size {
+    run = read_run(text, edit at)
+    groups.append(grouper.add(attach_clues(run), leads_on(run) and at < text.size))
+  }
+
+  groups
     .map(found => match found {
       :pair(first, second) => "<{text[first.start()..second.end()]}>"
       :crowd(_, _) => "crowd"

@@ -2,11 +2,11 @@
 
 import ./attach { attach_clues }
 import ./heading_scope { apply_headings }
-import ./pairing { group }
+import ./pairing { Grouper }
 import ./position { Order }
 import ./reading { Pair, Reading }
 import ./spaced { join_spaced_fields }
-import ./tokens { read_run }
+import ./tokens { leads_on, read_run }
 
 // `start` and `end` are byte offsets into the text, and take in the pair's letters and labels.
 pub data Found { start: Int, end: Int, reading: Reading }
@@ -14,14 +14,16 @@ pub data Found { start: Int, end: Int, reading: Reading }
 // Calls `visit` for each find, in order. It gets the pair too, unless the find is a crowd of
 // numbers.
 pub fn search(text: Str, convention: Order?, min_plain_places: Size, visit: fn(Found, Pair?)) {
-  var at = 0
-  while at < text.size {
-    run = read_run(text, edit at)
-    if run.count(token => token is :half(_)) < 2 { continue }
+  var at = 0, grouper = Grouper(min_plain_places), heading: Order? = none
 
+  loop {
+    run = read_run(text, edit at)
+    continues = leads_on(run)
     var tokens = attach_clues(join_spaced_fields(run))
-    apply_headings(edit tokens)
-    for found in take group(tokens, min_plain_places) {
+    apply_headings(edit tokens, edit heading)
+    if not continues { heading = none }
+
+    for found in take grouper.add(tokens, continues) {
       match take found {
         :crowd(start, end) =>
           visit(Found { start, end, reading: :refused(:unclear_grouping) }, none)
@@ -34,5 +36,7 @@ pub fn search(text: Str, convention: Order?, min_plain_places: Size, visit: fn(F
         }
       }
     }
+
+    if at == text.size and not continues { return }
   }
 }

@@ -17,7 +17,8 @@ pub type Token = half(Half) | clue(Clue) | heading(Heading) | separator(Separato
 const and_words: List<Text> = ["and"]
 const to_words: List<Text> = ["to"]
 
-// Returns the run that starts at `at`, which may be empty, and moves past whatever ended it.
+// Returns the run that starts at `at`, which may be empty, and moves past whatever ended it. A run
+// also stops after a line break, so that a long table is never in memory all at once.
 pub fn read_run(text: Str, edit at: Int) -> List<Token> {
   require 0 <= at <= text.size and text.is_boundary(at)
 
@@ -32,10 +33,15 @@ pub fn read_run(text: Str, edit at: Int) -> List<Token> {
     }
 
     at = end
-    is_blank_line = token is :separator(:line_break) and run.last() is some(:separator(:line_break))
-    if is_blank_line { return run }
+    is_line_break = token is :separator(:line_break)
     run.push(token)
+    if is_line_break { return run }
   }
+}
+
+// Whether the next run carries on from this one. It does after a line break, but not a blank line.
+pub fn leads_on(run: [Token]) -> Bool {
+  run.size > 1 and run.last() is some(:separator(:line_break))
 }
 
 fn read_token(text: Str, at: Int) -> (Token, Int)? {

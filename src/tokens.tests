@@ -23,7 +23,7 @@ fn describe(text: Str, token: Token) -> Text {
 test runs_of {
   "at 40.7N, 74.0W today"         => "<40.7> N comma <74.0> W"
   "N40.7E74.0"                    => "N <40.7> E <74.0>"
-  "Lat: 40°\r\nLon: -74°"         => "Lat: <40°> line_break Lon: <-74°>"
+  "Lat: 40°\r\nLon: -74°"         => "Lat: <40°> line_break | Lon: <-74°>"
   "1.5\n\n2.5 or 3.5"             => "<1.5> line_break | <2.5> | <3.5>"
   "(1.5 to 2.5 - 3.5)"            => "bracket <1.5> to_word <2.5> dash <3.5> bracket"
   "Bob's 40.7"                    => "<40.7>"

@@ -12,6 +12,7 @@ test in_decimal {
   "camp\t40.7N\t74.0W\t12"             => "camp\t40.7°N\t74.0°W\t12"
   `10°59'60"N 0°60'E`                  => "11.0000°N, 1.00°E"
   "lon/lat: -74.0 40.7"                => "lon/lat: 74.0°W, 40.7°N"
+  "1N 2E\n3N\n\n4E\n"                  => "1°N, 2°E\n3N\n\n4E\n"
   "No places here."                    => "No places here."
 }
 
