@@ -1,6 +1,6 @@
 // Exact angles that remember how precisely they were written.
 
-import big { Nat }
+import big { Nat, exponents_add, power }
 
 pub table Unit | per_degree: u64 {
   degrees      | 1
@@ -15,13 +15,36 @@ pub data Precision { unit: Unit, places: Size }
 // sign is apart from the count, so that it survives when the degrees, or all of the digits, are 0.
 pub data Angle { is_negative: Bool, steps: Nat, precision: Precision }
 
-pub fn Precision.steps_per_unit(self) -> Nat { Nat.from_u64(10).pow(@places) }
+pub fn Precision.steps_per_unit(self) -> Nat {
+  claim result.value() == power(10, @places)
 
-fn Precision.steps_per_degree(self) -> Nat { @steps_per_unit().mul(Nat.from_u64(@unit.per_degree)) }
+  Nat.from_u64(10).pow(@places)
+}
+
+fn Precision.steps_per_degree(self) -> Nat {
+  claim result.value() == @fineness()
+
+  @steps_per_unit().mul(Nat.from_u64(@unit.per_degree))
+}
 
 // Returns the shortest precision that's at least as fine as this one, and whose unit is no smaller
 // than `smallest`. Only that unit gets decimal places.
 pub fn Precision.equivalent(self, smallest: Unit) -> Precision {
+  claim result.fineness() >= @fineness()
+
+  // It would be too coarse without its last place, or without its last field.
+  claim if result.places > 0 { result.fineness() < 10 * @fineness() }
+  claim if result.unit != :degrees { result.fineness() < 60 * @fineness() }
+
+  claim result.unit == smallest
+    or (result.places == 0 and result.unit.per_degree < smallest.per_degree)
+
+  proof exponents_add(10, @places, 2)
+  proof exponents_add(10, @places, 4)
+  if @places >= 3 {
+    proof exponents_add(10, @places - 3, 3)
+  }
+
   if @places == 0 and @unit.per_degree <= smallest.per_degree { return self }
 
   // A tenth of a degree is a whole number of minutes, so seconds would only add false precision.
@@ -30,6 +53,14 @@ pub fn Precision.equivalent(self, smallest: Unit) -> Precision {
   }
 
   Precision { unit: smallest, places: max(@places + extra_places(@unit, smallest), 0) }
+}
+
+pub fn Precision.with_at_most(self, places: Size) -> Precision {
+  claim result.fineness() <= @fineness()
+
+  if @places <= places { return self }
+  proof exponents_add(10, places, @places - places)
+  Precision { unit: @unit, places }
 }
 
 // The base 10 logarithm of the ratio of two units, rounded up.
@@ -48,6 +79,8 @@ table extra_places(from: Unit, to: Unit) -> Int {
 // Returns the nearest angle at another precision. A tie goes away from zero, so that the two
 // hemispheres round alike.
 pub fn Angle.rounded(self, precision: Precision) -> Angle {
+  claim result.precision == precision and result.is_nearest_to(self)
+
   divisor = @precision.steps_per_degree()
   division = @steps.mul(precision.steps_per_degree()).div_rem(divisor)
     else panic("a degree has at least one step")
@@ -59,6 +92,8 @@ pub fn Angle.rounded(self, precision: Precision) -> Angle {
 
 // Whether the angle is no more than this many degrees from zero, on either side.
 pub fn Angle.is_within(self, degrees: u64) -> Bool {
+  claim result == @is_at_most(degrees)
+
   @steps.compare(@precision.steps_per_degree().mul(Nat.from_u64(degrees))) <= 0
 }
 
@@ -66,4 +101,34 @@ pub fn Angle.is_within(self, degrees: u64) -> Bool {
 pub fn Angle.to_degrees(self) -> F64? {
   size = try @steps.to_integer().divide_to_float(@precision.steps_per_degree().to_integer())
   if @is_negative { -size } else { size }
+}
+
+// How many steps make a degree. It's written apart from the Unit table, so that it checks the
+// table.
+pub spec fn Precision.fineness(self) -> Int {
+  claim result >= 1
+
+  power(10, @places) * match @unit {
+    :degrees => 1
+    :minutes => 60
+    :seconds => 3600
+  }
+}
+
+pub spec fn Angle.is_at_most(self, degrees: Int) -> Bool {
+  @steps.value() <= degrees * @precision.fineness()
+}
+
+// It has the other's sign, and is within half of one of its own steps of it.
+pub spec fn Angle.is_nearest_to(self, other: Angle) -> Bool {
+  scale = other.precision.fineness()
+  error = @steps.value() * scale - other.steps.value() * @precision.fineness()
+  @is_negative == other.is_negative and -scale <= 2 * error <= scale
+}
+
+// A whole number of degrees is a whole number of steps, so the nearest step is never beyond it.
+pub proof fn rounding_stays_within(angle: Angle, rounded: Angle, degrees: Int) {
+  require rounded.is_nearest_to(angle)
+
+  claim if angle.is_at_most(degrees) { rounded.is_at_most(degrees) }
 }

@@ -1,7 +1,7 @@
 // Writes angles and positions in one style.
 
-import big { Nat }
-import ./angle { Angle, Unit }
+import big { Nat, power }
+import ./angle { Angle, Unit, rounding_stays_within }
 import ./position { Axis, Order, Position }
 
 pub type Style =
@@ -33,6 +33,19 @@ pub fn write_both(
   style: Style,
   max_places: Size?,
 ) -> (Text, Text) {
+  claim shows_side(
+    if order == :latitude_first { result.0 } else { result.1 },
+    position.latitude,
+    :latitude,
+    style,
+  )
+  claim shows_side(
+    if order == :latitude_first { result.1 } else { result.0 },
+    position.longitude,
+    :longitude,
+    style,
+  )
+
   latitude = write(converted(position.latitude, style, max_places), :latitude, style)
   longitude = write(converted(position.longitude, style, max_places), :longitude, style)
   match order {
@@ -43,12 +56,28 @@ pub fn write_both(
 
 // Rounds once, before the angle is split into fields, which is what makes a carry go upward.
 fn converted(angle: Angle, style: Style, max_places: Size?) -> Angle {
-  var precision = angle.precision.equivalent(smallest_unit(style))
-  if max_places is some(limit) { precision.places = min(precision.places, limit) }
-  angle.rounded(precision)
+  spec before = angle.precision.fineness()
+
+  claim result.is_nearest_to(angle)
+  claim result.precision.fineness() >= before or max_places == result.precision.places
+  claim if max_places is some(limit) { result.precision.places <= limit }
+  claim if result.precision.places > 0 { result.precision.fineness() < 10 * before }
+  claim if result.precision.unit != :degrees { result.precision.fineness() < 60 * before }
+
+  // Rounding never takes an angle over a pole or the date line.
+  claim if angle.is_at_most(90) { result.is_at_most(90) }
+  claim if angle.is_at_most(180) { result.is_at_most(180) }
+
+  equivalent = angle.precision.equivalent(smallest_unit(style))
+  rounded = angle.rounded(equivalent.with_at_most(max_places else equivalent.places))
+  proof rounding_stays_within(angle, rounded, 90)
+  proof rounding_stays_within(angle, rounded, 180)
+  rounded
 }
 
 fn write(angle: Angle, axis: Axis, style: Style) -> Text {
+  claim shows_side(result, angle, axis, style)
+
   if style is :signed(_) {
     "{if angle.is_negative { "-" } else { "" }}{unsigned(angle, degree_mark: "")}"
   } else {
@@ -78,6 +107,19 @@ fn unsigned(angle: Angle, degree_mark: Str) -> Text {
 data Fields { degrees: u64, minutes: u64, seconds: u64, fraction: Nat }
 
 fn fields_of(angle: Angle) -> Fields {
+  spec scale = power(10, angle.precision.places)
+
+  claim result.minutes < 60 and result.seconds < 60 and result.fraction.value() < scale
+
+  // The fields add up to the angle exactly.
+  claim angle.steps.value()
+    == result.fraction.value()
+      + scale * match angle.precision.unit {
+        :degrees => result.degrees
+        :minutes => result.degrees * 60 + result.minutes
+        :seconds => result.degrees * 3600 + result.minutes * 60 + result.seconds
+      }
+
   division =
     angle.steps.div_rem(angle.precision.steps_per_unit()) else panic("a unit has at least one step")
 
@@ -89,5 +131,15 @@ fn fields_of(angle: Angle) -> Fields {
     :seconds => {
       Fields { degrees: whole / 3600, minutes: whole / 60 % 60, seconds: whole % 60, fraction }
     }
+  }
+}
+
+// The text has a minus sign exactly if the angle is negative, or else ends with the right letter.
+spec fn shows_side(text: [u8], angle: Angle, axis: Axis, style: Style) -> Bool {
+  if text.size == 0 { return false }
+  if style is :signed(_) { return (text[0] == '-') == angle.is_negative }
+  text[text.size - 1] == match axis {
+    :latitude => if angle.is_negative { 'S' } else { 'N' }
+    :longitude => if angle.is_negative { 'W' } else { 'E' }
   }
 }
