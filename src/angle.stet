@@ -39,12 +39,6 @@ pub fn Precision.equivalent(self, smallest: Unit) -> Precision {
   claim result.unit == smallest
     or (result.places == 0 and result.unit.per_degree < smallest.per_degree)
 
-  proof exponents_add(10, @places, 2)
-  proof exponents_add(10, @places, 4)
-  if @places >= 3 {
-    proof exponents_add(10, @places - 3, 3)
-  }
-
   if @places == 0 and @unit.per_degree <= smallest.per_degree { return self }
 
   // A tenth of a degree is a whole number of minutes, so seconds would only add false precision.
@@ -124,11 +118,4 @@ pub spec fn Angle.is_nearest_to(self, other: Angle) -> Bool {
   scale = other.precision.fineness()
   error = @steps.value() * scale - other.steps.value() * @precision.fineness()
   @is_negative == other.is_negative and -scale <= 2 * error <= scale
-}
-
-// A whole number of degrees is a whole number of steps, so the nearest step is never beyond it.
-pub proof fn rounding_stays_within(angle: Angle, rounded: Angle, degrees: Int) {
-  require rounded.is_nearest_to(angle)
-
-  claim if angle.is_at_most(degrees) { rounded.is_at_most(degrees) }
 }

@@ -1,7 +1,7 @@
 // Writes angles and positions in one style.
 
 import big { Nat, power }
-import ./angle { Angle, Unit, rounding_stays_within }
+import ./angle { Angle, Unit }
 import ./position { Axis, Order, Position }
 
 pub type Style =
@@ -69,10 +69,7 @@ fn converted(angle: Angle, style: Style, max_places: Size?) -> Angle {
   claim if angle.is_at_most(180) { result.is_at_most(180) }
 
   equivalent = angle.precision.equivalent(smallest_unit(style))
-  rounded = angle.rounded(equivalent.with_at_most(max_places else equivalent.places))
-  proof rounding_stays_within(angle, rounded, 90)
-  proof rounding_stays_within(angle, rounded, 180)
-  rounded
+  angle.rounded(equivalent.with_at_most(max_places else equivalent.places))
 }
 
 fn write(angle: Angle, axis: Axis, style: Style) -> Text {
