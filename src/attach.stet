@@ -11,15 +11,26 @@ import ./tokens { Token }
 pub fn attach_clues(take run: List<Token>) -> List<Token> {
   var tokens = attach(attach(run, :compass), :label)
 
-  // In "south latitude 40" the word is out of its number's reach, and ignoring it could lose a
-  // sign.
   for index in 0..tokens.size {
-    if is_compass(tokens.get(index - 1)) or is_compass(tokens.get(index + 1)) {
+    if has_stray_compass(tokens, index, -1) or has_stray_compass(tokens, index, 1) {
       if edit tokens[index] is :half(half) and half.compass is none { half.is_unclear = true }
     }
   }
 
   tokens
+}
+
+// In "south latitude 40" or "74.0 (W)", a direction is just out of its number's reach, and ignoring
+// it could lose a sign. Looks on one side of the token at this index.
+fn has_stray_compass(tokens: [Token], index: Int, step: Int) -> Bool {
+  if is_compass(tokens.get(index + step)) { return true }
+  for distance in 1..=3 {
+    token = tokens.get(index + step * distance) else break
+    if token is :clue(clue) { return clue.spelling == :capital }
+    if token is not :separator(:bracket | :colon) { break }
+  }
+
+  false
 }
 
 pub fn is_compass(token: read Token?) -> Bool {

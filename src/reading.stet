@@ -7,7 +7,7 @@ import ./chars {
 import ./clue { Clue }
 import ./half { Half }
 import ./position { Basis, Order, Position, decide }
-import ./words { em_dash }
+import ./words { continues_word, em_dash }
 
 pub type Problem =
   | out_of_range      // 95°N, 74°W
@@ -112,6 +112,12 @@ fn Pair.is_unclear(self, text: Str) -> Bool {
 
   if starts_unclearly(text, @first) { return true }
 
+  // O is west in Spanish and French, but east in German.
+  next = skip_spaces(text, @second.end())
+  if @second.compass is none and text.get(next) == 'O' and not continues_word(text, next + 1) {
+    return true
+  }
+
   match (@first.has_clue(), @second.has_clue()) {
     (true, false) => not @can_trust_lone_clue(text, @first, @second)
     (false, true) => @second.label is not none or not @can_trust_lone_clue(text, @second, @first)
@@ -144,7 +150,7 @@ fn Pair.can_trust_lone_clue(self, text: Str, half: Half, other: Half) -> Bool {
   if compass.spelling == :small_letter or half.figure.form == :whole { return false }
 
   // A word on the letter's side may go with the letter, as in "74.006 W entrance". Or it may be
-  // the other half's direction in another language, as in "40°25' N, 3°42' O".
+  // the other half's direction in another language, as in "40°25' N, 3°42' oeste".
   is_prefix = compass.start < half.figure.start
   neighbor = if is_prefix {
     char_before(text, skip_spaces_back(text, @first.start()))

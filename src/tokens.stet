@@ -10,7 +10,16 @@ import ./half { Half }
 import ./heading { Heading, read_heading }
 import ./words { ascii_letters, continues_word, em_dash, skip_word }
 
-pub type Separator = comma | slash | semicolon | and_word | to_word | dash | bracket | line_break
+pub type Separator =
+  | comma
+  | slash
+  | semicolon
+  | and_word
+  | to_word
+  | dash
+  | bracket
+  | colon
+  | line_break
 
 pub type Token = half(Half) | clue(Clue) | heading(Heading) | separator(Separator)
 
@@ -65,6 +74,7 @@ fn read_separator(text: Str, at: Int) -> (Separator, Int)? {
     '.' if text.get(end) == ',' => (:comma, end + 1)  // As in "40° N., 74° W."
     '/' => (:slash, end)
     ';' => (:semicolon, end)
+    ':' | '=' => (:colon, end)
     '(' | ')' | '[' | ']' => (:bracket, end)
     '\r' if text.get(end) == '\n' => (:line_break, end + 1)
     '\r' | '\n' => (:line_break, end)

@@ -85,6 +85,11 @@ test refusal {
   "lat/lon: -122.4, 37.7"             => "out_of_range"
   "lat/lon: 74W 40N"                  => "conflicting_axes"
   "1.111, 2.222 lon/lat 3.333, 4.444" => "unclear_grouping | unclear_grouping"
+  "40°25' N, 3°42' oeste"             => "unclear_grouping"
+  "lat 40.4, lon 3.7° O"              => "unclear_grouping"
+  "40.7128, 74.0060 (W)"              => "unclear_grouping"
+  "33.8688, 151.2093 (S, E)"          => "unclear_grouping"
+  "S: 33.8688, 151.2093"              => "unclear_grouping"
   "-N40.7 W74.0"                      => "unclear_grouping"
   "camp \u{2014}40.7128, 74.0060"     => "unclear_grouping"
   "120.50, 13.75"                     => "too_few_places"
