@@ -1,6 +1,6 @@
 // Compass letters and labels, which say what axis a number is on.
 
-import ./chars { char_at, char_before, is_digit_at, is_word_char, skip_spaces }
+import ./chars { char_at, char_before, is_digit_at, is_word_char, match_any, skip_spaces }
 import ./position { Axis }
 import ./words { ascii_letters, continues_word }
 
@@ -17,7 +17,7 @@ pub data Clue {
   axis: Axis,
   is_negative: Bool,
   spelling: Spelling,
-  // It's a label that ends with a colon or an equals sign, so it belongs to what follows.
+  // It's a label that ends with a colon or the like, so it belongs to what follows.
   introduces: Bool,
 }
 
@@ -66,8 +66,10 @@ fn ends_early(text: Str, at: Int) -> Bool {
     or (char_before(text, at) is some('°' | '\'' | '"') and not is_word_char(char_at(text, at + 1)))
 }
 
-// Returns the end of the colon or equals sign that comes next, if one does.
+const linking_words: List<Text> = ["is", "of"]
+
+// Returns the end of the colon that comes next, or of what stands for one, as in "latitude is 40".
 pub fn after_colon(text: Str, from: Int) -> Int? {
   at = skip_spaces(text, from)
-  if text.get(at) is some(':' | '=') { at + 1 } else { none }
+  if text.get(at) is some(':' | '=') { at + 1 } else { match_any(text, at, linking_words) }
 }

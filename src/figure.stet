@@ -49,11 +49,26 @@ pub fn read_figure(text: Str, start: Int) -> Figure? {
     figure.form = :marked
     figure.end = mark.end
     figure.read_marked_fields(text, skip_spaces(text, degrees.end) > degrees.end)
+  } else if has_typed_degree_sign(text, degrees.end) {
+    figure.form = :marked
+    figure.end += 1
+    figure.read_marked_fields(text, false)
   } else {
     figure.read_colon_fields(text)
   }
 
   if runs_on(text, figure.end) { none } else { figure }
+}
+
+// A keyboard's stand-ins for a degree sign mean too much else, so it takes marked minutes as well.
+fn has_typed_degree_sign(text: Str, at: Int) -> Bool {
+  if text.get(at) is not some('d' | 'o' | '*') { return false }
+  start = skip_spaces(text, at + 1)
+  minutes = read_field(text, start) else return false
+  is_digit_at(text, start)
+    and read_mark(text, minutes.end, false)?.unit == :minutes
+    // "3d 20 min" is a duration.
+    and text.get(skip_spaces(text, minutes.end)) is not some('m' | 'M')
 }
 
 fn read_sign(text: Str, at: Int) -> (Sign, Int) {

@@ -5,7 +5,7 @@ import ./clue { after_colon, meaning }
 import ./position { Axis, Order }
 import ./words { ascii_letters, continues_word }
 
-// One that ends with a colon or an equals sign introduces what follows it.
+// One that ends with a colon or the like introduces what follows it.
 pub data Heading { order: Order, end: Int, introduces: Bool }
 
 const links: List<Text> = [",", "/", "-", "_", "&", "and"]

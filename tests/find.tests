@@ -41,6 +41,9 @@ test "New York is found in every notation" {
     "Latitude and longitude 40.7128 -74.0061",
     "40.7128, -74.0061 (lat, lon)",
     "May 5, 2024 lat/lon 40.7128, -74.0061",
+    `40d42'46"N 74d00'22"W`,
+    `40* 42' 46" N, 74o 0' 22" W`,
+    "a latitude of 40.7128 and longitude of -74.0061",
     "site 3 40.7128N 74.0061W",
     "N 40° 42 46 W 074° 00 22",
   )
@@ -102,6 +105,7 @@ test "other numbers aren't mentioned" {
     "",
     "123.456, 789.012",
     "1,234, 5,678",
+    "3d 20 min, 2d 10 min",
     "10 20 30, 40 50 55",
     "2.345, 1.234E5",
     "12:30:45, 13:45:10",
