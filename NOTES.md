@@ -18,3 +18,24 @@
    my convention, or is left alone and listed.
 6. No latitude is written beyond 90°, and no longitude beyond 180°.
 7. The rest of my text is untouched, byte for byte.
+
+## Other rules
+- A tie rounds away from zero. A sign is kept even if every digit is 0, as in `-0.00`.
+- Two equal numbers with no clue count as ambiguous, like any pair that works either way.
+- A pair with letters but no labels is put in the style's order, with a comma between its numbers.
+  A tab or a line break between them is kept.
+- A heading covers the pairs after it, until a blank line or some other word. With no colon, one
+  that directly follows a pair covers that pair instead.
+- `-74 W` is west. `-40 N` and `+74 W` are refused. So are longitudes from 180 to 360.
+- A letter or a label on just one number settles the order, unless it may be part of the sentence,
+  as in `74.006 south entrance`. Then the pair is refused.
+- A pair is refused if a letter is near a number but not clearly its own, as in `74.006 (W)`, or if
+  `O` follows it, which is west in some languages and east in others.
+- Three or more decimals in a row are refused together, unless their letters or their separators
+  show which are pairs. Whole numbers beside a pair are ignored.
+- A pair may span two lines if both halves have clues, or if the first ends with a comma.
+- These aren't pairs, and aren't listed: whole numbers with no clue (`40, 74`), a letter stuck to
+  the front of a whole number (`S01E05`), numbers with a currency or a common unit, and plain
+  numbers that fit in neither order.
+- Nor are notations that run together or look like ranges: `40-42-46N`, `40d42m46sN` and
+  `+40.71-074.00/`. A receiver's `4042.767N 07400.360W` is refused.
