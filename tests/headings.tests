@@ -1,0 +1,21 @@
+import ./outcomes { outcome }
+
+test "a table's numbers stay in their columns, though each row starts with a name" {
+  text = "name,lon,lat\nSydney,151.2093,-33.8688\nNYC,-74.0060,40.7128"
+  top = "name,lon,lat\nSydney,151.2093°E, 33.8688°S\n"
+  expect outcome(text) == "{top}NYC,-74.0060,40.7128 <ambiguous -74.0060,40.7128>"
+  expect outcome(text, :latitude_first) == "{top}NYC,-74.0060,40.7128 <refused -74.0060,40.7128>"
+  expect outcome(text, :longitude_first) == "{top}NYC,74.0060°W, 40.7128°N"
+}
+
+test "a heading's order outranks the signed style's" {
+  top = "name\tlon\tlat\nSydney\t151.2093\t-33.8688\n"
+  expect outcome("{top}NYC\t74.0060W\t40.7128N", none, :signed(:latitude_first))
+    == "{top}NYC\t-74.0060\t40.7128"
+}
+
+test "a heading in a sentence counts up to a blank line" {
+  top = "The longitude and latitude of the camp are -74.0060, 40.7128\n\n"
+  expect outcome("{top}Car: 48.8584, 2.2945", :latitude_first)
+    == "{top}Car: 48.8584°N, 2.2945°E <refused -74.0060, 40.7128>"
+}

@@ -1,0 +1,23 @@
+// Short ways to say what became of a text.
+
+import mapcoords { Order, Style, find, rewrite }
+
+// The rewritten text, followed by each pair that was listed.
+pub fn outcome(text: Str, convention: Order? = none, style: Style = :decimal_degrees) -> Text {
+  result = rewrite(text, style, convention)
+  var summary = copy result.text
+  for pair in result.ambiguous { summary.add(" <ambiguous {pair.text}>") }
+  for pair in result.refused { summary.add(" <refused {pair.text}>") }
+  summary
+}
+
+// Whether finding and rewriting both refuse this pair, and nothing else happens to the text.
+pub fn refuses(
+  text: Str,
+  pair: Str,
+  convention: Order? = none,
+  style: Style = :decimal_degrees,
+) -> Bool {
+  [found] = find(text, convention) else return false
+  found.reading is :refused(_) and outcome(text, convention, style) == "{text} <refused {pair}>"
+}
