@@ -1,0 +1,109 @@
+// Builds texts from headings, words, pairs and blank lines, and works out what should become of
+// each pair from what was put above it.
+
+import mapcoords { Order, Style, find, format, rewrite }
+
+table Words | text: Str {
+  name      | "Sydney,"
+  column    | "Le Havre\t"
+  sentence  | "of the camp are "
+  quoted    | "\"Zürich\", "
+  line      | "all from memory\n"
+  full_line | "Surveyed in 2024.\r\n"
+  link      | "https://maps.example/a "
+  price     | "$12.50 | "
+}
+
+table Link | text: Str {
+  comma    | ","
+  slash    | "/"
+  tab      | "\t"
+  and_word | " and "
+}
+
+table Blank | text: Str {
+  empty     | "\n"
+  windows   | "\r\n"
+  spaces    | " \t\n"
+}
+
+table Sample          | first: Str  | second: Str {
+  latitude_by_size    | "-33.8688"  | "151.2093"
+  longitude_by_size   | "-122.4194" | "37.7749"
+  latitude_by_letter  | "40.7128N"  | "74.0060W"
+  longitude_by_letter | "74°00'W"   | "40°42'N"
+  either_way          | "2.2945"    | "48.8584"
+  short               | "120.50"    | "13.75"
+}
+
+type Part = heading(Order, Link) | blank(Blank) | row(Words, Sample) | labeled_row(Words, Order)
+
+fn in_order(order: Order, latitude: Str, between: Str, longitude: Str) -> Text {
+  match order {
+    :latitude_first => "{latitude}{between}{longitude}"
+    :longitude_first => "{longitude}{between}{latitude}"
+  }
+}
+
+type Fate = written(Text) | ambiguous | refused
+
+// A pair after other words is read as it would be alone, and then has to agree with the heading.
+fn fate_of(pair: Str, heading: Order?, style: Style, convention: Order?) -> Fate {
+  [alone] = find(pair, convention) else panic("each sample is a pair")
+  :position(position, order, _) = alone.reading else {
+    return if alone.reading is :refused(_) { :refused } else { :ambiguous }
+  }
+
+  usual = format(position, style)
+  if heading is none { return :written(usual) }
+  if heading != order { return :refused }
+
+  usual_order: Order = if style is :signed(chosen) { chosen } else { :latitude_first }
+  :written(if order == usual_order { usual } else { usual.split_text(", ").reversed().join(", ") })
+}
+
+test "no pair is read or written against the heading above it" (
+  parts: List<Part>,
+  style: Style,
+  convention: Order?,
+) {
+  var text = "", expected = "", heading: Order? = none
+  var ambiguous = List<Int>(), refused = List<Int>()
+  for part in parts {
+    var line = "", new_line: Text? = none
+    match part {
+      :heading(order, link) => {
+        heading = order
+        line = "{in_order(order, "Lat", link.text, "Lon")}\n"
+      }
+      :blank(blank) => {
+        heading = none
+        line = blank.text
+      }
+      :labeled_row(words, order) => {
+        line = "{words.text}{in_order(order, "lat 1.5N", ", ", "lon 2.5E")}.\n"
+        new_line = rewrite(line, style).text
+      }
+      :row(words, sample) => {
+        pair = "{sample.first}, {sample.second}"
+        line = "{words.text}{pair}.\n"
+        match fate_of(pair, heading, style, convention) {
+          :written(new_pair) => new_line = "{words.text}{new_pair}.\n"
+          :ambiguous => ambiguous.push(text.size + words.text.size)
+          :refused => refused.push(text.size + words.text.size)
+        }
+      }
+    }
+
+    text.add(line)
+    expected.add(new_line else line)
+  }
+
+  result = rewrite(text, style, convention)
+  expect result.text == expected
+  expect result.ambiguous.map(pair => pair.start) == ambiguous
+  expect result.refused.map(pair => pair.start) == refused
+
+  finds = find(text, convention)
+  expect finds.filter(found => found.reading is :refused(_)).map(found => found.start) == refused
+}
