@@ -18,14 +18,18 @@
    my convention, or is left alone and listed.
 6. No latitude is written beyond 90°, and no longitude beyond 180°.
 7. The rest of my text is untouched, byte for byte.
+8. A pair with no labels of its own is never read or written in the opposite order to a heading that
+   still counts for it, whatever words come between them.
 
 ## Other rules
 - A tie rounds away from zero. A sign is kept even if every digit is 0, as in `-0.00`.
 - Two equal numbers with no clue count as ambiguous, like any pair that works either way.
-- A pair with letters but no labels is put in the style's order, with a comma between its numbers.
-  A tab or a line break between them is kept.
-- A heading covers the pairs after it, until a blank line or some other word. With no colon, one
-  that directly follows a pair covers that pair instead.
+- A pair with letters but no labels or heading is put in the style's order, with a comma between its
+  numbers. A tab or a line break between them is kept.
+- With no colon, a heading that directly follows a pair covers that pair, and not the ones after it.
+  Between two pairs on one line, it gets both refused, and is a distant heading for what follows.
+- A line of only spaces or tabs is blank.
+- A pair that's refused for a distant heading has the problem `:unclear_grouping`.
 - `-74 W` is west. `-40 N` and `+74 W` are refused. So are longitudes from 180 to 360.
 - A letter or a label on just one number settles the order, unless it may be part of the sentence,
   as in `74.006 south entrance`. Then the pair is refused.

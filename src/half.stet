@@ -8,7 +8,10 @@ pub data Half {
   figure: Figure,
   compass: Clue? = none,
   label: Clue? = none,
+  // This heading is surely about it, so it gives the order.
   heading: Order? = none,
+  // This one is above it, though other words may have come between. So it can only veto an order.
+  heading_above: Order? = none,
   // It's one of the two figures next to a heading, so even a whole number counts.
   is_announced: Bool = false,
   // A clue beside it may or may not be its own.

@@ -3,11 +3,19 @@
 import ./position { Order }
 import ./tokens { Token }
 
+// What's left of the last heading. It's `in_force` until some other word comes, and it's `above`
+// until a blank line.
+pub data Scope { in_force: Order? = none, above: Order? = none }
+
 // A heading stays in force for the figures that follow, as a table's does. But in "-74.0, 40.7
 // (lon, lat)" it covers the pair before it.
-pub fn apply_headings(edit run: List<Token>, edit in_force: Order?) {
+pub fn apply_headings(edit run: List<Token>, edit scope: Scope) {
   for index in 0..run.size {
-    if edit run[index] is :half(half) { half.heading = in_force }
+    if edit run[index] is :half(half) {
+      half.heading = scope.in_force
+      half.heading_above = scope.above
+    }
+
     :heading(heading) = run[index] else continue
     order = heading.order
     before = figures_beside(run, index, -1)
@@ -15,13 +23,15 @@ pub fn apply_headings(edit run: List<Token>, edit in_force: Order?) {
     follows_pair =
       before.size >= 2 and before[..2].all(at => run[at] is :half(half) and half.is_candidate())
 
-    if heading.introduces or in_force is not none or not follows_pair {
-      in_force = order
+    if heading.introduces or scope.in_force is not none or not follows_pair {
+      scope = Scope { in_force: order, above: order }
       if after.size == 2 { announce(edit run, after, order) }
     } else if after.size < 2 {
+      scope = Scope {}
       announce(edit run, before[..2], order)
     } else {
       // With a pair on each side, it could be about either.
+      scope = Scope { above: order }
       for at in [before[0], before[1], after[0], after[1]] {
         if edit run[at] is :half(half) { half.is_unclear = true }
       }

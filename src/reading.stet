@@ -40,6 +40,10 @@ pub data Pair { first: Half, second: Half }
 
 pub fn Pair.is_labeled(self) -> Bool { @first.is_labeled() or @second.is_labeled() }
 
+pub fn Pair.is_under_heading(self) -> Bool {
+  @first.heading is not none or @second.heading is not none or @first.heading_above is not none
+}
+
 // Returns none if there's no reason to think that the pair was meant as a location.
 pub fn Pair.read(self, text: Str, convention: Order?, min_plain_places: Size) -> Reading? {
   // As in 1.234E5, it's part of something longer.
@@ -67,9 +71,15 @@ fn Pair.interpret(self, text: Str, convention: Order?, min_plain_places: Size) -
     :ambiguous(one, other) => :ambiguous(one, other)
     :settled(position, order, basis) => {
       if not @is_convincing(min_plain_places) { fail Problem.too_few_places }
+      if @distant_heading() is some(headed) and headed != order { fail Problem.unclear_grouping }
       :position(position, order, basis)
     }
   }
+}
+
+// The order of a heading that may or may not be about this pair, since other words came between.
+fn Pair.distant_heading(self) -> Order? {
+  if @is_labeled() { none } else { @first.heading_above }
 }
 
 fn Pair.is_convincing(self, min_plain_places: Size) -> Bool {

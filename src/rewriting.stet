@@ -37,8 +37,8 @@ pub fn rewrite(
         out.text.add(text[copied..pair.first.start()])
         copied = pair.second.end()
 
-        // Labels stay where they are, so their numbers have to as well.
-        new_order = if pair.is_labeled() { order } else { style.order() }
+        // Labels and headings stay where they are, so their numbers have to as well.
+        new_order = if pair.is_labeled() or pair.is_under_heading() { order } else { style.order() }
         (first, second) = write_both(position, new_order, style, max_places)
         out.text.add("{first}{separator(text, pair)}{second}")
       }

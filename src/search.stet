@@ -1,12 +1,12 @@
 // Goes through a text, and reads each pair in it.
 
 import ./attach { attach_clues }
-import ./heading_scope { apply_headings }
+import ./heading_scope { Scope, apply_headings }
 import ./pairing { Grouper }
 import ./position { Order }
 import ./reading { Pair, Reading }
 import ./spaced { join_spaced_fields }
-import ./tokens { leads_on, read_run }
+import ./tokens { is_blank_line, leads_on, read_run }
 
 // `start` and `end` are byte offsets into the text, and take in the pair's letters and labels.
 pub data Found { start: Int, end: Int, reading: Reading }
@@ -14,14 +14,16 @@ pub data Found { start: Int, end: Int, reading: Reading }
 // Calls `visit` for each find, in order. It gets the pair too, unless the find is a crowd of
 // numbers.
 pub fn search(text: Str, convention: Order?, min_plain_places: Size, visit: fn(Found, Pair?)) {
-  var at = 0, grouper = Grouper(min_plain_places), heading: Order? = none
+  var at = 0, grouper = Grouper(min_plain_places), scope = Scope {}
 
   loop {
+    run_start = at
     run = read_run(text, edit at)
+    if is_blank_line(text, run_start, run) { scope = Scope {} }
     continues = leads_on(run)
     var tokens = attach_clues(join_spaced_fields(run))
-    apply_headings(edit tokens, edit heading)
-    if not continues { heading = none }
+    apply_headings(edit tokens, edit scope)
+    if not continues { scope.in_force = none }
 
     for found in take grouper.add(tokens, continues) {
       match take found {

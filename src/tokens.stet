@@ -53,6 +53,11 @@ pub fn leads_on(run: [Token]) -> Bool {
   run.size > 1 and run.last() is some(:separator(:line_break))
 }
 
+// Whether the run that was read from this offset is a whole line with nothing on it.
+pub fn is_blank_line(text: Str, start: Int, run: [Token]) -> Bool {
+  run is [:separator(:line_break)] and text.get(start - 1) is some('\n' | '\r')
+}
+
 fn read_token(text: Str, at: Int) -> (Token, Int)? {
   if read_figure(text, at) is some(figure) {
     if not stands_alone(text, figure) { return none }

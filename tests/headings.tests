@@ -19,3 +19,28 @@ test "a heading in a sentence counts up to a blank line" {
   expect outcome("{top}Car: 48.8584, 2.2945", :latitude_first)
     == "{top}Car: 48.8584°N, 2.2945°E <refused -74.0060, 40.7128>"
 }
+
+fn with_latitude_first(text: Str) -> Text { outcome(text, :latitude_first) }
+
+test "the next heading takes over, even one that covers the pair before it" {
+  expect with_latitude_first("lon/lat\nlat/lon\nA 1.111, 2.222")
+    == "lon/lat\nlat/lon\nA 1.111°N, 2.222°E"
+  expect with_latitude_first("lon/lat\nA 1.5, 2.5 (lat, lon)\nB 3.333, 4.444")
+    == "lon/lat\nA 1.5°N, 2.5°E (lat, lon)\nB 3.333°N, 4.444°E"
+}
+
+test "a heading that covers the pair before it says nothing of later ones" {
+  expect with_latitude_first("1.5, 2.5 (lon, lat)\nB 3.333, 4.444")
+    == "1.5°E, 2.5°N (lon, lat)\nB 3.333°N, 4.444°E"
+}
+
+test "a heading between two pairs may be about the rows below" {
+  text = "1.111, 2.222 lon/lat 3.333, 4.444\n5.555, 6.666"
+  expect with_latitude_first(text)
+    == "{text} <refused 1.111, 2.222> <refused 3.333, 4.444> <refused 5.555, 6.666>"
+}
+
+test "a distant heading doesn't make a location of other numbers" {
+  text = "lat/lon\nRooms 40, 74 and serials 123.456, 789.012"
+  expect with_latitude_first(text) == text
+}
