@@ -44,3 +44,12 @@ test "a distant heading doesn't make a location of other numbers" {
   text = "lat/lon\nRooms 40, 74 and serials 123.456, 789.012"
   expect with_latitude_first(text) == text
 }
+
+test with_latitude_first {
+  "lon;lat\n2.2945;48.8584"                => "lon;lat\n2.2945°E;48.8584°N"
+  "Lon (°E), Lat (°N)\n2.2945, 48.8584"    => "Lon (°E), Lat (°N)\n2.2945°E, 48.8584°N"
+  "lon/lat (WGS84): -74.0060, 40.7128"     => "lon/lat (WGS84): 74.0060°W, 40.7128°N"
+  "lon,lat\n2.2945; 48.8584"               => "lon,lat\n2.2945°E; 48.8584°N"
+  "2.2945;48.8584 (lon, lat)"              => "2.2945°E;48.8584°N (lon, lat)"
+  "name;lon;lat\nSydney;151.2093;-33.8688" => "name;lon;lat\nSydney;151.2093°E;33.8688°S"
+}
