@@ -14,11 +14,28 @@ table Words | text: Str {
   price     | "$12.50 | "
 }
 
-table Link | text: Str {
-  comma    | ","
-  slash    | "/"
-  tab      | "\t"
-  and_word | " and "
+table Link  | text: Str {
+  comma     | ","
+  semicolon | ";"
+  slash     | "/"
+  tab       | "\t"
+  and_word  | " and "
+}
+
+table Note | text: Str {
+  absent   | ""
+  datum    | " (WGS84)"
+  numbered | " (WGS 84, EPSG:4326)"
+  unit     | "[deg]"
+  letters  | " (°N or °E)"
+  range    | " (-180 to 180)"
+  nested   | " (degrés (Sam's GPS))"
+}
+
+table Between | text: Str {
+  comma       | ","
+  tab         | "\t"
+  semicolon   | ";"
 }
 
 table Blank | text: Str {
@@ -36,13 +53,23 @@ table Sample          | first: Str  | second: Str {
   short               | "120.50"    | "13.75"
 }
 
-type Part = heading(Order, Link) | blank(Blank) | row(Words, Sample) | labeled_row(Words, Order)
+data Heading { order: Order, link: Link, latitude_note: Note, longitude_note: Note }
+
+type Part =
+  | heading(Heading)
+  | blank(Blank)
+  | row(Words, Sample, Between)
+  | labeled_row(Words, Order)
 
 fn in_order(order: Order, latitude: Str, between: Str, longitude: Str) -> Text {
   match order {
     :latitude_first => "{latitude}{between}{longitude}"
     :longitude_first => "{longitude}{between}{latitude}"
   }
+}
+
+fn Heading.text(self) -> Text {
+  in_order(@order, "Lat{@latitude_note.text}", @link.text, "Lon{@longitude_note.text}")
 }
 
 type Fate = written(Text) | ambiguous | refused
@@ -72,9 +99,9 @@ test "no pair is read or written against the heading above it" (
   for part in parts {
     var line = "", new_line: Text? = none
     match part {
-      :heading(order, link) => {
-        heading = order
-        line = "{in_order(order, "Lat", link.text, "Lon")}\n"
+      :heading(next) => {
+        heading = next.order
+        line = "{next.text()}\n"
       }
       :blank(blank) => {
         heading = none
@@ -84,11 +111,15 @@ test "no pair is read or written against the heading above it" (
         line = "{words.text}{in_order(order, "lat 1.5N", ", ", "lon 2.5E")}.\n"
         new_line = rewrite(line, style).text
       }
-      :row(words, sample) => {
-        pair = "{sample.first}, {sample.second}"
+      :row(words, sample, between) => {
+        pair = "{sample.first}{between.text}{sample.second}"
         line = "{words.text}{pair}.\n"
         match fate_of(pair, heading, style, convention) {
-          :written(new_pair) => new_line = "{words.text}{new_pair}.\n"
+          :written(new_pair) => {
+            is_kept = between == :tab or (between == :semicolon and heading is not none)
+            new_line =
+              "{words.text}{new_pair.replace(", ", if is_kept { between.text } else { ", " })}.\n"
+          }
           :ambiguous => ambiguous.push(text.size + words.text.size)
           :refused => refused.push(text.size + words.text.size)
         }
@@ -106,4 +137,13 @@ test "no pair is read or written against the heading above it" (
 
   finds = find(text, convention)
   expect finds.filter(found => found.reading is :refused(_)).map(found => found.start) == refused
+}
+
+test "a heading of any form gives the order of the pair right after it" (
+  heading: Heading,
+  convention: Order?,
+) {
+  top = "{heading.text()}{each("\n", ": ", " ")}"
+  expect rewrite("{top}2.5;2.5", :decimal_degrees, convention).text
+    == "{top}{in_order(heading.order, "2.5°N", ";", "2.5°E")}"
 }
