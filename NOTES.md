@@ -25,9 +25,13 @@
 - A tie rounds away from zero. A sign is kept even if every digit is 0, as in `-0.00`.
 - Two equal numbers with no clue count as ambiguous, like any pair that works either way.
 - A pair with letters but no labels or heading is put in the style's order, with a comma between its
-  numbers. A tab or a line break between them is kept.
+  numbers. A tab or a line break between them is kept, and under a heading so is a semicolon.
 - With no colon, a heading that directly follows a pair covers that pair, and not the ones after it.
   Between two pairs on one line, it gets both refused, and is a distant heading for what follows.
+- A heading's note closes on its own line, and its brackets nest no more than two deep. Brackets
+  that hold a pair, a heading or just a value, as in `Lat (40.7128)`, aren't a note.
+- Labels that a semicolon or a note parts aren't a heading if the second is plainly something
+  else's, as in `it was long; lat 40.7, lon -74.0`.
 - A line of only spaces or tabs is blank.
 - A pair that's refused for a distant heading has the problem `:unclear_grouping`.
 - `-74 W` is west. `-40 N` and `+74 W` are refused. So are longitudes from 180 to 360.

@@ -1,35 +1,70 @@
-// Two labels together, such as "lat/lon", which give the order of the pairs that they head.
+// Two labels together, such as "lat/lon", which give the order of the pairs that they head. Either
+// may have notes in brackets, as in "Lon (°E), Lat (°N)".
 
+import ./brackets { read_brackets }
 import ./chars { match_any, skip_spaces }
-import ./clue { after_colon, meaning }
+import ./clue { after_colon, meaning, read_clue }
+import ./figure { read_figure }
 import ./position { Axis, Order }
+import ./tokens { Token, read_run, read_separator }
 import ./words { ascii_letters, continues_word }
 
 // One that ends with a colon or the like introduces what follows it.
 pub data Heading { order: Order, end: Int, introduces: Bool }
 
-const links: List<Text> = [",", "/", "-", "_", "&", "and"]
+data Labels {
+  order: Order,
+  end: Int,
+  first_has_note: Bool = false,
+  // A semicolon or a note parts them, so they could also be the ends of two clauses.
+  are_parted: Bool = false,
+}
+
+const links: List<Text> = [",", ";", "/", "-", "_", "&", "and"]
 const latitude_first_words: List<Text> = ["latlon", "latlong", "latlng"]
 const longitude_first_words: List<Text> = ["lonlat", "longlat", "lnglat"]
 
-pub fn read_heading(text: Str, start: Int) -> Heading? {
+pub fn read_heading(text: Str, start: Int, follows_figure: Bool) -> Heading? {
   if text.get(start) is not some('l' | 'L') { return none }
-  (order, end) = try read_labels(text, start)
-  if continues_word(text, end) { return none }
+  labels = try read_labels(text, start)
+  if continues_word(text, labels.end) { return none }
+  if labels.are_parted and labels_one_figure(text, labels.end, follows_figure) { return none }
 
+  end = skip_notes(text, labels.end, may_be_whole_pair: not labels.first_has_note)
   colon = after_colon(text, if text.get(end) is some(')' | ']') { end + 1 } else { end })
-  Heading { order, end: colon else end, introduces: colon is not none }
+
+  // In "2.29, 48.85 lon/lat (WGS84) is the tower", the verb doesn't stand for a colon.
+  introduces = colon is some(after) and (end == labels.end or text[after - 1] is ':' | '=')
+  Heading { order: labels.order, end: colon else end, introduces }
 }
 
-fn read_labels(text: Str, start: Int) -> (Order, Int)? {
-  if match_any(text, start, latitude_first_words) is some(end) { return (:latitude_first, end) }
-  if match_any(text, start, longitude_first_words) is some(end) { return (:longitude_first, end) }
+fn read_labels(text: Str, start: Int) -> Labels? {
+  if match_any(text, start, latitude_first_words) is some(end) {
+    return Labels { order: :latitude_first, end }
+  }
+
+  if match_any(text, start, longitude_first_words) is some(end) {
+    return Labels { order: :longitude_first, end }
+  }
 
   (first, first_end) = try read_label(text, start)
-  link = skip_spaces(text, first_end)
-  (second, end) = try read_label(text, skip_spaces(text, match_any(text, link, links) else link))
+  notes_end = skip_notes(text, first_end, may_be_whole_pair: false)
+  link = skip_spaces(text, notes_end)
+  second_start = skip_spaces(text, match_any(text, link, links) else link)
+  (second, end) = try read_label(text, second_start)
   if first == second { return none }
-  (if first == :latitude { :latitude_first } else { :longitude_first }, end)
+
+  first_has_note = notes_end > first_end
+  are_parted = first_has_note or text[link] == ';'
+
+  // The heading in "the drive was long; latitude and longitude" is the last two.
+  is_prose = are_parted
+    and read_clue(text, start)?.spelling == :everyday_word
+    and read_labels(text, second_start)?.are_parted == false
+
+  if is_prose { return none }
+  order: Order = if first == :latitude { :latitude_first } else { :longitude_first }
+  Labels { order, end, first_has_note, are_parted }
 }
 
 fn read_label(text: Str, start: Int) -> (Axis, Int)? {
@@ -38,3 +73,63 @@ fn read_label(text: Str, start: Int) -> (Axis, Int)? {
   if kind != :label { return none }
   (axis, if text.get(end) == '.' { end + 1 } else { end })
 }
+
+// Whether the label that ends here belongs to one half of a labeled pair, as the middle one does in
+// "it was long; lat 40.7, lon -74.0" and the last in "40.7 lat; lon -74.0".
+fn labels_one_figure(text: Str, label_end: Int, follows_figure: Bool) -> Bool {
+  var at = after_colon(text, label_end) else label_end, has_figure = false
+  loop {
+    at = skip_spaces(text, at)
+    if read_figure(text, at) is some(figure) {
+      if has_figure { return false }
+      has_figure = true
+      at = figure.end
+    } else if read_clue(text, at) is some(clue) {
+      if clue.kind == :label { return has_figure }
+      at = clue.end
+    } else if has_figure and read_separator(text, at) is some((_, end)) {
+      at = end
+    } else {
+      return has_figure and follows_figure
+    }
+  }
+}
+
+// Returns the end of any notes that come next.
+fn skip_notes(text: Str, from: Int, may_be_whole_pair: Bool) -> Int {
+  var at = from
+  while read_brackets(text, skip_spaces(text, at)) is some((inside, end)) {
+    if not is_note(inside, may_be_whole_pair) { break }
+    at = end
+  }
+
+  at
+}
+
+// Brackets are more than a note if they hold a label's value, a pair or another heading. Two whole
+// numbers may be a pair in "LatLng(40, 74)", but in "Lon [-180, 180], Lat" they're limits.
+fn is_note(inside: Str, may_be_whole_pair: Bool) -> Bool {
+  var at = 0
+  while at < inside.size {
+    is_first = at == 0
+    run = read_run(inside, edit at)
+    is_value = is_first
+      and at == inside.size
+      and run.any(is_precise_figure)
+      and run.all(token => token is :half(_) | :clue(_))
+
+    has_pair = run
+      .split_where(token => token is :separator(:to_word))
+      .any(
+        part => part.count(
+          token => is_precise_figure(token) or (may_be_whole_pair and token is :half(_))
+        ) > 1
+      )
+
+    if is_value or has_pair or run.any(token => token is :heading(_)) { return false }
+  }
+
+  true
+}
+
+fn is_precise_figure(token: Token) -> Bool { token is :half(half) and half.figure.form != :whole }

@@ -65,5 +65,8 @@ fn separator(text: Str, pair: Pair) -> Str {
   has_label = pair.first.end_with_label() > pair.first.end()
     or pair.second.start_with_label() < pair.second.start()
 
-  if has_label or between.bytes.any(byte => byte is '\t' | '\r' | '\n') { between } else { ", " }
+  is_layout = between.bytes.any(byte => byte is '\t' | '\r' | '\n')
+    or (pair.is_under_heading() and between.has(';'))
+
+  if has_label or is_layout { between } else { ", " }
 }

@@ -36,7 +36,8 @@ pub fn read_run(text: Str, edit at: Int) -> List<Token> {
     at = skip_spaces(text, at)
     if at == text.size { return run }
 
-    (token, end) = read_token(text, at) else {
+    follows_figure = run.last() is some(:half(_) | :clue(_))
+    (token, end) = read_token(text, at, follows_figure) else {
       at = skip_other(text, at)
       return run
     }
@@ -58,20 +59,23 @@ pub fn is_blank_line(text: Str, start: Int, run: [Token]) -> Bool {
   run is [:separator(:line_break)] and text.get(start - 1) is some('\n' | '\r')
 }
 
-fn read_token(text: Str, at: Int) -> (Token, Int)? {
+fn read_token(text: Str, at: Int, follows_figure: Bool) -> (Token, Int)? {
   if read_figure(text, at) is some(figure) {
     if not stands_alone(text, figure) { return none }
     end = figure.end
     return (:half(Half { figure }), end)
   }
 
-  if read_heading(text, at) is some(heading) { return (:heading(heading), heading.end) }
+  if read_heading(text, at, follows_figure) is some(heading) {
+    return (:heading(heading), heading.end)
+  }
+
   if read_clue(text, at) is some(clue) { return (:clue(clue), clue.end) }
   (separator, end) = try read_separator(text, at)
   (:separator(separator), end)
 }
 
-fn read_separator(text: Str, at: Int) -> (Separator, Int)? {
+pub fn read_separator(text: Str, at: Int) -> (Separator, Int)? {
   c = try char_at(text, at)
   end = at + c.utf8_size()
   match c {
