@@ -8,6 +8,9 @@
   "one style" covers the numbers, and no word of the note is deleted.
 - **Is `40°59'60"` a mistake?** Careless converters print it and it has one meaning, so exactly
   sixty is read and carried. Anything over sixty is refused.
+- **Should `37.7749 N, 122.4194 W (west)` be refused, though it agrees with itself?** It is, since
+  the rule covers any brackets of compass words beside a pair. A heading's own notes are the
+  exception, so `Lon (E), Lat (N): 2.5, 48.5` is rewritten.
 
 ## Rules that must always hold
 1. My location doesn't move: what's written is the nearest value that its digits can show.
@@ -20,6 +23,7 @@
 7. The rest of my text is untouched, byte for byte.
 8. A pair with no labels of its own is never read or written in the opposite order to a heading that
    still counts for it, whatever words come between them.
+9. A pair that brackets or a heading's notes mark as south or west is never written as north or east.
 
 ## Other rules
 - A tie rounds away from zero. A sign is kept even if every digit is 0, as in `-0.00`.
@@ -33,11 +37,15 @@
 - Labels that a semicolon or a note parts aren't a heading if the second is plainly something
   else's, as in `it was long; lat 40.7, lon -74.0`.
 - A line of only spaces or tabs is blank.
-- A pair that's refused for a distant heading has the problem `:unclear_grouping`.
+- A pair that's refused for a distant heading, a heading's notes or compass words in brackets has
+  the problem `:unclear_grouping`.
+- In brackets, compass words include single letters, `southwest`, `SW` and `southern`, but not the
+  `(s)` of a plural. Brackets are beside a pair on its line, across other brackets, a colon or a
+  heading. After the pair, they also reach it across a comma or a dash.
 - `-74 W` is west. `-40 N` and `+74 W` are refused. So are longitudes from 180 to 360.
 - A letter or a label on just one number settles the order, unless it may be part of the sentence,
   as in `74.006 south entrance`. Then the pair is refused.
-- A pair is refused if a letter is near a number but not clearly its own, as in `74.006 (W)`, or if
+- A pair is refused if a letter is near a number but not clearly its own, as in `74.006 (W side)`, or if
   `O` follows it, which is west in some languages and east in others.
 - Three or more decimals in a row are refused together, unless their letters or their separators
   show which are pairs. Whole numbers beside a pair are ignored.

@@ -15,13 +15,35 @@ pub fn attach_clues(take run: List<Token>) -> List<Token> {
     if has_stray_compass(tokens, index, -1) or has_stray_compass(tokens, index, 1) {
       if edit tokens[index] is :half(half) and half.compass is none { half.is_unclear = true }
     }
+
+    if tokens[index] is :separator(:compass_brackets) {
+      mark_figure_beside(edit tokens, index, -1)
+      mark_figure_beside(edit tokens, index, 1)
+    }
   }
 
   tokens
 }
 
-// In "south latitude 40" or "74.0 (W)", a direction is just out of its number's reach, and ignoring
-// it could lose a sign. Looks on one side of the token at this index.
+// Nothing says which numbers "(south, west)" is about, and it may contradict their own letters. A
+// comma or a dash can lead from a pair to its brackets, but "Pier (west), 37.7, -122.4" is a name.
+fn mark_figure_beside(edit tokens: List<Token>, brackets: Int, step: Int) {
+  for distance in 1..tokens.size {
+    at = brackets + step * distance
+    match tokens.get(at) else return {
+      :half(_) => {
+        if edit tokens[at] is :half(half) { half.is_unclear = true }
+        return
+      }
+      :heading(_) | :separator(:bracket | :colon) => {}
+      :separator(:comma | :dash) if step < 0 => {}
+      :clue(_) | :separator(_) => return
+    }
+  }
+}
+
+// In "south latitude 40" or "74.0 (W side)", a direction is just out of its number's reach, and
+// ignoring it could lose a sign. Looks on one side of the token at this index.
 fn has_stray_compass(tokens: [Token], index: Int, step: Int) -> Bool {
   if is_compass(tokens.get(index + step)) { return true }
   for distance in 1..=3 {

@@ -1,4 +1,16 @@
-// Remarks in round or square brackets.
+// Remarks in round or square brackets, and the directions that they name.
+
+import ./chars { char_at, char_before, is_letter }
+
+type Direction = north_or_east | south_or_west
+
+table direction(word: Str) -> Direction? {
+  "n" or "north" or "northern" or "e" or "east" or "eastern" => :north_or_east
+  "s" or "south" or "southern" or "w" or "west" or "western" => :south_or_west
+  "ne" or "northeast" => :north_or_east
+  "nw" or "northwest" or "se" or "southeast" or "sw" or "southwest" => :south_or_west
+  else                => none
+}
 
 // Returns what's in the brackets that open here, and their end. They have to close on the same
 // line. They may hold others, but only one deep, so that no text is searched again and again.
@@ -19,4 +31,39 @@ pub fn read_brackets(text: Str, start: Int) -> (Str, Int)? {
   }
 
   none
+}
+
+// Returns the end of the brackets that open here, if they hold only compass words or letters.
+pub fn read_compass_brackets(text: Str, start: Int) -> Int? {
+  (inside, end) = try read_brackets(text, start)
+  is_plural = inside == "s" and is_letter(char_before(text, start))  // As in "location(s)".
+  if is_plural or inside.bytes.any(byte => byte.is_digit()) { return none }
+
+  words = words_in(inside).filter(word => word != "and")
+  if words.is_empty() or words.any(word => direction(word) is none) { none } else { end }
+}
+
+pub fn names_south_or_west(remark: Str) -> Bool {
+  words_in(remark).any(word => direction(word) == :south_or_west)
+}
+
+// The words in lower case. "degS" and "ºS" each end with a word S, but "Sam's" is all one.
+fn words_in(remark: Str) -> List<Text> {
+  var words = List<Text>(), start = 0, at = 0
+  while char_at(remark, at) is some(c) {
+    end = at + c.utf8_size()
+    is_apostrophe = c is '\'' | '\u{2019}' and at > start and remark.get(end) == 's'
+    if (not is_letter(c) and not is_apostrophe) or c == 'º' {
+      words.push(remark[start..at].lower_ascii())
+      start = end
+    } else if c is 'A'..='Z' and remark.get(at - 1) is some('a'..='z') {
+      words.push(remark[start..at].lower_ascii())
+      start = at
+    }
+
+    at = end
+  }
+
+  words.push(remark[start..].lower_ascii())
+  words.filter(word => not word.is_empty())
 }

@@ -1,7 +1,7 @@
 // Two labels together, such as "lat/lon", which give the order of the pairs that they head. Either
 // may have notes in brackets, as in "Lon (°E), Lat (°N)".
 
-import ./brackets { read_brackets }
+import ./brackets { names_south_or_west, read_brackets, read_compass_brackets }
 import ./chars { match_any, skip_spaces }
 import ./clue { after_colon, meaning, read_clue }
 import ./figure { read_figure }
@@ -10,7 +10,7 @@ import ./tokens { Token, read_run, read_separator }
 import ./words { ascii_letters, continues_word }
 
 // One that ends with a colon or the like introduces what follows it.
-pub data Heading { order: Order, end: Int, introduces: Bool }
+pub data Heading { order: Order, end: Int, introduces: Bool, notes_south_or_west: Bool }
 
 data Labels {
   order: Order,
@@ -30,12 +30,23 @@ pub fn read_heading(text: Str, start: Int, follows_figure: Bool) -> Heading? {
   if continues_word(text, labels.end) { return none }
   if labels.are_parted and labels_one_figure(text, labels.end, follows_figure) { return none }
 
-  end = skip_notes(text, labels.end, may_be_whole_pair: not labels.first_has_note)
-  colon = after_colon(text, if text.get(end) is some(')' | ']') { end + 1 } else { end })
+  var end = skip_notes(text, labels.end, may_be_whole_pair: not labels.first_has_note)
+
+  // The labels may be in brackets themselves, as in "(lat, lon):" or "(lat, lon) (°S, °W)".
+  closed = if text.get(end) is some(')' | ']') { end + 1 } else { end }
+  end = read_compass_brackets(text, skip_spaces(text, closed)) else end
+  colon = after_colon(text, max(closed, end))
 
   // In "2.29, 48.85 lon/lat (WGS84) is the tower", the verb doesn't stand for a colon.
   introduces = colon is some(after) and (end == labels.end or text[after - 1] is ':' | '=')
-  Heading { order: labels.order, end: colon else end, introduces }
+
+  // No label or link names a direction, so only a note can.
+  Heading {
+    order: labels.order,
+    end: colon else end,
+    introduces,
+    notes_south_or_west: names_south_or_west(text[start..end]),
+  }
 }
 
 fn read_labels(text: Str, start: Int) -> Labels? {

@@ -48,7 +48,7 @@ fn Grouper.add_token(edit self, take token: Token) {
 
 fn widened(gap: Gap, next: Separator) -> Gap {
   match (gap, next) {
-    (_, :bracket | :colon) => :apart
+    (_, :bracket | :compass_brackets | :colon) => :apart
     (:space, _) | (:single(:comma), :and_word) => :single(next)
     (:single(:comma), :line_break) => :comma_and_line_break
     (:single(:semicolon | :and_word), :line_break) => :single(:line_break)
@@ -121,7 +121,7 @@ fn can_pair(first: Item, second: Item) -> Bool {
   match second.gap_before {
     :space | :comma_and_line_break | :single(:comma | :slash | :semicolon) => true
     :single(:and_word | :dash | :line_break) => first.half.has_clue() and second.half.has_clue()
-    :single(:to_word | :bracket | :colon) | :apart => false
+    :single(:to_word | :bracket | :compass_brackets | :colon) | :apart => false
   }
 }
 

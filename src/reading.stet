@@ -68,6 +68,7 @@ fn Pair.interpret(self, text: Str, convention: Order?, min_plain_places: Size) -
   second = @second.figure.angle(is_negative(@second)) else fail Problem.malformed
   match decide(first, second, @stated_order(), convention) {
     :out_of_range => fail Problem.out_of_range
+    _ if @is_noted_south_or_west() => fail Problem.unclear_grouping
     :ambiguous(one, other) => :ambiguous(one, other)
     :settled(position, order, basis) => {
       if not @is_convincing(min_plain_places) { fail Problem.too_few_places }
@@ -75,6 +76,11 @@ fn Pair.interpret(self, text: Str, convention: Order?, min_plain_places: Size) -
       :position(position, order, basis)
     }
   }
+}
+
+fn Pair.is_noted_south_or_west(self) -> Bool {
+  has_labels = @first.label is not none or @second.label is not none
+  not has_labels and (@first.is_noted_south_or_west or @second.is_noted_south_or_west)
 }
 
 // The order of a heading that may or may not be about this pair, since other words came between.

@@ -1,6 +1,7 @@
 // Breaks text into runs of the figures, clues and separators that coordinates are made of. Anything
 // else ends a run, so no pair can reach across it.
 
+import ./brackets { read_compass_brackets }
 import ./chars {
   char_at, char_before, is_dash, is_digit_at, is_letter, is_word_char, match_any, skip_spaces,
 }
@@ -18,6 +19,7 @@ pub type Separator =
   | to_word
   | dash
   | bracket
+  | compass_brackets  // (south, west)
   | colon
   | line_break
 
@@ -77,6 +79,8 @@ fn read_token(text: Str, at: Int, follows_figure: Bool) -> (Token, Int)? {
 
 pub fn read_separator(text: Str, at: Int) -> (Separator, Int)? {
   c = try char_at(text, at)
+  if read_compass_brackets(text, at) is some(after) { return (:compass_brackets, after) }
+
   end = at + c.utf8_size()
   match c {
     ',' | '\u{ff0c}' => (:comma, end)

@@ -98,3 +98,29 @@ test "no unlabeled pair is rewritten under a heading that says south or west" (
   text = layout.replace("@", sample.text).replace("#", heading)
   expect refuses(text, sample.text, convention, style)
 }
+
+test "any compass words in brackets get a pair refused, even if its letters agree" {
+  pair = each("37.7749, -122.4194", "37.7749 N, 122.4194 W", "lat 37.7749, lon -122.4194")
+  expect refuses("{pair} {each("(north)", "(west)", "(N, W)")}", pair)
+}
+
+test "brackets that only look like a direction are passed over" {
+  top = each("Location(s): ", "Pier (west),", "(and) ", "(west 2) ", "(Westminster) ", "(west)\n")
+  expect outcome("{top}37.7749, -122.4194") == "{top}37.7749°N, 122.4194°W"
+}
+
+test "a heading's notes can be run together, or follow the brackets that it's in" {
+  heading = each("Lat (degS), Lon (degW)", "lat [degrees_south] lon", "(lat, lon) (°S, °W)")
+  expect refuses("{heading}\nPapeete 17.5334, 149.5667", "17.5334, 149.5667")
+}
+
+test "notes that say north and east don't stop a pair on their own line" {
+  expect outcome("Lon (E), Lat (N): 2.5, 48.5") == "Lon (E), Lat (N): 2.5°E, 48.5°N"
+}
+
+test "a heading's south and west leave labeled pairs alone, and end at the next heading" {
+  top = "Lat (°S), Lon (°W)\n"
+  expect outcome("{top}Paris: lat 48.5, lon 2.5") == "{top}Paris: lat 48.5°N, lon 2.5°E"
+  expect outcome("{top}lat/lon\n48.5, 2.5") == "{top}lat/lon\n48.5°N, 2.5°E"
+  expect outcome("{top}Serials 123.456, 789.012") == "{top}Serials 123.456, 789.012"
+}
