@@ -24,6 +24,7 @@
 8. A pair with no labels of its own is never read or written in the opposite order to a heading that
    still counts for it, whatever words come between them.
 9. A pair that brackets or a heading's notes mark as south or west is never written as north or east.
+10. A JSON array under a key comes back byte for byte.
 
 ## Other rules
 - A tie rounds away from zero. A sign is kept even if every digit is 0, as in `-0.00`.

@@ -2,6 +2,7 @@
 
 import ./attach { attach_clues }
 import ./heading_scope { Scope, apply_headings }
+import ./json_arrays { find_json_arrays, is_inside }
 import ./pairing { Grouper }
 import ./position { Order }
 import ./reading { Pair, Reading }
@@ -12,8 +13,10 @@ import ./tokens { is_blank_line, leads_on, read_run }
 pub data Found { start: Int, end: Int, reading: Reading }
 
 // Calls `visit` for each find, in order. It gets the pair too, unless the find is a crowd of
-// numbers.
+// numbers. Nothing is found in a JSON array, and since a bracket parts figures, no find is half in
+// one.
 pub fn search(text: Str, convention: Order?, min_plain_places: Size, visit: fn(Found, Pair?)) {
+  arrays = find_json_arrays(text)
   var at = 0, grouper = Grouper(min_plain_places), scope = Scope {}
 
   loop {
@@ -27,10 +30,12 @@ pub fn search(text: Str, convention: Order?, min_plain_places: Size, visit: fn(F
 
     for found in take grouper.add(tokens, continues) {
       match take found {
-        :crowd(start, end) =>
+        :crowd(start, end) => if not is_inside(arrays, start) {
           visit(Found { start, end, reading: :refused(:unclear_grouping) }, none)
+        }
         :pair(first, second) => {
           start = first.start_with_label()
+          if is_inside(arrays, start) { continue }
           end = second.end_with_label()
           pair = Pair { first, second }
           reading = pair.read(text, convention, min_plain_places) else continue

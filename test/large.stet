@@ -22,6 +22,31 @@ fn main() {
   check("track", "-122.419,37.774\n".repeat(100_000), "37°46.44'N, 122°25.14'W\n".repeat(100_000))
   check("digits", "0.{"3".repeat(100_000)}S 1E", "0°19.{"9".repeat(99_998)}8'S, 1°E")
 
+  check(
+    "named rows",
+    "name;lon;lat\n{"Pier;-122.419;37.774\n".repeat(100_000)}",
+    "name;lon;lat\n{"Pier;122°25.14'W;37°46.44'N\n".repeat(100_000)}",
+  )
+
+  geojson = `{"coordinates": [` + "[-122.419, 37.774],\n".repeat(100_000) + "[0, 0]]}"
+  check("GeoJSON", geojson, geojson)
+
+  for piece in [
+    `"a":[`,
+    `"a":[1.111,2.222],`,
+    `\"`,
+    `"`,
+    "(",
+    "(west)",
+    "lat (",
+    "lat (a) ",
+    "long;lat ",
+    "lat;lon N ",
+  ] {
+    text = piece.repeat(200_000)
+    check("repeated <{piece}>", text, text)
+  }
+
   for piece in ["1", "1 ", "1.5, ", "1.5 N ", "1.", "lat/lon 1 ", "a.", " ", "-", "1°"] {
     text = piece.repeat(200_000)
     check("repeated <{piece}>", text, text)

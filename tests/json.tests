@@ -74,3 +74,28 @@ test "any array under a key comes back byte for byte, between pairs that are rea
     expect find("{camp} {json} {camp}", convention).size == 2
   }
 }
+
+test "a pair in square brackets is read if there's no key, or if its array never closes" {
+  top = each("", "camp: ", `"camp" `, `size 6": `, `'camp': `, `"camp": x `, `"track": [`)
+  expect outcome("{top}[-122.4194, 37.7749]") == "{top}[37.7749°N, 122.4194°W]"
+  expect outcome(`"camp": [-122.4194, 37.7749`) == `"camp": [37.7749°N, 122.4194°W`
+}
+
+test "a link just before the key doesn't hide it" {
+  text = `{"url":"https://maps.example/a","point":[ -122.4194, 37.7749 ]}`
+  expect outcome(text) == text
+}
+
+test "an array under a key is left alone even if it isn't good JSON" {
+  text = each(`"camp": [40°42'46"N, 74°W]`, `"camp": [40°42'46"N 74°00'22"W]`)
+  expect outcome("{text} 1N 2E") == "{text} 1°N, 2°E"
+}
+
+test "a pair in a string outside any array is still rewritten" {
+  expect outcome(`{"camp": "1N 2E"}`) == `{"camp": "1°N, 2°E"}`
+}
+
+test "a stray quote before the JSON doesn't hide its keys" {
+  text = each(`6" nails, {"]":"]","]": [1.111, 2.222]}`, `He said, "use {":at": [1.111, 2.222]}`)
+  expect outcome(text) == text
+}
