@@ -46,6 +46,20 @@ pub fn Pair.is_under_heading(self) -> Bool {
 
 // Returns none if there's no reason to think that the pair was meant as a location.
 pub fn Pair.read(self, text: Str, convention: Order?, min_plain_places: Size) -> Reading? {
+  // A pair with no labels is never placed against the heading above it, or in spite of its notes.
+  claim if result is some(:position(_, order, _))
+      and @first.label is none
+      and @second.label is none {
+    not @first.is_noted_south_or_west
+      and not @second.is_noted_south_or_west
+      and if @first.heading is none and @second.heading is none {
+        (@first.heading_above else order) == order
+      }
+  }
+
+  // Nor is any pair, if a direction beside it isn't clearly its own.
+  claim if @first.is_unclear or @second.is_unclear { result is none | some(:refused(_)) }
+
   // As in 1.234E5, it's part of something longer.
   if is_word_char(char_before(text, @first.start())) { return none }
   if is_word_char(char_at(text, @second.end())) { return none }
