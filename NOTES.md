@@ -23,7 +23,8 @@
 7. The rest of my text is untouched, byte for byte.
 8. A pair with no labels of its own is never read or written in the opposite order to a heading that
    still counts for it, whatever words come between them.
-9. A pair that brackets or a heading's notes mark as south or west is never written as north or east.
+9. A pair that brackets or a heading's notes mark as south or west is never written as north or
+   east.
 10. A JSON array under a key comes back byte for byte.
 
 ## Other rules
@@ -31,23 +32,24 @@
 - Two equal numbers with no clue count as ambiguous, like any pair that works either way.
 - A pair with letters but no labels or heading is put in the style's order, with a comma between its
   numbers. A tab or a line break between them is kept, and under a heading so is a semicolon.
-- With no colon, a heading that directly follows a pair covers that pair, and not the ones after it.
-  Between two pairs on one line, it gets both refused, and is a distant heading for what follows.
+- With no colon, a heading that directly follows a pair covers that pair, and gives later ones no
+  order, though notes of south or west still count for them. Between two pairs on one line, it gets
+  both refused, and counts for later pairs as if other words had come between.
 - A heading's note closes on its own line, and its brackets nest no more than two deep. Brackets
   that hold a pair, a heading or just a value, as in `Lat (40.7128)`, aren't a note.
 - Labels that a semicolon or a note parts aren't a heading if the second is plainly something
   else's, as in `it was long; lat 40.7, lon -74.0`.
 - A line of only spaces or tabs is blank.
-- A pair that's refused for a distant heading, a heading's notes or compass words in brackets has
-  the problem `:unclear_grouping`.
+- A pair that's refused by a heading with words between, by a heading's notes or by compass words in
+  brackets has the problem `:unclear_grouping`.
 - In brackets, compass words include single letters, `southwest`, `SW` and `southern`, but not the
   `(s)` of a plural. Brackets are beside a pair on its line, across other brackets, a colon or a
   heading. After the pair, they also reach it across a comma or a dash.
 - `-74 W` is west. `-40 N` and `+74 W` are refused. So are longitudes from 180 to 360.
 - A letter or a label on just one number settles the order, unless it may be part of the sentence,
   as in `74.006 south entrance`. Then the pair is refused.
-- A pair is refused if a letter is near a number but not clearly its own, as in `74.006 (W side)`, or if
-  `O` follows it, which is west in some languages and east in others.
+- A pair is refused if a letter is near a number but not clearly its own, as in `74.006 (W side)`,
+  or if `O` follows it, which is west in some languages and east in others.
 - Three or more decimals in a row are refused together, unless their letters or their separators
   show which are pairs. Whole numbers beside a pair are ignored.
 - A pair may span two lines if both halves have clues, or if the first ends with a comma.

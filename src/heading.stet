@@ -24,6 +24,8 @@ const links: List<Text> = [",", ";", "/", "-", "_", "&", "and"]
 const latitude_first_words: List<Text> = ["latlon", "latlong", "latlng"]
 const longitude_first_words: List<Text> = ["lonlat", "longlat", "lnglat"]
 
+// allow(may-not-terminate): A note is read as a text of its own, and notes nest only two deep. And
+// read_labels calls itself only after "long", on labels that start with a latitude.
 pub fn read_heading(text: Str, start: Int, follows_figure: Bool) -> Heading? {
   if text.get(start) is not some('l' | 'L') { return none }
   labels = try read_labels(text, start)
@@ -126,16 +128,12 @@ fn is_note(inside: Str, may_be_whole_pair: Bool) -> Bool {
     run = read_run(inside, edit at)
     is_value = is_first
       and at == inside.size
-      and run.any(is_precise_figure)
+      and run.any(token => could_be_half(token, false))
       and run.all(token => token is :half(_) | :clue(_))
 
     has_pair = run
       .split_where(token => token is :separator(:to_word))
-      .any(
-        part => part.count(
-          token => is_precise_figure(token) or (may_be_whole_pair and token is :half(_))
-        ) > 1
-      )
+      .any(part => part.count(token => could_be_half(token, may_be_whole_pair)) > 1)
 
     if is_value or has_pair or run.any(token => token is :heading(_)) { return false }
   }
@@ -143,4 +141,6 @@ fn is_note(inside: Str, may_be_whole_pair: Bool) -> Bool {
   true
 }
 
-fn is_precise_figure(token: Token) -> Bool { token is :half(half) and half.figure.form != :whole }
+fn could_be_half(token: Token, even_if_whole: Bool) -> Bool {
+  token is :half(half) and (even_if_whole or half.is_candidate())
+}

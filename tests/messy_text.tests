@@ -29,6 +29,12 @@ const pieces: List<Text> = [
   "lon",
   "long",
   "lon/lat",
+  "lat;lon",
+  "(°S)",
+  "[west]",
+  "(WGS84)",
+  `"at": [`,
+  "]",
   "and",
   "to",
   "café",

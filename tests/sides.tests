@@ -114,6 +114,10 @@ test "a heading's notes can be run together, or follow the brackets that it's in
   expect refuses("{heading}\nPapeete 17.5334, 149.5667", "17.5334, 149.5667")
 }
 
+test "a note may give its limits in degrees" {
+  expect refuses("Lat (0° - 90°S), Lon (0° - 180°W)\n17.5334, 149.5667", "17.5334, 149.5667")
+}
+
 test "notes that say north and east don't stop a pair on their own line" {
   expect outcome("Lon (E), Lat (N): 2.5, 48.5") == "Lon (E), Lat (N): 2.5°E, 48.5°N"
 }
