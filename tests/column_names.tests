@@ -1,0 +1,73 @@
+// Column names that aren't a heading, such as "gps_lon,gps_lat".
+
+import ./outcomes { outcome, refuses }
+
+test "a table's numbers stay under their quoted names" {
+  names = "\"name\",\"lon\",\"lat\"\n"
+  text = "{names}\"Sydney\",151.2093,-33.8688\n\"NYC\",-74.0060,40.7128"
+  top = "{names}\"Sydney\",151.2093°E, 33.8688°S\n\"NYC\","
+  expect outcome(text) == "{top}-74.0060,40.7128 <ambiguous -74.0060,40.7128>"
+  expect outcome(text, :latitude_first) == "{top}-74.0060,40.7128 <refused -74.0060,40.7128>"
+  expect outcome(text, :longitude_first) == "{top}74.0060°W, 40.7128°N"
+}
+
+test "column names outrank the signed style's order" {
+  top = "stop_name,stop_lat,stop_lon\nSydney,"
+  expect outcome("{top}-33.8688,151.2093", none, :signed(:longitude_first))
+    == "{top}-33.8688, 151.2093"
+
+  text = "site;decimalLongitude;decimalLatitude\nSydney;151.2093;-33.8688"
+  expect outcome(text, none, :signed(:latitude_first)) == text
+}
+
+test "column names count up to a blank line" {
+  top = "Start Lon\tStart Lat\n-73.9821\t40.7679\n\n"
+  expect outcome("{top}Car: 48.8584, 2.2945", :latitude_first)
+    == "{top}Car: 48.8584°N, 2.2945°E <refused -73.9821\t40.7679>"
+}
+
+test "a line has no column names unless two neighboring cells each name one axis" {
+  names = each(
+    "name,along,flat",
+    "GPSLON,GPSLAT",
+    "gps_lon,height,gps_lat",
+    "gps_lon,,gps_lat",
+    "gps_lon|gps_lat",
+    "gps_lon,\ngps_lat",
+    "gps_lon,gps_lng",
+    "lon_or_lat,gps_lat",
+    "élon,élat",
+  )
+
+  expect outcome("{names}\nSydney,151.2093,-33.8688") == "{names}\nSydney,33.8688°S, 151.2093°E"
+}
+
+test "the first two neighbors that name different axes are the column names" {
+  names = each("a_lon,a_lat,b_lon", "a_lat,id,b_lon,b_lat", "a_lon,b_lon,a_lat,b_lat,c_lon")
+  expect refuses("{names}\nSydney,-33.8688,151.2093", "-33.8688,151.2093")
+}
+
+test "a line that holds a pair has no column names" {
+  line = each(
+    "lon 2.5, lat 48.5",
+    "a_lon, a_lat: 1N 2E",
+    "a_lon, a_lat: 1N 2E.",
+    "a_lon, a_lat: 1.111, 2.222, 3.333",
+    "1.111, 2.222 is a long way, at that latitude",
+  )
+
+  expect outcome("{line}\nSydney,-33.8688,151.2093").contains("\nSydney,33.8688°S, 151.2093°E")
+}
+
+test "numbers that aren't a pair, or a pair on the line above, don't hide column names" {
+  top = each("a_lon,a_lat,123.456,789.012", "1°N, 2°E\na_lon,a_lat", "a_lon,a_lat,1.5")
+  expect refuses_last_row("{top}\nSydney,-33.8688,151.2093")
+}
+
+fn refuses_last_row(text: Str) -> Bool { outcome(text) == "{text} <refused -33.8688,151.2093>" }
+
+test "a heading on the line counts in place of its column names" {
+  expect outcome("long_name,lat,lon\nSydney,-33.8688,151.2093")
+    == "long_name,lat,lon\nSydney,33.8688°S, 151.2093°E"
+  expect outcome("lon,lat\n2.2945,48.8584") == "lon,lat\n2.2945°E, 48.8584°N"
+}
