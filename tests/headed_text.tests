@@ -1,5 +1,5 @@
-// Builds texts from headings, words, pairs and blank lines, and works out what should become of
-// each pair from what was put above it.
+// Builds texts from headings, column names, words, pairs and blank lines, and works out what should
+// become of each pair from what was put above it.
 
 import mapcoords { Order, Style, find, format, rewrite }
 
@@ -55,8 +55,48 @@ table Sample          | first: Str  | second: Str {
 
 data Heading { order: Order, link: Link, latitude_note: Note, longitude_note: Note }
 
+table Labels | latitude: Str | longitude: Str {
+  short      | "Lat"         | "Lon"
+  clipped    | "Lat"         | "Lng"
+  everyday   | "Lat"         | "Long"
+  full       | "Latitude"    | "Longitude"
+  shouted    | "LAT"         | "LON"
+}
+
+// Ways to make a column's name from a label, none of which leaves a heading.
+table Name   | text: Str {
+  quoted     | "\"@\""
+  snake      | "gps_@"
+  camel      | "decimal@"
+  accented   | "café@"
+  spaced     | "Start @"
+  dotted     | "geo.@.value"
+  numbered   | "@1"
+  possessive | "the @'s value"
+}
+
+// The cells on either side of the two that matter.
+table Neighbors | before: Str                    | after: Str {
+  absent        | ""                             | ""
+  plain         | "id,name\t"                    | ";height"
+  empty         | ",,"                           | ",,"
+  lookalikes    | "along,flat,"                  | ",latte"
+  lone_label    | "route_long_name,id,x_lat,id," | ""
+  more_names    | ""                             | ",end_lon,end_lat,top_lon"
+}
+
+data Columns {
+  order: Order,
+  labels: Labels,
+  latitude_name: Name,
+  longitude_name: Name,
+  between: Between,
+  neighbors: Neighbors,
+}
+
 type Part =
   | heading(Heading)
+  | columns(Columns)
   | blank(Blank)
   | row(Words, Sample, Between)
   | labeled_row(Words, Order)
@@ -70,6 +110,12 @@ fn in_order(order: Order, latitude: Str, between: Str, longitude: Str) -> Text {
 
 fn Heading.text(self) -> Text {
   in_order(@order, "Lat{@latitude_note.text}", @link.text, "Lon{@longitude_note.text}")
+}
+
+fn Columns.text(self) -> Text {
+  latitude = @latitude_name.text.replace("@", @labels.latitude)
+  longitude = @longitude_name.text.replace("@", @labels.longitude)
+  "{@neighbors.before}{in_order(@order, latitude, @between.text, longitude)}{@neighbors.after}"
 }
 
 type Fate = written(Text) | ambiguous | refused
@@ -89,7 +135,7 @@ fn fate_of(pair: Str, heading: Order?, style: Style, convention: Order?) -> Fate
   :written(if order == usual_order { usual } else { usual.split_text(", ").reversed().join(", ") })
 }
 
-test "no pair is read or written against the heading above it" (
+test "no pair is read or written against the heading or the column names above it" (
   parts: List<Part>,
   style: Style,
   convention: Order?,
@@ -102,6 +148,10 @@ test "no pair is read or written against the heading above it" (
       :heading(next) => {
         heading = next.order
         line = "{next.text()}\n"
+      }
+      :columns(columns) => {
+        heading = columns.order
+        line = "{columns.text()}\n"
       }
       :blank(blank) => {
         heading = none
@@ -146,4 +196,15 @@ test "a heading of any form gives the order of the pair right after it" (
   top = "{heading.text()}{each("\n", ": ", " ")}"
   expect rewrite("{top}2.5;2.5", :decimal_degrees, convention).text
     == "{top}{in_order(heading.order, "2.5°N", ";", "2.5°E")}"
+}
+
+test "column names never give an order, even to the pair right under them" (columns: Columns) {
+  text = "{columns.text()}{each("\n", "\r\n", "\r")}2.2945;48.8584"
+  result = rewrite(text, :decimal_degrees)
+  expect result.text == text and result.ambiguous.size == 1
+
+  for convention in Order.all {
+    [found] = find(text, convention) else panic("there's one pair")
+    expect (found.reading is :refused(_)) == (convention != columns.order)
+  }
 }
