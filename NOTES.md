@@ -1,6 +1,10 @@
 # Notes
 
 ## Open questions
+- **Which wins if a line's heading and its column names have opposite orders?** The heading does,
+  since column names count only on a line without one. That's right for `long_name,lat,lon`. But in
+  `Start Lon,Start Lat,Long Name` the heading is `Lat,Long`, so its rows can be read against the
+  column names. Refusing the rows of both tables would be the other choice.
 - **What makes two plain numbers a location?** The spec doesn't say, and `120.50, 13.75` may be
   prices. Numbers with no letter, label or minutes are rewritten only if both have three decimal
   places. Shorter ones are left alone and listed. The caller can change the three.
@@ -26,6 +30,8 @@
 9. A pair that brackets or a heading's notes mark as south or west is never written as north or
    east.
 10. A JSON array under a key comes back byte for byte.
+11. A pair with no labels of its own is never read or written in the opposite order to the column
+    names above it, for as long as they count as a heading.
 
 ## Other rules
 - A tie rounds away from zero. A sign is kept even if every digit is 0, as in `-0.00`.
@@ -39,6 +45,8 @@
   that hold a pair, a heading or just a value, as in `Lat (40.7128)`, aren't a note.
 - Labels that a semicolon or a note parts aren't a heading if the second is plainly something
   else's, as in `it was long; lat 40.7, lon -74.0`.
+- A line holds a pair, and so has no column names, if anything that's rewritten or listed ends on
+  it. A line of prose can have column names, as in `a long day, at this latitude`.
 - A line of only spaces or tabs is blank.
 - A pair that's refused by a heading with words between, by a heading's notes or by compass words in
   brackets has the problem `:unclear_grouping`.

@@ -1,5 +1,6 @@
 // Gives each heading to the figures that it's about.
 
+import ./columns { ColumnNames }
 import ./position { Order }
 import ./tokens { Token }
 
@@ -45,6 +46,11 @@ pub fn apply_headings(edit run: List<Token>, edit scope: Scope) {
       }
     }
   }
+}
+
+// Column names count as a heading with other words after it, unless their line has a real one.
+pub fn apply_column_names(names: ColumnNames, line_has_heading: Bool, edit scope: Scope) {
+  if not line_has_heading { scope = Scope { above: names.order } }
 }
 
 // The positions of the figures on one side of a heading, nearest first, as far as the line's end or

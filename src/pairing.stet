@@ -1,10 +1,11 @@
 // Works out which of a run's figures go together.
 
 import ./half { Half }
+import ./reading { Pair }
 import ./tokens { Separator, Token }
 
 // A crowd is three or more figures in a row, with nothing to show which of them are pairs.
-pub type Group = pair(Half, Half) | crowd(start: Int, end: Int)
+pub type Group = pair(Pair) | crowd(start: Int, end: Int)
 
 // What stands between two figures.
 type Gap = space | single(Separator) | comma_and_line_break | apart
@@ -32,6 +33,9 @@ pub fn Grouper.add(edit self, take run: List<Token>, leads_on: Bool) -> List<Gro
   @items.remove_range(0, start)
   groups
 }
+
+// The groups that the last row makes, if the next line adds nothing to it.
+pub fn Grouper.held_back(self) -> List<Group> { group_row(@items, @min_plain_places) }
 
 fn Grouper.add_token(edit self, take token: Token) {
   match take token {
@@ -126,7 +130,7 @@ fn can_pair(first: Item, second: Item) -> Bool {
 }
 
 fn pairs_of(row: [Item]) -> List<Group> {
-  row.chunks(2).map(two => :pair(two[0].half, two[1].half))
+  row.chunks(2).map(two => :pair(Pair { first: two[0].half, second: two[1].half }))
 }
 
 // A list of ordinary numbers isn't worth reporting.

@@ -11,7 +11,7 @@ fn groups_of(text: Str) -> Text {
 
   groups
     .map(found => match found {
-      :pair(first, second) => "<{text[first.start()..second.end()]}>"
+      :pair(pair) => "<{text[pair.first.start()..pair.second.end()]}>"
       :crowd(_, _) => "crowd"
     })
     .join(" ")

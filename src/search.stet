@@ -1,9 +1,10 @@
 // Goes through a text, and reads each pair in it.
 
 import ./attach { attach_clues }
-import ./heading_scope { Scope, apply_headings }
-import ./json_arrays { find_json_arrays, is_inside }
-import ./pairing { Grouper }
+import ./columns { read_column_names }
+import ./heading_scope { Scope, apply_column_names, apply_headings }
+import ./json_arrays { JsonArray, find_json_arrays, is_inside }
+import ./pairing { Group, Grouper }
 import ./position { Order }
 import ./reading { Pair, Reading }
 import ./spaced { join_spaced_fields }
@@ -13,37 +14,59 @@ import ./tokens { is_blank_line, leads_on, read_run }
 pub data Found { start: Int, end: Int, reading: Reading }
 
 // Calls `visit` for each find, in order. It gets the pair too, unless the find is a crowd of
-// numbers. Nothing is found in a JSON array, and since a bracket parts figures, no find is half in
-// one.
+// numbers.
 pub fn search(text: Str, convention: Order?, min_plain_places: Size, visit: fn(Found, Pair?)) {
-  arrays = find_json_arrays(text)
-  var at = 0, grouper = Grouper(min_plain_places), scope = Scope {}
+  reader = Reader { text, arrays: find_json_arrays(text), convention, min_plain_places }
+  var at = 0, grouper = Grouper(min_plain_places), scope = Scope {}, line = Line { start: 0 }
 
   loop {
     run_start = at
     run = read_run(text, edit at)
     if is_blank_line(text, run_start, run) { scope = Scope {} }
     continues = leads_on(run)
+    ends_line = run.last() is some(:separator(:line_break))
+    if run.any(token => token is :heading(_)) { line.has_heading = true }
     var tokens = attach_clues(join_spaced_fields(run))
     apply_headings(edit tokens, edit scope)
     if not continues { scope.in_force = none }
 
-    for found in take grouper.add(tokens, continues) {
-      match take found {
-        :crowd(start, end) => if not is_inside(arrays, start) {
-          visit(Found { start, end, reading: :refused(:unclear_grouping) }, none)
-        }
-        :pair(first, second) => {
-          start = first.start_with_label()
-          if is_inside(arrays, start) { continue }
-          end = second.end_with_label()
-          pair = Pair { first, second }
-          reading = pair.read(text, convention, min_plain_places) else continue
-          visit(Found { start, end, reading }, pair)
-        }
+    for group in take grouper.add(tokens, continues) {
+      found = reader.read(group) else continue
+      if found.end > line.start { line.has_pair = true }
+      visit(found, if take group is :pair(pair) { pair } else { none })
+    }
+
+    if ends_line {
+      if not line.has_pair
+          and read_column_names(text[line.start..at]) is some(names)
+          and grouper.held_back().all(group => reader.read(group) is none) {
+        apply_column_names(names, line.has_heading, edit scope)
       }
+
+      line = Line { start: at }
     }
 
     if at == text.size and not continues { return }
+  }
+}
+
+// What's been seen so far of the line that's being read.
+data Line { start: Int, has_heading: Bool = false, has_pair: Bool = false }
+
+data Reader { text: Str, arrays: List<JsonArray>, convention: Order?, min_plain_places: Size }
+
+// Nothing is found in a JSON array, and since a bracket parts figures, no find is half in one.
+fn Reader.read(self, group: Group) -> Found? {
+  match group {
+    :crowd(start, end) => {
+      if is_inside(@arrays, start) { return none }
+      Found { start, end, reading: :refused(:unclear_grouping) }
+    }
+    :pair(pair) => {
+      start = pair.first.start_with_label()
+      if is_inside(@arrays, start) { return none }
+      reading = try pair.read(@text, @convention, @min_plain_places)
+      Found { start, end: pair.second.end_with_label(), reading }
+    }
   }
 }

@@ -28,6 +28,15 @@ fn main() {
     "name;lon;lat\n{"Pier;122°25.14'W;37°46.44'N\n".repeat(100_000)}",
   )
 
+  check(
+    "column names",
+    "\"gps_lon\",\"gps_lat\"\nPier,-122.419,37.774\n".repeat(100_000),
+    "\"gps_lon\",\"gps_lat\"\nPier,122°25.14'W, 37°46.44'N\n".repeat(100_000),
+  )
+
+  wide = "{"a_lat,".repeat(200_000)}\n"
+  check("wide table", wide, wide)
+
   geojson = `{"coordinates": [` + "[-122.419, 37.774],\n".repeat(100_000) + "[0, 0]]}"
   check("GeoJSON", geojson, geojson)
 

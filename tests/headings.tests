@@ -67,7 +67,10 @@ test "limits in brackets are a note" {
 
 test "labels with their own values aren't a heading" {
   top = "Lon (-74.0060), Lat (40.7128 N)\n"
-  expect with_latitude_first("{top}1.111, 2.222") == "{top}1.111°N, 2.222°E"
+  expect outcome("{top}1.111, 2.222") == "{top}1.111, 2.222 <ambiguous 1.111, 2.222>"
+
+  // No pair is found on their line, so they're still its column names.
+  expect with_latitude_first("{top}1.111, 2.222") == "{top}1.111, 2.222 <refused 1.111, 2.222>"
   expect outcome("40.7 N latitude; longitude 74.0 W") == "40.7°N latitude; longitude 74.0°W"
 }
 
