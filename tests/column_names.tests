@@ -71,3 +71,40 @@ test "a heading on the line counts in place of its column names" {
     == "long_name,lat,lon\nSydney,33.8688°S, 151.2093°E"
   expect outcome("lon,lat\n2.2945,48.8584") == "lon,lat\n2.2945°E, 48.8584°N"
 }
+
+test "a pair is refused under column names that say south or west" {
+  expect refuses("Site\tLat °N\tLon °W\nSF\t37.7749\t122.4194", "37.7749\t122.4194")
+  expect refuses("North Latitude\tWest Longitude\n37.7749\t122.4194", "37.7749\t122.4194")
+  expect refuses("site,lat_N,lon_W\nSF,37.7749,122.4194", "37.7749,122.4194")
+  expect refuses("\"site\",\"Lat (°N)\",\"Lon (°W)\"\n\"SF\",37.7749,122.4194", "37.7749,122.4194")
+}
+
+test "south or west in a column name counts though its line has a heading" {
+  expect refuses("Lat, Lon W\n37.7749, 122.4194", "37.7749, 122.4194")
+}
+
+test "a heading's notes count though the column names say nothing" {
+  expect refuses("a_lat,a_lon,lat/lon (°W)\nSF,37.7749,122.4194", "37.7749,122.4194")
+  expect refuses("{each("Lat (s), Lon", "Lat(S), Lon")}\nSF,37.7749,122.4194", "37.7749,122.4194")
+}
+
+test "north, east, plurals, possessives and other columns don't stop a pair" {
+  names = each(
+    "Site\tLat °N\tLon °E",
+    "Site\tSam's lat\tSam\u{2019}s lon",
+    "Site\tgps_lat(s)\tgps_lon (s)",
+    "Site\tLatitude(s)\tLongitude(s)",
+    "West site\tgps_lat\tgps_lon\tS",
+    "Site\tsouthport_lat\twestminster_lon",
+  )
+
+  expect outcome("{names}\nTokyo\t35.6762\t139.6503") == "{names}\nTokyo\t35.6762°N\t139.6503°E"
+}
+
+test "south and west in column names leave labeled pairs alone, and end as a heading does" {
+  top = "site,lat_N,lon_W\n"
+  expect outcome("{top}Paris: lat 48.5, lon 2.5") == "{top}Paris: lat 48.5°N, lon 2.5°E"
+
+  next = each("\n", "lat/lon\n", "a_lat,a_lon\n")
+  expect outcome("{top}{next}35.6762, 139.6503") == "{top}{next}35.6762°N, 139.6503°E"
+}
