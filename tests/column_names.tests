@@ -79,6 +79,11 @@ test "a pair is refused under column names that say south or west" {
   expect refuses("\"site\",\"Lat (°N)\",\"Lon (°W)\"\n\"SF\",37.7749,122.4194", "37.7749,122.4194")
 }
 
+test "a direction is a word of its own where a capital or a degree sign starts it" {
+  names = each("latS,lonE", "northLatitude,westLongitude", "lat,lon_degW", "latºN,lonºW")
+  expect refuses("{names}\nSF,37.7749,122.4194", "37.7749,122.4194")
+}
+
 test "south or west in a column name counts though its line has a heading" {
   expect refuses("Lat, Lon W\n37.7749, 122.4194", "37.7749, 122.4194")
 }

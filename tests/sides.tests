@@ -1,4 +1,4 @@
-// South and west, when it's brackets or a heading that says so.
+// South and west, when it's brackets, a heading or a column's name that says so.
 
 import mapcoords { Order, Style }
 import ./outcomes { outcome, refuses }
@@ -96,6 +96,20 @@ test "no unlabeled pair is rewritten under a heading that says south or west" (
   heading = each("Lat #, Lon", "Lat\tLon#", "Lon (deg) #; Lat (deg)", "latlon #").replace("#", note)
   layout = each("#: @", "#\n@", "Site\t#\tDepth\nall from memory\nPapeete\t@", "@ #")
   text = layout.replace("@", sample.text).replace("#", heading)
+  expect refuses(text, sample.text, convention, style)
+}
+
+test "no unlabeled pair is rewritten under column names that say south or west" (
+  sample: Sample,
+  side: SouthOrWest,
+  style: Style,
+  convention: Order?,
+) {
+  name = each("@ #", "@_#", "# @", "\"@ (#)\"", "gps.#.@", "'#' @", "Sam's @(s) #")
+  names = each("@,Lon", "\"site\";\"lon\";@", "id\t@\tgps_lon\tdepth")
+    .replace("@", name.replace("@", "Lat").replace("#", side.text))
+
+  text = "{names}\n{each("", "all from memory\nPapeete\t")}{sample.text}"
   expect refuses(text, sample.text, convention, style)
 }
 
