@@ -32,6 +32,8 @@
 10. A JSON array under a key comes back byte for byte.
 11. A pair with no labels of its own is never read or written in the opposite order to the column
     names above it, for as long as they count as a heading.
+12. A pair with no labels of its own, under column names that say south or west, is never written as
+    north or east.
 
 ## Other rules
 - A tie rounds away from zero. A sign is kept even if every digit is 0, as in `-0.00`.
@@ -48,11 +50,13 @@
 - A line holds a pair, and so has no column names, if anything that's rewritten or listed ends on
   it. A line of prose can have column names, as in `a long day, at this latitude`.
 - A line of only spaces or tabs is blank.
-- A pair that's refused by a heading with words between, by a heading's notes or by compass words in
-  brackets has the problem `:unclear_grouping`.
-- In brackets, compass words include single letters, `southwest`, `SW` and `southern`, but not the
-  `(s)` of a plural. Brackets are beside a pair on its line, across other brackets, a colon or a
-  heading. After the pair, they also reach it across a comma or a dash.
+- A pair that's refused by a heading with words between, by a heading's notes, by column names or by
+  compass words in brackets has the problem `:unclear_grouping`.
+- In brackets and column names, compass words include single letters, `southwest`, `SW` and
+  `southern`, but not the `(s)` of a plural. A capital `(S)` is south, and so is the note in the
+  heading `Lat (s), Lon`.
+- Brackets are beside a pair on its line, across other brackets, a colon or a heading. After the
+  pair, they also reach it across a comma or a dash.
 - `-74 W` is west. `-40 N` and `+74 W` are refused. So are longitudes from 180 to 360.
 - A letter or a label on just one number settles the order, unless it may be part of the sentence,
   as in `74.006 south entrance`. Then the pair is refused.

@@ -36,11 +36,15 @@ pub fn read_brackets(text: Str, start: Int) -> (Str, Int)? {
 // Returns the end of the brackets that open here, if they hold only compass words or letters.
 pub fn read_compass_brackets(text: Str, start: Int) -> Int? {
   (inside, end) = try read_brackets(text, start)
-  is_plural = inside == "s" and is_letter(char_before(text, start))  // As in "location(s)".
-  if is_plural or inside.bytes.any(byte => byte.is_digit()) { return none }
+  if opens_plural(text, start) or inside.bytes.any(byte => byte.is_digit()) { return none }
 
   words = words_in(inside).filter(word => word != "and")
   if words.is_empty() or words.any(word => direction(word) is none) { none } else { end }
+}
+
+// As in "location(s)".
+fn opens_plural(text: Str, at: Int) -> Bool {
+  text.bytes.slice(at, at + 3) is some("(s)" | "[s]") and is_letter(char_before(text, at))
 }
 
 pub fn names_south_or_west(remark: Str) -> Bool {
@@ -51,7 +55,7 @@ pub fn names_south_or_west(remark: Str) -> Bool {
 fn words_in(remark: Str) -> List<Text> {
   var words = List<Text>(), start = 0, at = 0
   while char_at(remark, at) is some(c) {
-    end = at + c.utf8_size()
+    end = at + if opens_plural(remark, at) { "(s)".size } else { c.utf8_size() }
     is_apostrophe = c is '\'' | '\u{2019}' and at > start and remark.get(end) == 's'
     if (not is_letter(c) and not is_apostrophe) or c == 'º' {
       words.push(remark[start..at].lower_ascii())

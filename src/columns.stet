@@ -1,11 +1,14 @@
 // The names of a table's latitude and longitude columns, as in "site,gps_lon,gps_lat".
 
 import unicode
-import ./chars { is_letter }
+import ./brackets { names_south_or_west }
+import ./chars { char_before, is_letter }
 import ./clue { meaning }
 import ./position { Axis, Order }
 
-pub data ColumnNames { order: Order }
+pub data ColumnNames { order: Order, say_south_or_west: Bool }
+
+data Word { text: Str, start: Int }
 
 const cell_breaks = ascii_set("\t,;")
 const label_initials = ascii_set("lL")
@@ -14,13 +17,15 @@ const label_initials = ascii_set("lL")
 pub fn read_column_names(line: Str) -> ColumnNames? {
   if not contains_lat(line) { return none }
 
-  axes = line.split_in(cell_breaks).map(cell => axis_named_by(cell))
+  cells = line.split_in(cell_breaks)
+  axes = cells.map(cell => axis_named_by(cell))
   for index in 1..axes.size {
     first = axes[index - 1] else continue
     second = axes[index] else continue
     if first == second { continue }
     return ColumnNames {
       order: if first == :latitude { :latitude_first } else { :longitude_first },
+      say_south_or_west: says_south_or_west(cells[index - 1]) or says_south_or_west(cells[index]),
     }
   }
 
@@ -39,7 +44,7 @@ fn contains_lat(line: Str) -> Bool {
 }
 
 fn axis_named_by(cell: Str) -> Axis? {
-  axes = words_of(cell).filter_map(word => axis_of_label(word))
+  axes = words_of(cell).filter_map(word => axis_of_label(word.text))
   axis = try axes.first()
   if axes.all(other => other == axis) { axis } else { none }
 }
@@ -49,20 +54,33 @@ fn axis_of_label(word: Str) -> Axis? {
   if kind == :label { axis } else { none }
 }
 
+fn says_south_or_west(cell: Str) -> Bool {
+  words_of(cell).any(word => names_south_or_west(word.text) and not is_ending(cell, word))
+}
+
+// Whether a word is just the s of "(s)" or "'s".
+fn is_ending(cell: Str, word: Word) -> Bool {
+  word.text == "s" and match char_before(cell, word.start) {
+    some('\'' | '\u{2019}') => true
+    some('(') => cell.get(word.start + 1) == ')'
+    else => false
+  }
+}
+
 // Words are parted by anything but a letter, and where a capital follows a small letter. Unicode
 // counts "º" as a letter, but here it's a degree sign.
-fn words_of(cell: Str) -> List<Str> {
-  var words = List<Str>(), start = 0, previous = ' '
+fn words_of(cell: Str) -> List<Word> {
+  var words = List<Word>(), start = 0, previous = ' '
   for (at, c) in unicode.char_indices(cell) {
     is_gap = not is_letter(c) or c == 'º'
     if is_gap or (unicode.is_upper(c) and unicode.is_lower(previous)) {
-      if at > start { words.push(cell[start..at]) }
+      if at > start { words.push(Word { text: cell[start..at], start }) }
       start = if is_gap { at + c.utf8_size() } else { at }
     }
 
     previous = c
   }
 
-  if start < cell.size { words.push(cell[start..]) }
+  if start < cell.size { words.push(Word { text: cell[start..], start }) }
   words
 }

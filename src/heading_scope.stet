@@ -49,8 +49,10 @@ pub fn apply_headings(edit run: List<Token>, edit scope: Scope) {
 }
 
 // Column names count as a heading with other words after it, unless their line has a real one.
+// Either way, their south or west counts as a heading's note does.
 pub fn apply_column_names(names: ColumnNames, line_has_heading: Bool, edit scope: Scope) {
   if not line_has_heading { scope = Scope { above: names.order } }
+  if names.say_south_or_west { scope.notes_south_or_west = true }
 }
 
 // The positions of the figures on one side of a heading, nearest first, as far as the line's end or
