@@ -1,5 +1,6 @@
 // A heading in brackets right after a pair.
 
+import mapcoords { Order, Style, find, rewrite }
 import ./outcomes { outcome, refuses }
 
 fn with_latitude_first(text: Str) -> Text { outcome(text, :latitude_first) }
@@ -44,4 +45,85 @@ test "a heading that plainly opens the next pair is still only that pair's" {
     == "lat/lon: 1.5°N, 2.5°E (lon/lat: 2.5°E, 1.5°N)"
   expect outcome("1.5 to 2.5 (lon, lat): 3.5, 4.5") == "1.5 to 2.5 (lon, lat): 3.5°E, 4.5°N"
   expect outcome("1.5\n2.5 (lon, lat): 3.5, 4.5") == "1.5\n2.5 (lon, lat): 3.5°E, 4.5°N"
+}
+
+// `order` is the one that its letters or its size give it.
+table Sample     | text: Str            | order: Order? {
+  either_way     | "2.2945, 48.8584"    | none
+  short          | "2.5; 48.5"          | none
+  with_minutes   | "2°17' 48°51'"       | none
+  two_lines      | "2.2945,\n48.8584"   | none
+  by_size        | "-33.8688, 151.2093" | :latitude_first
+  by_letter      | "74.0060W 40.7128N"  | :longitude_first
+  lettered_lines | "40.7128N\n74.0060W" | :latitude_first
+}
+
+table Layout | text: Str {
+  round      | "@ (#)"
+  square     | "@[#]"
+  padded     | "@ ( # )"
+  noted      | "@ (# (WGS84))"
+  wrapped    | "(@) (#)"
+  comma      | "@, (#)"
+  dash       | "@ - [#]"
+}
+
+table Link | text: Str {
+  space    | " "
+  is_word  | " is "
+  of_word  | " of "
+  colon    | ": "
+  equals   | " = "
+}
+
+fn heading(order: Order) -> Str {
+  if order == :latitude_first { "lat, lon" } else { "lon/lat" }
+}
+
+fn Layout.around(self, sample: Sample, order: Order) -> Text {
+  @text.replace("@", sample.text).replace("#", heading(order))
+}
+
+test "a pair is read in its heading's order or refused, whatever is before and after them" (
+  sample: Sample,
+  layout: Layout,
+  link: Link,
+  order: Order,
+  order_above: Order?,
+  convention: Order?,
+) {
+  top = order_above.map(above => "{heading(above)}\n") else ""
+  text = "{top}{layout.around(sample, order)}{link.text}{each("the tower", "12 km", "", "\n")}"
+  [found] = find(text, convention) else panic("there's one pair")
+  if (sample.order else order) == order and (order_above else order) == order {
+    expect found.reading is :position(_, read_order, :clues) and read_order == order
+  } else {
+    expect found.reading is :refused(_)
+  }
+}
+
+test "a pair is written as it would be with its heading in front" (
+  sample: Sample,
+  link: Link,
+  order: Order,
+  style: Style,
+  convention: Order?,
+) {
+  top = "{heading(order)}: "
+  written = rewrite("{top}{sample.text}", style).text.trim_prefix(top)
+  rest = " ({heading(order)}){link.text}the tower"
+  expect rewrite("{sample.text}{rest}", style, convention).text == "{written}{rest}"
+}
+
+test "a heading in brackets between two pairs on a line gets both refused" (
+  sample: Sample,
+  layout: Layout,
+  link: Link,
+  order: Order,
+  convention: Order?,
+) {
+  next = each("2.3000, 48.9000", "2.3N 48.9E", "(2.3, 48.9)")
+  text = "{each("", "lat/lon: ")}{layout.around(sample, order)}{link.text}{next}"
+  result = rewrite(text, :decimal_degrees, convention)
+  expect result.text == text and result.refused.size == 2
 }
