@@ -31,7 +31,8 @@
    east.
 10. A JSON array under a key comes back byte for byte.
 11. A pair with no labels of its own is never read or written in the opposite order to the column
-    names above it, for as long as they count as a heading.
+    names above it, for as long as they count as a heading, or to a heading in brackets right after
+    it.
 12. A pair with no labels of its own, under column names that say south or west, is never written as
     north or east.
 
@@ -43,6 +44,11 @@
 - With no colon, a heading that directly follows a pair covers that pair, and gives later ones no
   order, though notes of south or west still count for them. Between two pairs on one line, it gets
   both refused, and counts for later pairs as if other words had come between.
+- A heading in brackets with a colon or the like covers the pair before it and still gives later
+  ones their order. A semicolon or "and" before its brackets parts it from that pair, and so does a
+  pair inside them, as in `(lon/lat: 2.5, 48.5)`.
+- A pair is refused if one heading gives it an order and a heading in brackets right after it has
+  the other.
 - A heading's note closes on its own line, and its brackets nest no more than two deep. Brackets
   that hold a pair, a heading or just a value, as in `Lat (40.7128)`, aren't a note.
 - Labels that a semicolon or a note parts aren't a heading if the second is plainly something

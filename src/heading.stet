@@ -2,7 +2,7 @@
 // may have notes in brackets, as in "Lon (°E), Lat (°N)".
 
 import ./brackets { names_south_or_west, read_brackets, read_compass_brackets }
-import ./chars { match_any, skip_spaces }
+import ./chars { match_any, skip_spaces, skip_spaces_back }
 import ./clue { after_colon, meaning, read_clue }
 import ./figure { read_figure }
 import ./position { Axis, Order }
@@ -10,7 +10,13 @@ import ./tokens { Token, read_run, read_separator }
 import ./words { ascii_letters, continues_word }
 
 // One that ends with a colon or the like introduces what follows it.
-pub data Heading { order: Order, end: Int, introduces: Bool, notes_south_or_west: Bool }
+pub data Heading {
+  order: Order,
+  end: Int,
+  introduces: Bool,
+  is_bracketed: Bool,
+  notes_south_or_west: Bool,
+}
 
 data Labels {
   order: Order,
@@ -35,7 +41,8 @@ pub fn read_heading(text: Str, start: Int, follows_figure: Bool) -> Heading? {
   var end = skip_notes(text, labels.end, may_be_whole_pair: not labels.first_has_note)
 
   // The labels may be in brackets themselves, as in "(lat, lon):" or "(lat, lon) (°S, °W)".
-  closed = if text.get(end) is some(')' | ']') { end + 1 } else { end }
+  bracket = skip_spaces(text, end)
+  closed = if text.get(bracket) is some(')' | ']') { bracket + 1 } else { end }
   end = read_compass_brackets(text, skip_spaces(text, closed)) else end
   colon = after_colon(text, max(closed, end))
 
@@ -47,8 +54,15 @@ pub fn read_heading(text: Str, start: Int, follows_figure: Bool) -> Heading? {
     order: labels.order,
     end: colon else end,
     introduces,
+    is_bracketed: is_bracketed(text, start, colon else end),
     notes_south_or_west: names_south_or_west(text[start..end]),
   }
+}
+
+// Whether a heading opens brackets that have no pair of their own, unlike "(lon/lat: 2.29, 48.85)".
+fn is_bracketed(text: Str, start: Int, end: Int) -> Bool {
+  (_, after) = read_brackets(text, skip_spaces_back(text, start) - 1) else return false
+  after <= end or is_note(text[end..after - 1], may_be_whole_pair: true)
 }
 
 fn read_labels(text: Str, start: Int) -> Labels? {

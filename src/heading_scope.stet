@@ -1,6 +1,8 @@
 // Gives each heading to the figures that it's about.
 
 import ./columns { ColumnNames }
+import ./heading { Heading }
+import ./pairing { Grouper, is_one_pair }
 import ./position { Order }
 import ./tokens { Token }
 
@@ -9,8 +11,8 @@ import ./tokens { Token }
 pub data Scope { in_force: Order? = none, above: Order? = none, notes_south_or_west: Bool = false }
 
 // A heading stays in force for the figures that follow, as a table's does. But in "-74.0, 40.7
-// (lon, lat)" it covers the pair before it.
-pub fn apply_headings(edit run: List<Token>, edit scope: Scope) {
+// (lon, lat)" it covers the pair before it. The grouper has what's left of the line before.
+pub fn apply_headings(edit run: List<Token>, edit scope: Scope, grouper: Grouper) {
   for index in 0..run.size {
     if edit run[index] is :half(half) {
       half.heading = scope.in_force
@@ -41,11 +43,46 @@ pub fn apply_headings(edit run: List<Token>, edit scope: Scope) {
     } else {
       // With a pair on each side, it could be about either.
       scope = Scope { above: order, notes_south_or_west }
-      for at in [before[0], before[1], after[0], after[1]] {
-        if edit run[at] is :half(half) { half.is_unclear = true }
-      }
+      mark_unclear(edit run, before[..2] + after[..2])
+    }
+
+    if heading.is_bracketed and pair_right_before(run, index, before, grouper) is some(pair) {
+      cover(edit run, pair, heading)
+      if has_pair_straight_after(run, index, after) { mark_unclear(edit run, pair + after[..2]) }
     }
   }
+}
+
+// The positions of the pair that a heading's brackets are beside. There's just one if the pair
+// began on the line before.
+fn pair_right_before(run: [Token], heading: Int, before: [Int], grouper: Grouper) -> List<Int>? {
+  last = try before.first()
+  is_beside =
+    run[last + 1..heading].all(token => token is :separator(:bracket | :colon | :comma | :dash))
+
+  if not is_beside { return none }
+  if before.size >= 2 and is_one_pair(run[before[1]..last + 1]) { return copy before[..2] }
+
+  // At most a bullet comes before a second half.
+  if last <= 1 and grouper.is_completed_by(run[..last + 1]) { [last] } else { none }
+}
+
+fn has_pair_straight_after(run: [Token], heading: Int, after: [Int]) -> Bool {
+  after.size >= 2
+    and run[heading + 1..after[0]].all(token => token is :separator(:bracket | :colon))
+    and is_one_pair(run[after[0]..after[1] + 1])
+}
+
+// Gives a pair the heading that follows it. If the one in force disagrees, neither can be trusted.
+fn cover(edit run: List<Token>, pair: [Int], heading: Heading) {
+  for at in pair {
+    if edit run[at] is :half(half) {
+      if (half.heading else heading.order) != heading.order { half.is_unclear = true }
+      if heading.notes_south_or_west { half.is_noted_south_or_west = true }
+    }
+  }
+
+  announce(edit run, pair, heading.order)
 }
 
 // Column names count as a heading with other words after it, unless their line has a real one.
@@ -70,6 +107,12 @@ fn figures_beside(run: [Token], heading: Int, step: Int) -> List<Int> {
   }
 
   found
+}
+
+fn mark_unclear(edit run: List<Token>, positions: [Int]) {
+  for at in positions {
+    if edit run[at] is :half(half) { half.is_unclear = true }
+  }
 }
 
 fn announce(edit run: List<Token>, positions: [Int], order: Order) {

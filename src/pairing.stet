@@ -37,6 +37,19 @@ pub fn Grouper.add(edit self, take run: List<Token>, leads_on: Bool) -> List<Gro
 // The groups that the last row makes, if the next line adds nothing to it.
 pub fn Grouper.held_back(self) -> List<Group> { group_row(@items, @min_plain_places) }
 
+// Whether these tokens have the second half of a pair that began on the line before.
+pub fn Grouper.is_completed_by(self, tokens: [Token]) -> Bool {
+  if @items.size != 1 { return false }
+  var trial = copy self
+  trial.add(copy tokens, false) is [:pair(_)]
+}
+
+// Whether these tokens would be one pair if they stood alone.
+pub fn is_one_pair(tokens: [Token]) -> Bool {
+  var trial = Grouper(0)
+  trial.add(copy tokens, false) is [:pair(_)]
+}
+
 fn Grouper.add_token(edit self, take token: Token) {
   match take token {
     :half(half) => if half.is_candidate() {

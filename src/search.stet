@@ -27,7 +27,7 @@ pub fn search(text: Str, convention: Order?, min_plain_places: Size, visit: fn(F
     ends_line = run.last() is some(:separator(:line_break))
     if run.any(token => token is :heading(_)) { line.has_heading = true }
     var tokens = attach_clues(join_spaced_fields(run))
-    apply_headings(edit tokens, edit scope)
+    apply_headings(edit tokens, edit scope, grouper)
     if not continues { scope.in_force = none }
 
     for group in take grouper.add(tokens, continues) {

@@ -51,6 +51,9 @@ fn main() {
     "lat (a) ",
     "long;lat ",
     "lat;lon N ",
+    "1.5, 2.5 (lon, lat): ",
+    "1.5 (lon, lat): ",
+    "(lon, lat of ",
   ] {
     text = piece.repeat(200_000)
     check("repeated <{piece}>", text, text)
