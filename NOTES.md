@@ -35,6 +35,7 @@
     it.
 12. A pair with no labels of its own, under column names that say south or west, is never written as
     north or east.
+13. A row's position is never passed over unlisted just because the cell before it ends in a digit.
 
 ## Other rules
 - A tie rounds away from zero. A sign is kept even if every digit is 0, as in `-0.00`.
@@ -70,6 +71,10 @@
   or if `O` follows it, which is west in some languages and east in others.
 - Three or more decimals in a row are refused together, unless their letters or their separators
   show which are pairs. Whole numbers beside a pair are ignored.
+- The digits after the comma in `1,150.50` count as one of those decimals, unless they're too large
+  for a coordinate, as in `1,250.50`.
+- A pair that only a comma parts from a digit has the problem `:unclear_grouping`, unless it has one
+  of its own. In `1,40°42'N,74°00'W` the `1,40` is read as degrees, so that's `:malformed`.
 - A pair may span two lines if both halves have clues, or if the first ends with a comma.
 - These aren't pairs, and aren't listed: whole numbers with no clue (`40, 74`), a letter stuck to
   the front of a whole number (`S01E05`), numbers with a currency or a common unit, and plain

@@ -16,7 +16,7 @@ pub type Form =
   | unmarked_fields  // 40:42:46
   | marked           // 40.7° or 40°42'
 
-pub data Field { whole: Str, fraction: Str, end: Int }
+pub data Field { whole: Str, fraction: Str, end: Int, has_decimal_comma: Bool = false }
 
 pub data Figure {
   start: Int,
@@ -29,6 +29,8 @@ pub data Figure {
   ends_loosely: Bool = false,
   // A seconds mark follows the degrees. Either it's mangled or the minutes were left out.
   skips_minutes: Bool = false,
+  // Only a comma parts its first digit from another, so it may be the rest of a longer number.
+  may_be_tail: Bool = false,
 } where 1 <= fields.size <= 3
 
 // Returns none unless a number starts here and isn't part of something else, such as a date.
@@ -38,13 +40,14 @@ pub fn read_figure(text: Str, start: Int) -> Figure? {
   degrees = try read_field(text, at)
   form: Form = if degrees.fraction.is_empty() {
     :whole
-  } else if text[at + degrees.whole.size] == ',' {
+  } else if degrees.has_decimal_comma {
     :decimal_comma
   } else {
     :decimal
   }
 
-  var figure = Figure { start, end: degrees.end, sign, form, fields: [degrees] }
+  may_be_tail = sign == :absent and text.get(start - 1) == ',' and is_digit_at(text, start - 2)
+  var figure = Figure { start, end: degrees.end, sign, form, fields: [degrees], may_be_tail }
   if read_mark(text, degrees.end, false) is some(mark) and mark.unit == :degrees {
     figure.form = :marked
     figure.end = mark.end
@@ -55,9 +58,20 @@ pub fn read_figure(text: Str, start: Int) -> Figure? {
     figure.read_marked_fields(text, false)
   } else {
     figure.read_colon_fields(text)
+
+    // In "12:30,40°42'", the 40 is the next figure's degrees.
+    if figure.fields.size > 1
+        and figure.last_field().has_decimal_comma
+        and has_degree_sign(text, figure.end) {
+      return none
+    }
   }
 
   if runs_on(text, figure.end) { none } else { figure }
+}
+
+fn has_degree_sign(text: Str, at: Int) -> Bool {
+  read_mark(text, at, false)?.unit == :degrees or has_typed_degree_sign(text, at)
 }
 
 // A keyboard's stand-ins for a degree sign mean too much else, so it takes marked minutes as well.
@@ -93,10 +107,11 @@ fn read_field(text: Str, at: Int) -> Field? {
   }
 
   end = text.bytes.skip(point + 1, digits)
+  has_decimal_comma = text[point] == ','
 
   // This is 1,234,567 or a list of whole numbers.
-  if text[point] == ',' and text.get(end) == ',' and is_digit_at(text, end + 1) { return none }
-  Field { whole: text[at..point], fraction: text[point + 1..end], end }
+  if has_decimal_comma and text.get(end) == ',' and is_digit_at(text, end + 1) { return none }
+  Field { whole: text[at..point], fraction: text[point + 1..end], end, has_decimal_comma }
 }
 
 // A field's position gives its unit, since single and double quotes get mixed up.
@@ -147,7 +162,23 @@ fn runs_on(text: Str, end: Int) -> Bool {
   next is '.' | ':' or is_dash(next)
 }
 
-pub fn Figure.places(self) -> Size { @fields[@fields.size - 1].fraction.size }
+fn Figure.last_field(self) -> read Field { @fields[@fields.size - 1] }
+
+// The digits after a decimal comma at its end, as a whole number of their own.
+pub fn Figure.tail(self) -> Figure? {
+  last = @last_field()
+  if not last.has_decimal_comma or @form == :marked { return none }
+  Figure {
+    start: last.end - last.fraction.size,
+    end: last.end,
+    sign: :absent,
+    form: :whole,
+    fields: [Field { whole: last.fraction, fraction: "", end: last.end }],
+    may_be_tail: true,
+  }
+}
+
+pub fn Figure.places(self) -> Size { @last_field().fraction.size }
 
 pub fn Figure.precision(self) -> Precision {
   Precision { unit: Unit.all[@fields.size - 1], places: @places() }
@@ -162,7 +193,7 @@ pub fn Figure.angle(self, is_negative: Bool) -> Angle? {
   }
 
   precision = @precision()
-  fraction = value_of(@fields[@fields.size - 1].fraction)
+  fraction = value_of(@last_field().fraction)
   Angle { is_negative, steps: whole.mul(precision.steps_per_unit()).add(fraction), precision }
 }
 

@@ -1,6 +1,7 @@
 // Works out which of a run's figures go together.
 
 import ./half { Half }
+import ./position { Axis }
 import ./reading { Pair }
 import ./tokens { Separator, Token }
 
@@ -92,7 +93,8 @@ fn is_on_same_line(items: [Item], index: Int) -> Bool {
   item.gap_before is not :apart | :comma_and_line_break | :single(:line_break)
 }
 
-fn group_row(row: [Item], min_plain_places: Size) -> List<Group> {
+fn group_row(items: [Item], min_plain_places: Size) -> List<Group> {
+  row = if items.size > 2 and is_surely_tail(items[0].half) { items[1..] } else { items }
   if row.size <= 2 { return group_short(row) }
 
   // Plain numbers beside lettered pairs, such as heights, are considered apart from them.
@@ -102,6 +104,13 @@ fn group_row(row: [Item], min_plain_places: Size) -> List<Group> {
   }
 
   crowd_of(row, min_plain_places)
+}
+
+// The end of "1,250.50" is too large for a coordinate, so it makes no crowd of the pair after it.
+fn is_surely_tail(half: Half) -> Bool {
+  half.figure.may_be_tail
+    and not half.has_clue()
+    and half.figure.angle(false)?.is_within(Axis.longitude.limit) != true
 }
 
 fn group_short(row: [Item]) -> List<Group> {
@@ -149,6 +158,11 @@ fn pairs_of(row: [Item]) -> List<Group> {
 // A list of ordinary numbers isn't worth reporting.
 fn crowd_of(row: [Item], min_plain_places: Size) -> List<Group> {
   convincing = row.count(item => item.half.has_clue() or item.half.is_convincing(min_plain_places))
-  if convincing < 2 { return [] }
-  [:crowd(row[0].half.start_with_label(), row[row.size - 1].half.end_with_label())]
+  if convincing >= 2 {
+    return [:crowd(row[0].half.start_with_label(), row[row.size - 1].half.end_with_label())]
+  }
+
+  // But the end of "1,150.50" mustn't turn the pair after it into such a list.
+  start = row.find_where(item => not item.half.figure.may_be_tail) else return []
+  group_short(row[start..])
 }

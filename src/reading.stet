@@ -60,8 +60,9 @@ pub fn Pair.read(self, text: Str, convention: Order?, min_plain_places: Size) ->
   // Nor is any pair, if a direction beside it isn't clearly its own.
   claim if @first.is_unclear or @second.is_unclear { result is none | some(:refused(_)) }
 
-  // As in 1.234E5, it's part of something longer.
-  if is_word_char(char_before(text, @first.start())) { return none }
+  // As in 1.234E5, it's part of something longer. But "S1,40°42'N" may be a name and a latitude.
+  may_follow_name = @first.is_unclear and @first.figure.fields[0].has_decimal_comma
+  if is_word_char(char_before(text, @first.start())) and not may_follow_name { return none }
   if is_word_char(char_at(text, @second.end())) { return none }
 
   reading = @interpret(text, convention, min_plain_places) catch problem {
@@ -82,7 +83,7 @@ fn Pair.interpret(self, text: Str, convention: Order?, min_plain_places: Size) -
   second = @second.figure.angle(is_negative(@second)) else fail Problem.malformed
   match decide(first, second, @stated_order(), convention) {
     :out_of_range => fail Problem.out_of_range
-    _ if @is_noted_south_or_west() => fail Problem.unclear_grouping
+    _ if @first.figure.may_be_tail or @is_noted_south_or_west() => fail Problem.unclear_grouping
     :ambiguous(one, other) => :ambiguous(one, other)
     :settled(position, order, basis) => {
       if not @is_convincing(min_plain_places) { fail Problem.too_few_places }
@@ -140,7 +141,8 @@ fn Pair.is_unclear(self, text: Str) -> Bool {
   is_loose = @first.figure.ends_loosely or @second.figure.ends_loosely
   if is_loose and @first.figure.fields.size != @second.figure.fields.size { return true }
 
-  if starts_unclearly(text, @first) { return true }
+  // A tail is refused later, once it's known that the numbers could be a location.
+  if not @first.figure.may_be_tail and starts_unclearly(text, @first) { return true }
 
   // O is west in Spanish and French, but east in German.
   next = skip_spaces(text, @second.end())

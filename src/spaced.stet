@@ -13,8 +13,9 @@ data Span { start: Int, end: Int }
 fn Span.size(self) -> Int { @end - @start }
 
 pub fn join_spaced_fields(take run: List<Token>) -> List<Token> {
-  spans = spans_of(run)
+  var spans = spans_of(run)
   if spans.size == run.size { return run }
+  if split_off_degrees(edit run, spans) { spans = spans_of(run) }
 
   var tokens = List<Token>()
   for index, span in spans {
@@ -36,6 +37,27 @@ pub fn join_spaced_fields(take run: List<Token>) -> List<Token> {
   tokens
 }
 
+// In "1,40 42 46 N, 74 00 22 W", the first angle is a field short without the 40, so that becomes a
+// figure of its own. Returns whether any did.
+fn split_off_degrees(edit run: List<Token>, spans: [Span]) -> Bool {
+  var has_changed = false
+  for index, span in spans {
+    some(:half(half)) = run.get(span.start - 1) else continue
+    degrees: Token = :half(Half { figure: half.figure.tail() else continue })
+    is_needed = span.size() < 3
+      and could_be_next_field(degrees, run[span.start])
+      and is_compass(run.get(span.end))
+      and neighbor_size(run, spans, index, 1) == span.size() + 1
+
+    if is_needed {
+      run[span.start - 1] = degrees
+      has_changed = true
+    }
+  }
+
+  has_changed
+}
+
 fn spans_of(run: [Token]) -> List<Span> {
   var spans = List<Span>(), start = 0
   for end in 1..=run.size {
@@ -53,6 +75,7 @@ fn could_be_next_field(previous: Token, next: Token) -> Bool {
   left.figure.form == :whole
     and right.figure.form is :whole | :decimal | :decimal_comma
     and right.figure.sign == :absent
+    and not right.figure.may_be_tail
     and right.figure.fields[0].whole.size <= 2
 }
 
@@ -92,5 +115,6 @@ fn joined(tokens: [Token]) -> Figure {
     form: :unmarked_fields,
     fields: figures.map(figure => figure.fields[0]),
     ends_loosely: true,
+    may_be_tail: figures[0].may_be_tail,
   }
 }

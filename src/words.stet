@@ -8,10 +8,11 @@ pub const em_dash = '\u{2014}'
 const link_prefixes: List<Text> = ["www.", "geo:"]
 
 // Whether the word that reaches this offset goes on, as in "it's", "N/A", "v1.2" or "2024-05-01".
+// A comma always ends it, since a row's position may come next.
 pub fn continues_word(text: Str, at: Int) -> Bool {
   c = char_at(text, at) else return false
   if is_word_char(c) { return true }
-  if ends_link(c) or c is ';' | '(' | '[' { return false }
+  if ends_link(c) or c is ',' | '\u{ff0c}' | ';' | '(' | '[' { return false }
 
   next = at + c.utf8_size()
   is_hyphen = is_dash(c) and c != em_dash

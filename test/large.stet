@@ -54,6 +54,11 @@ fn main() {
     "1.5, 2.5 (lon, lat): ",
     "1.5 (lon, lat): ",
     "(lon, lat of ",
+    "1,",
+    "a1,",
+    "1,1.5 ",
+    "1,40.7128,-74.0060\n",
+    "1,40 42 46 N,74 00 22 W ",
   ] {
     text = piece.repeat(200_000)
     check("repeated <{piece}>", text, text)

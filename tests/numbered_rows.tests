@@ -11,6 +11,7 @@ test "each numbered row is left alone and listed" {
 
 test "so is a row with minutes and seconds" {
   expect refuses("1,40 42 46 N,74 00 22 W", "40 42 46 N,74 00 22 W")
+  expect refuses("S1,40°42'N,74°00'W", "1,40°42'N,74°00'W")
   expect refuses("12:30,40°42'N,74°00'W", "40°42'N,74°00'W")
 }
 
@@ -37,6 +38,9 @@ test "a decimal comma is still read" {
 }
 
 test "a number with a comma in it doesn't hide the pair after it" {
+  expect outcome("1,250.50\t-33.8688\t151.2093") == "1,250.50\t33.8688°S\t151.2093°E"
+  expect refuses("1,150.50\t-33.8688\t151.2093", "150.50\t-33.8688\t151.2093")
+  expect refuses("1,150.50\t120.50\t13.75", "120.50\t13.75")
   expect refuses("1,250.50\t120.50\t13.75", "120.50\t13.75")
   expect outcome("1,250.50 40.7N 74.0W") == "1,250.50 40.7°N, 74.0°W"
 }
