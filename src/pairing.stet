@@ -35,6 +35,8 @@ pub fn Grouper.add(edit self, take run: List<Token>, leads_on: Bool) -> List<Gro
   groups
 }
 
+pub fn Grouper.is_empty(self) -> Bool { @items.is_empty() }
+
 // The groups that the last row makes, if the next line adds nothing to it.
 pub fn Grouper.held_back(self) -> List<Group> { group_row(@items, @min_plain_places) }
 

@@ -22,6 +22,13 @@ pub fn search(text: Str, convention: Order?, min_plain_places: Size, visit: fn(F
   loop {
     run_start = at
     run = read_run(text, edit at)
+
+    // Most of a text is other words, which only end a heading's force.
+    if run.is_empty() and grouper.is_empty() and at < text.size {
+      scope.in_force = none
+      continue
+    }
+
     if is_blank_line(text, run_start, run) { scope = Scope {} }
     continues = leads_on(run)
     ends_line = run.last() is some(:separator(:line_break))
