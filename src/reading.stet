@@ -60,6 +60,14 @@ pub fn Pair.read(self, text: Str, convention: Order?, min_plain_places: Size) ->
   // Nor is any pair, if a direction beside it isn't clearly its own.
   claim if @first.is_unclear or @second.is_unclear { result is none | some(:refused(_)) }
 
+  // No pair is placed against a heading that covers it.
+  claim if result is some(:position(_, order, _)) {
+    (@first.heading else order) == order and (@second.heading else order) == order
+  }
+
+  // Digits that may be the rest of a number are never guessed at.
+  claim if @first.figure.may_be_tail { result is none | some(:refused(_)) }
+
   // As in 1.234E5, it's part of something longer. But "S1,40°42'N" may be a name and a latitude.
   may_follow_name = @first.is_unclear and @first.figure.fields[0].has_decimal_comma
   if is_word_char(char_before(text, @first.start())) and not may_follow_name { return none }
