@@ -5,16 +5,9 @@
   since column names count only on a line without one. That's right for `long_name,lat,lon`. But in
   `Start Lon,Start Lat,Long Name` the heading is `Lat,Long`, so its rows can be read against the
   column names. Refusing the rows of both tables would be the other choice.
-- **What makes two plain numbers a location?** The spec doesn't say, and `120.50, 13.75` may be
-  prices. Numbers with no letter, label or minutes are rewritten only if both have three decimal
-  places. Shorter ones are left alone and listed. The caller can change the three.
-- **Should labels survive a rewrite?** They do, and the numbers stay in their labels' order. So
-  "one style" covers the numbers, and no word of the note is deleted.
-- **Is `40°59'60"` a mistake?** Careless converters print it and it has one meaning, so exactly
-  sixty is read and carried. Anything over sixty is refused.
-- **Should `37.7749 N, 122.4194 W (west)` be refused, though it agrees with itself?** It is, since
-  the rule covers any brackets of compass words beside a pair. A heading's own notes are the
-  exception, so `Lon (E), Lat (N): 2.5, 48.5` is rewritten.
+- **Should column names end an earlier heading's south or west?** They do, as a heading would. So
+  under `Lat (°S), Lon (°W)`, a later line `site,gps_lat,gps_lon` lets its rows be written as north
+  and east. Likewise a heading in brackets after a row takes over from the column names above it.
 
 ## Rules that must always hold
 1. My location doesn't move: what's written is the nearest value that its digits can show.
@@ -38,6 +31,13 @@
 13. A row's position is never passed over unlisted just because the cell before it ends in a digit.
 
 ## Other rules
+- Numbers with no letter, label or minutes are rewritten only if both have three decimal places.
+  Shorter ones, such as `120.50, 13.75`, are left alone and listed. The caller can change the three.
+- Labels survive a rewrite, and the numbers stay in their labels' order. No word is deleted.
+- Exactly sixty minutes or seconds, as in `40°59'60"`, is read and carried. Any more is refused.
+- Brackets of compass words get the pair beside them refused even if its letters agree, as in
+  `37.7749 N, 122.4194 W (west)`. A heading's own notes are the exception, so
+  `Lon (E), Lat (N): 2.5, 48.5` is rewritten.
 - A tie rounds away from zero. A sign is kept even if every digit is 0, as in `-0.00`.
 - Two equal numbers with no clue count as ambiguous, like any pair that works either way.
 - A pair with letters but no labels or heading is put in the style's order, with a comma between its
