@@ -48,6 +48,8 @@
 - A heading in brackets with a colon or the like covers the pair before it and still gives later
   ones their order. A semicolon or "and" before its brackets parts it from that pair, and so does a
   pair inside them, as in `(lon/lat: 2.5, 48.5)`.
+- A heading before two whole numbers makes a pair of them, as in `lat/lon: 40, 74`. One after them
+  doesn't.
 - A pair is refused if one heading gives it an order and a heading in brackets right after it has
   the other.
 - A heading's note closes on its own line, and its brackets nest no more than two deep. Brackets
