@@ -67,6 +67,8 @@
 - Brackets are beside a pair on its line, across other brackets, a colon or a heading. After the
   pair, they also reach it across a comma or a dash.
 - `-74 W` is west. `-40 N` and `+74 W` are refused. So are longitudes from 180 to 360.
+- A pair is refused if a dash touches the front of either half's letter, as in `-N40.7`, since it
+  would become a minus sign. One that only joins the halves, as in `N40.7-W74.0`, doesn't count.
 - A letter or a label on just one number settles the order, unless it may be part of the sentence,
   as in `74.006 south entrance`. Then the pair is refused.
 - A pair is refused if a letter is near a number but not clearly its own, as in `74.006 (W side)`,

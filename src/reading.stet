@@ -152,6 +152,12 @@ fn Pair.is_unclear(self, text: Str) -> Bool {
   // A tail is refused later, once it's known that the numbers could be a location.
   if not @first.figure.may_be_tail and starts_unclearly(text, @first) { return true }
 
+  // A dash may join the halves, as in "N40.7-W74.0", and then it's replaced along with them.
+  if has_dash_before_letter(text, @second)
+      and text[@first.end()..@second.start()].char_count() > 1 {
+    return true
+  }
+
   // O is west in Spanish and French, but east in German.
   next = skip_spaces(text, @second.end())
   if @second.compass is none and text.get(next) == 'O' and not continues_word(text, next + 1) {
@@ -169,15 +175,18 @@ fn Pair.is_unclear(self, text: Str) -> Bool {
 fn starts_unclearly(text: Str, half: Half) -> Bool {
   // A long dash may be a minus sign, or may open an aside.
   if char_at(text, half.start()) == em_dash { return true }
+  if has_dash_before_letter(text, half) { return true }
+
+  // "17,N40.7" would become one number when the letter moves.
   before = char_before(text, half.start()) else return false
-
-  // The dash of "-N40.7" would become a minus sign when the letter moves.
-  if is_dash(before) and half.start() < half.figure.start { return true }
-
-  // And "17,N40.7" would become one number.
   is_digit_at(text, half.start() - before.utf8_size() - 1)
     and not is_space(before)
     and before is not '\n' | '\r' | ';' | '(' | '['
+}
+
+// The dash of "-N40.7" would become a minus sign when the letter moves.
+fn has_dash_before_letter(text: Str, half: Half) -> Bool {
+  half.start() < half.figure.start and is_dash(char_before(text, half.start()))
 }
 
 // A clue on just one half is all that the order rests on, and it may be part of the sentence.
