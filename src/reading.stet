@@ -6,6 +6,7 @@ import ./chars {
 }
 import ./clue { Clue }
 import ./half { Half }
+import ./minus { may_follow_minus }
 import ./position { Basis, Order, Position, decide }
 import ./words { continues_word, em_dash }
 
@@ -158,6 +159,8 @@ fn Pair.is_unclear(self, text: Str) -> Bool {
     return true
   }
 
+  if @second.compass is none and may_follow_minus(text, @second.start()) { return true }
+
   // O is west in Spanish and French, but east in German.
   next = skip_spaces(text, @second.end())
   if @second.compass is none and text.get(next) == 'O' and not continues_word(text, next + 1) {
@@ -175,7 +178,7 @@ fn Pair.is_unclear(self, text: Str) -> Bool {
 fn starts_unclearly(text: Str, half: Half) -> Bool {
   // A long dash may be a minus sign, or may open an aside.
   if char_at(text, half.start()) == em_dash { return true }
-  if has_dash_before_letter(text, half) { return true }
+  if has_dash_before_letter(text, half) or may_follow_minus(text, half.start()) { return true }
 
   // "17,N40.7" would become one number when the letter moves.
   before = char_before(text, half.start()) else return false

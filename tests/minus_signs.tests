@@ -1,6 +1,6 @@
 // Dashes that are, may be or could become a minus sign.
 
-import mapcoords { Style, rewrite }
+import mapcoords { Order, Style, find, rewrite }
 import ./outcomes { outcome, refuses }
 
 test "a dash before the second half's letter doesn't become its minus sign" (style: Style) {
@@ -31,4 +31,69 @@ test "no east is written with a dash in front of it, wherever its letter was" (s
 test "a dash that only joins two halves, or is a bullet, is no sign" {
   expect outcome(each("N40.7-E74.0", "N40.7 - E74.0")) == "40.7°N, 74.0°E"
   expect outcome("- N40.7\n- E74.0") == "- 40.7°N\n- 74.0°E"
+}
+
+table Layout    | before: Str             | pair: Str {
+  alone         | ""                      | "33.8688, 151.2093"
+  in_prose      | "Meet at "              | "33.8688 151.2093"
+  longitude     | "("                     | "122.4194, 37.7749"
+  with_minutes  | ""                      | "0°30', 151°12'"
+  one_letter    | ""                      | "33.8688, 151.2093E"
+  under_heading | "lat/lon: "             | "33.8, 51.2"
+  in_row        | "site;lat;lon\nSydney;" | "33.8688;151.2093"
+}
+
+test "each usual minus sign is read as a hyphen is" (layout: Layout, style: Style) {
+  sign = each("\u{2010}", "\u{2011}", "\u{2012}", "\u{2013}", "\u{2212}")
+  with_hyphen = "{layout.before}-{layout.pair}"
+  expect find(with_hyphen) is [found] and found.reading is :position(_, _, _)
+  expect outcome("{layout.before}{sign}{layout.pair}", none, style)
+    == outcome(with_hyphen, none, style)
+}
+
+test "a pair is refused after a minus sign that's mangled or has come loose" (
+  style: Style,
+  convention: Order?,
+) {
+  sign = each(
+    "&minus;",
+    "&ndash;",
+    "&mdash;",
+    "&#45;",
+    "&#8211;",
+    "&#8212;",
+    "&#8722;",
+    "&#x2212;",
+    "âˆ’",
+    "â€“",
+    "â€”",
+    "â\u{88}\u{92}",
+    "â\u{80}\u{93}",
+    "\u{fffd}",
+    "\u{ff0d}",
+    "\u{fe63}",
+    "\u{2015}",
+    "\u{2d7}",
+    "\u{207b}",
+    "\u{ad}",
+    "-\u{200e}",
+    "\u{2013}\u{200b}\u{feff}",
+    "\u{2212} ",
+    "\u{2212}\u{202f}",
+  )
+
+  for layout in Layout.all {
+    expect refuses("{layout.before}{sign}{layout.pair}", layout.pair, convention, style)
+  }
+}
+
+test "so is one whose second half has such a sign, and no letter to show its side" {
+  pair = "33.8 lat {each("-\u{200e}", "\u{2212} ")}151.2 lon"
+  expect refuses(pair, pair)
+  expect outcome("33.8S \u{2212} 151.2E") == "33.8°S, 151.2°E"
+}
+
+test "a bullet, a spaced dash or some other escape is no sign" {
+  top = each("- ", "Sydney \u{2013} ", "&nbsp;", "&mdash; ", "\u{200e}", "â€˜")
+  expect outcome("{top}33.8688, 151.2093") == "{top}33.8688°N, 151.2093°E"
 }
