@@ -113,9 +113,10 @@ pub spec fn Angle.is_at_most(self, degrees: Int) -> Bool {
   @steps.value() <= degrees * @precision.fineness()
 }
 
-// It has the other's sign, and is within half of one of its own steps of it.
+// It has the other's sign, and is within half of one of its own steps of it. If two are that near,
+// it's the one further from zero.
 pub spec fn Angle.is_nearest_to(self, other: Angle) -> Bool {
   scale = other.precision.fineness()
   error = @steps.value() * scale - other.steps.value() * @precision.fineness()
-  @is_negative == other.is_negative and -scale <= 2 * error <= scale
+  @is_negative == other.is_negative and -scale < 2 * error <= scale
 }

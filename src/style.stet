@@ -1,8 +1,9 @@
 // Writes angles and positions in one style.
 
 import big { Nat, power }
-import ./angle { Angle, Unit }
+import ./angle { Angle, Precision, Unit }
 import ./position { Axis, Order, Position }
+import ./numeral { digits_are_single_bytes, digits_of, numeral }
 
 pub type Style =
   | decimal_degrees  // 40.7128°N, 74.0060°W
@@ -22,8 +23,13 @@ pub fn Style.order(self) -> Order {
 
 // Writes a position. With `max_places`, its last unit is rounded to no more places than that.
 pub fn format(position: Position, style: Style, max_places: Size? = none) -> Text {
+  claim is_formatted(result, position, style, max_places)
+
   (first, second) = write_both(position, style.order(), style, max_places)
-  "{first}, {second}"
+  text = "{first}, {second}"
+  prove text[..first.size] == first and text[first.size + 2..] == second
+  prove text[first.size..first.size + 2] == ", "
+  text
 }
 
 // Writes a position's two angles, and returns them in the given order.
@@ -33,18 +39,13 @@ pub fn write_both(
   style: Style,
   max_places: Size?,
 ) -> (Text, Text) {
-  claim shows_side(
-    if order == :latitude_first { result.0 } else { result.1 },
-    position.latitude,
-    :latitude,
-    style,
-  )
-  claim shows_side(
-    if order == :latitude_first { result.1 } else { result.0 },
-    position.longitude,
-    :longitude,
-    style,
-  )
+  spec latitude_text = if order == :latitude_first { result.0 } else { result.1 }
+  spec longitude_text = if order == :latitude_first { result.1 } else { result.0 }
+
+  claim is_written(latitude_text, position.latitude, :latitude, style, max_places)
+  claim is_written(longitude_text, position.longitude, :longitude, style, max_places)
+  claim shows_side(latitude_text, position.latitude, :latitude, style)
+  claim shows_side(longitude_text, position.longitude, :longitude, style)
 
   latitude = write(converted(position.latitude, style, max_places), :latitude, style)
   longitude = write(converted(position.longitude, style, max_places), :longitude, style)
@@ -56,23 +57,14 @@ pub fn write_both(
 
 // Rounds once, before the angle is split into fields, which is what makes a carry go upward.
 fn converted(angle: Angle, style: Style, max_places: Size?) -> Angle {
-  spec before = angle.precision.fineness()
-
-  claim result.is_nearest_to(angle)
-  claim result.precision.fineness() >= before or max_places == result.precision.places
-  claim if max_places is some(limit) { result.precision.places <= limit }
-  claim if result.precision.places > 0 { result.precision.fineness() < 10 * before }
-  claim if result.precision.unit != :degrees { result.precision.fineness() < 60 * before }
-
-  // Rounding never takes an angle over a pole or the date line.
-  claim if angle.is_at_most(90) { result.is_at_most(90) }
-  claim if angle.is_at_most(180) { result.is_at_most(180) }
+  claim is_conversion(result, angle, style, max_places)
 
   equivalent = angle.precision.equivalent(smallest_unit(style))
   angle.rounded(equivalent.with_at_most(max_places else equivalent.places))
 }
 
 fn write(angle: Angle, axis: Axis, style: Style) -> Text {
+  claim result == spelling(angle, axis, style)
   claim shows_side(result, angle, axis, style)
 
   if style is :signed(_) {
@@ -90,14 +82,29 @@ table hemisphere(axis: Axis, is_negative: Bool) -> Str {
 }
 
 fn unsigned(angle: Angle, degree_mark: Str) -> Text {
+  claim result == numeral(angle, degree_mark)
+
   Fields { degrees, minutes, seconds, fraction } = fields_of(angle)
   places = angle.precision.places
-  decimals = if places == 0 { "" } else { ".{fraction.decimal().pad_start(places, '0')}" }
+  decimals = if places == 0 { "" } else { ".{padded(fraction, places)}" }
+  spec digits = digits_of(angle)
+  prove decimals == if places == 0 { digits.decimals } else { "." + digits.decimals }
+  prove decimal(degrees) == digits.degrees
+  prove angle.precision.unit == :degrees or zero_padded(minutes, 2) == digits.minutes
+  prove angle.precision.unit != :seconds or zero_padded(seconds, 2) == digits.seconds
   match angle.precision.unit {
     :degrees => "{degrees}{decimals}{degree_mark}"
     :minutes => "{degrees}{degree_mark}{minutes.zero_pad(2)}{decimals}'"
     :seconds => "{degrees}{degree_mark}{minutes.zero_pad(2)}'{seconds.zero_pad(2)}{decimals}\""
   }
+}
+
+fn padded(number: Nat, width: Size) -> Text {
+  claim result == zero_padded(number.value(), width)
+
+  digits = number.decimal()
+  proof digits_are_single_bytes(digits)
+  digits.pad_start(width, '0')
 }
 
 // The numbers that are printed. The fraction is the digits after the point in the angle's own unit.
@@ -128,6 +135,80 @@ fn fields_of(angle: Angle) -> Fields {
     :seconds => {
       Fields { degrees: whole / 3600, minutes: whole / 60 % 60, seconds: whole % 60, fraction }
     }
+  }
+}
+
+// The text is a position's two angles in the style's order, with a comma between them.
+pub spec fn is_formatted(text: [u8], position: Position, style: Style, max_places: Size?) -> Bool {
+  any comma in 0..text.size - 1 {
+    first = text[..comma]
+    second = text[comma + 2..]
+    is_swapped = style is :signed(:longitude_first)
+    text[comma..comma + 2] == ", "
+      and is_written(
+        if is_swapped { second } else { first },
+        position.latitude,
+        :latitude,
+        style,
+        max_places,
+      )
+      and is_written(
+        if is_swapped { first } else { second },
+        position.longitude,
+        :longitude,
+        style,
+        max_places,
+      )
+  }
+}
+
+// The text is, to the byte, the original angle after one conversion.
+pub spec fn is_written(
+  text: [u8],
+  original: Angle,
+  axis: Axis,
+  style: Style,
+  max_places: Size?,
+) -> Bool {
+  opaque
+  any shown: Angle {
+    is_conversion(shown, original, style, max_places) and text == spelling(shown, axis, style)
+  }
+}
+
+spec fn is_conversion(shown: Angle, original: Angle, style: Style, max_places: Size?) -> Bool {
+  before = original.precision.fineness()
+  after = shown.precision.fineness()
+  Precision { unit, places } = shown.precision
+  is_last_unit = match style {
+    :decimal_degrees | :signed(_) => unit == :degrees
+    :degrees_minutes => unit == :minutes
+    :degrees_minutes_seconds => unit == :seconds
+  }
+
+  shown.is_nearest_to(original)
+    // Only the style's last unit has places, and a limit on them never costs a whole field.
+    and (is_last_unit
+      or (places == 0
+        and (unit == :degrees or (unit == :minutes and style is :degrees_minutes_seconds))))
+    and (after >= before or (is_last_unit and max_places == places))
+    and places <= (max_places else places)
+    // It would be too coarse without its last place, or without its last field.
+    and (places == 0 or after < 10 * before)
+    and (unit == :degrees or after < 60 * before)
+    // Rounding never takes an angle over a pole or the date line.
+    and (shown.is_at_most(90) or not original.is_at_most(90))
+    and (shown.is_at_most(180) or not original.is_at_most(180))
+}
+
+spec fn spelling(angle: Angle, axis: Axis, style: Style) -> [u8] {
+  if style is :signed(_) {
+    return if angle.is_negative { "-" + numeral(angle, "") } else { numeral(angle, "") }
+  }
+
+  numeral(angle, "°") + match axis {
+    :latitude => if angle.is_negative { "S" } else { "N" }
+    :longitude => if angle.is_negative { "W" } else { "E" }
   }
 }
 
