@@ -10,16 +10,19 @@ pub type ClueKind = compass | label
 // An everyday word, such as "south" or "long", may be there for some other reason. A term isn't.
 pub type Spelling = capital | small_letter | everyday_word | term
 
-pub data Clue {
-  start: Int,
-  end: Int,
-  kind: ClueKind,
-  axis: Axis,
-  is_negative: Bool,
-  spelling: Spelling,
+pub type Clue {
+  pub readonly start: Int,
+  pub readonly end: Int,
+  pub readonly kind: ClueKind,
+  pub readonly axis: Axis,
+  pub readonly is_negative: Bool,
+  pub readonly spelling: Spelling,
   // It's a label that ends with a colon or the like, so it belongs to what follows.
-  introduces: Bool,
+  pub readonly introduces: Bool,
+  source: ProofOnly<List<u8>>,
 }
+  claim @is_negative == @says_south_or_west()
+  claim (@axis == :latitude) == @says_latitude()
 
 pub table meaning(word: Str) -> (ClueKind, Axis, Bool)? {
   "n" or "north"                          => (:compass, :latitude, false)
@@ -57,6 +60,7 @@ pub fn read_clue(text: Str, start: Int) -> Clue? {
     is_negative,
     spelling,
     introduces: colon is not none,
+    source: proof_only(text.bytes),
   }
 }
 
@@ -72,4 +76,17 @@ const linking_words: List<Text> = ["is", "of"]
 pub fn after_colon(text: Str, from: Int) -> Int? {
   at = skip_spaces(text, from)
   if text.get(at) is some(':' | '=') { at + 1 } else { match_any(text, at, linking_words) }
+}
+
+// These two look at the text that the clue was read from, and not at the table of meanings.
+pub spec fn Clue.says_south_or_west(self) -> Bool {
+  @source.get(@start) is some('S' | 's' | 'W' | 'w')
+}
+
+pub spec fn Clue.says_latitude(self) -> Bool {
+  match @source.get(@start) {
+    some('L' | 'l') => @source.get(@start + 1) is some('A' | 'a')
+    some('N' | 'n' | 'S' | 's') => true
+    else => false
+  }
 }

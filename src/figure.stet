@@ -1,6 +1,6 @@
 // Reads one angle as it's written, such as -74.006 or 40° 42' 46", without its letter or label.
 
-import big { Nat }
+import big { Nat, power }
 import ./angle { Angle, Precision, Unit }
 import ./chars { char_at, char_before, is_dash, is_digit_at, is_word_char, skip_spaces }
 import ./marks { read_mark }
@@ -16,25 +16,40 @@ pub type Form =
   | unmarked_fields  // 40:42:46
   | marked           // 40.7° or 40°42'
 
-pub data Field { whole: Str, fraction: Str, end: Int, has_decimal_comma: Bool = false }
+// Only this module can make a field or a figure, so each one is proved to say what its text says.
+pub type Field {
+  pub readonly whole: Str,
+  pub readonly fraction: Str,
+  pub readonly end: Int,
+  pub readonly has_decimal_comma: Bool = false,
+  pub readonly source: ProofOnly<List<u8>>,
+}
+  claim is_digit_run(@source, @whole, @start())
+  claim @fraction.size == 0
+    or (is_digit_run(@source, @fraction, @end - @fraction.size)
+      and @source.get(@end - @fraction.size - 1) is some('.' | ','))
+  claim @fraction.size > 0 or (@whole.size > 0 and not @has_decimal_comma)
 
-pub data Figure {
-  start: Int,
-  end: Int,
-  sign: Sign,
-  form: Form,
+pub type Figure {
+  pub readonly start: Int,
+  pub readonly end: Int,
+  pub readonly sign: Sign,
+  pub readonly form: Form,
   // The degrees, and then any minutes and seconds.
-  fields: List<Field>,
+  pub readonly fields: List<Field>,
   // The last field has no mark and follows a space, so it may be some other number.
-  ends_loosely: Bool = false,
+  pub readonly ends_loosely: Bool = false,
   // A seconds mark follows the degrees. Either it's mangled or the minutes were left out.
-  skips_minutes: Bool = false,
+  pub readonly skips_minutes: Bool = false,
   // Only a comma parts its first digit from another, so it may be the rest of a longer number.
-  may_be_tail: Bool = false,
+  pub readonly may_be_tail: Bool = false,
 } where 1 <= fields.size <= 3
+  claim (@sign == :minus) == @starts_with_minus()
 
 // Returns none unless a number starts here and isn't part of something else, such as a date.
 pub fn read_figure(text: Str, start: Int) -> Figure? {
+  claim if result is some(figure) { figure.start == start and figure.fields[0].source == text }
+
   (sign, at) = read_sign(text, start)
   if sign == :absent and not is_digit_at(text, at) { return none }
   degrees = try read_field(text, at)
@@ -86,6 +101,8 @@ fn has_typed_degree_sign(text: Str, at: Int) -> Bool {
 }
 
 fn read_sign(text: Str, at: Int) -> (Sign, Int) {
+  claim (result.0 == :minus) == is_minus_at(text, at)
+
   match char_at(text, at) {
     some('+') => (:plus, at + 1)
     some(c) if is_dash(c) => (:minus, at + c.utf8_size())
@@ -94,6 +111,8 @@ fn read_sign(text: Str, at: Int) -> (Sign, Int) {
 }
 
 fn read_field(text: Str, at: Int) -> Field? {
+  claim if result is some(field) { field.source == text and field.start() == at }
+
   point = text.bytes.skip(at, digits)
   has_fraction =
     is_digit_at(text, point + 1) and (text[point] == '.' or (text[point] == ',' and point > at))
@@ -102,7 +121,7 @@ fn read_field(text: Str, at: Int) -> Field? {
     return if point == at {
       none
     } else {
-      Field { whole: text[at..point], fraction: "", end: point }
+      Field { whole: text[at..point], fraction: "", end: point, source: proof_only(text.bytes) }
     }
   }
 
@@ -111,7 +130,13 @@ fn read_field(text: Str, at: Int) -> Field? {
 
   // This is 1,234,567 or a list of whole numbers.
   if has_decimal_comma and text.get(end) == ',' and is_digit_at(text, end + 1) { return none }
-  Field { whole: text[at..point], fraction: text[point + 1..end], end, has_decimal_comma }
+  Field {
+    whole: text[at..point],
+    fraction: text[point + 1..end],
+    end,
+    has_decimal_comma,
+    source: proof_only(text.bytes),
+  }
 }
 
 // A field's position gives its unit, since single and double quotes get mixed up.
@@ -173,8 +198,21 @@ pub fn Figure.tail(self) -> Figure? {
     end: last.end,
     sign: :absent,
     form: :whole,
-    fields: [Field { whole: last.fraction, fraction: "", end: last.end }],
+    fields: [Field { whole: last.fraction, fraction: "", end: last.end, source: last.source }],
     may_be_tail: true,
+  }
+}
+
+// One figure whose fields are these, as in "40 42 46".
+pub fn Figure.joined(figures: [Figure]) -> Figure {
+  Figure {
+    start: figures[0].start,
+    end: figures[figures.size - 1].end,
+    sign: figures[0].sign,
+    form: :unmarked_fields,
+    fields: figures.map(figure => figure.fields[0]),
+    ends_loosely: true,
+    may_be_tail: figures[0].may_be_tail,
   }
 }
 
@@ -186,9 +224,13 @@ pub fn Figure.precision(self) -> Precision {
 
 // Returns the figure's exact value, or none if its fields don't make an angle.
 pub fn Figure.angle(self, is_negative: Bool) -> Angle? {
+  claim if result is some(angle) { angle.is_negative == is_negative and @has_size_of(angle) }
+
   if @skips_minutes or not @has_valid_fields() { return none }
   var whole = Nat.zero()
-  for field in @fields {
+  for index, field in @fields {
+    invariant whole.value() == @whole_units(index)
+
     whole = whole.mul(Nat.from_u64(60)).add(value_of(field.whole))
   }
 
@@ -218,6 +260,60 @@ fn Figure.is_zero_after(self, index: Int) -> Bool {
 fn is_zero(number: Str) -> Bool { number.bytes.all(digit => digit == '0') }
 
 fn value_of(number: Str) -> Nat {
+  claim result.value() == value_of_digits(number, 10)
+
   if number.is_empty() { return Nat.zero() }
   Nat.parse_decimal(number, number.size) else panic("a field holds only digits")
+}
+
+// The angle is exactly what the digits say, and has just their precision.
+pub spec fn Figure.has_size_of(self, angle: Angle) -> Bool {
+  decimals = @fields[@fields.size - 1].fraction
+  angle.precision.places == decimals.size
+    and angle.precision.unit == match @fields.size {
+      1 => Unit.degrees
+      2 => Unit.minutes
+      else => Unit.seconds
+    }
+    and angle.steps.value()
+      == @whole_units(@fields.size) * power(10, decimals.size) + value_of_digits(decimals, 10)
+    // No other field has decimals, which this sum would lose.
+    and every index in 0..@fields.size - 1 { @fields[index].fraction.size == 0 }
+}
+
+// What the first few fields come to, in the unit of the last of them.
+spec fn Figure.whole_units(self, count: Int) -> Int {
+  values = @fields.map(field => value_of_digits(field.whole, 10))
+  match min(count, @fields.size) {
+    1 => values[0]
+    2 => values[0] * 60 + values[1]
+    3 => values[0] * 3600 + values[1] * 60 + values[2]
+    else => 0
+  }
+}
+
+// Whether the text that it was read from has a hyphen, a dash or a minus sign where it starts.
+pub spec fn Figure.starts_with_minus(self) -> Bool { is_minus_at(@fields[0].source, @start) }
+
+spec fn is_minus_at(text: [u8], at: Int) -> Bool {
+  appears_at(text, "-", at)
+    or appears_at(text, "\u{2010}", at)
+    or appears_at(text, "\u{2011}", at)
+    or appears_at(text, "\u{2012}", at)
+    or appears_at(text, "\u{2013}", at)
+    or appears_at(text, "\u{2014}", at)
+    or appears_at(text, "\u{2212}", at)
+}
+
+spec fn Field.start(self) -> Int {
+  @end - @whole.size - if @fraction.size == 0 { 0 } else { @fraction.size + 1 }
+}
+
+// These digits are in the text at this offset, and no more follow them.
+spec fn is_digit_run(text: [u8], run: [u8], at: Int) -> Bool {
+  0 <= at
+    and at + run.size <= text.size
+    and text[at..at + run.size] == run
+    and (every c in run { '0' <= c <= '9' })
+    and text.get(at + run.size) is not some('0'..='9')
 }

@@ -1,5 +1,6 @@
 // A figure with whatever clues belong to it, which may be half of a pair.
 
+import ./angle { Angle }
 import ./clue { Clue }
 import ./figure { Figure }
 import ./position { Axis, Order }
@@ -51,4 +52,18 @@ pub fn Half.is_convincing(self, min_plain_places: Size) -> Bool {
   if @is_labeled() or @figure.places() >= min_plain_places { return true }
   if @figure.fields.size > 1 and not @figure.ends_loosely { return true }
   @compass is some(clue) and (@figure.form != :whole or clue.spelling == :capital)
+}
+
+// The angle has the half's digits, and is negative just if its text has a minus sign, an S or a W.
+pub spec fn Half.means(self, angle: Angle) -> Bool {
+  is_south_or_west = @compass is some(clue) and clue.says_south_or_west()
+  @figure.has_size_of(angle)
+    and angle.is_negative == (@figure.starts_with_minus() or is_south_or_west)
+}
+
+// Neither its letter nor its label names the other axis.
+pub spec fn Half.can_be(self, axis: Axis) -> Bool {
+  is_latitude = axis == :latitude
+  (@compass is not some(letter) or letter.says_latitude() == is_latitude)
+    and (@label is not some(label) or label.says_latitude() == is_latitude)
 }

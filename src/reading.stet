@@ -47,6 +47,19 @@ pub fn Pair.is_under_heading(self) -> Bool {
 
 // Returns none if there's no reason to think that the pair was meant as a location.
 pub fn Pair.read(self, text: Str, convention: Order?, min_plain_places: Size) -> Reading? {
+  // A position has the digits and signs of the text, each on the axis that its clues name.
+  claim if result is some(:position(position, order, _)) { @means(position, order) }
+  claim if result is some(:ambiguous(one, other)) {
+    @means(one, :latitude_first) and @means(other, :longitude_first)
+  }
+
+  // No guess: with no clue or heading, a pair that also works swapped was placed by the convention.
+  claim if result is some(:position(position, order, _)) and position.longitude.is_at_most(90) {
+    @has_stated_order() or convention == order
+  }
+
+  claim if result is some(:ambiguous(_, _)) { not @has_stated_order() and convention is none }
+
   // A pair with no labels is never placed against the heading above it, or in spite of its notes.
   claim if result is some(:position(_, order, _))
       and @first.label is none
@@ -212,4 +225,21 @@ fn Pair.can_trust_lone_clue(self, text: Str, half: Half, other: Half) -> Bool {
 
   touches_figure = compass.end == half.figure.start or compass.start == half.figure.end
   not is_letter(neighbor) or (touches_figure and other.figure.sign != :absent)
+}
+
+pub spec fn Pair.means(self, position: Position, order: Order) -> Bool {
+  (north, east) = if order == :latitude_first { (@first, @second) } else { (@second, @first) }
+  north.means(position.latitude)
+    and north.can_be(:latitude)
+    and east.means(position.longitude)
+    and east.can_be(:longitude)
+}
+
+spec fn Pair.has_stated_order(self) -> Bool {
+  @first.compass is not none
+    or @first.label is not none
+    or @first.heading is not none
+    or @second.compass is not none
+    or @second.label is not none
+    or @second.heading is not none
 }

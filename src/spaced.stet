@@ -108,13 +108,5 @@ fn joined(tokens: [Token]) -> Figure {
     half.figure
   })
 
-  Figure {
-    start: figures[0].start,
-    end: figures[figures.size - 1].end,
-    sign: figures[0].sign,
-    form: :unmarked_fields,
-    fields: figures.map(figure => figure.fields[0]),
-    ends_loosely: true,
-    may_be_tail: figures[0].may_be_tail,
-  }
+  Figure.joined(figures)
 }
