@@ -141,9 +141,9 @@ fn is_note(inside: Str, may_be_whole_pair: Bool) -> Bool {
     is_first = at == 0
     run = read_run(inside, edit at)
     is_value = is_first
-      and at == inside.size
       and run.any(token => could_be_half(token, false))
       and run.all(token => token is :half(_) | :clue(_))
+      and ends_text(run[run.size - 1], inside)
 
     has_pair = run
       .split_where(token => token is :separator(:to_word))
@@ -153,6 +153,15 @@ fn is_note(inside: Str, may_be_whole_pair: Bool) -> Bool {
   }
 
   true
+}
+
+// A run's own end is past the word that stopped it, as in "0.5 grid".
+fn ends_text(token: Token, text: Str) -> Bool {
+  match token {
+    :half(half) => skip_spaces(text, half.end()) == text.size
+    :clue(clue) => skip_spaces(text, clue.end) == text.size
+    :heading(_) | :separator(_) => false
+  }
 }
 
 fn could_be_half(token: Token, even_if_whole: Bool) -> Bool {

@@ -28,6 +28,7 @@ table Note | text: Str {
   numbered | " (WGS 84, EPSG:4326)"
   unit     | "[deg]"
   letters  | " (°N or °E)"
+  spacing  | " (0.5 grid)"
   range    | " (-180 to 180)"
   nested   | " (degrés (Sam's GPS))"
 }

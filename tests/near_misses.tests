@@ -54,7 +54,7 @@ test "a heading keeps its second label though figures are on both sides" {
 }
 
 test "a note may hold a number that isn't a label's value" {
-  top = each("Lon (to 0.001), Lat\n", "Lon (0.5 accuracy class), Lat\n")
+  top = each("Lon (to 0.001), Lat\n", "Lon (0.5 accuracy class), Lat\n", "lon/lat (0.5 grid): ")
   expect outcome("{top}2.2945, 48.8584") == "{top}2.2945°E, 48.8584°N"
 }
 
