@@ -62,9 +62,6 @@ pub proof fn digits_read_back(angle: Angle) {
 
   scale = power(10, angle.precision.places)
   units = angle.steps.value() / scale
-  decimal_back(units)
-  decimal_back(units / 60)
-  decimal_back(units / 3600)
   padded_reads_back(units % 60, 2)
   padded_reads_back(units / 60 % 60, 2)
   if angle.precision.places > 0 {
@@ -78,10 +75,7 @@ proof fn padded_reads_back(number: Int, width: Int) {
   claim zero_padded(number, width).size == width
   claim value_of_digits(zero_padded(number, width), 10) == number
 
-  if width > 1 {
-    padded_reads_back(number / 10, width - 1)
-    prove zero_padded(number, width) == zero_padded(number / 10, width - 1) + [u8(48 + number % 10)]
-  }
+  if width > 1 { padded_reads_back(number / 10, width - 1) }
 }
 
 pub proof fn digits_are_single_bytes(digits: [u8]) {

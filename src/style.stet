@@ -26,10 +26,7 @@ pub fn format(position: Position, style: Style, max_places: Size? = none) -> Tex
   claim is_formatted(result, position, style, max_places)
 
   (first, second) = write_both(position, style.order(), style, max_places)
-  text = "{first}, {second}"
-  prove text[..first.size] == first and text[first.size + 2..] == second
-  prove text[first.size..first.size + 2] == ", "
-  text
+  "{first}, {second}"
 }
 
 // Writes a position's two angles, and returns them in the given order.
