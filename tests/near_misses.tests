@@ -15,6 +15,7 @@ test "spaced minutes or seconds aren't taken for degrees when the other half has
 
 test "a number with a sign, a mark or three digits isn't the minutes of the one before" {
   expect outcome("lat 40 -33.5, lon 74") == "lat 40 -33.5, lon 74 <refused lat 40 -33.5, lon 74>"
+  expect outcome("N 40 -33 W") == "40°N, 33°W"
   expect outcome("N 40 122 W") == "40°N, 122°W"
   expect outcome("N 40 33.5° W") == "40°N, 33.5°W"
 }
@@ -86,8 +87,8 @@ test "a number with a unit isn't a coordinate, but one before a longer word is" 
   expect outcome("120.345, 13.456 mañana") == "13.456°N, 120.345°E mañana"
 }
 
-test "an exponent isn't east" {
-  expect is_passed_over(each("1.234E5, 40.7N", "40.7N, 1.234E5"))
+test "an exponent or a code has no compass letter in it" {
+  expect is_passed_over(each("1.234E5, 40.7N", "40.7N, 1.234E5", "12N40.7 W74.0"))
 }
 
 test "a name with a full stop in it isn't a link" {
