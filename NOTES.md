@@ -8,6 +8,15 @@
 - **Should column names end an earlier heading's south or west?** They do, as a heading would. So
   under `Lat (°S), Lon (°W)`, a later line `site,gps_lat,gps_lon` lets its rows be written as north
   and east. Likewise a heading in brackets after a row takes over from the column names above it.
+- **Should a direction that punctuation parts from a plain pair get it refused?** Today only a
+  capital across a bracket or a colon does, or brackets of compass words. So `37.7749, 122.4194, W`,
+  `S. 33.8688, 151.2093` and `south: 33.8688, 151.2093` are written north and east, which may break
+  rule 4. Refusing them would also refuse a pair beside a name such as `W. Smith`.
+- **Is a whole number right before a lettered pair its degrees?** It's ignored, as `site 3 40.7N
+  74.0W` needs, unless the other half is spaced alike. So `40 42.767 N, 74.5 W` is read as 42.767°N,
+  which may break rule 1.
+- **Should an "and" between two angles be kept?** These notes said that no word is deleted, but the
+  code and its tests have it become the comma, as in `40.7N and 74.0W`. That's unchanged.
 
 ## Rules that must always hold
 1. My location doesn't move: what's written is the nearest value that its digits can show.
@@ -33,7 +42,9 @@
 ## Other rules
 - Numbers with no letter, label or minutes are rewritten only if both have three decimal places.
   Shorter ones, such as `120.50, 13.75`, are left alone and listed. The caller can change the three.
-- Labels survive a rewrite, and the numbers stay in their labels' order. No word is deleted.
+- Labels survive a rewrite, and the numbers stay in their labels' order. No word is deleted, except
+  that a compass word becomes a letter or a sign, and an "and" with no label between the same two
+  numbers becomes the comma.
 - Exactly sixty minutes or seconds, as in `40°59'60"`, is read and carried. Any more is refused.
 - Brackets of compass words get the pair beside them refused even if its letters agree, as in
   `37.7749 N, 122.4194 W (west)`. A heading's own notes are the exception, so
@@ -53,7 +64,8 @@
 - A pair is refused if one heading gives it an order and a heading in brackets right after it has
   the other.
 - A heading's note closes on its own line, and its brackets nest no more than two deep. Brackets
-  that hold a pair, a heading or just a value, as in `Lat (40.7128)`, aren't a note.
+  that hold a pair, a heading or just a value, as in `Lat (40.7128)`, aren't a note. `(0.5 grid)`
+  is one.
 - Labels that a semicolon or a note parts aren't a heading if the second is plainly something
   else's, as in `it was long; lat 40.7, lon -74.0`.
 - A line holds a pair, and so has no column names, if anything that's rewritten or listed ends on
