@@ -1,5 +1,7 @@
 // A compass letter or word that something has parted from its number.
 
+import mapcoords { Order, Position, find }
+import unicode
 import ./outcomes { outcome, refuses }
 
 test "a pair is refused if a mangled mark or a line break parts it from its W" {
@@ -49,4 +51,72 @@ test "a direction changes nothing if its angle agrees, or has a letter of its ow
 test "a pair stays ambiguous only if one of its readings agrees with the direction" {
   expect outcome("40.7128, -74.0060, W") == "40.7128, -74.0060, W <ambiguous 40.7128, -74.0060>"
   expect refuses("40.7128, 74.0060, W", "40.7128, 74.0060")
+}
+
+table Known   | text: Str {
+  space       | " "
+  tab         | "\t"
+  comma       | ","
+  full_stop   | "."
+  hyphen      | "-"
+  quote       | "\""
+  stars       | "**"
+  entity      | "&Prime;"
+  numbered    | "&#xB0;"
+  opening_tag | `<span class="side">`
+  closing_tag | "</td>"
+}
+
+type Noise = known(Known) | any(Char)
+
+// Anything but a word or a line break. Brackets have rules of their own.
+fn Noise.text(self) -> Text {
+  match self {
+    :known(known) => known.text
+    :any(c) => {
+      is_word = unicode.is_letter(c) or unicode.is_upper(c) or unicode.is_lower(c) or c.is_digit()
+      if is_word or c is '(' | ')' | '[' | ']' | '\r' | '\n' { "?" } else { "{c}" }
+    }
+  }
+}
+
+// Each ~ is noise, and ^ may be a line break. Each place is south, or else west.
+table Place      | text: Str                       | is_south: Bool {
+  plain          | "37.7749, 122.4194~W"           | false
+  plain_word     | "37.7749, 122.4194~west"        | false
+  both_after     | "37.7749, 122.4194~N ~W"        | false
+  longitude_last | "122.4194, 37.7749~South"       | true
+  labeled        | "lat 37.7, lon 122.4~W"         | false
+  headed         | "lat/lon: 37.7, 22.4~W"         | false
+  one_letter     | "37.7749°N, 22.4194°~^W"        | false
+  small_letter   | "37.7749 N, 22.4194~^w"         | false
+  with_seconds   | `37°46'30"N, 122°25'10~^W`      | false
+  in_sentence    | "37.7 N, 122.4~^west of London" | false
+  plain_before   | "S~33.8688, 151.2093"           | true
+  word_before    | "south~33.8688, 151.2093"       | true
+  label_between  | "south~lat 33.8, lon 151.2"     | true
+  letters_before | "We camped at S^~33.8, E 151.2" | true
+}
+
+test "no south is read as north, or west as east, whatever parts it from its number" (
+  noise: List<Noise>,
+  convention: Order?,
+) {
+  line_break = each("", "\n", "\r\n")
+  for place in Place.all {
+    text = place.text.replace("^", line_break).replace("~", noise.map(one => one.text()).join(""))
+    for found in find(text, convention) {
+      readings: List<Position> = match found.reading {
+        :position(position, _, _) => [position]
+        :ambiguous(one, other) => [one, other]
+        :refused(_) => continue
+      }
+
+      keeps_side = readings.any(position => {
+        if place.is_south { position.latitude.is_negative } else { position.longitude.is_negative }
+      })
+
+      expect (text, keeps_side) == (text, true)
+    }
+  }
 }
