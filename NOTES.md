@@ -8,10 +8,6 @@
 - **Should column names end an earlier heading's south or west?** They do, as a heading would. So
   under `Lat (°S), Lon (°W)`, a later line `site,gps_lat,gps_lon` lets its rows be written as north
   and east. Likewise a heading in brackets after a row takes over from the column names above it.
-- **Should a direction that punctuation parts from a plain pair get it refused?** Today only a
-  capital across a bracket or a colon does, or brackets of compass words. So `37.7749, 122.4194, W`,
-  `S. 33.8688, 151.2093` and `south: 33.8688, 151.2093` are written north and east, which may break
-  rule 4. Refusing them would also refuse a pair beside a name such as `W. Smith`.
 - **Is a whole number right before a lettered pair its degrees?** It's ignored, as `site 3 40.7N
   74.0W` needs, unless the other half is spaced alike. So `40 42.767 N, 74.5 W` is read as 42.767°N,
   which may break rule 1.
@@ -88,6 +84,12 @@
   as in `74.006 south entrance`. Then the pair is refused.
 - A pair is refused if a letter is near a number but not clearly its own, as in `74.006 (W side)`,
   or if `O` follows it, which is west in some languages and east in others.
+- A loose S, W, south or west is one that's the next word before or after a pair, past any
+  punctuation, HTML and other compass words, but not in brackets or in another pair. The pair is
+  refused if it would be north or east on that axis with no letter of its own.
+- A loose direction has to be on the pair's line, and a capital or a word that's not in a phrase. So
+  `W. Smith` counts, but `south of the bridge`, `Key West,` and `U.S.` don't. If only the other half
+  has a letter on that side, small letters and phrases count too, and so does the neighboring line.
 - Three or more decimals in a row are refused together, unless their letters or their separators
   show which are pairs. Whole numbers beside a pair are ignored.
 - The digits after the comma in `1,150.50` count as one of those decimals, unless they're too large

@@ -5,6 +5,7 @@ import ./chars {
   skip_spaces_back,
 }
 import ./clue { Clue }
+import ./doubts { Doubts }
 import ./half { Half }
 import ./minus { may_follow_minus }
 import ./position { Basis, Order, Position, decide }
@@ -37,7 +38,7 @@ pub type Reading =
   | ambiguous(latitude_first: Position, longitude_first: Position)
   | refused(Problem)
 
-pub data Pair { first: Half, second: Half }
+pub data Pair { first: Half, second: Half, doubts: Doubts = Doubts {} }
 
 pub fn Pair.is_labeled(self) -> Bool { @first.is_labeled() or @second.is_labeled() }
 
@@ -74,6 +75,13 @@ pub fn Pair.read(self, text: Str, convention: Order?, min_plain_places: Size) ->
   // Nor is any pair, if a direction beside it isn't clearly its own.
   claim if @first.is_unclear or @second.is_unclear { result is none | some(:refused(_)) }
 
+  // Near a loose south or west, no angle is north or east unless its own letter says so.
+  claim if result is some(:position(position, order, _)) {
+    (north, east) = if order == :latitude_first { (@first, @second) } else { (@second, @first) }
+    (not @doubts.has_south or position.latitude.is_negative or north.compass is not none)
+      and (not @doubts.has_west or position.longitude.is_negative or east.compass is not none)
+  }
+
   // No pair is placed against a heading that covers it.
   claim if result is some(:position(_, order, _)) {
     (@first.heading else order) == order and (@second.heading else order) == order
@@ -106,13 +114,28 @@ fn Pair.interpret(self, text: Str, convention: Order?, min_plain_places: Size) -
   match decide(first, second, @stated_order(), convention) {
     :out_of_range => fail Problem.out_of_range
     _ if @first.figure.may_be_tail or @is_noted_south_or_west() => fail Problem.unclear_grouping
-    :ambiguous(one, other) => :ambiguous(one, other)
+    :ambiguous(one, other) => {
+      if @loses_side(one, :latitude_first) and @loses_side(other, :longitude_first) {
+        fail Problem.unclear_grouping
+      }
+
+      :ambiguous(one, other)
+    }
     :settled(position, order, basis) => {
+      if @loses_side(position, order) { fail Problem.unclear_grouping }
       if not @is_convincing(min_plain_places) { fail Problem.too_few_places }
       if @distant_heading() is some(headed) and headed != order { fail Problem.unclear_grouping }
       :position(position, order, basis)
     }
   }
+}
+
+// Whether a loose south or west could be about an angle that this reading has as north or east.
+fn Pair.loses_side(self, position: Position, order: Order) -> Bool {
+  latitude_letter = if order == :latitude_first { @first.compass } else { @second.compass }
+  longitude_letter = if order == :latitude_first { @second.compass } else { @first.compass }
+  (@doubts.has_south and latitude_letter is none and not position.latitude.is_negative)
+    or (@doubts.has_west and longitude_letter is none and not position.longitude.is_negative)
 }
 
 fn Pair.is_noted_south_or_west(self) -> Bool {

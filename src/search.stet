@@ -2,8 +2,10 @@
 
 import ./attach { attach_clues }
 import ./columns { read_column_names }
+import ./doubts { Doubts, find_doubts }
 import ./heading_scope { Scope, apply_column_names, apply_headings }
 import ./json_arrays { JsonArray, find_json_arrays, is_inside }
+import ./margin { Margins }
 import ./pairing { Group, Grouper }
 import ./position { Order }
 import ./reading { Pair, Reading }
@@ -18,6 +20,7 @@ pub data Found { start: Int, end: Int, reading: Reading }
 pub fn search(text: Str, convention: Order?, min_plain_places: Size, visit: fn(Found, Pair?)) {
   reader = Reader { text, arrays: find_json_arrays(text), convention, min_plain_places }
   var at = 0, grouper = Grouper(min_plain_places), scope = Scope {}, line = Line { start: 0 }
+  var latest: Find? = none
 
   loop {
     run_start = at
@@ -40,7 +43,13 @@ pub fn search(text: Str, convention: Order?, min_plain_places: Size, visit: fn(F
     for group in take grouper.add(tokens, continues) {
       found = reader.read(group) else continue
       if found.end > line.start { line.has_pair = true }
-      visit(found, if take group is :pair(pair) { pair } else { none })
+      margin_start = latest?.found.end else 0
+      if latest.take() is some(previous) { reader.report(previous, found.start, visit) }
+      latest = Find {
+        found,
+        pair: if take group is :pair(pair) { pair } else { none },
+        margin_start,
+      }
     }
 
     if ends_line {
@@ -53,9 +62,14 @@ pub fn search(text: Str, convention: Order?, min_plain_places: Size, visit: fn(F
       line = Line { start: at }
     }
 
-    if at == text.size and not continues { return }
+    if at == text.size and not continues { break }
   }
+
+  if take latest is some(last) { reader.report(last, text.size, visit) }
 }
+
+// A find waits for the next one, since only the text between them can cast doubt on it.
+data Find { found: Found, pair: Pair?, margin_start: Int }
 
 // What's been seen so far of the line that's being read.
 data Line { start: Int, has_heading: Bool = false, has_pair: Bool = false }
@@ -76,4 +90,19 @@ fn Reader.read(self, group: Group) -> Found? {
       Found { start, end: pair.second.end_with_label(), reading }
     }
   }
+}
+
+// Hands over a find, after reading it again if the text around it gives cause.
+fn Reader.report(self, take find: Find, margin_end: Int, visit: fn(Found, Pair?)) {
+  if edit find.pair is some(pair) {
+    before = @text[find.margin_start..find.found.start]
+    after = @text[find.found.end..margin_end]
+    pair.doubts = find_doubts(pair.first, pair.second, Margins(before, after))
+    if pair.doubts != Doubts {} {
+      find.found.reading = pair.read(@text, @convention, @min_plain_places)
+        else panic("doubts get a pair refused, and never passed over")
+    }
+  }
+
+  visit(find.found, find.pair)
 }

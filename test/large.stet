@@ -64,6 +64,11 @@ fn main() {
     check("repeated <{piece}>", text, text)
   }
 
+  for piece in ["<", ">", "&a", "a;", "N/", "*"] {
+    margin = piece.repeat(200_000)
+    check("margins of <{piece}>", "{margin}| 1N 2E |{margin}", "{margin}| 1°N, 2°E |{margin}")
+  }
+
   for piece in ["1", "1 ", "1.5, ", "1.5 N ", "1.", "lat/lon 1 ", "a.", " ", "-", "1°"] {
     text = piece.repeat(200_000)
     check("repeated <{piece}>", text, text)

@@ -53,6 +53,10 @@ test "a pair stays ambiguous only if one of its readings agrees with the directi
   expect refuses("40.7128, 74.0060, W", "40.7128, 74.0060")
 }
 
+test "a short pair is refused for the same reason with a convention as without" {
+  expect find("7.5, 0.500, W", each(Order.all)) == find("7.5, 0.500, W")
+}
+
 table Known   | text: Str {
   space       | " "
   tab         | "\t"

@@ -1,0 +1,72 @@
+// The text on one side of a pair, as far as the next find, which is read outward from the pair.
+
+import unicode
+import ./chars { char_at, char_before, is_letter }
+
+pub type Side = before | after
+
+pub data Margin { rest: Str, side: Side }
+
+pub data Margins { before: Margin, after: Margin }
+
+pub fn Margins.new(before: Str, after: Str) -> Margins {
+  Margins {
+    before: Margin { rest: before, side: :before },
+    after: Margin { rest: after, side: :after },
+  }
+}
+
+// Takes the letters and digits that come next.
+pub fn Margin.next_word(edit self) -> Str { @cut(@size_while(c => is_in_word(c))) }
+
+// Takes all that comes before the next word, including HTML's entities and tags.
+pub fn Margin.next_gap(edit self) -> Str {
+  var ahead = copy self
+  while ahead.nearest() is some(c) and not is_in_word(c) {
+    _ = ahead.cut(ahead.markup_size() else c.utf8_size())
+  }
+
+  @cut(@rest.size - ahead.rest.size)
+}
+
+// Unicode counts "º" as a letter, but here it's a degree sign.
+fn is_in_word(c: Char) -> Bool { c.is_digit() or (is_letter(c) and c != 'º') }
+
+fn Margin.markup_size(self) -> Int? {
+  var ahead = copy self
+  near = ahead.cut((try @nearest()).utf8_size())
+  is_entity = near == if @side == :after { "&" } else { ";" }
+  is_tag = near == if @side == :after { "<" } else { ">" }
+  if not is_entity and not is_tag { return none }
+
+  _ = ahead.cut(ahead.size_while(c => {
+    if is_entity { is_in_word(c) or c == '#' } else { c is not '<' | '>' | '\r' | '\n' }
+  }))
+
+  far = match @side {
+    :after => if is_entity { ';' } else { '>' }
+    :before => if is_entity { '&' } else { '<' }
+  }
+
+  if ahead.nearest() == far { @rest.size - ahead.rest.size + 1 } else { none }
+}
+
+fn Margin.nearest(self) -> Char? {
+  if @side == :after { char_at(@rest, 0) } else { char_before(@rest, @rest.size) }
+}
+
+fn Margin.size_while(self, f: fn(Char) -> Bool) -> Int {
+  match @side {
+    :after => unicode.split_prefix_where(@rest, f).0.size
+    :before => unicode.split_suffix_where(@rest, f).1.size
+  }
+}
+
+fn Margin.cut(edit self, size: Int) -> Str {
+  all = @rest
+  at = if @side == :after { size } else { all.size - size }
+  @rest = if @side == :after { all[at..] } else { all[..at] }
+  if @side == :after { all[..at] } else { all[at..] }
+}
+
+pub fn count_line_breaks(gap: Str) -> Int { gap.count("\n") + gap.count("\r") - gap.count("\r\n") }
