@@ -1,0 +1,34 @@
+// An angle that goes on past where it can be read.
+
+import ./outcomes { outcome, refuses }
+
+test "a pair is refused if its last angle may go on" {
+  expect refuses("N 40°42', W 74°\n30'", "N 40°42', W 74°")
+  expect refuses(`40°42'46"N, 74°30&prime;22&Prime;W`, `40°42'46"N, 74°30`)
+  expect refuses("lat 40°, lon 74 degrees{each(",", " and")} 30 minutes", "lat 40°, lon 74 degrees")
+  expect refuses("N 40.712 W 74{each("·", "&middot;", "\u{66b}")}006", "N 40.712 W 74")
+  expect refuses("N 40.5 W 74 00 22 15", "N 40.5 W 74")
+}
+
+test "so is one that ends with a fraction" {
+  expect refuses("N 40°42' W 74°30{each("½", " ¾", "⅓", " 1/2")}'", "N 40°42' W 74°30")
+}
+
+test "so is one whose first angle may have begun earlier" {
+  pair = "42.767 N, 74°00.360' W"
+  expect refuses("{each("40 ", "40°\n", "40°, ", "40d ", "40 degrees,\n")}{pair}", pair)
+}
+
+test "other numbers beside a pair are still ignored" {
+  layout = each("12, @, 12", "12 | @|12", "@;12", "@\n12", "@, 5 min walk", "@ (30\")", "@\n\n30\"")
+  expect outcome(layout.replace("@", "N40°42' W74°30'")) == layout.replace("@", "40.70°N, 74.50°W")
+  expect outcome("site 3 40°42'N 74°30'W") == "site 3 40.70°N, 74.50°W"
+  expect outcome("3, N40.7 W74°30'") == "3, 40.7°N, 74.50°W"
+  expect outcome("3, -40.712, 74°30'W") == "3, 40.712°S, 74.50°W"
+  expect outcome("40°42'N 74°W, 30'") == "40.70°N, 74°W, 30'"
+  expect outcome("N40°42' W74.5, 30'") == "40.70°N, 74.5°W, 30'"
+}
+
+test "another pair's number isn't part of this one" {
+  expect outcome("N40°42' W74°\n41.5N 73°30'W") == "40.70°N, 74°W\n41.5°N, 73.50°W"
+}
