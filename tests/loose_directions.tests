@@ -1,7 +1,7 @@
 // A compass letter or word that something has parted from its number.
 
 import mapcoords { Order, Position, find }
-import unicode
+import ./noise { Noise, text_of }
 import ./outcomes { outcome, refuses }
 
 test "a pair is refused if a mangled mark or a line break parts it from its W" {
@@ -57,33 +57,6 @@ test "a short pair is refused for the same reason with a convention as without" 
   expect find("7.5, 0.500, W", each(Order.all)) == find("7.5, 0.500, W")
 }
 
-table Known   | text: Str {
-  space       | " "
-  tab         | "\t"
-  comma       | ","
-  full_stop   | "."
-  hyphen      | "-"
-  quote       | "\""
-  stars       | "**"
-  entity      | "&Prime;"
-  numbered    | "&#xB0;"
-  opening_tag | `<span class="side">`
-  closing_tag | "</td>"
-}
-
-type Noise = known(Known) | any(Char)
-
-// Anything but a word or a line break. Brackets have rules of their own.
-fn Noise.text(self) -> Text {
-  match self {
-    :known(known) => known.text
-    :any(c) => {
-      is_word = unicode.is_letter(c) or unicode.is_upper(c) or unicode.is_lower(c) or c.is_digit()
-      if is_word or c is '(' | ')' | '[' | ']' | '\r' | '\n' { "?" } else { "{c}" }
-    }
-  }
-}
-
 // Each ~ is noise, and ^ may be a line break. Each place is south, or else west.
 table Place      | text: Str                       | is_south: Bool {
   plain          | "37.7749, 122.4194~W"           | false
@@ -103,12 +76,12 @@ table Place      | text: Str                       | is_south: Bool {
 }
 
 test "no south is read as north, or west as east, whatever parts it from its number" (
-  noise: List<Noise>,
+  drawn: List<Noise>,
   convention: Order?,
 ) {
   line_break = each("", "\n", "\r\n")
   for place in Place.all {
-    text = place.text.replace("^", line_break).replace("~", noise.map(one => one.text()).join(""))
+    text = place.text.replace("^", line_break).replace("~", text_of(drawn))
     for found in find(text, convention) {
       readings: List<Position> = match found.reading {
         :position(position, _, _) => [position]

@@ -1,5 +1,7 @@
 // An angle that goes on past where it can be read.
 
+import mapcoords { Order, find }
+import ./noise { Noise, text_of }
 import ./outcomes { outcome, refuses }
 
 test "a pair is refused if its last angle may go on" {
@@ -31,4 +33,34 @@ test "other numbers beside a pair are still ignored" {
 
 test "another pair's number isn't part of this one" {
   expect outcome("N40°42' W74°\n41.5N 73°30'W") == "40.70°N, 74°W\n41.5°N, 73.50°W"
+}
+
+// The angle may be split at each ~.
+table Angles  | latitude: Str            | longitude: Str {
+  minutes     | "40°~42'"                | "74°~30'"
+  unmarked    | "40°~42.767"             | "74°~00.360"
+  seconds     | `40°~42'~46.1"`          | `74°~00'~21.6"`
+  words       | "40 degrees ~42 minutes" | "74 degrees ~30 minutes"
+  only_spaces | "40 ~42 ~46"             | "74 ~00 ~22"
+}
+
+const layouts: List<Text> = ["@ N, # W", "N @, W #", "N @ W #", "lat @, lon -#", "@, -#", "@ N, -#"]
+
+test "a pair with noise inside an angle is read as it would be without, or not at all" (
+  drawn: List<Noise>,
+  angles: Angles,
+  convention: Order,
+) {
+  noise = "{text_of(drawn)}{each(" ", "\n", "\r\n")}"
+  for layout in layouts {
+    pieces = layout.replace("@", angles.latitude).replace("#", angles.longitude).split('~').list()
+    intact = find(pieces.join(""), convention).map(found => found.reading)
+    for split in 1..pieces.size {
+      text = "{pieces[..split].join("")}{noise}{pieces[split..].join("")}"
+      is_right = find(text, convention)
+        .all(found => found.reading is :refused(_) or intact.has(found.reading))
+
+      expect (text, is_right) == (text, true)
+    }
+  }
 }
