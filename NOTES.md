@@ -91,7 +91,12 @@
   `W. Smith` counts, but `south of the bridge`, `Key West,` and `U.S.` don't. If only the other half
   has a letter on that side, small letters and phrases count too, and so does the neighboring line.
 - Three or more decimals in a row are refused together, unless their letters or their separators
-  show which are pairs. Whole numbers beside a pair are ignored.
+  show which are pairs. Whole numbers beside a pair are ignored, unless they may be part of it.
+- A number on a pair's line or the neighboring one may be part of the nearer angle if no word,
+  bracket, letter or sign comes between, and that angle has fewer fields than the other, as in
+  `40°, 42.767 N, 74°00.360' W`. Then the pair is refused.
+- So is a pair that ends with a whole number, if a fraction follows, or a number with a smaller
+  unit's mark, or digits after what could be a decimal point, as in `W 74·006`.
 - The digits after the comma in `1,150.50` count as one of those decimals, unless they're too large
   for a coordinate, as in `1,250.50`.
 - A pair that only a comma parts from a digit has the problem `:unclear_grouping`, unless it has one

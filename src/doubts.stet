@@ -1,19 +1,31 @@
 // What the text around a pair says against the way that it was read.
 
-import ./chars { is_dash, is_space }
+import ./chars { char_at, is_dash, is_digit_at, is_space, skip_spaces }
 import ./clue { meaning }
+import ./figure { read_figure }
 import ./half { Half }
 import ./margin { Margin, Margins, count_line_breaks }
+import ./marks { read_mark }
 import ./position { Axis }
 
-// A south or a west is near the pair, though it wasn't given to either number.
-pub data Doubts { has_south: Bool = false, has_west: Bool = false }
+pub data Doubts {
+  // A south or a west is near the pair, though it wasn't given to either number.
+  has_south: Bool = false,
+  has_west: Bool = false,
+  // A number beside the pair may be the rest of one of its angles.
+  is_cut_short: Bool = false,
+}
 
 pub fn find_doubts(first: Half, second: Half, margins: Margins) -> Doubts {
   axes = loose_directions(margins.before, first.compass is none and has_letter_before(second))
     + loose_directions(margins.after, second.compass is none and has_letter_after(first))
 
-  Doubts { has_south: axes.has(:latitude), has_west: axes.has(:longitude) }
+  Doubts {
+    has_south: axes.has(:latitude),
+    has_west: axes.has(:longitude),
+    is_cut_short: may_start_earlier(first, second, margins.before)
+      or may_go_on(second, first, margins.after),
+  }
 }
 
 fn has_letter_before(half: Half) -> Bool { half.start() < half.figure.start }
@@ -53,4 +65,54 @@ fn is_direction(word: Str, beyond: Margin, is_expected: Bool) -> Bool {
   if is_expected { return true }
   if word.size == 1 { return word[0] is 'A'..='Z' }
   not (has_other_word and gap.chars.all(c => (is_space(c) and c != '\t') or is_dash(c)))
+}
+
+// Whether a number before the first half may be its degrees, as in "40°, 42.767 N, 74°00.360' W".
+fn may_start_earlier(half: Half, other: Half, margin: Margin) -> Bool {
+  if half.start_with_label() < half.figure.start or half.figure.sign != :absent { return false }
+  if half.figure.fields.size >= other.figure.fields.size { return false }
+
+  var rest = copy margin
+  if not stays_near(rest.next_gap(), margin) { return false }
+
+  // The number may have a letter or a word for its mark, as in "40d" or "40 degrees".
+  word = rest.next_word()
+  word.trim_suffix("d").trim_suffix("o").to_u64() is not none
+    or read_mark(word, 0, false) is not none
+}
+
+// Whether a number after the second half may be its minutes, its seconds or its decimals.
+fn may_go_on(half: Half, other: Half, margin: Margin) -> Bool {
+  figure = half.figure
+  if half.end_with_label() > figure.end or figure.places() > 0 { return false }
+  if starts_with_fraction(margin.rest) { return true }
+
+  var rest = copy margin
+  gap = rest.next_gap()
+  next = rest.rest.trim_prefix("and ")
+  if not stays_near(gap, margin) or not is_digit_at(next, 0) { return false }
+  if figure.fields.size < other.figure.fields.size or could_be_point(gap) { return true }
+
+  number = read_figure(next, 0) else return false
+  match read_mark(next, number.end, false) {
+    some(mark) => Int(mark.unit) >= figure.fields.size
+    none => figure.form == :whole and number.end <= 2 and gap.chars.all(c => c == ' ')
+  }
+}
+
+fn stays_near(gap: Str, margin: Margin) -> Bool {
+  count_line_breaks(gap) <= 1 and not enters_brackets(gap, margin)
+}
+
+fn starts_with_fraction(text: Str) -> Bool {
+  at = skip_spaces(text, 0)
+  char_at(text, at) is some('¼'..='¾' | '⅐'..='⅞')
+    or (is_digit_at(text, at) and char_at(text, at + 1) is some('/' | '\u{2044}'))
+}
+
+// One character or entity that doesn't part cells, such as the middle dot of "74·006".
+fn could_be_point(gap: Str) -> Bool {
+  if gap.starts_with("&") { return gap.find(';') == gap.size - 1 }
+  [c] = gap.char_list() else return false
+  not is_space(c) and c is not ',' | '\u{ff0c}' | ';' | '|' | '/' | '\r' | '\n'
 }

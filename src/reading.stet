@@ -90,6 +90,9 @@ pub fn Pair.read(self, text: Str, convention: Order?, min_plain_places: Size) ->
   // Digits that may be the rest of a number are never guessed at.
   claim if @first.figure.may_be_tail { result is none | some(:refused(_)) }
 
+  // Nor is an angle that may have more to it.
+  claim if @doubts.is_cut_short { result is none | some(:refused(_)) }
+
   // As in 1.234E5, it's part of something longer. But "S1,40°42'N" may be a name and a latitude.
   may_follow_name = @first.is_unclear and @first.figure.fields[0].has_decimal_comma
   if is_word_char(char_before(text, @first.start())) and not may_follow_name { return none }
@@ -180,7 +183,7 @@ fn order_by(clue: Clue?, is_on_first: Bool) -> Order? {
 }
 
 fn Pair.is_unclear(self, text: Str) -> Bool {
-  if @first.is_unclear or @second.is_unclear { return true }
+  if @first.is_unclear or @second.is_unclear or @doubts.is_cut_short { return true }
 
   // The 12 of "N 40° W 74° 12 people" isn't minutes, since the other half has none.
   is_loose = @first.figure.ends_loosely or @second.figure.ends_loosely
