@@ -97,3 +97,22 @@ test "a bullet, a spaced dash or some other escape is no sign" {
   top = each("- ", "Sydney \u{2013} ", "&nbsp;", "&mdash; ", "\u{200e}", "â€˜")
   expect outcome("{top}33.8688, 151.2093") == "{top}33.8688°N, 151.2093°E"
 }
+
+test "a minus sign is noticed in its less usual spellings too" {
+  sign = each(
+    "&#x2013;",
+    "&#150;",
+    "&hyphen;",
+    "&amp;minus;",
+    "&minus; ",
+    "\u{2212}&nbsp;",
+    "â€\u{2018}",
+    "\u{2796}",
+    "\u{208b}",
+    "?",
+    "-\u{2060}",
+    "-&lrm;",
+  )
+
+  expect refuses("{sign}33.8688, 151.2093", "33.8688, 151.2093")
+}
