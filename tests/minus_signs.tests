@@ -1,6 +1,7 @@
 // Dashes that are, may be or could become a minus sign.
 
 import mapcoords { Order, Style, find, rewrite }
+import unicode
 import ./outcomes { outcome, refuses }
 
 test "a dash before the second half's letter doesn't become its minus sign" (style: Style) {
@@ -115,4 +116,45 @@ test "a minus sign is noticed in its less usual spellings too" {
   )
 
   expect refuses("{sign}33.8688, 151.2093", "33.8688, 151.2093")
+}
+
+type Mangling = intact | decimal | hex | shouted_hex | escaped_twice | latin_1 | windows_1252
+
+// What Windows-1252 makes of the bytes from 0x80 to 0x9f.
+const windows_controls = "€\u{81}‚ƒ„…†‡ˆ‰Š‹Œ\u{8d}Ž\u{8f}\u{90}‘’“”•–—˜™š›œ\u{9d}žŸ"
+
+fn Mangling.of(self, c: Char) -> Text {
+  match self {
+    :intact => "{c}"
+    :decimal => "&#{Int(c)};"
+    :hex => "&#x{Int(c).hex(1)};"
+    :shouted_hex => "&#X{Int(c).hex(6).upper_ascii()};"
+    :escaped_twice => "&amp;#{Int(c)};"
+    :latin_1 => Text.from_latin1("{c}")
+    :windows_1252 => "{c}".bytes.map(byte => "{as_windows_1252(byte)}").join("")
+  }
+}
+
+fn as_windows_1252(byte: u8) -> Char {
+  if 0x80 <= byte <= 0x9f { windows_controls.char_list()[byte - 0x80] } else { Char(byte) }
+}
+
+// Each character that Unicode calls a dash, and the minus sign.
+fn all_dashes() -> List<Char> {
+  List
+    .filled_by(0x2_0000, code => code)
+    .filter_map(code => Char.of(u32(code)))
+    .filter(c => c == '\u{2212}' or unicode.category(c) == :dash_punctuation)
+}
+
+test "no dash before a latitude is lost, however it or something invisible after it is mangled" {
+  for dash in all_dashes() {
+    for mangling in Mangling.all {
+      unseen = ['\u{200b}', '\u{200e}', '\u{202a}', '\u{2060}', '\u{2066}', '\u{feff}']
+      for between in [Text("")] + unseen.map(c => mangling.of(c)) {
+        text = "Sydney: {mangling.of(dash)}{between}33.8688, 151.2093"
+        expect (text, rewrite(text, :decimal_degrees).text.contains("°N")) == (text, false)
+      }
+    }
+  }
 }
