@@ -77,9 +77,10 @@
 - `-74 W` is west. `-40 N` and `+74 W` are refused. So are longitudes from 180 to 360.
 - A pair is refused if a dash touches the front of either half's letter, as in `-N40.7`, since it
   would become a minus sign. One that only joins the halves, as in `N40.7-W74.0`, doesn't count.
-- A pair is refused after a mangled minus sign, as in `&minus;33.8688` or `âˆ’33.8688`, after a
-  lookalike such as `－`, after a dash that only invisible characters part from it, or after `−` and
-  a space. Any other dash with a space after it is a bullet or punctuation, so `- 33.8688` is north.
+- A pair is refused after a mangled minus sign, as in `&minus;33.8688`, `âˆ’33.8688` or `?33.8688`,
+  after a lookalike such as `－`, after a dash that only invisible characters part from it, or after
+  `−` and a space, mangled or not. Any other dash with a space after it is a bullet or punctuation,
+  so `- 33.8688` is north.
 - A letter or a label on just one number settles the order, unless it may be part of the sentence,
   as in `74.006 south entrance`. Then the pair is refused.
 - A pair is refused if a letter is near a number but not clearly its own, as in `74.006 (W side)`,
