@@ -1,5 +1,6 @@
 // Text after a pair that looks like the end of its last angle.
 
+import mapcoords { Style, rewrite }
 import ./outcomes { outcome, refuses }
 
 test "the quote that closes a quotation isn't deleted as a mark" {
@@ -19,4 +20,50 @@ test "marks that differ are still read where they can only be the angle's" {
   expect outcome("N 40°42' W 74°00'22''") == "40.70°N, 74.0061°W"
   expect outcome(`N 40° 42' W 74° 00' 22"`) == "40.70°N, 74.0061°W"
   expect outcome("N 40 deg W 74 deg 30 min") == "40°N, 74.50°W"
+}
+
+table Angles   | latitude: Str | longitude: Str {
+  degrees      | "40°"         | "74°"
+  decimal      | "40.712"      | "74.006"
+  minutes      | "40°42'"      | "74°30'"
+  bare_minutes | "40° 42.767"  | "74° 00.360"
+  seconds      | `40° 42' 46"` | `74° 00' 22"`
+  bare_seconds | "40°42'46"    | "74°00'22"
+  two_quotes   | "40°42'46''"  | "74°00'22''"
+  one_quote    | "40°42'46'"   | "74°00'22'"
+  only_spaces  | "40 42 46"    | "74 00 22"
+}
+
+const layouts: List<Text> = ["@N #W", "N @ W #", "lat @, lon -#", "lat/lon: @, -#"]
+
+// Where the pair ends is known here, so the answer doesn't depend on what was found.
+test "what's around a pair survives, and changes nothing in it but whether it's read" (
+  style: Style,
+) {
+  around = each(
+    "'@'",
+    `"@"`,
+    "‘@’",
+    "“@”",
+    "`@`",
+    "''@''",
+    `\"@\"`,
+    "&quot;@&quot;",
+    "&#39;@&#39;",
+    "@ 5 min walk",
+    "@ 20 minutes later",
+    "@ 30 sec exposure",
+    "@ 12 people",
+    "@ second cairn",
+  )
+
+  for angles in Angles.all {
+    for layout in layouts {
+      pair = layout.replace("@", angles.latitude).replace("#", angles.longitude)
+      alone = rewrite(pair, style).text
+      text = around.replace("@", pair)
+      result = rewrite(text, style).text
+      if result != text { expect (text, result) == (text, around.replace("@", alone)) }
+    }
+  }
 }
