@@ -98,6 +98,9 @@
   `40°, 42.767 N, 74°00.360' W`. Then the pair is refused.
 - So is a pair that ends with a whole number, if a fraction follows, or a number with a smaller
   unit's mark, or digits after what could be a decimal point, as in `W 74·006`.
+- With no letter or label after it, a pair is refused if its end may be other text: a mark that the
+  first angle goes without, like the closing quote of `'N 40° 42.767 W 74° 00.360'`, or an extra
+  field with a space before it and an odd mark, like the `5 min` of `N 40°42' W 74°30' 5 min`.
 - The digits after the comma in `1,150.50` count as one of those decimals, unless they're too large
   for a coordinate, as in `1,250.50`.
 - A pair that only a comma parts from a digit has the problem `:unclear_grouping`, unless it has one

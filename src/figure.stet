@@ -3,7 +3,7 @@
 import big { Nat, power }
 import ./angle { Angle, Precision, Unit }
 import ./chars { char_at, char_before, is_dash, is_digit_at, is_word_char, skip_spaces }
-import ./marks { read_mark }
+import ./marks { Mark, read_mark }
 
 const digits = ascii_set("0123456789")
 
@@ -39,6 +39,8 @@ pub type Figure {
   pub readonly fields: List<Field>,
   // The last field has no mark and follows a space, so it may be some other number.
   pub readonly ends_loosely: Bool = false,
+  // The last field follows a space and its mark is out of place, as in 74°30' 5 min.
+  pub readonly ends_oddly: Bool = false,
   // A seconds mark follows the degrees. Either it's mangled or the minutes were left out.
   pub readonly skips_minutes: Bool = false,
   // Only a comma parts its first digit from another, so it may be the rest of a longer number.
@@ -153,9 +155,16 @@ fn Figure.read_marked_fields(edit self, text: Str, has_spaced_marks: Bool) {
     if is_loose and not @could_continue_with(field, text) { return }
     @skips_minutes = @fields.size == 1 and mark?.unit == :seconds
     @ends_loosely = is_loose
+    @ends_oddly = at > @end and mark is some(last) and not @could_take(last, text)
     @end = mark?.end else field.end
     @fields.push(field)
   }
+}
+
+// Whether a mark is the next field's own, and is a word only if the one before it is.
+fn Figure.could_take(self, mark: Mark, text: Str) -> Bool {
+  Int(mark.unit) == @fields.size
+    and (text[@end - 1].is_letter() or not text[mark.end - 1].is_letter())
 }
 
 fn Figure.could_continue_with(self, field: Field, text: Str) -> Bool {
@@ -188,6 +197,12 @@ fn runs_on(text: Str, end: Int) -> Bool {
 }
 
 fn Figure.last_field(self) -> read Field { @fields[@fields.size - 1] }
+
+pub fn Figure.last_mark(self, text: Str) -> Str {
+  from text
+
+  text[@last_field().end..@end]
+}
 
 // The digits after a decimal comma at its end, as a whole number of their own.
 pub fn Figure.tail(self) -> Figure? {

@@ -189,6 +189,8 @@ fn Pair.is_unclear(self, text: Str) -> Bool {
   is_loose = @first.figure.ends_loosely or @second.figure.ends_loosely
   if is_loose and @first.figure.fields.size != @second.figure.fields.size { return true }
 
+  if @may_end_earlier(text) { return true }
+
   // A tail is refused later, once it's known that the numbers could be a location.
   if not @first.figure.may_be_tail and starts_unclearly(text, @first) { return true }
 
@@ -211,6 +213,21 @@ fn Pair.is_unclear(self, text: Str) -> Bool {
     (false, true) => @second.label is not none or not @can_trust_lone_clue(text, @second, @first)
     else => false
   }
+}
+
+// Whether the end of the second figure may be other text, which a rewrite would delete. It takes
+// something that the first figure doesn't have, such as a closing quote or "5 min".
+fn Pair.may_end_earlier(self, text: Str) -> Bool {
+  first = @first.figure
+  second = @second.figure
+  if @second.end_with_label() > second.end { return false }
+  if second.ends_oddly and second.fields.size > first.fields.size { return true }
+  if first.form != :marked or first.fields.size == 1 or second.fields.size == 1 { return false }
+
+  usual_mark = first.last_mark(text)
+  (usual_mark.is_empty() or first.fields.size == second.fields.size)
+    and second.last_mark(text).strip_prefix(usual_mark) is some(extra)
+    and not extra.is_empty()
 }
 
 // Whether what touches the front of a half could change its meaning, now or once it's rewritten.
