@@ -104,3 +104,7 @@ test "an inch mark or an escaped quote doesn't open a string that hides an array
   json = each(`6" {":a": [1.111, 2.222], ":b": 1}`, `\" {":": [1.111, 2.222], ":b": 1}`)
   expect is_passed_over(json)
 }
+
+test "three digits after the minutes mark aren't seconds, even if they're under sixty" {
+  expect refuses("N 48°51'050 E 2°17'030", "N 48°51'050 E 2°17'030")
+}
