@@ -108,3 +108,13 @@ test "an inch mark or an escaped quote doesn't open a string that hides an array
 test "three digits after the minutes mark aren't seconds, even if they're under sixty" {
   expect refuses("N 48°51'050 E 2°17'030", "N 48°51'050 E 2°17'030")
 }
+
+test "three or more decimals with a mark in place of their point are never read as a field" {
+  layout = each("N 48°51'# E 2°17'#", "48°#N 2°#E", "lat 48:51:#, lon 2:17:#", "48°#'00N 2°#'00E")
+  for width in 3..=5 {
+    for decimals in 0..1000 {
+      text = layout.replace("#", decimals.zero_pad(width))
+      expect refuses(text, text)
+    }
+  }
+}
