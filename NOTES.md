@@ -41,7 +41,8 @@
 - Labels survive a rewrite, and the numbers stay in their labels' order. No word is deleted, except
   that a compass word becomes a letter or a sign, and an "and" with no label between the same two
   numbers becomes the comma.
-- Exactly sixty minutes or seconds, as in `40°59'60"`, is read and carried. Any more is refused.
+- Exactly sixty minutes or seconds, as in `40°59'60"`, is read and carried. Any more is refused, and
+  so are three digits, as in `48°51'050`.
 - Brackets of compass words get the pair beside them refused even if its letters agree, as in
   `37.7749 N, 122.4194 W (west)`. A heading's own notes are the exception, so
   `Lon (E), Lat (N): 2.5, 48.5` is rewritten.

@@ -260,6 +260,9 @@ fn Figure.has_valid_fields(self) -> Bool {
 
   for index in 1..@fields.size {
     if not @fields[index - 1].fraction.is_empty() { return false }
+
+    // Three digits are decimals with a mark for their point, as in 48°51'050.
+    if @fields[index].whole.size > 2 { return false }
     whole = @fields[index].whole.to_int() else return false
     if whole > 60 or (whole == 60 and not @is_zero_after(index)) { return false }
   }
