@@ -66,3 +66,15 @@ test "minutes aren't taken for degrees when their own degrees can't be read" {
 test "a bracket parts a pair from the number before it" {
   expect in_decimal("A1(E151.2 S33.9)") == "A1(33.9°S, 151.2°E)"
 }
+
+test "nor where its numbers would join a point or a comma beside it" {
+  text = each("lat 40.7N, lon 74W,5 people", "74W 40.7N,5 people", "(see the map).N 5 W 74")
+  result = rewrite(text, :signed(:longitude_first))
+  expect result.text == text and result.refused.size == 1
+}
+
+test "an ellipsis or a comma that can't be a decimal point doesn't stop a pair" {
+  expect in_decimal("...N 5 W 74") == "...5°N, 74°W"
+  expect in_decimal("40.7N,74°30'W,12") == "40.7°N, 74.50°W,12"
+  expect in_decimal("40N,74W, 12") == "40°N, 74°W, 12"
+}
