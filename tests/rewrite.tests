@@ -1,4 +1,4 @@
-import mapcoords { format, rewrite }
+import mapcoords { Style, format, rewrite }
 
 fn in_decimal(text: Str) -> Text { rewrite(text, :decimal_degrees).text }
 
@@ -77,4 +77,38 @@ test "an ellipsis or a comma that can't be a decimal point doesn't stop a pair" 
   expect in_decimal("...N 5 W 74") == "...5°N, 74°W"
   expect in_decimal("40.7N,74°30'W,12") == "40.7°N, 74.50°W,12"
   expect in_decimal("40N,74W, 12") == "40°N, 74°W, 12"
+}
+
+// The numbers that a reader sees, each with any decimal point or decimal comma.
+fn numbers_in(text: Str) -> List<Text> {
+  digits = ascii_set("0123456789")
+  var numbers = List<Text>(), at = 0
+  while text.bytes[at..].find_in(digits) is some(distance) {
+    first = at + distance
+    has_bare_point = text.get(first - 1) == '.' and text.get(first - 2) != '.'
+    at = text.bytes.skip(first, digits)
+    if text.get(at) is some('.' | ',') and text.get(at + 1) is some('0'..='9') {
+      at = text.bytes.skip(at + 1, digits)
+    }
+
+    numbers.push(text[first - Int(has_bare_point)..at])
+  }
+
+  numbers
+}
+
+test "no number in a rewritten pair joins one outside it" (style: Style) {
+  pair = each("N 5 W 74", "5N 74W", "74W 5.5N", "W 74.5 N 5", "5°30'N 74°W", "lat 5N, lon 74W")
+  alone = rewrite(pair, style).text
+  joints = ["", " ", ".", "...", ",", ", ", ";", ":", "/", "-", ")", "(", "'"]
+  for joint in joints {
+    for neighbor in ["", "camp", "(camp)", "12", "1.5"] {
+      for (before, after) in [("{neighbor}{joint}", Text("")), (Text(""), "{joint}{neighbor}")] {
+        result = rewrite("{before}{pair}{after}", style).text
+        if result != "{before}{alone}{after}" { continue }
+        expect (result, numbers_in(alone).all(number => numbers_in(result).has(number)))
+          == (result, true)
+      }
+    }
+  }
 }
