@@ -189,7 +189,7 @@ fn Pair.is_unclear(self, text: Str) -> Bool {
   is_loose = @first.figure.ends_loosely or @second.figure.ends_loosely
   if is_loose and @first.figure.fields.size != @second.figure.fields.size { return true }
 
-  if @may_end_earlier(text) { return true }
+  if @may_end_earlier(text) or @could_gain_digits(text) { return true }
 
   // A tail is refused later, once it's known that the numbers could be a location.
   if not @first.figure.may_be_tail and starts_unclearly(text, @first) { return true }
@@ -230,14 +230,27 @@ fn Pair.may_end_earlier(self, text: Str) -> Bool {
     and not extra.is_empty()
 }
 
+// In the signed style, "74W,5" would become "-74,5". Either half may be written last.
+fn Pair.could_gain_digits(self, text: Str) -> Bool {
+  end = @second.end()
+  text.get(end) is some(',' | '.' | ':')
+    and is_digit_at(text, end + 1)
+    and (is_whole_degrees(@first) or is_whole_degrees(@second))
+}
+
+fn is_whole_degrees(half: Half) -> Bool {
+  half.figure.fields.size == 1 and half.figure.places() == 0
+}
+
 // Whether what touches the front of a half could change its meaning, now or once it's rewritten.
 fn starts_unclearly(text: Str, half: Half) -> Bool {
   // A long dash may be a minus sign, or may open an aside.
   if char_at(text, half.start()) == em_dash { return true }
   if has_dash_before_letter(text, half) or may_follow_minus(text, half.start()) { return true }
 
-  // "17,N40.7" would become one number when the letter moves.
+  // When the letter moves, ".N 5" would become ".5", and "17,N40.7" would become one number.
   before = char_before(text, half.start()) else return false
+  if before == '.' and char_before(text, half.start() - 1) != '.' { return true }
   is_digit_at(text, half.start() - before.utf8_size() - 1)
     and not is_space(before)
     and before is not '\n' | '\r' | ';' | '(' | '['

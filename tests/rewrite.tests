@@ -67,8 +67,14 @@ test "a bracket parts a pair from the number before it" {
   expect in_decimal("A1(E151.2 S33.9)") == "A1(33.9°S, 151.2°E)"
 }
 
-test "nor where its numbers would join a point or a comma beside it" {
-  text = each("lat 40.7N, lon 74W,5 people", "74W 40.7N,5 people", "(see the map).N 5 W 74")
+test "nor where its numbers would join the digits or the point beside it" {
+  text = each(
+    "lat 40.7N, lon 74W,5 people",
+    "74W 40.7N,5 people",
+    "5°N 74°W.12",
+    "lat 5N, lon 74W:12",
+    "(see the map).N 5 W 74",
+  )
   result = rewrite(text, :signed(:longitude_first))
   expect result.text == text and result.refused.size == 1
 }
@@ -97,6 +103,10 @@ fn numbers_in(text: Str) -> List<Text> {
   numbers
 }
 
+fn keeps_numbers(text: Str, part: Str) -> Bool {
+  numbers_in(part).all(number => numbers_in(text).has(number))
+}
+
 test "no number in a rewritten pair joins one outside it" (style: Style) {
   pair = each("N 5 W 74", "5N 74W", "74W 5.5N", "W 74.5 N 5", "5°30'N 74°W", "lat 5N, lon 74W")
   alone = rewrite(pair, style).text
@@ -104,10 +114,14 @@ test "no number in a rewritten pair joins one outside it" (style: Style) {
   for joint in joints {
     for neighbor in ["", "camp", "(camp)", "12", "1.5"] {
       for (before, after) in [("{neighbor}{joint}", Text("")), (Text(""), "{joint}{neighbor}")] {
-        result = rewrite("{before}{pair}{after}", style).text
-        if result != "{before}{alone}{after}" { continue }
-        expect (result, numbers_in(alone).all(number => numbers_in(result).has(number)))
-          == (result, true)
+        // "12." and "5N" are one number to begin with.
+        text = "{before}{pair}{after}"
+        if not keeps_numbers(text, pair) { continue }
+
+        result = rewrite(text, style).text
+        if result == "{before}{alone}{after}" {
+          expect (result, keeps_numbers(result, alone)) == (result, true)
+        }
       }
     }
   }
