@@ -127,3 +127,13 @@ test "a heading in brackets between two pairs on a line gets both refused" (
   result = rewrite(text, :decimal_degrees, convention)
   expect result.text == text and result.refused.size == 2
 }
+
+test "a heading without brackets isn't overruled by an earlier one either" {
+  expect refuses("lat/lon\n2.2945, 48.8584 lon/lat", "2.2945, 48.8584")
+}
+
+test "one with a colon or a pair after it is still only about what follows" {
+  top = "lat/lon: 1.5°N, 2.5°E lon/lat"
+  expect outcome("lat/lon: 1.5, 2.5 lon/lat:\n3.5, 4.5") == "{top}:\n3.5°E, 4.5°N"
+  expect outcome("lat/lon: 1.5, 2.5 lon/lat 3.5, 4.5") == "{top} 3.5°E, 4.5°N"
+}
