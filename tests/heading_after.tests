@@ -137,3 +137,17 @@ test "one with a colon or a pair after it is still only about what follows" {
   expect outcome("lat/lon: 1.5, 2.5 lon/lat:\n3.5, 4.5") == "{top}:\n3.5°E, 4.5°N"
   expect outcome("lat/lon: 1.5, 2.5 lon/lat 3.5, 4.5") == "{top} 3.5°E, 4.5°N"
 }
+
+test "no pair is read against a heading that ends its line or clause, whatever is above" (
+  sample: Sample,
+  order: Order,
+  order_above: Order?,
+  convention: Order?,
+) {
+  top = order_above.map(above => "{heading(above)}{each("\n", ": ", "\nParis ")}") else ""
+  rest = each("", "\n", " today", " (WGS84)", " 12")
+  text = "{top}{sample.text}{each(" ", "\t", ", ", " - ")}{heading(order)}{rest}"
+  for found in find(text, convention) {
+    if found.reading is :position(_, read_order, _) { expect (text, read_order) == (text, order) }
+  }
+}
