@@ -58,8 +58,8 @@
   pair inside them, as in `(lon/lat: 2.5, 48.5)`.
 - A heading before two whole numbers makes a pair of them, as in `lat/lon: 40, 74`. One after them
   doesn't.
-- A pair is refused if one heading gives it an order and a heading in brackets right after it has
-  the other.
+- A pair is refused if one heading gives it an order and a heading right after it has the other. The
+  second one counts if it's in brackets, or has no colon and no pair after it on its line.
 - A heading's note closes on its own line, and its brackets nest no more than two deep. Brackets
   that hold a pair, a heading or just a value, as in `Lat (40.7128)`, aren't a note. `(0.5 grid)`
   is one.

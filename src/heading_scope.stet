@@ -46,15 +46,16 @@ pub fn apply_headings(edit run: List<Token>, edit scope: Scope, grouper: Grouper
       mark_unclear(edit run, before[..2] + after[..2])
     }
 
-    if heading.is_bracketed and pair_right_before(run, index, before, grouper) is some(pair) {
+    looks_back = heading.is_bracketed or (not heading.introduces and after.size < 2)
+    if looks_back and pair_right_before(run, index, before, grouper) is some(pair) {
       cover(edit run, pair, heading)
       if has_pair_straight_after(run, index, after) { mark_unclear(edit run, pair + after[..2]) }
     }
   }
 }
 
-// The positions of the pair that a heading's brackets are beside. There's just one if the pair
-// began on the line before.
+// The positions of the pair that a heading is right after. There's just one if the pair began on
+// the line before.
 fn pair_right_before(run: [Token], heading: Int, before: [Int], grouper: Grouper) -> List<Int>? {
   last = try before.first()
   is_beside =

@@ -1,4 +1,4 @@
-// A heading in brackets right after a pair.
+// A heading right after a pair, which is usually in brackets.
 
 import mapcoords { Order, Style, find, rewrite }
 import ./outcomes { outcome, refuses }
