@@ -22,9 +22,19 @@ pub data Half {
 }
 
 // The part that a rewrite replaces is the figure and its compass letter, but not its label.
-pub fn Half.start(self) -> Int { min(@figure.start, @compass?.start else @figure.start) }
+pub fn Half.start(self) -> Int {
+  claim result == @figure.start or result == @compass?.start
+  claim result <= @figure.start and if @compass is some(clue) { result <= clue.start }
 
-pub fn Half.end(self) -> Int { max(@figure.end, @compass?.end else @figure.end) }
+  min(@figure.start, @compass?.start else @figure.start)
+}
+
+pub fn Half.end(self) -> Int {
+  claim result == @figure.end or result == @compass?.end
+  claim result >= @figure.end and if @compass is some(clue) { result >= clue.end }
+
+  max(@figure.end, @compass?.end else @figure.end)
+}
 
 pub fn Half.axis(self) -> Axis? { @compass?.axis else @label?.axis }
 
