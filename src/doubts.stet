@@ -69,8 +69,13 @@ fn is_direction(word: Str, beyond: Margin, is_expected: Bool) -> Bool {
 
 // Whether a number before the first half may be its degrees, as in "40°, 42.767 N, 74°00.360' W".
 fn may_start_earlier(half: Half, other: Half, margin: Margin) -> Bool {
-  if half.start_with_label() < half.figure.start or half.figure.sign != :absent { return false }
-  if half.figure.fields.size >= other.figure.fields.size { return false }
+  figure = half.figure
+  could_be_minutes = half.start_with_label() == figure.start
+    and figure.sign == :absent
+    and figure.form != :marked
+    and figure.fields[0].whole.size <= 2
+
+  if not could_be_minutes or figure.fields.size >= other.figure.fields.size { return false }
 
   var rest = copy margin
   if not stays_near(rest.next_gap(), margin) { return false }

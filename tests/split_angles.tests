@@ -31,6 +31,11 @@ test "other numbers beside a pair are still ignored" {
   expect outcome("N40°42' W74.5, 30'") == "40.70°N, 74.5°W, 30'"
 }
 
+test "an angle with its own degree sign, or with three digits, isn't another's minutes" {
+  expect outcome(`1. 40°42'N 74°00'22"W`) == "1. 40.70°N, 74.0061°W"
+  expect outcome("1. 122.4W 37°30'N") == "1. 37.50°N, 122.4°W"
+}
+
 test "another pair's number isn't part of this one" {
   expect outcome("N40°42' W74°\n41.5N 73°30'W") == "40.70°N, 74°W\n41.5°N, 73.50°W"
 }
