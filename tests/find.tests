@@ -142,3 +142,8 @@ test "a find's offsets are in bytes, and cover its labels" {
   text = "Café: lat 48.85 N, lon 2.35 E!"
   expect find(text).map(found => text[found.start..found.end]) == ["lat 48.85 N, lon 2.35 E"]
 }
+
+test "a find says when the ranges settled its order" {
+  [found] = find("-122.4194, 37.7749", each(none, :latitude_first)) else panic("one pair")
+  expect found.reading is :position(_, :longitude_first, :range)
+}
