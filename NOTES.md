@@ -7,10 +7,25 @@
   column names. Refusing the rows of both tables would be the other choice.
 - **Should column names end an earlier heading's south or west?** They do, as a heading would. So
   under `Lat (°S), Lon (°W)`, a later line `site,gps_lat,gps_lon` lets its rows be written as north
-  and east. Likewise a heading in brackets after a row takes over from the column names above it.
-- **Is a whole number right before a lettered pair its degrees?** It's ignored, as `site 3 40.7N
-  74.0W` needs, unless the other half is spaced alike. So `40 42.767 N, 74.5 W` is read as 42.767°N,
-  which may break rule 1.
+  and east. Likewise a heading in brackets after a row takes over from the column names above it,
+  and a line of prose such as `at that latitude, a long day` takes over from a real heading.
+  Refusing the rows wherever the two disagree would be the other choice.
+- **Which other ways of saying south or west should get a pair refused?** These are written north
+  and east, which may break rules 4 and 9: `37.7749, 122.4194 (degrees west)`, since brackets with
+  other words don't count; `NW` or `southern` outside brackets; `lon 3.7 oeste`; and a line above,
+  such as `Lat S Lon W` or a row of units. Refusing `SE` or `NW` would also refuse rows that end
+  with a country code or a wind.
+- **Should more headings count?** A pair doesn't follow `(in lon, lat order)` or `lon/lat is the
+  tower` after it, or `lon|lat` above it, so it can be read against them. Nor does a heading reach
+  past CR CR LF, which some CSV writers make, since that holds a blank line. Each could be a veto,
+  as column names are.
+- **Is a whole number right before a pair part of it?** It's ignored, as `site 3 40.7N 74.0W` needs,
+  unless the other half has more fields. So `40 42.767 N, 74.5 W` is read as 42.767°N, and in
+  `lat/lon: 37, 22.4194, 10.5` a height is read as the longitude. That may break rule 1. Refusing
+  them would also refuse numbered sites and rows.
+- **May `max_places: 0` leave a number against a comma?** In the signed style, `40.7N,74.0W,12`
+  becomes `41, -74,12`, which looks like a decimal comma. Refusing it would make `rewrite` disagree
+  with `find`, and a space would break rule 7.
 - **Should an "and" between two angles be kept?** These notes said that no word is deleted, but the
   code and its tests have it become the comma, as in `40.7N and 74.0W`. That's unchanged.
 
@@ -94,9 +109,9 @@
   has a letter on that side, small letters and phrases count too, and so does the neighboring line.
 - Three or more decimals in a row are refused together, unless their letters or their separators
   show which are pairs. Whole numbers beside a pair are ignored, unless they may be part of it.
-- A number on a pair's line or the neighboring one may be part of the nearer angle if no word,
-  bracket, letter or sign comes between, and that angle has fewer fields than the other, as in
-  `40°, 42.767 N, 74°00.360' W`. Then the pair is refused.
+- A pair is refused if one angle has fewer fields than the other, and a number beside it could be
+  the missing one, as in `40°, 42.767 N, 74°00.360' W`. That reaches across punctuation and one line
+  break, but not across a word or into brackets.
 - So is a pair that ends with a whole number, if a fraction follows, or a number with a smaller
   unit's mark, or digits after what could be a decimal point, as in `W 74·006`.
 - With no letter or label after it, a pair is refused if its end may be other text: a mark that the
