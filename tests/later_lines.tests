@@ -1,0 +1,33 @@
+// What later lines in a paragraph do to an order, a south or a west from above.
+
+import mapcoords { Order }
+import ./outcomes { outcome, refuses }
+
+const south_west = "Lat (°S), Lon (°W)\n"
+
+test "column names don't cancel a heading's south and west, but a blank line does" {
+  table_text = "site,gps_lat,gps_lon\nA,"
+  expect refuses("{south_west}{table_text}33.8688,120.6693", "33.8688,120.6693")
+  expect outcome("{south_west}\n{table_text}33.8688,120.6693")
+    == "{south_west}\n{table_text}33.8688°N, 120.6693°E"
+}
+
+test "nor does a heading that only covers the pair before it" {
+  pair = "33.8688, 120.6693"
+  text = "{south_west}{each("A ", "")}{pair} (lat, lon)\nB {pair}"
+  expect outcome(text) == "{text} <refused {pair}> <refused {pair}>"
+}
+
+test "a covered pair follows its own heading, and the next row follows the table's" {
+  text = "name,lon,lat\nA,48.8584,2.2945 (lat, lon)\nB,2.2945,48.8584"
+  top = "name,lon,lat\nA,48.8584°N, 2.2945°E (lat, lon)\n"
+  expect outcome(text, :latitude_first) == "{top}B,2.2945,48.8584 <refused 2.2945,48.8584>"
+  expect outcome(text, :longitude_first) == "{top}B,2.2945°E, 48.8584°N"
+}
+
+test "column names that oppose an earlier order get the later pairs refused" {
+  rest = "\nat that latitude, a long day\n2.2945,48.8584"
+  convention: Order? = each(none, :latitude_first, :longitude_first)
+  expect outcome("lon,lat\n151.2093,-33.8688{rest}", convention)
+    == "lon,lat\n151.2093°E, 33.8688°S{rest} <refused 2.2945,48.8584>"
+}
