@@ -89,6 +89,10 @@ fn cover(edit run: List<Token>, pair: [Int], heading: Heading) {
 // Column names count as a heading with other words after it, unless their line has a real one.
 // Either way, their south or west counts as a heading's note does.
 pub fn apply_column_names(names: ColumnNames, line_has_heading: Bool, edit scope: Scope) {
+  // They never cancel an order, a south or a west.
+  claim if old scope.above is some(order) { scope.above == order }
+  claim if old scope.notes_south_or_west { scope.notes_south_or_west }
+
   if not line_has_heading { scope = Scope { above: names.order } }
   if names.say_south_or_west { scope.notes_south_or_west = true }
 }

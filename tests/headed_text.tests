@@ -97,9 +97,12 @@ data Columns {
 
 type Part =
   | heading(Heading)
+  | western_heading(Order)
   | columns(Columns)
+  | western_columns(Order)
   | blank(Blank)
   | row(Words, Sample, Between)
+  | covered_row(Words, Order)
   | labeled_row(Words, Order)
 
 fn in_order(order: Order, latitude: Str, between: Str, longitude: Str) -> Text {
@@ -119,18 +122,24 @@ fn Columns.text(self) -> Text {
   "{@neighbors.before}{in_order(@order, latitude, @between.text, longitude)}{@neighbors.after}"
 }
 
+// All that's been said since the last blank line or heading.
+data Said { orders: List<Order> = [], west: Bool = false }
+
 type Fate = written(Text) | ambiguous | refused
 
-// A pair after other words is read as it would be alone, and then has to agree with the heading.
-fn fate_of(pair: Str, heading: Order?, style: Style, convention: Order?) -> Fate {
+// A pair after other words is read as it would be alone, and then has to agree with all that's
+// said.
+fn fate_of(pair: Str, said: Said, style: Style, convention: Order?) -> Fate {
+  if said.west or Order.all.all(order => said.orders.has(order)) { return :refused }
+
   [alone] = find(pair, convention) else panic("each sample is a pair")
   :position(position, order, _) = alone.reading else {
     return if alone.reading is :refused(_) { :refused } else { :ambiguous }
   }
 
   usual = format(position, style)
-  if heading is none { return :written(usual) }
-  if heading != order { return :refused }
+  if said.orders.is_empty() { return :written(usual) }
+  if not said.orders.has(order) { return :refused }
 
   usual_order: Order = if style is :signed(chosen) { chosen } else { :latitude_first }
   :written(if order == usual_order { usual } else { usual.split_text(", ").reversed().join(", ") })
@@ -141,22 +150,38 @@ test "no pair is read or written against the heading or the column names above i
   style: Style,
   convention: Order?,
 ) {
-  var text = "", expected = "", heading: Order? = none
+  var text = "", expected = "", said = Said {}
   var ambiguous = List<Int>(), refused = List<Int>()
   for part in parts {
     var line = "", new_line: Text? = none
     match part {
-      :heading(next) => {
-        heading = next.order
-        line = "{next.text()}\n"
+      :heading(heading) => {
+        said = Said { orders: [heading.order] }
+        line = "{heading.text()}\n"
+      }
+      :western_heading(order) => {
+        said = Said { orders: [order], west: true }
+        line = "{in_order(order, "Lat (°N)", ", ", "Lon (°W)")}\n"
       }
       :columns(columns) => {
-        heading = columns.order
+        said.orders.push(columns.order)
         line = "{columns.text()}\n"
       }
+      :western_columns(order) => {
+        said = Said { orders: said.orders + [order], west: true }
+        line = "{in_order(order, "lat_N", ",", "lon_W")}\n"
+      }
       :blank(blank) => {
-        heading = none
+        said = Said {}
         line = blank.text
+      }
+      :covered_row(words, order) => {
+        line = "{words.text}1.5, 2.5 ({in_order(order, "lat", ", ", "lon")}).\n"
+        if said.west {
+          refused.push(text.size + words.text.size)
+        } else {
+          new_line = rewrite(line, style).text
+        }
       }
       :labeled_row(words, order) => {
         line = "{words.text}{in_order(order, "lat 1.5N", ", ", "lon 2.5E")}.\n"
@@ -165,9 +190,9 @@ test "no pair is read or written against the heading or the column names above i
       :row(words, sample, between) => {
         pair = "{sample.first}{between.text}{sample.second}"
         line = "{words.text}{pair}.\n"
-        match fate_of(pair, heading, style, convention) {
+        match fate_of(pair, said, style, convention) {
           :written(new_pair) => {
-            is_kept = between == :tab or (between == :semicolon and heading is not none)
+            is_kept = between == :tab or (between == :semicolon and not said.orders.is_empty())
             new_line =
               "{words.text}{new_pair.replace(", ", if is_kept { between.text } else { ", " })}.\n"
           }

@@ -151,3 +151,16 @@ test "no pair is read against a heading that ends its line or clause, whatever i
     if found.reading is :position(_, read_order, _) { expect (text, read_order) == (text, order) }
   }
 }
+
+test "a heading that only covers a pair changes nothing for the rows below" (
+  sample: Sample,
+  layout: Layout,
+  order: Order,
+  convention: Order?,
+) {
+  top = each("", "lon,lat\n", "lat/lon: ", "Lat (°S), Lon\n", "a_lon,a_lat\n", "lon,lat\nA ")
+  rows = "\n2.3000, 48.9000\nB 2.3000, 48.9000"
+  covered = find("{top}{layout.around(sample, order)}{rows}", convention)
+  plain = find("{top}{sample.text}{rows}", convention)
+  expect covered[1..].map(found => found.reading) == plain[1..].map(found => found.reading)
+}
