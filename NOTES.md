@@ -5,11 +5,9 @@
   since column names count only on a line without one. That's right for `long_name,lat,lon`. But in
   `Start Lon,Start Lat,Long Name` the heading is `Lat,Long`, so its rows can be read against the
   column names. Refusing the rows of both tables would be the other choice.
-- **Should column names end an earlier heading's south or west?** They do, as a heading would. So
-  under `Lat (°S), Lon (°W)`, a later line `site,gps_lat,gps_lon` lets its rows be written as north
-  and east. Likewise a heading in brackets after a row takes over from the column names above it,
-  and a line of prose such as `at that latitude, a long day` takes over from a real heading.
-  Refusing the rows wherever the two disagree would be the other choice.
+- **Does a pair's own heading free it from opposed orders?** The ticket has a covered pair read as
+  before, and also has every pair without labels refused once column names oppose an earlier order.
+  The first wins, so `48.5, 2.5 (lat, lon)` is still rewritten there.
 - **Which other ways of saying south or west should get a pair refused?** These are written north
   and east, which may break rules 4 and 9: `37.7749, 122.4194 (degrees west)`, since brackets with
   other words don't count; `NW` or `southern` outside brackets; `lon 3.7 oeste`; and a line above,
@@ -49,6 +47,7 @@
 12. A pair with no labels of its own, under column names that say south or west, is never written as
     north or east.
 13. A row's position is never passed over unlisted just because the cell before it ends in a digit.
+14. Column names never cancel an order, south or west from earlier in their paragraph.
 
 ## Other rules
 - Numbers with no letter, label or minutes are rewritten only if both have three decimal places.
@@ -65,9 +64,11 @@
 - Two equal numbers with no clue count as ambiguous, like any pair that works either way.
 - A pair with letters but no labels or heading is put in the style's order, with a comma between its
   numbers. A tab or a line break between them is kept, and under a heading so is a semicolon.
-- With no colon, a heading that directly follows a pair covers that pair, and gives later ones no
-  order, though notes of south or west still count for them. Between two pairs on one line, it gets
-  both refused, and counts for later pairs as if other words had come between.
+- With no colon, a heading that directly follows a pair covers that pair. It gives later ones no
+  order and cancels nothing, though notes of south or west still count for them. Between two pairs
+  on one line, it gets both refused, and counts for later pairs as if other words had come between.
+- If such a heading has no brackets and opposes the one that gave its pair an order, it may also be
+  about the next line. So later pairs are refused, as where column names oppose an order.
 - A heading in brackets with a colon or the like covers the pair before it and still gives later
   ones their order. A semicolon or "and" before its brackets parts it from that pair, and so does a
   pair inside them, as in `(lon/lat: 2.5, 48.5)`.

@@ -13,6 +13,8 @@ pub data Half {
   heading: Order? = none,
   // This one is above it, though other words may have come between. So it can only veto an order.
   heading_above: Order? = none,
+  // Both orders have been given for it, and no heading beside it settles which.
+  is_order_disputed: Bool = false,
   // A heading's notes or a column's name say south or west, so its sign may not be what it seems.
   is_noted_south_or_west: Bool = false,
   // It's one of the two figures next to a heading, so even a whole number counts.

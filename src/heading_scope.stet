@@ -6,9 +6,24 @@ import ./pairing { Grouper, is_one_pair }
 import ./position { Order }
 import ./tokens { Token }
 
-// What's left of the last heading. It's `in_force` until some other word comes, and it's `above`
-// until a blank line. So are its notes.
-pub data Scope { in_force: Order? = none, above: Order? = none, notes_south_or_west: Bool = false }
+// What the paragraph has said since its last heading. That heading is `in_force` until some other
+// word comes. The rest holds until a blank line.
+pub data Scope {
+  in_force: Order? = none,
+  above: Order? = none,
+  // Both orders have been given, so no later pair can follow either.
+  is_disputed: Bool = false,
+  notes_south_or_west: Bool = false,
+}
+
+// Adds an order that may be about the later pairs, but can't take over from an earlier one.
+fn Scope.add_order(edit self, order: Order) {
+  if @above is none { @above = order }
+  if @above != order {
+    @is_disputed = true
+    @in_force = none
+  }
+}
 
 // A heading stays in force for the figures that follow, as a table's does. But in "-74.0, 40.7
 // (lon, lat)" it covers the pair before it. The grouper has what's left of the line before.
@@ -17,6 +32,7 @@ pub fn apply_headings(edit run: List<Token>, edit scope: Scope, grouper: Grouper
     if edit run[index] is :half(half) {
       half.heading = scope.in_force
       half.heading_above = scope.above
+      half.is_order_disputed = scope.is_disputed
       half.is_noted_south_or_west = scope.notes_south_or_west
     }
 
@@ -34,20 +50,27 @@ pub fn apply_headings(edit run: List<Token>, edit scope: Scope, grouper: Grouper
       }
     }
 
-    if heading.introduces or scope.in_force is not none or not follows_pair {
+    leads_nowhere = not heading.introduces and after.size < 2
+    looks_back = heading.is_bracketed or leads_nowhere
+    covered = if looks_back { pair_right_before(run, index, before, grouper) } else { none }
+    follows_unheaded_pair = follows_pair and scope.in_force is none
+
+    if leads_nowhere and (follows_unheaded_pair or covered is not none) {
+      if follows_unheaded_pair { announce(edit run, before[..2], order) }
+      if notes_south_or_west { scope.notes_south_or_west = true }
+
+      // Without brackets, it may also head a pair that was wrapped to the next line.
+      if not heading.is_bracketed and scope.in_force is not none { scope.add_order(order) }
+    } else if heading.introduces or not follows_unheaded_pair {
       scope = Scope { in_force: order, above: order, notes_south_or_west }
       if after.size == 2 { announce(edit run, after, order) }
-    } else if after.size < 2 {
-      scope = Scope { notes_south_or_west }
-      announce(edit run, before[..2], order)
     } else {
       // With a pair on each side, it could be about either.
       scope = Scope { above: order, notes_south_or_west }
       mark_unclear(edit run, before[..2] + after[..2])
     }
 
-    looks_back = heading.is_bracketed or (not heading.introduces and after.size < 2)
-    if looks_back and pair_right_before(run, index, before, grouper) is some(pair) {
+    if covered is some(pair) {
       cover(edit run, pair, heading)
       if has_pair_straight_after(run, index, after) { mark_unclear(edit run, pair + after[..2]) }
     }
@@ -86,14 +109,20 @@ fn cover(edit run: List<Token>, pair: [Int], heading: Heading) {
   announce(edit run, pair, heading.order)
 }
 
-// Column names count as a heading with other words after it, unless their line has a real one.
-// Either way, their south or west counts as a heading's note does.
+// Column names can veto an order, unless their line has a heading. Either way, their south or west
+// counts as a heading's note does.
 pub fn apply_column_names(names: ColumnNames, line_has_heading: Bool, edit scope: Scope) {
   // They never cancel an order, a south or a west.
   claim if old scope.above is some(order) { scope.above == order }
+  claim if old scope.is_disputed { scope.is_disputed }
   claim if old scope.notes_south_or_west { scope.notes_south_or_west }
 
-  if not line_has_heading { scope = Scope { above: names.order } }
+  // They're heeded, and never supply an order.
+  claim line_has_heading or scope.above == names.order or scope.is_disputed
+  claim if names.say_south_or_west { scope.notes_south_or_west }
+  claim scope.in_force is none or scope.in_force == old scope.in_force
+
+  if not line_has_heading { scope.add_order(names.order) }
   if names.say_south_or_west { scope.notes_south_or_west = true }
 }
 
@@ -124,6 +153,7 @@ fn announce(edit run: List<Token>, positions: [Int], order: Order) {
   for at in positions {
     if edit run[at] is :half(half) {
       half.heading = order
+      half.is_order_disputed = false
       half.is_announced = true
     }
   }

@@ -72,7 +72,12 @@ pub fn Pair.read(self, text: Str, convention: Order?, min_plain_places: Size) ->
       }
   }
 
-  // Nor is any pair, if a direction beside it isn't clearly its own.
+  // Where both orders were given, it isn't placed or left to a convention.
+  claim if @second.is_order_disputed and @first.label is none and @second.label is none {
+    result is none | some(:refused(_))
+  }
+
+  // No pair is placed if a direction beside it isn't clearly its own.
   claim if @first.is_unclear or @second.is_unclear { result is none | some(:refused(_)) }
 
   // Near a loose south or west, no angle is north or east unless its own letter says so.
@@ -116,7 +121,7 @@ fn Pair.interpret(self, text: Str, convention: Order?, min_plain_places: Size) -
   second = @second.figure.angle(is_negative(@second)) else fail Problem.malformed
   match decide(first, second, @stated_order(), convention) {
     :out_of_range => fail Problem.out_of_range
-    _ if @first.figure.may_be_tail or @is_noted_south_or_west() => fail Problem.unclear_grouping
+    _ if @first.figure.may_be_tail or @is_ruled_out_from_above() => fail Problem.unclear_grouping
     :ambiguous(one, other) => {
       if @loses_side(one, :latitude_first) and @loses_side(other, :longitude_first) {
         fail Problem.unclear_grouping
@@ -141,9 +146,10 @@ fn Pair.loses_side(self, position: Position, order: Order) -> Bool {
     or (@doubts.has_west and longitude_letter is none and not position.longitude.is_negative)
 }
 
-fn Pair.is_noted_south_or_west(self) -> Bool {
-  has_labels = @first.label is not none or @second.label is not none
-  not has_labels and (@first.is_noted_south_or_west or @second.is_noted_south_or_west)
+// A heading after a pair that spans two lines settles a dispute only for its second half.
+fn Pair.is_ruled_out_from_above(self) -> Bool {
+  if @first.label is not none or @second.label is not none { return false }
+  @second.is_order_disputed or @first.is_noted_south_or_west or @second.is_noted_south_or_west
 }
 
 // The order of a heading that may or may not be about this pair, since other words came between.

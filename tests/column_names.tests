@@ -110,6 +110,7 @@ test "south and west in column names leave labeled pairs alone, and end as a hea
   top = "site,lat_N,lon_W\n"
   expect outcome("{top}Paris: lat 48.5, lon 2.5") == "{top}Paris: lat 48.5°N, lon 2.5°E"
 
-  next = each("\n", "lat/lon\n", "a_lat,a_lon\n")
+  next = each("\n", "lat/lon\n")
   expect outcome("{top}{next}35.6762, 139.6503") == "{top}{next}35.6762°N, 139.6503°E"
+  expect refuses("{top}a_lat,a_lon\n35.6762, 139.6503", "35.6762, 139.6503")
 }

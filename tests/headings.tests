@@ -22,11 +22,11 @@ test "a heading in a sentence counts up to a blank line" {
 
 fn with_latitude_first(text: Str) -> Text { outcome(text, :latitude_first) }
 
-test "the next heading takes over, even one that covers the pair before it" {
+test "the next heading takes over, unless it only covers the pair before it" {
   expect with_latitude_first("lon/lat\nlat/lon\nA 1.111, 2.222")
     == "lon/lat\nlat/lon\nA 1.111°N, 2.222°E"
   expect with_latitude_first("lon/lat\nA 1.5, 2.5 (lat, lon)\nB 3.333, 4.444")
-    == "lon/lat\nA 1.5°N, 2.5°E (lat, lon)\nB 3.333°N, 4.444°E"
+    == "lon/lat\nA 1.5°N, 2.5°E (lat, lon)\nB 3.333, 4.444 <refused 3.333, 4.444>"
 }
 
 test "a heading that covers the pair before it says nothing of later ones" {

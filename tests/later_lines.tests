@@ -1,6 +1,6 @@
 // What later lines in a paragraph do to an order, a south or a west from above.
 
-import mapcoords { Order }
+import mapcoords { Order, rewrite }
 import ./outcomes { outcome, refuses }
 
 const south_west = "Lat (°S), Lon (°W)\n"
@@ -30,4 +30,18 @@ test "column names that oppose an earlier order get the later pairs refused" {
   convention: Order? = each(none, :latitude_first, :longitude_first)
   expect outcome("lon,lat\n151.2093,-33.8688{rest}", convention)
     == "lon,lat\n151.2093°E, 33.8688°S{rest} <refused 2.2945,48.8584>"
+}
+
+test "where the orders are opposed, letters don't help, but labels or a pair's own heading do" {
+  top = "lon,lat\na_lat,a_lon\n"
+  pair = each("48.5N 2.5E", "2.5E 48.5N")
+  expect refuses("{top}{pair}", pair)
+  expect outcome("{top}lat 48.5, lon 2.5") == "{top}lat 48.5°N, lon 2.5°E"
+  expect outcome("{top}48.500,\n2.5 (lat, lon)") == "{top}48.500°N,\n2.5°E (lat, lon)"
+}
+
+test "a heading without brackets that opposes the one in force may be about the next line" {
+  text = "lat/lon: 48.5, 2.5, lon/lat{each("\n2.5, 48.5", " 2.5,\n48.5")}"
+  result = rewrite(text, :decimal_degrees, each(Order.all))
+  expect result.text == text and result.refused.size == 2
 }
