@@ -114,3 +114,13 @@ test "south and west in column names leave labeled pairs alone, and end as a hea
   expect outcome("{top}{next}35.6762, 139.6503") == "{top}{next}35.6762°N, 139.6503°E"
   expect refuses("{top}a_lat,a_lon\n35.6762, 139.6503", "35.6762, 139.6503")
 }
+
+test "rows are refused where a line's heading opposes its column names" {
+  text = "Start Lon,Start Lat,Long Name\n-73.9821,40.7679,Park"
+  expect refuses(text, "-73.9821,40.7679", each(none, :latitude_first, :longitude_first))
+}
+
+test "the heading still wins if its labels have their cells to themselves" {
+  expect outcome("long_name,lat,lon\nPark,40.7679,-122.9821")
+    == "long_name,lat,lon\nPark,40.7679°N, 122.9821°W"
+}
