@@ -234,3 +234,39 @@ test "column names never give an order, even to the pair right under them" (colu
     expect (found.reading is :refused(_)) == (convention != columns.order)
   }
 }
+
+// Cells that make a heading when one that ends with its label comes before one that starts with it.
+table Cell     | text: Str            | is_only_label: Bool {
+  bare         | "@"                  | true
+  padded       | " @ "                | true
+  noted        | "@ (WGS 84, deg)"    | true
+  nested       | "@[deg (Sam's GPS)]" | true
+  word_before  | "Start @"            | false
+  word_after   | "@ Name"             | false
+  after_a_note | "@ (deg) Name"       | false
+}
+
+test "a row is never read against its column names, unless a heading has two cells to itself" (
+  order: Order,
+  between: Between,
+  convention: Order?,
+) {
+  for first in Cell.all.filter(cell => not cell.text.ends_with("Name")) {
+    for second in Cell.all.filter(cell => cell != :word_before) {
+      (one, other) = if order == :latitude_first { ("Lat", "Lon") } else { ("Lon", "Lat") }
+      cells = ["gps_{other}", first.text.replace("@", one), second.text.replace("@", other)]
+      for words in ["", "Park,"] {
+        text = "{cells.join(between.text)}\n{words}{in_order(order, "37.7749", ",", "122.4194")}"
+        [found] = find(text, convention) else panic("there's one pair")
+        is_refused = found.reading is :refused(_)
+        expect (text, is_refused) == (text, not (first.is_only_label and second.is_only_label))
+      }
+    }
+  }
+}
+
+test "a heading that agrees with its column names still gives the order" (order: Order) {
+  text = "Start {in_order(order, "Lat", ",", "Lon")}\n"
+  expect rewrite("{text}2.5;2.5", :decimal_degrees).text
+    == "{text}{in_order(order, "2.5°N", ";", "2.5°E")}"
+}
