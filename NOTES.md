@@ -1,10 +1,6 @@
 # Notes
 
 ## Open questions
-- **Which wins if a line's heading and its column names have opposite orders?** The heading does,
-  since column names count only on a line without one. That's right for `long_name,lat,lon`. But in
-  `Start Lon,Start Lat,Long Name` the heading is `Lat,Long`, so its rows can be read against the
-  column names. Refusing the rows of both tables would be the other choice.
 - **Does a pair's own heading free it from opposed orders?** The ticket has a covered pair read as
   before, and also has every pair without labels refused once column names oppose an earlier order.
   The first wins, so `48.5, 2.5 (lat, lon)` is still rewritten there.

@@ -2,7 +2,7 @@
 
 import unicode
 import ./brackets { names_south_or_west }
-import ./chars { char_before, is_letter }
+import ./chars { char_at, char_before, is_letter }
 import ./clue { meaning }
 import ./position { Axis, Order }
 
@@ -31,6 +31,22 @@ pub fn read_column_names(line: Str) -> ColumnNames? {
 
   none
 }
+
+// Whether the cell around this part of a text has no other word.
+pub fn is_alone_in_cell(text: Str, start: Int, end: Int) -> Bool {
+  (before, _) = unicode.split_suffix_where(text[..start], c => is_filler(c))
+  (_, after) = unicode.split_prefix_where(text[end..], c => is_filler(c))
+  not is_letter(char_before(before, before.size)) and not is_letter(char_at(after, 0))
+}
+
+// Whether a character is neither in a word nor at the end of a cell.
+fn is_filler(c: Char) -> Bool {
+  ends_cell = c is '\r' | '\n' or (u8.of(Int(c)) is some(byte) and cell_breaks.has(byte))
+  not ends_cell and not is_in_word(c)
+}
+
+// Unicode counts "º" as a letter, but here it's a degree sign.
+fn is_in_word(c: Char) -> Bool { is_letter(c) and c != 'º' }
 
 // Each label of a latitude starts this way, so most lines needn't be parted into words.
 fn contains_lat(line: Str) -> Bool {
@@ -67,12 +83,11 @@ fn is_ending(cell: Str, word: Word) -> Bool {
   }
 }
 
-// Words are parted by anything but a letter, and where a capital follows a small letter. Unicode
-// counts "º" as a letter, but here it's a degree sign.
+// Words are parted by anything but a letter, and where a capital follows a small letter.
 fn words_of(cell: Str) -> List<Word> {
   var words = List<Word>(), start = 0, previous = ' '
   for (at, c) in unicode.char_indices(cell) {
-    is_gap = not is_letter(c) or c == 'º'
+    is_gap = not is_in_word(c)
     if is_gap or (unicode.is_upper(c) and unicode.is_lower(previous)) {
       if at > start { words.push(Word { text: cell[start..at], start }) }
       start = if is_gap { at + c.utf8_size() } else { at }

@@ -4,6 +4,7 @@
 import ./brackets { names_south_or_west, read_brackets, read_compass_brackets }
 import ./chars { match_any, skip_spaces, skip_spaces_back }
 import ./clue { after_colon, meaning, read_clue }
+import ./columns { is_alone_in_cell }
 import ./figure { read_figure }
 import ./position { Axis, Order }
 import ./tokens { Token, read_run, read_separator }
@@ -16,6 +17,8 @@ pub data Heading {
   introduces: Bool,
   is_bracketed: Bool,
   notes_south_or_west: Bool,
+  // Notes apart, each label is the only word in its cell.
+  fills_cells: Bool,
 }
 
 data Labels {
@@ -24,6 +27,8 @@ data Labels {
   first_has_note: Bool = false,
   // A semicolon or a note parts them, so they could also be the ends of two clauses.
   are_parted: Bool = false,
+  // Where the second label starts, if the first is the only word in its cell.
+  second_cell: Int? = none,
 }
 
 const links: List<Text> = [",", ";", "/", "-", "_", "&", "and"]
@@ -56,6 +61,7 @@ pub fn read_heading(text: Str, start: Int, follows_figure: Bool) -> Heading? {
     introduces,
     is_bracketed: is_bracketed(text, start, colon else end),
     notes_south_or_west: names_south_or_west(text[start..end]),
+    fills_cells: labels.second_cell is some(second) and is_alone_in_cell(text, second, end),
   }
 }
 
@@ -91,7 +97,8 @@ fn read_labels(text: Str, start: Int) -> Labels? {
 
   if is_prose { return none }
   order: Order = if first == :latitude { :latitude_first } else { :longitude_first }
-  Labels { order, end, first_has_note, are_parted }
+  second_cell = if is_alone_in_cell(text, start, notes_end) { some(second_start) } else { none }
+  Labels { order, end, first_has_note, are_parted, second_cell }
 }
 
 fn read_label(text: Str, start: Int) -> (Axis, Int)? {

@@ -109,20 +109,23 @@ fn cover(edit run: List<Token>, pair: [Int], heading: Heading) {
   announce(edit run, pair, heading.order)
 }
 
-// Column names can veto an order, unless their line has a heading. Either way, their south or west
-// counts as a heading's note does.
-pub fn apply_column_names(names: ColumnNames, line_has_heading: Bool, edit scope: Scope) {
+// Column names can veto an order, and their south or west counts as a heading's note does. The
+// heading is the last one on their line, which may just be the ends of two names.
+pub fn apply_column_names(names: ColumnNames, heading: Heading?, edit scope: Scope) {
   // They never cancel an order, a south or a west.
   claim if old scope.above is some(order) { scope.above == order }
   claim if old scope.is_disputed { scope.is_disputed }
   claim if old scope.notes_south_or_west { scope.notes_south_or_west }
 
   // They're heeded, and never supply an order.
-  claim line_has_heading or scope.above == names.order or scope.is_disputed
+  claim scope.above == names.order
+    or scope.is_disputed
+    or (heading is some(own) and (own.fills_cells or own.order == names.order))
   claim if names.say_south_or_west { scope.notes_south_or_west }
   claim scope.in_force is none or scope.in_force == old scope.in_force
 
-  if not line_has_heading { scope.add_order(names.order) }
+  heading_wins = heading is some(own) and (own.fills_cells or own.order == names.order)
+  if not heading_wins { scope.add_order(names.order) }
   if names.say_south_or_west { scope.notes_south_or_west = true }
 }
 

@@ -3,6 +3,7 @@
 import ./attach { attach_clues }
 import ./columns { read_column_names }
 import ./doubts { Doubts, find_doubts }
+import ./heading { Heading }
 import ./heading_scope { Scope, apply_column_names, apply_headings }
 import ./json_arrays { JsonArray, find_json_arrays, is_inside }
 import ./margin { Margins }
@@ -35,7 +36,10 @@ pub fn search(text: Str, convention: Order?, min_plain_places: Size, visit: fn(F
     if is_blank_line(text, run_start, run) { scope = Scope {} }
     continues = leads_on(run)
     ends_line = run.last() is some(:separator(:line_break))
-    if run.any(token => token is :heading(_)) { line.has_heading = true }
+    for token in run {
+      if token is :heading(heading) { line.last_heading = heading }
+    }
+
     var tokens = attach_clues(join_spaced_fields(run))
     apply_headings(edit tokens, edit scope, grouper)
     if not continues { scope.in_force = none }
@@ -56,7 +60,7 @@ pub fn search(text: Str, convention: Order?, min_plain_places: Size, visit: fn(F
       if not line.has_pair
           and read_column_names(text[line.start..at]) is some(names)
           and grouper.held_back().all(group => reader.read(group) is none) {
-        apply_column_names(names, line.has_heading, edit scope)
+        apply_column_names(names, line.last_heading, edit scope)
       }
 
       line = Line { start: at }
@@ -72,7 +76,7 @@ pub fn search(text: Str, convention: Order?, min_plain_places: Size, visit: fn(F
 data Find { found: Found, pair: Pair?, margin_start: Int }
 
 // What's been seen so far of the line that's being read.
-data Line { start: Int, has_heading: Bool = false, has_pair: Bool = false }
+data Line { start: Int, last_heading: Heading? = none, has_pair: Bool = false }
 
 data Reader { text: Str, arrays: List<JsonArray>, convention: Order?, min_plain_places: Size }
 
