@@ -100,6 +100,7 @@ type Part =
   | western_heading(Order)
   | columns(Columns)
   | western_columns(Order)
+  | western_units
   | blank(Blank)
   | row(Words, Sample, Between)
   | covered_row(Words, Order)
@@ -170,6 +171,10 @@ test "no pair is read or written against the heading or the column names above i
       :western_columns(order) => {
         said = Said { orders: said.orders + [order], west: true }
         line = "{in_order(order, "lat_N", ",", "lon_W")}\n"
+      }
+      :western_units => {
+        said.west = true
+        line = "Site\t°N\t°W\n"
       }
       :blank(blank) => {
         said = Said {}

@@ -26,3 +26,94 @@ test "east, a distance or a bare direction isn't such a unit" {
 
   expect outcome(layout.replace("@", pair)) == layout.replace("@", north_east)
 }
+
+// Pairs that would be north and east if nothing else were said.
+table Sample   | text: Str {
+  by_size      | "17.5334, 149.5667"
+  either_way   | "17.5334 49.5667"
+  two_letters  | "17.5334°N 149.5667°E"
+  with_minutes | "17°32', 149°34'"
+}
+
+table AngleWord | text: Str {
+  sign          | "°"
+  ordinal       | "º"
+  misread       | "Â°"
+  deg           | "deg"
+  degree        | "Degree"
+  degrees       | "DEGREES"
+  lat           | "lat"
+  latitude      | "Latitude"
+  lon           | "lon"
+  lng           | "lng"
+  long          | "Long"
+  longitude     | "longitude"
+  heading       | "lat/lon"
+}
+
+table Side  | text: Str {
+  south     | "south"
+  west      | "West"
+  capital   | "S"
+  small     | "w"
+  compound  | "southwest"
+  initials  | "NW"
+  adjective | "western"
+}
+
+// @ is the angle word, and # is the south or west.
+table Wording | text: Str {
+  word_first  | "@ #"
+  side_first  | "# @"
+  snake       | "@_#"
+  nested      | "@ (#)"
+  with_north  | "deg north and @ #"
+  with_east   | "# @ / °E"
+}
+
+data Unit { word: AngleWord, side: Side, wording: Wording }
+
+fn Unit.text(self) -> Text {
+  @wording.text.replace("@", @word.text).replace("#", @side.text)
+}
+
+test "no pair is rewritten beside brackets of units that say south or west" (
+  sample: Sample,
+  unit: Unit,
+  style: Style,
+  convention: Order?,
+) {
+  layout = each("@ (#)", "@[#]", "(@) (#)", "@, (#)", "@ - (#)", "(#) @", "Camp [#]: @", "(#): (@)")
+  text = layout.replace("@", sample.text).replace("#", unit.text())
+  expect refuses(text, sample.text, convention, style)
+}
+
+test "no unlabeled pair is rewritten under units that say south or west" (
+  sample: Sample,
+  unit: Unit,
+  style: Style,
+  convention: Order?,
+) {
+  line = each("#", "Site\t°N\t#\tm", "2024;\"#\"", "lat,lon\n#,", "lat,lon,(#)")
+  between = each("", "all from memory\nPapeete\t", "a_lat,a_lon\n")
+  text = "{line.replace("#", unit.text())}\n{between}{sample.text}"
+  expect refuses(text, sample.text, convention, style)
+}
+
+test "units leave labeled pairs alone, and end at a blank line or a heading" {
+  top = "Site\t°N\t°W\n"
+  expect outcome("{top}lat 48.5, lon 2.5") == "{top}lat 48.5°N, lon 2.5°E"
+
+  next = each("\n", "lat/lon\n")
+  expect outcome("{top}{next}{pair}") == "{top}{next}{north_east}"
+}
+
+test "a cell isn't a unit if it has another word or a number, or its line has a pair" {
+  top = each("wind °W", "10°W", "deg,W", "degree(s)", "\"Latitude (s)\"", "1°N, 2°E,°W")
+  expect outcome("{top}\n{pair}").contains("\n{north_east}")
+}
+
+test "a heading in such brackets still counts for later pairs" {
+  text = "A {pair} (lat (°N), lon (°W))\nB {pair}"
+  expect outcome(text) == "{text} <refused {pair}> <refused {pair}>"
+}
