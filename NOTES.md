@@ -4,11 +4,6 @@
 - **Does a pair's own heading free it from opposed orders?** The ticket has a covered pair read as
   before, and also has every pair without labels refused once column names oppose an earlier order.
   The first wins, so `48.5, 2.5 (lat, lon)` is still rewritten there.
-- **Which other ways of saying south or west should get a pair refused?** These are written north
-  and east, which may break rules 4 and 9: `37.7749, 122.4194 (degrees west)`, since brackets with
-  other words don't count; `NW` or `southern` outside brackets; `lon 3.7 oeste`; and a line above,
-  such as `Lat S Lon W` or a row of units. Refusing `SE` or `NW` would also refuse rows that end
-  with a country code or a wind.
 - **Should more headings count?** A pair doesn't follow `(in lon, lat order)` or `lon/lat is the
   tower` after it, or `lon|lat` above it, so it can be read against them. Nor does a heading reach
   past CR CR LF, which some CSV writers make, since that holds a blank line. Each could be a veto,
@@ -44,6 +39,8 @@
     north or east.
 13. A row's position is never passed over unlisted just because the cell before it ends in a digit.
 14. Column names never cancel an order, south or west from earlier in their paragraph.
+15. A pair with no labels of its own, under units that say south or west, is never written as north
+    or east.
 
 ## Other rules
 - Numbers with no letter, label or minutes are rewritten only if both have three decimal places.
@@ -80,11 +77,13 @@
 - A line holds a pair, and so has no column names, if anything that's rewritten or listed ends on
   it. A line of prose can have column names, as in `a long day, at this latitude`.
 - A line of only spaces or tabs is blank.
-- A pair that's refused by a heading with words between, by a heading's notes, by column names or by
-  compass words in brackets has the problem `:unclear_grouping`.
+- A pair that's refused by a heading with words between, by a heading's notes, by column names, by
+  units or by compass words in brackets has the problem `:unclear_grouping`.
 - In brackets and column names, compass words include single letters, `southwest`, `SW` and
   `southern`, but not the `(s)` of a plural. A capital `(S)` is south, and so is the note in the
   heading `Lat (s), Lon`.
+- Units may have "and" between their words, and a mangled degree sign such as `º` or `Â°`. With a
+  number among them, as in `(10 degrees west)`, they aren't units.
 - Brackets are beside a pair on its line, across other brackets, a colon or a heading. After the
   pair, they also reach it across a comma or a dash.
 - `-74 W` is west. `-40 N` and `+74 W` are refused. So are longitudes from 180 to 360.

@@ -1,6 +1,8 @@
 // Remarks in round or square brackets, and the directions that they name.
 
 import ./chars { char_at, char_before, is_letter }
+import ./clue { meaning }
+import ./marks { degree_words, spell_out_degrees }
 
 type Direction = north_or_east | south_or_west
 
@@ -40,6 +42,57 @@ pub fn read_compass_brackets(text: Str, start: Int) -> Int? {
 
   words = words_in(inside).filter(word => word != "and")
   if words.is_empty() or words.any(word => direction(word) is none) { none } else { end }
+}
+
+// Whether brackets open or close here that hold only units with a south or west.
+pub fn bounds_southwest_units(text: Str, at: Int) -> Bool {
+  start = if text.get(at) is some(')' | ']') {
+    find_opening(text, at) else return false
+  } else {
+    at
+  }
+
+  read_brackets(text, start) is some((inside, _)) and is_southwest_unit(inside)
+}
+
+// It looks no further than read_brackets would.
+fn find_opening(text: Str, closing: Int) -> Int? {
+  var depth = 0
+  for at in reverse 0..=closing {
+    match text[at] {
+      ')' | ']' => depth += 1
+      '(' | '[' => depth -= 1
+      '\r' | '\n' => break
+      else => {}
+    }
+
+    if depth == 0 { return at }
+    if depth > 2 { break }
+  }
+
+  none
+}
+
+// These two rule out most text before it's parted into words. No unit has any of the second set.
+const southwest_letters = ascii_set("swSW")
+const other_letters = ascii_set("bcfjkmpqvxyzBCFJKMPQVXYZ")
+
+// Whether a remark holds only angle words and compass words, as "degrees west" or "lat N, lon W"
+// does. It takes an angle word, and a south or west.
+pub fn is_southwest_unit(remark: Str) -> Bool {
+  if remark.bytes.find_in(other_letters) is not none { return false }
+  if remark.bytes.find_in(southwest_letters) is none { return false }
+
+  spelled = spell_out_degrees(remark)
+  words = words_in(spelled).filter(word => word != "and")
+  not spelled.bytes.any(byte => byte.is_digit())
+    and words.all(word => is_angle_word(word) or direction(word) is not none)
+    and words.any(word => is_angle_word(word))
+    and names_south_or_west(spelled)
+}
+
+fn is_angle_word(word: Str) -> Bool {
+  degree_words.has(word) or meaning(word) is some((:label, _, _))
 }
 
 // As in "location(s)".

@@ -1,7 +1,8 @@
-// The names of a table's latitude and longitude columns, as in "site,gps_lon,gps_lat".
+// The names of a table's latitude and longitude columns, as in "site,gps_lon,gps_lat", and
+// their units.
 
 import unicode
-import ./brackets { names_south_or_west }
+import ./brackets { is_southwest_unit, names_south_or_west }
 import ./chars { char_at, char_before, is_letter }
 import ./clue { meaning }
 import ./position { Axis, Order }
@@ -30,6 +31,11 @@ pub fn read_column_names(line: Str) -> ColumnNames? {
   }
 
   none
+}
+
+// Whether a cell holds only units with a south or west, as in "site,°N,°W".
+pub fn has_southwest_units(line: Str) -> Bool {
+  line.split_in(cell_breaks).any(cell => is_southwest_unit(cell) and says_south_or_west(cell))
 }
 
 // Whether the cell around this part of a text has no other word.

@@ -1,7 +1,9 @@
 // Two labels together, such as "lat/lon", which give the order of the pairs that they head. Either
 // may have notes in brackets, as in "Lon (°E), Lat (°N)".
 
-import ./brackets { names_south_or_west, read_brackets, read_compass_brackets }
+import ./brackets {
+  bounds_southwest_units, names_south_or_west, read_brackets, read_compass_brackets,
+}
 import ./chars { match_any, skip_spaces, skip_spaces_back }
 import ./clue { after_colon, meaning, read_clue }
 import ./columns { is_alone_in_cell }
@@ -54,13 +56,16 @@ pub fn read_heading(text: Str, start: Int, follows_figure: Bool) -> Heading? {
   // In "2.29, 48.85 lon/lat (WGS84) is the tower", the verb doesn't stand for a colon.
   introduces = colon is some(after) and (end == labels.end or text[after - 1] is ':' | '=')
 
-  // No label or link names a direction, so only a note can.
+  // No label or link names a direction, but a note can, or the brackets of "(south lat, lon):".
+  notes_south_or_west = names_south_or_west(text[start..end])
+    or (closed > bracket and bounds_southwest_units(text, bracket))
+
   Heading {
     order: labels.order,
     end: colon else end,
     introduces,
     is_bracketed: is_bracketed(text, start, colon else end),
-    notes_south_or_west: names_south_or_west(text[start..end]),
+    notes_south_or_west,
     fills_cells: labels.second_cell is some(second) and is_alone_in_cell(text, second, end),
   }
 }

@@ -81,8 +81,9 @@ pub fn apply_headings(edit run: List<Token>, edit scope: Scope, grouper: Grouper
 // the line before.
 fn pair_right_before(run: [Token], heading: Int, before: [Int], grouper: Grouper) -> List<Int>? {
   last = try before.first()
-  is_beside =
-    run[last + 1..heading].all(token => token is :separator(:bracket | :colon | :comma | :dash))
+  is_beside = run[last + 1..heading].all(
+    token => token is :separator(:bracket | :compass_brackets | :colon | :comma | :dash)
+  )
 
   if not is_beside { return none }
   if before.size >= 2 and is_one_pair(run[before[1]..last + 1]) { return copy before[..2] }

@@ -5,7 +5,7 @@ import ./chars { char_at, is_letter, match_any, skip_spaces }
 
 pub data Mark { unit: Unit, end: Int }
 
-const degree_words: List<Text> = ["degrees", "degree", "deg"]
+pub const degree_words: List<Text> = ["degrees", "degree", "deg"]
 const minute_words: List<Text> = ["minutes", "minute", "min"]
 const second_words: List<Text> = ["seconds", "second", "sec"]
 
@@ -67,6 +67,13 @@ pub fn read_mark(text: Str, from: Int, allows_spaced_quote: Bool) -> Mark? {
   if match_any(text, at, minute_words) is some(end) { return Mark { unit: :minutes, end } }
   if match_any(text, at, second_words) is some(end) { return Mark { unit: :seconds, end } }
   if at == from or allows_spaced_quote { read_quote(text, at) } else { none }
+}
+
+// Puts a word in the place of each degree sign. The longer signs are last, and hold shorter ones.
+pub fn spell_out_degrees(text: Str) -> Text {
+  var spelled = Text(text)
+  for sign in reverse degree_signs { spelled = spelled.replace(sign, " deg ") }
+  spelled
 }
 
 fn read_quote(text: Str, at: Int) -> Mark? {

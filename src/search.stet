@@ -1,7 +1,7 @@
 // Goes through a text, and reads each pair in it.
 
 import ./attach { attach_clues }
-import ./columns { read_column_names }
+import ./columns { has_southwest_units, read_column_names }
 import ./doubts { Doubts, find_doubts }
 import ./heading { Heading }
 import ./heading_scope { Scope, apply_column_names, apply_headings }
@@ -57,12 +57,7 @@ pub fn search(text: Str, convention: Order?, min_plain_places: Size, visit: fn(F
     }
 
     if ends_line {
-      if not line.has_pair
-          and read_column_names(text[line.start..at]) is some(names)
-          and grouper.held_back().all(group => reader.read(group) is none) {
-        apply_column_names(names, line.last_heading, edit scope)
-      }
-
+      if not line.has_pair { reader.read_cells(line, at, grouper, edit scope) }
       line = Line { start: at }
     }
 
@@ -94,6 +89,18 @@ fn Reader.read(self, group: Group) -> Found? {
       Found { start, end: pair.second.end_with_label(), reading }
     }
   }
+}
+
+// Heeds a line's column names and units, unless the grouper is holding back a pair of that line's.
+fn Reader.read_cells(self, line: Line, end: Int, grouper: Grouper, edit scope: Scope) {
+  cells = @text[line.start..end]
+  column_names = read_column_names(cells)
+  has_units = has_southwest_units(cells)
+  if column_names is none and not has_units { return }
+  if grouper.held_back().any(group => @read(group) is not none) { return }
+
+  if has_units { scope.notes_south_or_west = true }
+  if column_names is some(names) { apply_column_names(names, line.last_heading, edit scope) }
 }
 
 // Hands over a find, after reading it again if the text around it gives cause.

@@ -1,7 +1,7 @@
 // Breaks text into runs of the figures, clues and separators that coordinates are made of. Anything
 // else ends a run, so no pair can reach across it.
 
-import ./brackets { read_compass_brackets }
+import ./brackets { bounds_southwest_units, read_compass_brackets }
 import ./chars {
   char_at, char_before, is_dash, is_digit_at, is_letter, is_word_char, match_any, skip_spaces,
 }
@@ -19,7 +19,8 @@ pub type Separator =
   | to_word
   | dash
   | bracket
-  | compass_brackets  // (south, west)
+  // All of (south, west), or either end of (lon °W, lat), which may hold a heading.
+  | compass_brackets
   | colon
   | line_break
 
@@ -88,7 +89,9 @@ pub fn read_separator(text: Str, at: Int) -> (Separator, Int)? {
     '/' => (:slash, end)
     ';' => (:semicolon, end)
     ':' | '=' => (:colon, end)
-    '(' | ')' | '[' | ']' => (:bracket, end)
+    '(' | ')' | '[' | ']' => {
+      (if bounds_southwest_units(text, at) { :compass_brackets } else { :bracket }, end)
+    }
     '\r' if text.get(end) == '\n' => (:line_break, end + 1)
     '\r' | '\n' => (:line_break, end)
     _ if is_dash(c) => (:dash, end)

@@ -47,6 +47,11 @@ fn main() {
     `"`,
     "(",
     "(west)",
+    "(deg W)",
+    "(lat/lon (W))",
+    ")",
+    "°W,",
+    "°W,1.5,\n",
     "lat (",
     "lat (a) ",
     "long;lat ",
