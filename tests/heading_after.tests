@@ -164,3 +164,11 @@ test "a heading that only covers a pair changes nothing for the rows below" (
   plain = find("{top}{sample.text}{rows}", convention)
   expect covered[1..].map(found => found.reading) == plain[1..].map(found => found.reading)
 }
+
+test "a heading further inside the brackets can veto the pair's order, but doesn't supply one" {
+  text = "2.2945, 48.8584 (in lon, lat order)"
+  expect refuses(text, "2.2945, 48.8584", :latitude_first)
+  expect outcome(text) == "{text} <ambiguous 2.2945, 48.8584>"
+  expect outcome("151.2093, -33.8688 (in lon, lat order)")
+    == "151.2093°E, 33.8688°S (in lon, lat order)"
+}
