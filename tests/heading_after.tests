@@ -172,3 +172,52 @@ test "a heading further inside the brackets can veto the pair's order, but doesn
   expect outcome("151.2093, -33.8688 (in lon, lat order)")
     == "151.2093°E, 33.8688°S (in lon, lat order)"
 }
+
+table Remark | text: Str {
+  sentence   | "in # order"
+  datum      | "WGS84, #"
+  colon      | "order: #"
+  nested     | "from the GPS (#)"
+  number     | "2 of 3, as #"
+}
+
+test "a heading further inside the brackets does for its pair just what column names would" (
+  sample: Sample,
+  remark: Remark,
+  order: Order,
+  style: Style,
+  convention: Order?,
+) {
+  top = each("", "lat/lon\n", "lon,lat\nA 1\n", "Lat (°S), Lon\n")
+  names = if order == :latitude_first { "a_lat,a_lon\n" } else { "a_lon,a_lat\n" }
+  under_names = rewrite("{top}{names}{sample.text}", style, convention)
+  written = under_names.text.trim_prefix("{top}{names}")
+
+  // Like the line of names, "Paris" stops a heading above from supplying the order.
+  layout = each("@ (#)", "@[#] today", "(@) (#)", "@, (#)", "@ - [#]", "@: (#) 12")
+  around = "{top}Paris\n{layout.replace("#", remark.text.replace("#", heading(order)))}"
+  result = rewrite(around.replace("@", sample.text), style, convention)
+  expect result.text == around.replace("@", written)
+  expect result.refused.size == under_names.refused.size
+  expect result.ambiguous.size == under_names.ambiguous.size
+}
+
+test "it gets a pair refused if it opposes the heading in force, or its notes say west" {
+  pair = "2.2945, 48.8584"
+  expect refuses("lat/lon{each(": ", "\n")}{pair} (in lon, lat order)", pair)
+  expect refuses("{pair} (in lon (°W), lat order)", pair, :longitude_first)
+  expect outcome("lon/lat: {pair} (in lon, lat order)")
+    == "lon/lat: 2.2945°E, 48.8584°N (in lon, lat order)"
+}
+
+test "it says nothing of a pair with labels, or one that its brackets aren't right after" {
+  rest = each(" near (in lon, lat order)", "; (in lon, lat order)", "\n(in lon, lat order)")
+  expect with_latitude_first("2.2945, 48.8584{rest}") == "2.2945°N, 48.8584°E{rest}"
+  expect outcome("lat 48.5, lon 2.5 (in lon, lat order)")
+    == "lat 48.5°N, lon 2.5°E (in lon, lat order)"
+}
+
+test "nor if its brackets hold a pair" {
+  expect with_latitude_first("48.8584, 2.2945 (or as lon/lat: 2.2945, 48.8584)")
+    == "48.8584°N, 2.2945°E (or as lon/lat: 2.2945°E, 48.8584°N)"
+}
