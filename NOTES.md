@@ -4,10 +4,9 @@
 - **Does a pair's own heading free it from opposed orders?** The ticket has a covered pair read as
   before, and also has every pair without labels refused once column names oppose an earlier order.
   The first wins, so `48.5, 2.5 (lat, lon)` is still rewritten there.
-- **Should more headings count?** A pair doesn't follow `(in lon, lat order)` or `lon/lat is the
-  tower` after it, or `lon|lat` above it, so it can be read against them. Nor does a heading reach
-  past CR CR LF, which some CSV writers make, since that holds a blank line. Each could be a veto,
-  as column names are.
+- **Should a heading further inside a pair's brackets cancel what came before?** It does, since it
+  doesn't cover the pair, and any other heading starts afresh. So under `Lat (°S), Lon (°W)`, a row
+  that ends `(in lat, lon order)` is refused, but the next row is written north and east.
 - **Is a whole number right before a pair part of it?** It's ignored, as `site 3 40.7N 74.0W` needs,
   unless the other half has more fields. So `40 42.767 N, 74.5 W` is read as 42.767°N, and in
   `lat/lon: 37, 22.4194, 10.5` a height is read as the longitude. That may break rule 1. Refusing

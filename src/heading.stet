@@ -4,7 +4,8 @@
 import ./brackets {
   bounds_southwest_units, names_south_or_west, read_brackets, read_compass_brackets,
 }
-import ./chars { match_any, skip_spaces, skip_spaces_back }
+import unicode
+import ./chars { is_dash, is_space, match_any, skip_spaces, skip_spaces_back }
 import ./clue { after_colon, meaning, read_clue }
 import ./columns { is_alone_in_cell }
 import ./figure { read_figure }
@@ -74,6 +75,24 @@ pub fn read_heading(text: Str, start: Int, follows_figure: Bool) -> Heading? {
 fn is_bracketed(text: Str, start: Int, end: Int) -> Bool {
   (_, after) = read_brackets(text, skip_spaces_back(text, start) - 1) else return false
   after <= end or is_note(text[end..after - 1], may_be_whole_pair: true)
+}
+
+// The headings anywhere in the brackets that come right after a pair, as in "(in lon, lat order)".
+// The margin stops at the next pair, so brackets that hold one never close.
+pub fn headings_in_brackets(margin: Str) -> List<Heading> {
+  (lead, _) = unicode.split_prefix_where(margin, c => {
+    is_space(c) or is_dash(c) or c is ')' | ']' | ',' | ':' | '='
+  })
+
+  (inside, _) = read_brackets(margin, lead.size) else return []
+  var headings = List<Heading>(), at = 0
+  while at < inside.size {
+    for token in read_run(inside, edit at) {
+      if token is :heading(heading) { headings.push(heading) }
+    }
+  }
+
+  headings
 }
 
 fn read_labels(text: Str, start: Int) -> Labels? {

@@ -4,6 +4,7 @@ import ./columns { ColumnNames }
 import ./heading { Heading }
 import ./pairing { Grouper, is_one_pair }
 import ./position { Order }
+import ./reading { Pair }
 import ./tokens { Token }
 
 // What the paragraph has said since its last heading. That heading is `in_force` until some other
@@ -128,6 +129,22 @@ pub fn apply_column_names(names: ColumnNames, heading: Heading?, edit scope: Sco
   heading_wins = heading is some(own) and (own.fills_cells or own.order == names.order)
   if not heading_wins { scope.add_order(names.order) }
   if names.say_south_or_west { scope.notes_south_or_west = true }
+}
+
+// A heading in the brackets after a pair does for it at least what column names would.
+pub fn apply_bracketed_heading(heading: Heading, edit pair: Pair) {
+  // It's heeded, and cancels nothing.
+  claim pair.second.is_order_disputed
+    or (pair.second.heading else pair.first.heading_above) == heading.order
+  claim if old pair.second.is_order_disputed { pair.second.is_order_disputed }
+  claim if old pair.first.heading_above is some(order) { pair.first.heading_above == order }
+
+  if pair.first.heading_above is none { pair.first.heading_above = heading.order }
+  if (pair.second.heading else pair.first.heading_above) != heading.order {
+    pair.second.is_order_disputed = true
+  }
+
+  if heading.notes_south_or_west { pair.second.is_noted_south_or_west = true }
 }
 
 // The positions of the figures on one side of a heading, nearest first, as far as the line's end or

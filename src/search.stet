@@ -3,8 +3,8 @@
 import ./attach { attach_clues }
 import ./columns { has_southwest_units, read_column_names }
 import ./doubts { Doubts, find_doubts }
-import ./heading { Heading }
-import ./heading_scope { Scope, apply_column_names, apply_headings }
+import ./heading { Heading, headings_in_brackets }
+import ./heading_scope { Scope, apply_bracketed_heading, apply_column_names, apply_headings }
 import ./json_arrays { JsonArray, find_json_arrays, is_inside }
 import ./margin { Margins }
 import ./pairing { Group, Grouper }
@@ -109,9 +109,11 @@ fn Reader.report(self, take find: Find, margin_end: Int, visit: fn(Found, Pair?)
     before = @text[find.margin_start..find.found.start]
     after = @text[find.found.end..margin_end]
     pair.doubts = find_doubts(pair.first, pair.second, Margins(before, after))
-    if pair.doubts != Doubts {} {
+    headings = headings_in_brackets(after)
+    for heading in headings { apply_bracketed_heading(heading, edit pair) }
+    if pair.doubts != Doubts {} or not headings.is_empty() {
       find.found.reading = pair.read(@text, @convention, @min_plain_places)
-        else panic("doubts get a pair refused, and never passed over")
+        else panic("the text around a pair never gets it passed over")
     }
   }
 

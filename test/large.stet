@@ -59,6 +59,8 @@ fn main() {
     "1.5, 2.5 (lon, lat): ",
     "1.5 (lon, lat): ",
     "(lon, lat of ",
+    "1.5, 2.5 (in lon, lat order) ",
+    "1.5, 2.5 (in ",
     "1,",
     "a1,",
     "1,1.5 ",
