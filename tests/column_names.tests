@@ -124,3 +124,7 @@ test "the heading still wins if its labels have their cells to themselves" {
   expect outcome("long_name,lat,lon\nPark,40.7679,-122.9821")
     == "long_name,lat,lon\nPark,40.7679°N, 122.9821°W"
 }
+
+test "a bar parts cells" {
+  expect refuses("lon|lat\n2.2945, 48.8584", "2.2945, 48.8584", :latitude_first)
+}
