@@ -39,6 +39,15 @@ table Between | text: Str {
   semicolon   | ";"
 }
 
+// What parts the cells of a line of names. Unlike the others, a bar parts no pair's numbers.
+table CellBreak | text: Str {
+  comma         | ","
+  tab           | "\t"
+  semicolon     | ";"
+  bar           | "|"
+  spaced_bar    | " | "
+}
+
 table Blank | text: Str {
   empty     | "\n"
   windows   | "\r\n"
@@ -91,7 +100,7 @@ data Columns {
   labels: Labels,
   latitude_name: Name,
   longitude_name: Name,
-  between: Between,
+  between: CellBreak,
   neighbors: Neighbors,
 }
 

@@ -94,7 +94,7 @@ test "no unlabeled pair is rewritten under units that say south or west" (
   style: Style,
   convention: Order?,
 ) {
-  line = each("#", "Site\t°N\t#\tm", "2024;\"#\"", "lat,lon\n#,", "lat,lon,(#)")
+  line = each("#", "Site\t°N\t#\tm", "2024;\"#\"", "| Site | # |", "lat,lon\n#,", "lat,lon,(#)")
   between = each("", "all from memory\nPapeete\t", "a_lat,a_lon\n")
   text = "{line.replace("#", unit.text())}\n{between}{sample.text}"
   expect refuses(text, sample.text, convention, style)
