@@ -11,7 +11,7 @@ pub data ColumnNames { order: Order, say_south_or_west: Bool }
 
 data Word { text: Str, start: Int }
 
-const cell_breaks = ascii_set("\t,;")
+const cell_breaks = ascii_set("\t,;|")
 const label_initials = ascii_set("lL")
 
 // Finds the first two neighboring cells that name different axes.

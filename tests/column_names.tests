@@ -32,7 +32,7 @@ test "a line has no column names unless two neighboring cells each name one axis
     "GPSLON,GPSLAT",
     "gps_lon,height,gps_lat",
     "gps_lon,,gps_lat",
-    "gps_lon|gps_lat",
+    "gps_lon/gps_lat",
     "gps_lon,\ngps_lat",
     "gps_lon,gps_lng",
     "lon_or_lat,gps_lat",
