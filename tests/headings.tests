@@ -90,3 +90,8 @@ test "a heading with a note still covers the pair before it" {
   expect with_latitude_first("1.5, 2.5 lon/lat (WGS84) is it")
     == "1.5°E, 2.5°N lon/lat (WGS84) is it"
 }
+
+test "a heading reaches past CR CR LF, which is one line break" {
+  expect with_latitude_first("lon,lat\r\r\n2.2945,48.8584\r\r\n")
+    == "lon,lat\r\r\n2.2945°E, 48.8584°N\r\r\n"
+}
