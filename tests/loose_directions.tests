@@ -79,7 +79,7 @@ test "no south is read as north, or west as east, whatever parts it from its num
   drawn: List<Noise>,
   convention: Order?,
 ) {
-  line_break = each("", "\n", "\r\n")
+  line_break = each("", "\n", "\r\n", "\r\r\n")
   for place in Place.all {
     text = place.text.replace("^", line_break).replace("~", text_of(drawn))
     for found in find(text, convention) {

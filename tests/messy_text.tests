@@ -283,6 +283,17 @@ test "a convention changes only the pairs that were ambiguous" (seed: u32, conve
   }
 }
 
+test "a text is read alike however its lines end" (seed: u32, convention: Order?) {
+  var rng = random.new(seed)
+  line_break = each("\r\n", "\r", "\r\r\n")
+  for _ in 0..20 {
+    text = List.filled_by(3, _ => jumble(edit rng)).join("\n")
+    readings = find(text, convention).map(found => found.reading)
+    others = find(text.replace("\n", line_break), convention).map(found => found.reading)
+    expect (text, others == readings) == (text, true)
+  }
+}
+
 // A second pass may find a pair that was stuck to a number the first time, so it can change others.
 test "rewriting a text again doesn't break up a position" (seed: u32, convention: Order?) {
   var rng = random.new(seed)

@@ -56,7 +56,7 @@ test "a pair with noise inside an angle is read as it would be without, or not a
   angles: Angles,
   convention: Order,
 ) {
-  noise = "{text_of(drawn)}{each(" ", "\n", "\r\n")}"
+  noise = "{text_of(drawn)}{each(" ", "\n", "\r\n", "\r\r\n")}"
   for layout in layouts {
     pieces = layout.replace("@", angles.latitude).replace("#", angles.longitude).split('~').list()
     intact = find(pieces.join(""), convention).map(found => found.reading)
