@@ -75,7 +75,7 @@
   else's, as in `it was long; lat 40.7, lon -74.0`.
 - A line holds a pair, and so has no column names, if anything that's rewritten or listed ends on
   it. A line of prose can have column names, as in `a long day, at this latitude`.
-- A line of only spaces or tabs is blank.
+- A line ends with LF, CR, CR LF or CR CR LF. One of only spaces or tabs is blank.
 - A pair that's refused by a heading with words between, by a heading's notes, by column names, by
   units or by compass words in brackets has the problem `:unclear_grouping`.
 - In brackets and column names, compass words include single letters, `southwest`, `SW` and

@@ -69,4 +69,6 @@ fn Margin.cut(edit self, size: Int) -> Str {
   if @side == :after { all[..at] } else { all[at..] }
 }
 
-pub fn count_line_breaks(gap: Str) -> Int { gap.count("\n") + gap.count("\r") - gap.count("\r\n") }
+pub fn count_line_breaks(gap: Str) -> Int {
+  gap.count("\n") + gap.count("\r") - gap.count("\r\n") - gap.count("\r\r\n")
+}

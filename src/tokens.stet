@@ -93,6 +93,7 @@ pub fn read_separator(text: Str, at: Int) -> (Separator, Int)? {
       (if bounds_southwest_units(text, at) { :compass_brackets } else { :bracket }, end)
     }
     '\r' if text.get(end) == '\n' => (:line_break, end + 1)
+    '\r' if text[end..].starts_with("\r\n") => (:line_break, end + 2)  // From some CSV writers.
     '\r' | '\n' => (:line_break, end)
     _ if is_dash(c) => (:dash, end)
     else => {
