@@ -67,3 +67,8 @@ test "what's around a pair survives, and changes nothing in it but whether it's 
     }
   }
 }
+
+test "a doubled seconds mark goes whole from the last angle if the first has one too" {
+  expect outcome(`A,"N 40°42'46"" W 74°00'22"""`) == `A,"40.7128°N, 74.0061°W"`
+  expect outcome(`"N 40°42'46" W 74°00'22""`) == `"40.7128°N, 74.0061°W"`
+}
