@@ -72,3 +72,20 @@ test "a doubled seconds mark goes whole from the last angle if the first has one
   expect outcome(`A,"N 40°42'46"" W 74°00'22"""`) == `A,"40.7128°N, 74.0061°W"`
   expect outcome(`"N 40°42'46" W 74°00'22""`) == `"40.7128°N, 74.0061°W"`
 }
+
+fn as_csv_cell(text: Str) -> Text { "\"{text.replace(`"`, `""`)}\"" }
+
+test "a pair in a CSV cell becomes what it would outside one" (style: Style) {
+  layout =
+    each("N @ W #", "@N #W", "@N, -#", "W # N @", "@ N, # west", "Lat: @N\nLon: -#", "@N,\n-#")
+
+  pair = layout.replace("@", `40°42'46"`).replace("#", each(`74°00'22"`, `74° 00' 21.6"`))
+  text = each("@", "at @ today", "@ (west)", "@, 12").replace("@", pair)
+  outside = rewrite(text, style)
+  inside = rewrite("A,{as_csv_cell(text)},B", style)
+
+  // Quotes in a rewritten pair aren't doubled.
+  cell = if outside.text == text { as_csv_cell(text) } else { "\"{outside.text}\"" }
+  expect inside.text == "A,{cell},B"
+  expect inside.refused.size == outside.refused.size
+}
