@@ -112,6 +112,8 @@
 - With no letter or label after it, a pair is refused if its end may be other text: a mark that the
   first angle goes without, like the closing quote of `'N 40° 42.767 W 74° 00.360'`, or an extra
   field with a space before it and an odd mark, like the `5 min` of `N 40°42' W 74°30' 5 min`.
+- A doubled quote, as in a CSV cell, is one seconds mark if a compass letter follows it, or if the
+  first angle's mark is doubled too. A mark that's written is never doubled.
 - A pair is refused, in every style, if a number could join what's beside it once its letter moves
   or goes. That's after a full stop, as in `).N 5 W 74`, or before a comma, point or colon and a
   digit if either angle is in whole degrees, as in `40.7N 74W,5`.

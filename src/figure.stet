@@ -204,6 +204,15 @@ pub fn Figure.last_mark(self, text: Str) -> Str {
   text[@last_field().end..@end]
 }
 
+// A spreadsheet doubles each quote in a cell.
+pub fn Figure.has_doubled_mark(self, text: Str) -> Bool { @last_mark(text).ends_with(`""`) }
+
+// Takes in the second quote of a seconds mark, where it's known that quotes are doubled.
+pub fn Figure.read_doubled_mark(edit self, text: Str) {
+  has_one_quote = @last_mark(text).ends_with(`"`) and not @has_doubled_mark(text)
+  if has_one_quote and text.get(@end) == '"' { @end += 1 }
+}
+
 // The digits after a decimal comma at its end, as a whole number of their own.
 pub fn Figure.tail(self) -> Figure? {
   last = @last_field()

@@ -37,6 +37,11 @@ pub fn Grouper.add(edit self, take run: List<Token>, leads_on: Bool) -> List<Gro
 
 pub fn Grouper.is_empty(self) -> Bool { @items.is_empty() }
 
+// The figure that the next line may make a pair of.
+pub fn Grouper.unpaired(self) -> read Half? {
+  if @items.size % 2 == 1 { @items[@items.size - 1].half } else { none }
+}
+
 // The groups that the last row makes, if the next line adds nothing to it.
 pub fn Grouper.held_back(self) -> List<Group> { group_row(@items, @min_plain_places) }
 

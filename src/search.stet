@@ -25,7 +25,7 @@ pub fn search(text: Str, convention: Order?, min_plain_places: Size, visit: fn(F
 
   loop {
     run_start = at
-    run = read_run(text, edit at)
+    run = read_run(text, edit at, grouper.unpaired())
 
     // Most of a text is other words, which only end a heading's force.
     if run.is_empty() and grouper.is_empty() and at < text.size {

@@ -30,22 +30,25 @@ const and_words: List<Text> = ["and"]
 const to_words: List<Text> = ["to"]
 
 // Returns the run that starts at `at`, which may be empty, and moves past whatever ended it. A run
-// also stops after a line break, so that a long table is never in memory all at once.
-pub fn read_run(text: Str, edit at: Int) -> List<Token> {
+// also stops after a line break, so that a long table is never in memory all at once. The
+// line before may have begun a pair that ends on this one.
+pub fn read_run(text: Str, edit at: Int, first_half: read Half? = none) -> List<Token> {
   require 0 <= at <= text.size and text.is_boundary(at)
 
   var run = List<Token>()
+  var doubles_quotes = first_half is some(first) and first.figure.has_doubled_mark(text)
   loop {
     at = skip_spaces(text, at)
     if at == text.size { return run }
 
     follows_figure = run.last() is some(:half(_) | :clue(_))
-    (token, end) = read_token(text, at, follows_figure) else {
+    (token, end) = read_token(text, at, follows_figure, doubles_quotes) else {
       at = skip_other(text, at)
       return run
     }
 
     at = end
+    if token is :half(half) { doubles_quotes = half.figure.has_doubled_mark(text) }
     is_line_break = token is :separator(:line_break)
     run.push(token)
     if is_line_break { return run }
@@ -62,8 +65,10 @@ pub fn is_blank_line(text: Str, start: Int, run: [Token]) -> Bool {
   run is [:separator(:line_break)] and text.get(start - 1) is some('\n' | '\r')
 }
 
-fn read_token(text: Str, at: Int, follows_figure: Bool) -> (Token, Int)? {
-  if read_figure(text, at) is some(figure) {
+fn read_token(text: Str, at: Int, follows_figure: Bool, doubles_quotes: Bool) -> (Token, Int)? {
+  if read_figure(text, at) is some(found) {
+    var figure = found
+    if doubles_quotes { figure.read_doubled_mark(text) }
     if not stands_alone(text, figure) { return none }
     end = figure.end
     return (:half(Half { figure }), end)
