@@ -7,10 +7,6 @@
 - **Should a heading further inside a pair's brackets cancel what came before?** It does, since it
   doesn't cover the pair, and any other heading starts afresh. So under `Lat (°S), Lon (°W)`, a row
   that ends `(in lat, lon order)` is refused, but the next row is written north and east.
-- **Is a whole number right before a pair part of it?** It's ignored, as `site 3 40.7N 74.0W` needs,
-  unless the other half has more fields. So `40 42.767 N, 74.5 W` is read as 42.767°N, and in
-  `lat/lon: 37, 22.4194, 10.5` a height is read as the longitude. That may break rule 1. Refusing
-  them would also refuse numbered sites and rows.
 - **May `max_places: 0` leave a number against a comma?** In the signed style, `40.7N,74.0W,12`
   becomes `41, -74,12`, which looks like a decimal comma. Refusing it would make `rewrite` disagree
   with `find`, and a space would break rule 7.
@@ -104,6 +100,9 @@
   has a letter on that side, small letters and phrases count too, and so does the neighboring line.
 - Three or more decimals in a row are refused together, unless their letters or their separators
   show which are pairs. Whole numbers beside a pair are ignored, unless they may be part of it.
+- A whole number that's the first after a heading on its line counts as one of those decimals, if
+  two plain ones follow and all are parted alike, as in `lat/lon: 37, 22.4194, 10.5`. With bare
+  commas, as in `37,22.4194,10.5`, it's a numbered row, so only the last two are listed.
 - A pair is refused if one angle has fewer fields than the other, and a number beside it could be
   the missing one, as in `40°, 42.767 N, 74°00.360' W`. That reaches across punctuation and one line
   break, but not across a word or into brackets.

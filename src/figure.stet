@@ -242,6 +242,8 @@ pub fn Figure.joined(figures: [Figure]) -> Figure {
 
 pub fn Figure.places(self) -> Size { @last_field().fraction.size }
 
+pub fn Figure.is_whole_degrees(self) -> Bool { @fields.size == 1 and @places() == 0 }
+
 pub fn Figure.precision(self) -> Precision {
   Precision { unit: Unit.all[@fields.size - 1], places: @places() }
 }

@@ -5,7 +5,7 @@ import ./heading { Heading }
 import ./pairing { Grouper, is_one_pair }
 import ./position { Order }
 import ./reading { Pair }
-import ./tokens { Token }
+import ./tokens { Separator, Token }
 
 // What the paragraph has said since its last heading. That heading is `in_force` until some other
 // word comes. The rest holds until a blank line.
@@ -65,6 +65,7 @@ pub fn apply_headings(edit run: List<Token>, edit scope: Scope, grouper: Grouper
     } else if heading.introduces or not follows_unheaded_pair {
       scope = Scope { in_force: order, above: order, notes_south_or_west }
       if after.size == 2 { announce(edit run, after, order) }
+      if may_be_pair_and_height(run, after) { announce(edit run, after[..1], order) }
     } else {
       // With a pair on each side, it could be about either.
       scope = Scope { above: order, notes_south_or_west }
@@ -97,6 +98,27 @@ fn has_pair_straight_after(run: [Token], heading: Int, after: [Int]) -> Bool {
   after.size >= 2
     and run[heading + 1..after[0]].all(token => token is :separator(:bracket | :colon))
     and is_one_pair(run[after[0]..after[1] + 1])
+}
+
+// In "lat/lon: 37, 22.4194, 10.5", ignoring the whole number would make the height a longitude.
+fn may_be_pair_and_height(run: [Token], after: [Int]) -> Bool {
+  [first, second, third, ..] = after else return false
+  run[first] is :half(half)
+    and half.figure.is_whole_degrees()
+    and is_plain_decimal(run[second])
+    and is_plain_decimal(run[third])
+    and separators_in(run[first..second]) == separators_in(run[second..third])
+}
+
+fn is_plain_decimal(token: Token) -> Bool {
+  token is :half(half)
+    and half.is_candidate()
+    and not half.has_clue()
+    and half.figure.fields.size == 1
+}
+
+fn separators_in(tokens: [Token]) -> List<Separator> {
+  tokens.filter_map(token => if token is :separator(separator) { some(separator) } else { none })
 }
 
 // Gives a pair the heading that follows it. If the one in force disagrees, neither can be trusted.

@@ -241,11 +241,7 @@ fn Pair.could_gain_digits(self, text: Str) -> Bool {
   end = @second.end()
   text.get(end) is some(',' | '.' | ':')
     and is_digit_at(text, end + 1)
-    and (is_whole_degrees(@first) or is_whole_degrees(@second))
-}
-
-fn is_whole_degrees(half: Half) -> Bool {
-  half.figure.fields.size == 1 and half.figure.places() == 0
+    and (@first.figure.is_whole_degrees() or @second.figure.is_whole_degrees())
 }
 
 // Whether what touches the front of a half could change its meaning, now or once it's rewritten.
