@@ -1,8 +1,66 @@
 // Ways of writing a place that aren't read, but have to be listed.
 
+import mapcoords { Order, Style }
 import ./outcomes { outcome, refuses }
 
 test "a pair with a comma or a semicolon before each letter is listed" {
   text = each("37.7749,N,122.4194,W", "37.7749; N; 122.4194; W")
   expect refuses(text, text)
+}
+
+table Angles  | first: Str  | second: Str {
+  whole       | "37"        | "122"
+  decimal     | "37.7749"   | "22.4194"
+  marked      | "37.7°"     | "122.4°"
+  seconds     | `37°46'30"` | `122°25'10"`
+  colons      | "37:46:30"  | "122:25:10"
+  only_spaces | "37 46 30"  | "122 25 10"
+  receiver    | "3746.494"  | "12225.164"
+}
+
+table Letters   | first: Str | second: Str {
+  north_east    | "N"        | "E"
+  south_west    | "S"        | "W"
+  longitude_led | "W"        | "N"
+  small         | "n"        | "w"
+  words         | "north"    | "West"
+}
+
+table Before | text: Str {
+  comma      | ","
+  spaced     | ", "
+  semicolon  | ";"
+  padded     | " ; "
+}
+
+const surroundings: List<Text> = ["@", "At @ today", "Pier,@,12", "lat/lon: @", "(@)", "a;b\n@\n"]
+
+test "a lettered pair is still listed, whole, with a comma or a semicolon before each letter" (
+  angles: Angles,
+  letters: Letters,
+  before: Before,
+  style: Style,
+  convention: Order?,
+) {
+  between = each(",", ", ", "; ", " ", " / ", " and ", ", lon ")
+  first = "{angles.first}{before.text}{letters.first}"
+  pair = "{first}{between}{angles.second}{before.text}{letters.second}"
+  for around in surroundings {
+    expect refuses(around.replace("@", pair), pair, convention, style)
+  }
+}
+
+test "each such pair is listed, and the pairs beside it are still rewritten" {
+  pair = "37.7749,N,122.4194,W"
+  gap = each(",", " ", "\n")
+  expect outcome("1.5N 2.5W{gap}{pair}{gap}{pair}{gap}3N 4W")
+    == "1.5°N, 2.5°W{gap}{pair}{gap}{pair}{gap}3°N, 4°W <refused {pair}> <refused {pair}>"
+}
+
+test "letters that lead their numbers, and flags after a pair, aren't that form" {
+  layout = each("12.5, @", "@, north of the pier", "@,N,5,N")
+  pair = each("N 37.7749, W 122.4194", "N37.7749,W122.4194")
+  expect outcome(layout.replace("@", pair)) == layout.replace("@", "37.7749°N, 122.4194°W")
+  expect outcome("37.7749,-122.4194,N,5,N") == "37.7749°N, 122.4194°W,N,5,N"
+  expect outcome("N 40 42 46, W 74 00 22, north of it") == "40.7128°N, 74.0061°W, north of it"
 }
