@@ -121,6 +121,8 @@
 - A pair that only a comma parts from a digit has the problem `:unclear_grouping`, unless it has one
   of its own. In `1,40°42'N,74°00'W` the `1,40` is read as degrees, so that's `:malformed`.
 - A pair may span two lines if both halves have clues, or if the first ends with a comma.
+- A pair with a comma or a semicolon before each letter is listed only if it's on one line, and its
+  letters name both axes. So flags and rows, as in `12,N,5,N`, or `1,N` above `2,E`, aren't.
 - These aren't pairs, and aren't listed: whole numbers with no clue (`40, 74`), a letter stuck to
   the front of a whole number (`S01E05`), numbers with a currency or a common unit, and plain
   numbers that fit in neither order.

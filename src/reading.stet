@@ -191,6 +191,8 @@ fn order_by(clue: Clue?, is_on_first: Bool) -> Order? {
 fn Pair.is_unclear(self, text: Str) -> Bool {
   if @first.is_unclear or @second.is_unclear or @doubts.is_cut_short { return true }
 
+  if has_parted_letter(text, @first) or has_parted_letter(text, @second) { return true }
+
   // The 12 of "N 40° W 74° 12 people" isn't minutes, since the other half has none.
   is_loose = @first.figure.ends_loosely or @second.figure.ends_loosely
   if is_loose and @first.figure.fields.size != @second.figure.fields.size { return true }
@@ -219,6 +221,11 @@ fn Pair.is_unclear(self, text: Str) -> Bool {
     (false, true) => @second.label is not none or not @can_trust_lone_clue(text, @second, @first)
     else => false
   }
+}
+
+// In "37.7749,N", the letter may be a cell of its own, which a rewrite would take out of its row.
+fn has_parted_letter(text: Str, half: Half) -> Bool {
+  half.compass is some(letter) and skip_spaces(text, half.figure.end) < letter.start
 }
 
 // Whether the end of the second figure may be other text, which a rewrite would delete. It takes

@@ -8,6 +8,7 @@ import ./heading_scope { Scope, apply_bracketed_heading, apply_column_names, app
 import ./json_arrays { JsonArray, find_json_arrays, is_inside }
 import ./margin { Margins }
 import ./pairing { Group, Grouper }
+import ./parted { join_parted_letters }
 import ./position { Order }
 import ./reading { Pair, Reading }
 import ./spaced { join_spaced_fields }
@@ -40,7 +41,7 @@ pub fn search(text: Str, convention: Order?, min_plain_places: Size, visit: fn(F
       if token is :heading(heading) { line.last_heading = heading }
     }
 
-    var tokens = attach_clues(join_spaced_fields(run))
+    var tokens = attach_clues(join_spaced_fields(join_parted_letters(run)))
     apply_headings(edit tokens, edit scope, grouper)
     if not continues { scope.in_force = none }
 

@@ -42,9 +42,10 @@ test "a lettered pair is still listed, whole, with a comma or a semicolon before
   style: Style,
   convention: Order?,
 ) {
-  between = each(",", ", ", "; ", " ", " / ", " and ", ", lon ")
-  first = "{angles.first}{before.text}{letters.first}"
-  pair = "{first}{between}{angles.second}{before.text}{letters.second}"
+  pair = each("@,#", "@, #", "@; #", "@ #", "@ / #", "@ and #", "lat: @, lon: #")
+    .replace("@", "{angles.first}{before.text}{letters.first}")
+    .replace("#", "{angles.second}{before.text}{letters.second}")
+
   for around in surroundings {
     expect refuses(around.replace("@", pair), pair, convention, style)
   }
