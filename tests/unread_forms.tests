@@ -65,3 +65,8 @@ test "letters that lead their numbers, and flags after a pair, aren't that form"
   expect outcome("37.7749,-122.4194,N,5,N") == "37.7749°N, 122.4194°W,N,5,N"
   expect outcome("N 40 42 46, W 74 00 22, north of it") == "40.7128°N, 74.0061°W, north of it"
 }
+
+test "a lettered pair with a mark before a decimal point is listed" {
+  text = each("51°30'.5N 0°07'.6W", `40°42'46".1N 74°00'21".6W`)
+  expect refuses(text, text)
+}
