@@ -70,3 +70,42 @@ test "a lettered pair with a mark before a decimal point is listed" {
   text = each("51°30'.5N 0°07'.6W", `40°42'46".1N 74°00'21".6W`)
   expect refuses(text, text)
 }
+
+// The decimals go at ~ or else at ^.
+table Marked | latitude: Str           | longitude: Str {
+  degrees    | "51~°^"                 | "0~°^"
+  minutes    | "51°30~'^"              | "0°07~'^"
+  spaced     | "51° 30~\u{2032}^"      | "000° 07~\u{2032}^"
+  seconds    | `40°42'46~"^`           | `74°00'21~"^`
+  two_quotes | "40° 42' 46~''^"        | "74° 00' 21~''^"
+  mangled    | "40Â°42&#39;46~&quot;^" | "74Â°00&#39;21~&quot;^"
+}
+
+fn with_decimals(angle: Str, are_late: Bool) -> Text {
+  angle.replace(if are_late { "^" } else { "~" }, ".25").replace("~", "").replace("^", "")
+}
+
+test "a lettered pair is listed, whole, if either angle has its mark before its decimals" (
+  angles: Marked,
+  style: Style,
+  convention: Order?,
+) {
+  (first_is_late, second_is_late) = each((true, true), (true, false), (false, true))
+  pair = each("@N #W", "N@ W#", "S @, E #", "# west and @ north", "@N,\n#W", "@N, -#")
+    .replace("@", with_decimals(angles.latitude, first_is_late))
+    .replace("#", with_decimals(angles.longitude, second_is_late))
+
+  for around in surroundings {
+    expect refuses(around.replace("@", pair), pair, convention, style)
+  }
+}
+
+test "so is one in a CSV cell, where its marks are doubled" {
+  pair = `40°42'46"".1N 74°00'21"".6W`
+  expect refuses("A,\"{pair}\"", pair)
+}
+
+test "such numbers aren't listed if nothing says that they're a place" {
+  text = each("51°30'.5, 0°07'.6", "20°.5 21°.3", "51°30'.5.2N 0°07'.6.1W")
+  expect outcome(text) == text
+}
