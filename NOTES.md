@@ -111,8 +111,8 @@
 - With no letter or label after it, a pair is refused if its end may be other text: a mark that the
   first angle goes without, like the closing quote of `'N 40° 42.767 W 74° 00.360'`, or an extra
   field with a space before it and an odd mark, like the `5 min` of `N 40°42' W 74°30' 5 min`.
-- A doubled quote, as in a CSV cell, is one seconds mark if a compass letter follows it, or if the
-  first angle's mark is doubled too. A mark that's written is never doubled.
+- A doubled quote, as in a CSV cell, is one seconds mark if a compass letter or decimals follow it,
+  or if the first angle's mark is doubled too. A mark that's written is never doubled.
 - A pair is refused, in every style, if a number could join what's beside it once its letter moves
   or goes. That's after a full stop, as in `).N 5 W 74`, or before a comma, point or colon and a
   digit if either angle is in whole degrees, as in `40.7N 74W,5`.
@@ -123,6 +123,7 @@
 - A pair may span two lines if both halves have clues, or if the first ends with a comma.
 - A pair with a comma or a semicolon before each letter is listed only if it's on one line, and its
   letters name both axes. So flags and rows, as in `12,N,5,N`, or `1,N` above `2,E`, aren't.
+- A pair with a mark before a decimal point is listed if it has a letter, a label or a heading.
 - These aren't pairs, and aren't listed: whole numbers with no clue (`40, 74`), a letter stuck to
   the front of a whole number (`S01E05`), numbers with a currency or a common unit, and plain
   numbers that fit in neither order.

@@ -11,6 +11,10 @@ pub fn char_before(text: Str, at: Int) -> Char? {
 
 pub fn is_digit_at(text: Str, at: Int) -> Bool { text.get(at) is some('0'..='9') }
 
+pub fn starts_decimals(text: Str, at: Int) -> Bool {
+  text.get(at) == '.' and is_digit_at(text, at + 1)
+}
+
 // Scripts without case don't count, since several of them put no space between a word and a number.
 pub fn is_letter(c: Char?) -> Bool {
   letter = c else return false

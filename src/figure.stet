@@ -2,7 +2,9 @@
 
 import big { Nat, power }
 import ./angle { Angle, Precision, Unit }
-import ./chars { char_at, char_before, is_dash, is_digit_at, is_word_char, skip_spaces }
+import ./chars {
+  char_at, char_before, is_dash, is_digit_at, is_word_char, skip_spaces, starts_decimals,
+}
 import ./marks { Mark, read_mark }
 
 const digits = ascii_set("0123456789")
@@ -43,6 +45,8 @@ pub type Figure {
   pub readonly ends_oddly: Bool = false,
   // A seconds mark follows the degrees. Either it's mangled or the minutes were left out.
   pub readonly skips_minutes: Bool = false,
+  // Decimals follow its last mark, as in 51°30'.5. They're in none of its fields.
+  pub readonly has_late_decimals: Bool = false,
   // Only a comma parts its first digit from another, so it may be the rest of a longer number.
   pub readonly may_be_tail: Bool = false,
 } where 1 <= fields.size <= 3
@@ -82,6 +86,11 @@ pub fn read_figure(text: Str, start: Int) -> Figure? {
         and has_degree_sign(text, figure.end) {
       return none
     }
+  }
+
+  if figure.end > figure.last_field().end and starts_decimals(text, figure.end) {
+    figure.has_late_decimals = true
+    figure.end = text.bytes.skip(figure.end + 1, digits)
   }
 
   if runs_on(text, figure.end) { none } else { figure }
@@ -242,7 +251,9 @@ pub fn Figure.joined(figures: [Figure]) -> Figure {
 
 pub fn Figure.places(self) -> Size { @last_field().fraction.size }
 
-pub fn Figure.is_whole_degrees(self) -> Bool { @fields.size == 1 and @places() == 0 }
+pub fn Figure.is_whole_degrees(self) -> Bool {
+  @fields.size == 1 and @places() == 0 and not @has_late_decimals
+}
 
 pub fn Figure.precision(self) -> Precision {
   Precision { unit: Unit.all[@fields.size - 1], places: @places() }
@@ -252,7 +263,7 @@ pub fn Figure.precision(self) -> Precision {
 pub fn Figure.angle(self, is_negative: Bool) -> Angle? {
   claim if result is some(angle) { angle.is_negative == is_negative and @has_size_of(angle) }
 
-  if @skips_minutes or not @has_valid_fields() { return none }
+  if @skips_minutes or @has_late_decimals or not @has_valid_fields() { return none }
   var whole = Nat.zero()
   for index, field in @fields {
     invariant whole.value() == @whole_units(index)
@@ -306,7 +317,8 @@ pub spec fn Figure.has_size_of(self, angle: Angle) -> Bool {
     }
     and angle.steps.value()
       == @whole_units(@fields.size) * power(10, decimals.size) + value_of_digits(decimals, 10)
-    // No other field has decimals, which this sum would lose.
+    // There are no other decimals, which this sum would lose.
+    and not @has_late_decimals
     and every index in 0..@fields.size - 1 { @fields[index].fraction.size == 0 }
 }
 

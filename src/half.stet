@@ -55,7 +55,7 @@ pub fn Half.is_candidate(self) -> Bool {
     :whole => @compass is some(clue) and clue.end != @figure.start
     :decimal => true
     :decimal_comma | :unmarked_fields => @compass is not none
-    :marked => @compass is not none or @figure.places() > 0 or @figure.fields.size > 1
+    :marked => @compass is not none or not @figure.is_whole_degrees()
   }
 }
 

@@ -1,7 +1,7 @@
 // The marks for degrees, minutes and seconds, in the many ways that they get typed and mangled.
 
 import ./angle { Unit }
-import ./chars { char_at, is_letter, match_any, skip_spaces }
+import ./chars { char_at, is_letter, match_any, skip_spaces, starts_decimals }
 
 pub data Mark { unit: Unit, end: Int }
 
@@ -83,11 +83,13 @@ fn read_quote(text: Str, at: Int) -> Mark? {
   }
 
   end = try match_any(text, at, double_quotes)
-  is_doubled = text.get(end) == '"' and is_compass_initial(text, skip_spaces(text, end + 1))
+  is_doubled = text.get(end) == '"'
+    and (is_compass_initial(text, skip_spaces(text, end + 1)) or starts_decimals(text, end + 1))
   Mark { unit: :seconds, end: if is_doubled { end + 1 } else { end } }
 }
 
-// A spreadsheet doubles a quote. With no letter after it, the second may close a quotation instead.
+// A spreadsheet doubles a quote. With no letter or decimals after it, the second may close a
+// quotation instead.
 fn is_compass_initial(text: Str, at: Int) -> Bool {
   text.get(at) is some('N' | 'S' | 'E' | 'W') and not is_letter(char_at(text, at + 1))
 }

@@ -103,6 +103,11 @@ pub fn Pair.read(self, text: Str, convention: Order?, min_plain_places: Size) ->
   if is_word_char(char_before(text, @first.start())) and not may_follow_name { return none }
   if is_word_char(char_at(text, @second.end())) { return none }
 
+  has_late_decimals = @first.figure.has_late_decimals or @second.figure.has_late_decimals
+  if has_late_decimals and not (@first.has_clue() or @second.has_clue() or @is_labeled()) {
+    return none
+  }
+
   reading = @interpret(text, convention, min_plain_places) catch problem {
     is_plain = not is_marked_out(@first) and not is_marked_out(@second)
     return if is_plain and problem is :out_of_range | :malformed { none } else { :refused(problem) }

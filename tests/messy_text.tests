@@ -16,6 +16,7 @@ const pieces: List<Text> = [
   "74°00'",
   `40°42'46"`,
   "0° 07.656",
+  "0°07'.6",
   "12:30",
   "N",
   "S",

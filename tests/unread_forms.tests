@@ -92,8 +92,8 @@ test "a lettered pair is listed, whole, if either angle has its mark before its 
 ) {
   (first_is_late, second_is_late) = each((true, true), (true, false), (false, true))
   pair = each("@N #W", "N@ W#", "S @, E #", "# west and @ north", "@N,\n#W", "@N, -#")
-    .replace("@", with_decimals(angles.latitude, first_is_late))
     .replace("#", with_decimals(angles.longitude, second_is_late))
+    .replace("@", with_decimals(angles.latitude, first_is_late))
 
   for around in surroundings {
     expect refuses(around.replace("@", pair), pair, convention, style)
