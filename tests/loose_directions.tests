@@ -97,3 +97,19 @@ test "no south is read as north, or west as east, whatever parts it from its num
     }
   }
 }
+
+test "a loose direction counts for a pair that's neither the first nor the last" {
+  middle = "\nsouth: 33.8688, 151.2093\n37.7749, 122.4194, W\n"
+  listed = "<refused 33.8688, 151.2093> <refused 37.7749, 122.4194>"
+  expect outcome("Camp 40.7N 74.0W{middle}Hut 41.5N 73.5W")
+    == "Camp 40.7°N, 74.0°W{middle}Hut 41.5°N, 73.5°W {listed}"
+}
+
+test "each paragraph's place is read as if it were alone" (
+  places: List<Place>,
+  convention: Order?,
+) {
+  lines = places.map(place => "Then {place.text.replace("^", "").replace("~", " * ")} today.")
+  alone = lines.flat_map(line => find(line, convention).map(found => found.reading))
+  expect find(lines.join("\n\n"), convention).map(found => found.reading) == alone
+}
