@@ -101,8 +101,7 @@
 - Three or more decimals in a row are refused together, unless their letters or their separators
   show which are pairs. Whole numbers beside a pair are ignored, unless they may be part of it.
 - A whole number that's the first after a heading on its line counts as one of those decimals, if
-  two plain ones follow and all are parted alike, as in `lat/lon: 37, 22.4194, 10.5`. With bare
-  commas, as in `37,22.4194,10.5`, it's a numbered row, so only the last two are listed.
+  two plain ones follow and all are parted alike, as in `lat/lon: 37, 22.4194, 10.5`.
 - A pair is refused if one angle has fewer fields than the other, and a number beside it could be
   the missing one, as in `40°, 42.767 N, 74°00.360' W`. That reaches across punctuation and one line
   break, but not across a word or into brackets.

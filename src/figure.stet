@@ -96,6 +96,21 @@ pub fn read_figure(text: Str, start: Int) -> Figure? {
   if runs_on(text, figure.end) { none } else { figure }
 }
 
+// Reads the 37 of "37,22.4194,10.5", which read_figure takes for the start of something longer.
+pub fn read_first_of_three(text: Str, start: Int) -> Figure? {
+  (_, at) = read_sign(text, start)
+  if not is_digit_at(text, at) { return none }
+
+  comma = text.bytes.skip(at, digits)
+  var end = comma
+  for _ in 0..2 {
+    if text.get(end) != ',' { return none }
+    end = (try read_figure(text, end + 1)).end
+  }
+
+  read_figure(text[..comma], start)
+}
+
 fn has_degree_sign(text: Str, at: Int) -> Bool {
   read_mark(text, at, false)?.unit == :degrees or has_typed_degree_sign(text, at)
 }

@@ -6,7 +6,7 @@ import ./chars {
   char_at, char_before, is_dash, is_digit_at, is_letter, is_word_char, match_any, skip_spaces,
 }
 import ./clue { Clue, read_clue }
-import ./figure { Figure, read_figure }
+import ./figure { Figure, read_figure, read_first_of_three }
 import ./half { Half }
 import ./heading { Heading, read_heading }
 import ./words { ascii_letters, continues_word, em_dash, skip_word }
@@ -41,8 +41,7 @@ pub fn read_run(text: Str, edit at: Int, first_half: read Half? = none) -> List<
     at = skip_spaces(text, at)
     if at == text.size { return run }
 
-    follows_figure = run.last() is some(:half(_) | :clue(_))
-    (token, end) = read_token(text, at, follows_figure, doubles_quotes) else {
+    (token, end) = read_token(text, at, run, doubles_quotes) else {
       at = skip_other(text, at)
       return run
     }
@@ -65,8 +64,11 @@ pub fn is_blank_line(text: Str, start: Int, run: [Token]) -> Bool {
   run is [:separator(:line_break)] and text.get(start - 1) is some('\n' | '\r')
 }
 
-fn read_token(text: Str, at: Int, follows_figure: Bool, doubles_quotes: Bool) -> (Token, Int)? {
-  if read_figure(text, at) is some(found) {
+// The run is what's been read of it so far.
+fn read_token(text: Str, at: Int, run: [Token], doubles_quotes: Bool) -> (Token, Int)? {
+  from text
+
+  if (read_figure(text, at) else read_headed_whole(text, at, run)) is some(found) {
     var figure = found
     if doubles_quotes { figure.read_doubled_mark(text) }
     if not stands_alone(text, figure) { return none }
@@ -74,6 +76,7 @@ fn read_token(text: Str, at: Int, follows_figure: Bool, doubles_quotes: Bool) ->
     return (:half(Half { figure }), end)
   }
 
+  follows_figure = run.last() is some(:half(_) | :clue(_))
   if read_heading(text, at, follows_figure) is some(heading) {
     return (:heading(heading), heading.end)
   }
@@ -81,6 +84,15 @@ fn read_token(text: Str, at: Int, follows_figure: Bool, doubles_quotes: Bool) ->
   if read_clue(text, at) is some(clue) { return (:clue(clue), clue.end) }
   (separator, end) = try read_separator(text, at)
   (:separator(separator), end)
+}
+
+// After a heading, a whole number may be a latitude even if only a comma parts it from the next.
+fn read_headed_whole(text: Str, at: Int, run: [Token]) -> Figure? {
+  from text
+
+  figure = try read_first_of_three(text, at)
+  previous = run.last_where(token => token is not :separator(_))
+  if previous is some(:heading(_)) { figure } else { none }
 }
 
 pub fn read_separator(text: Str, at: Int) -> (Separator, Int)? {

@@ -66,6 +66,7 @@ fn main() {
     "1,1.5 ",
     "1.5,N,2.5,W,",
     "1.5,N 2 ",
+    "lat/lon: 1,2.5,3.5 ",
     "1°30'.5N 2°07'.6W ",
     "1,40.7128,-74.0060\n",
     "1,40 42 46 N,74 00 22 W ",

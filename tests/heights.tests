@@ -7,12 +7,17 @@ test "a whole number and two decimals after a heading are refused together" {
   expect refuses("lat/lon: 37, 22.4194, 10.5", "37, 22.4194, 10.5")
 }
 
+test "so are three with bare commas, though the last two couldn't be a pair" {
+  expect refuses("lat/lon: 37,122.4194,110.5", "37,122.4194,110.5")
+}
+
 test "a height with a unit leaves the pair before it" {
   expect outcome("lat/lon: 37, 22.4194, 10.5 m") == "lat/lon: 37°N, 22.4194°E, 10.5 m"
 }
 
 table Between | text: Str {
   comma       | ", "
+  bare_comma  | ","
   semicolon   | ";"
   space       | " "
   tab         | "\t"
