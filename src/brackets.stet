@@ -1,6 +1,6 @@
 // Remarks in round or square brackets, and the directions that they name.
 
-import ./chars { char_at, char_before, is_letter }
+import ./chars { char_at, char_before, is_digit_at, is_letter }
 import ./clue { meaning }
 import ./marks { degree_words, spell_out_degrees }
 
@@ -46,12 +46,11 @@ pub fn read_compass_brackets(text: Str, start: Int) -> Int? {
 
 // Whether brackets open or close here that hold only units with a south or west.
 pub fn bounds_southwest_units(text: Str, at: Int) -> Bool {
-  start = if text.get(at) is some(')' | ']') {
-    find_opening(text, at) else return false
-  } else {
-    at
-  }
+  is_closing = text.get(at) is some(')' | ']')
 
+  // Arrays of numbers have many brackets, and needn't be searched.
+  if is_digit_at(text, if is_closing { at - 1 } else { at + 1 }) { return false }
+  start = if is_closing { find_opening(text, at) else return false } else { at }
   read_brackets(text, start) is some((inside, _)) and is_southwest_unit(inside)
 }
 
@@ -74,7 +73,7 @@ fn find_opening(text: Str, closing: Int) -> Int? {
 }
 
 // These two rule out most text before it's parted into words. No unit has any of the second set.
-const southwest_letters = ascii_set("swSW")
+pub const southwest_letters = ascii_set("swSW")
 const other_letters = ascii_set("bcfjkmpqvxyzBCFJKMPQVXYZ")
 
 // Whether a remark holds only angle words and compass words, as "degrees west" or "lat N, lon W"

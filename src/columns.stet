@@ -2,7 +2,7 @@
 // their units.
 
 import unicode
-import ./brackets { is_southwest_unit, names_south_or_west }
+import ./brackets { is_southwest_unit, names_south_or_west, southwest_letters }
 import ./chars { char_at, char_before, is_letter }
 import ./clue { meaning }
 import ./position { Axis, Order }
@@ -35,6 +35,7 @@ pub fn read_column_names(line: Str) -> ColumnNames? {
 
 // Whether a cell holds only units with a south or west, as in "site,°N,°W".
 pub fn has_southwest_units(line: Str) -> Bool {
+  if line.bytes.find_in(southwest_letters) is none { return false }
   line.split_in(cell_breaks).any(cell => is_southwest_unit(cell) and says_south_or_west(cell))
 }
 

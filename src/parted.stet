@@ -8,6 +8,8 @@ import ./tokens { Token }
 
 // Returns the run without those commas, so that the pair is found. It's refused when it's read.
 pub fn join_parted_letters(take run: List<Token>) -> List<Token> {
+  if not run.any(token => is_compass(token)) { return run }
+
   var commas = Set<Int>()
   for first in 0..run.size {
     if commas.has(first - 1) { continue }
