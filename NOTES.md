@@ -7,11 +7,8 @@
 - **Should a heading further inside a pair's brackets cancel what came before?** It does, since it
   doesn't cover the pair, and any other heading starts afresh. So under `Lat (°S), Lon (°W)`, a row
   that ends `(in lat, lon order)` is refused, but the next row is written north and east.
-- **May `max_places: 0` leave a number against a comma?** In the signed style, `40.7N,74.0W,12`
-  becomes `41, -74,12`, which looks like a decimal comma. Refusing it would make `rewrite` disagree
-  with `find`, and a space would break rule 7.
-- **Should an "and" between two angles be kept?** These notes said that no word is deleted, but the
-  code and its tests have it become the comma, as in `40.7N and 74.0W`. That's unchanged.
+- **Should a seconds mark that's written inside a CSV cell be doubled?** It isn't, so the style with
+  seconds breaks a quoted cell. Nothing here knows that a text is CSV.
 
 ## Rules that must always hold
 1. My location doesn't move: what's written is the nearest value that its digits can show.
@@ -28,8 +25,8 @@
    east.
 10. A JSON array under a key comes back byte for byte.
 11. A pair with no labels of its own is never read or written in the opposite order to the column
-    names above it, for as long as they count as a heading, or to a heading in brackets right after
-    it.
+    names above it, up to a blank line or a heading that starts afresh, or to a heading in brackets
+    right after it.
 12. A pair with no labels of its own, under column names that say south or west, is never written as
     north or east.
 13. A row's position is never passed over unlisted just because the cell before it ends in a digit.
