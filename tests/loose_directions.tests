@@ -113,3 +113,7 @@ test "each paragraph's place is read as if it were alone" (
   alone = lines.flat_map(line => find(line, convention).map(found => found.reading))
   expect find(lines.join("\n\n"), convention).map(found => found.reading) == alone
 }
+
+test "a letter that touches the other number isn't trusted while one is left over" {
+  expect refuses("N 40.712W 74.006", "40.712W 74.006")
+}
