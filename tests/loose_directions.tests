@@ -117,3 +117,12 @@ test "each paragraph's place is read as if it were alone" (
 test "a letter that touches the other number isn't trusted while one is left over" {
   expect refuses("N 40.712W 74.006", "40.712W 74.006")
 }
+
+test "however its letters are spaced, a pair is read as it was meant or refused" (order: Order) {
+  (one, other) = if order == :latitude_first { ("N", "E") } else { ("E", "N") }
+  pieces = each([one, "40.712", other, "74.006"], ["40.712", one, "74.006", other])
+  text = "{pieces[0]}{each("", " ")}{pieces[1]}{each("", " ")}{pieces[2]}{each("", " ")}{pieces[3]}"
+  for found in find(text) {
+    if found.reading is :position(_, read_order, _) { expect (text, read_order) == (text, order) }
+  }
+}
