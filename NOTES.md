@@ -87,8 +87,8 @@
   so `- 33.8688` is north.
 - A letter or a label on just one number settles the order, unless it may be part of the sentence,
   as in `74.006 south entrance`. Then the pair is refused.
-- A pair is refused if a letter is near a number but not clearly its own, as in `74.006 (W side)`,
-  or if `O` follows it, which is west in some languages and east in others.
+- A pair is refused if a letter is near a number but not clearly its own, as in `74.006 (W side)` or
+  `N 40.712W 74.006`, or if `O` follows it, which is west in some languages and east in others.
 - A loose S, W, south or west is one that's the next word before or after a pair, past any
   punctuation, HTML and other compass words, but not in brackets or in another pair. The pair is
   refused if it would be north or east on that axis with no letter of its own.

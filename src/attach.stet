@@ -16,6 +16,10 @@ pub fn attach_clues(take run: List<Token>) -> List<Token> {
       if edit tokens[index] is :half(half) and half.compass is none { half.is_unclear = true }
     }
 
+    if may_have_neighbors_letter(tokens, index, -1) or may_have_neighbors_letter(tokens, index, 1) {
+      if edit tokens[index] is :half(half) { half.is_unclear = true }
+    }
+
     if tokens[index] is :separator(:compass_brackets) {
       mark_figure_beside(edit tokens, index, -1)
       mark_figure_beside(edit tokens, index, 1)
@@ -53,6 +57,19 @@ fn has_stray_compass(tokens: [Token], index: Int, step: Int) -> Bool {
   }
 
   false
+}
+
+// In "N 40.7W 74.0", the W may be the next figure's, since that has none and the N is left over.
+fn may_have_neighbors_letter(tokens: [Token], index: Int, step: Int) -> Bool {
+  :half(half) = tokens[index] else return false
+  some(:half(neighbor)) = tokens.get(index + step) else return false
+  is_between = if step > 0 {
+    half.end() > half.figure.end
+  } else {
+    half.start() < half.figure.start
+  }
+
+  is_between and neighbor.compass is none and is_compass(tokens.get(index - step))
 }
 
 pub fn is_compass(token: read Token?) -> Bool {
