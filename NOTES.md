@@ -8,7 +8,8 @@
   doesn't cover the pair, and any other heading starts afresh. So under `Lat (°S), Lon (°W)`, a row
   that ends `(in lat, lon order)` is refused, but the next row is written north and east.
 - **Should a seconds mark that's written inside a CSV cell be doubled?** It isn't, so the style with
-  seconds breaks a quoted cell. Nothing here knows that a text is CSV.
+  seconds breaks a quoted cell. Nothing here knows that a text is CSV. For the same reason, the
+  closing quote of `"N 40°42'46"" W 74°00'22"`, whose last angle has no mark, is taken for one.
 
 ## Rules that must always hold
 1. My location doesn't move: what's written is the nearest value that its digits can show.

@@ -1,10 +1,10 @@
 // Two labels together, such as "lat/lon", which give the order of the pairs that they head. Either
 // may have notes in brackets, as in "Lon (°E), Lat (°N)".
 
+import unicode
 import ./brackets {
   bounds_southwest_units, names_south_or_west, read_brackets, read_compass_brackets,
 }
-import unicode
 import ./chars { is_dash, is_space, match_any, skip_spaces, skip_spaces_back }
 import ./clue { after_colon, meaning, read_clue }
 import ./columns { is_alone_in_cell }

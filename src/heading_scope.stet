@@ -146,7 +146,7 @@ pub fn apply_column_names(names: ColumnNames, heading: Heading?, edit scope: Sco
     or scope.is_disputed
     or (heading is some(own) and (own.fills_cells or own.order == names.order))
   claim if names.say_south_or_west { scope.notes_south_or_west }
-  claim scope.in_force is none or scope.in_force == old scope.in_force
+  claim scope.in_force == old scope.in_force or (scope.in_force is none and scope.is_disputed)
 
   heading_wins = heading is some(own) and (own.fills_cells or own.order == names.order)
   if not heading_wins { scope.add_order(names.order) }
