@@ -1,15 +1,11 @@
 # Notes
 
 ## Open questions
-- **Does a pair's own heading free it from opposed orders?** The ticket has a covered pair read as
-  before, and also has every pair without labels refused once column names oppose an earlier order.
-  The first wins, so `48.5, 2.5 (lat, lon)` is still rewritten there.
-- **Should a heading further inside a pair's brackets cancel what came before?** It does, since it
-  doesn't cover the pair, and any other heading starts afresh. So under `Lat (°S), Lon (°W)`, a row
-  that ends `(in lat, lon order)` is refused, but the next row is written north and east.
-- **Should a seconds mark that's written inside a CSV cell be doubled?** It isn't, so the style with
-  seconds breaks a quoted cell. Nothing here knows that a text is CSV. For the same reason, the
-  closing quote of `"N 40°42'46"" W 74°00'22"`, whose last angle has no mark, is taken for one.
+- **Does every name whose only direction is south or west give its numbers that side?** In a table
+  it does, as the ticket says. But `west_lon` may be the edge of a box, and `Lon (negative is west)`
+  says that a number with no sign is east. Under both, `2.5` is written as `2.5°W`.
+- **Should units that point along the other axis stop a table?** Only a label names an axis, so
+  `degrees_east` under `lat` is skipped like any units, and the numbers below are latitudes.
 
 ## Rules that must always hold
 1. My location doesn't move: what's written is the nearest value that its digits can show.
@@ -34,6 +30,13 @@
 14. Column names never cancel an order, south or west from earlier in their paragraph.
 15. A pair with no labels of its own, under units that say south or west, is never written as north
     or east.
+16. A table reads back with the same rows and cells, and every byte outside its two columns is
+    untouched.
+17. No angle leaves its column, and its south or west is never lost or flipped.
+18. Every row of a table is rewritten whole, listed, or of a kind that's skipped.
+
+A table that's rewritten by its columns has rule 17 in place of the refusals of rules 9, 12 and 15
+under names and units.
 
 ## Other rules
 - Numbers with no letter, label or minutes are rewritten only if both have three decimal places.
@@ -58,6 +61,10 @@
 - A heading in brackets with a colon or the like covers the pair before it and still gives later
   ones their order. A semicolon or "and" before its brackets parts it from that pair, and so does a
   pair inside them, as in `(lon/lat: 2.5, 48.5)`.
+- A heading anywhere in the brackets right after a pair cancels no south or west, unless they hold
+  something that's rewritten or listed. If it doesn't only cover the pair, it still starts the order
+  afresh.
+- A pair's own heading frees it from opposed orders, so `48.5, 2.5 (lat, lon)` is rewritten there.
 - A heading before two whole numbers makes a pair of them, as in `lat/lon: 40, 74`. One after them
   doesn't.
 - A pair is refused if one heading gives it an order and a heading right after it has the other. The
@@ -126,3 +133,23 @@
   numbers that fit in neither order.
 - Nor are notations that run together or look like ranges: `40-42-46N`, `40d42m46sN` and
   `+40.71-074.00/`. A receiver's `4042.767N 07400.360W` is refused.
+
+## Other rules for tables
+- Blank lines, and rows of dashes with `|`, are skipped wherever they are: above the header, and
+  below a second one. Any other row below a cell that names the other axis is refused, even if its
+  two cells are empty.
+- A quote after a space opens no cell. Spaces may follow a closing quote. Anything else there gets
+  the row refused, whatever its column, since a lost quote may have joined two rows.
+- Every `|` with no backslash before it parts two cells, even at either end of a line. So a row has
+  to have the same outer bars as its header.
+- A row with more or fewer cells than the header is refused even if it looks empty or has units.
+  Units and names in the two columns' places still count for later rows.
+- A given name is compared, in its own case, with what's inside a cell's quotes. Spaces around
+  either don't count. In the other column, it names the other axis, unless it's an angle.
+- A cell with a label beside its angle, as in `lat 40.7`, is refused.
+- `-122.5W` is read under `Lon (°W)`, since it has that letter. `+122.5` is refused.
+- A bare label is units, so a second `lat,lon` is skipped. Any other cell that names its own axis is
+  refused. If it brings a south or west, or opposes one, only lettered angles are read below it.
+- A neighboring south or west may be in either case, or be `southern` or `western`, and may have
+  punctuation or units with it, as in `W.` or `°W`.
+- A refused row's text and offsets leave out its line's end.
