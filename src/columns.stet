@@ -56,7 +56,7 @@ fn is_filler(c: Char) -> Bool {
 fn is_in_word(c: Char) -> Bool { is_letter(c) and c != 'º' }
 
 // Each label of a latitude starts this way, so most lines needn't be parted into words.
-fn contains_lat(line: Str) -> Bool {
+pub fn contains_lat(line: Str) -> Bool {
   var rest = line.bytes
   while rest.find_in(label_initials) is some(at) {
     if rest[at..].first_items(3).equals_no_case_ascii("lat") { return true }

@@ -16,6 +16,7 @@ import ./words { ascii_letters, continues_word }
 // One that ends with a colon or the like introduces what follows it.
 pub data Heading {
   order: Order,
+  start: Int,
   end: Int,
   introduces: Bool,
   is_bracketed: Bool,
@@ -63,6 +64,7 @@ pub fn read_heading(text: Str, start: Int, follows_figure: Bool) -> Heading? {
 
   Heading {
     order: labels.order,
+    start,
     end: colon else end,
     introduces,
     is_bracketed: is_bracketed(text, start, colon else end),
@@ -77,14 +79,19 @@ fn is_bracketed(text: Str, start: Int, end: Int) -> Bool {
   after <= end or is_note(text[end..after - 1], may_be_whole_pair: true)
 }
 
-// The headings anywhere in the brackets that come right after a pair, as in "(in lon, lat order)".
-// The margin stops at the next pair, so brackets that hold one never close.
-pub fn headings_in_brackets(margin: Str) -> List<Heading> {
-  (lead, _) = unicode.split_prefix_where(margin, c => {
+// Returns what's in the brackets right after a pair that ends at this offset, and their end.
+pub fn brackets_after(text: Str, pair_end: Int) -> (Str, Int)? {
+  (lead, _) = unicode.split_prefix_where(text[pair_end..], c => {
     is_space(c) or is_dash(c) or c is ')' | ']' | ',' | ':' | '='
   })
 
-  (inside, _) = read_brackets(margin, lead.size) else return []
+  read_brackets(text, pair_end + lead.size)
+}
+
+// The headings anywhere in the brackets that come right after a pair, as in "(in lon, lat order)".
+// The margin stops at the next pair, so brackets that hold one never close.
+pub fn headings_in_brackets(margin: Str) -> List<Heading> {
+  (inside, _) = brackets_after(margin, 0) else return []
   var headings = List<Heading>(), at = 0
   while at < inside.size {
     for token in read_run(inside, edit at) {

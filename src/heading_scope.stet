@@ -1,10 +1,11 @@
 // Gives each heading to the figures that it's about.
 
-import ./columns { ColumnNames }
-import ./heading { Heading }
+import ./columns { ColumnNames, contains_lat }
+import ./heading { Heading, brackets_after }
 import ./pairing { Grouper, is_one_pair }
 import ./position { Order }
 import ./reading { Pair }
+import ./search { holds_pair }
 import ./tokens { Separator, Token }
 
 // What the paragraph has said since its last heading. That heading is `in_force` until some other
@@ -15,6 +16,20 @@ pub data Scope {
   // Both orders have been given, so no later pair can follow either.
   is_disputed: Bool = false,
   notes_south_or_west: Bool = false,
+  // The end of the latest remark: brackets that come right after a pair, and hold none.
+  remark_end: Int = 0,
+}
+
+// A heading in a remark may only be about the pair before it, so it cancels no south or west.
+fn Scope.start_afresh(edit self, heading: Heading, in_force: Order?, is_in_remark: Bool) {
+  claim if heading.notes_south_or_west or (is_in_remark and old @notes_south_or_west) {
+    @notes_south_or_west
+  }
+
+  @in_force = in_force
+  @above = heading.order
+  @is_disputed = false
+  @notes_south_or_west = heading.notes_south_or_west or (is_in_remark and @notes_south_or_west)
 }
 
 // Adds an order that may be about the later pairs, but can't take over from an earlier one.
@@ -28,13 +43,18 @@ fn Scope.add_order(edit self, order: Order) {
 
 // A heading stays in force for the figures that follow, as a table's does. But in "-74.0, 40.7
 // (lon, lat)" it covers the pair before it. The grouper has what's left of the line before.
-pub fn apply_headings(edit run: List<Token>, edit scope: Scope, grouper: Grouper) {
+pub fn apply_headings(text: Str, edit run: List<Token>, edit scope: Scope, grouper: Grouper) {
+  has_brackets = run.any(token => token is :separator(:bracket | :compass_brackets))
   for index in 0..run.size {
     if edit run[index] is :half(half) {
       half.heading = scope.in_force
       half.heading_above = scope.above
       half.is_order_disputed = scope.is_disputed
       half.is_noted_south_or_west = scope.notes_south_or_west
+    }
+
+    if has_brackets and end_of_remark(text, run, index, grouper) is some(end) {
+      scope.remark_end = end
     }
 
     :heading(heading) = run[index] else continue
@@ -55,6 +75,8 @@ pub fn apply_headings(edit run: List<Token>, edit scope: Scope, grouper: Grouper
     looks_back = heading.is_bracketed or leads_nowhere
     covered = if looks_back { pair_right_before(run, index, before, grouper) } else { none }
     follows_unheaded_pair = follows_pair and scope.in_force is none
+    is_in_remark =
+      heading.start < scope.remark_end or (heading.is_bracketed and covered is not none)
 
     if leads_nowhere and (follows_unheaded_pair or covered is not none) {
       if follows_unheaded_pair { announce(edit run, before[..2], order) }
@@ -63,12 +85,12 @@ pub fn apply_headings(edit run: List<Token>, edit scope: Scope, grouper: Grouper
       // Without brackets, it may also head a pair that was wrapped to the next line.
       if not heading.is_bracketed and scope.in_force is not none { scope.add_order(order) }
     } else if heading.introduces or not follows_unheaded_pair {
-      scope = Scope { in_force: order, above: order, notes_south_or_west }
+      scope.start_afresh(heading, order, is_in_remark)
       if after.size == 2 { announce(edit run, after, order) }
       if may_be_pair_and_height(run, after) { announce(edit run, after[..1], order) }
     } else {
       // With a pair on each side, it could be about either.
-      scope = Scope { above: order, notes_south_or_west }
+      scope.start_afresh(heading, none, is_in_remark)
       mark_unclear(edit run, before[..2] + after[..2])
     }
 
@@ -77,6 +99,20 @@ pub fn apply_headings(edit run: List<Token>, edit scope: Scope, grouper: Grouper
       if has_pair_straight_after(run, index, after) { mark_unclear(edit run, pair + after[..2]) }
     }
   }
+}
+
+// Returns the end of the remark after the token at this index, if it could have a heading in it.
+fn end_of_remark(text: Str, run: [Token], index: Int, grouper: Grouper) -> Int? {
+  :half(half) = run[index] else return none
+  (inside, end) = try brackets_after(text, half.end_with_label())
+  if not contains_lat(inside) { return none }
+
+  ends_pair = match run[..index].find_last_where(token => token is :half(_)) {
+    some(first) => is_one_pair(run[first..index + 1])
+    none => grouper.is_completed_by(run[..index + 1])
+  }
+
+  if ends_pair and not holds_pair(inside, grouper.min_plain_places) { end } else { none }
 }
 
 // The positions of the pair that a heading is right after. There's just one if the pair began on

@@ -14,7 +14,7 @@ type Gap = space | single(Separator) | comma_and_line_break | apart
 data Item { half: Half, gap_before: Gap }
 
 // Takes a text's runs one at a time. It holds back the last row, which the next line may add to.
-pub type Grouper { min_plain_places: Size, items: List<Item> = [], gap: Gap = :apart }
+pub type Grouper { pub readonly min_plain_places: Size, items: List<Item> = [], gap: Gap = :apart }
 
 pub fn Grouper.new(min_plain_places: Size) -> Grouper { Grouper { min_plain_places } }
 

@@ -19,6 +19,7 @@ pub data Found { start: Int, end: Int, reading: Reading }
 
 // Calls `visit` for each find, in order. It gets the pair too, unless the find is a crowd of
 // numbers.
+// allow(may-not-terminate): Brackets are searched as a text of their own, and nest only two deep.
 pub fn search(text: Str, convention: Order?, min_plain_places: Size, visit: fn(Found, Pair?)) {
   reader = Reader { text, arrays: find_json_arrays(text), convention, min_plain_places }
   var at = 0, grouper = Grouper(min_plain_places), scope = Scope {}, line = Line { start: 0 }
@@ -42,7 +43,7 @@ pub fn search(text: Str, convention: Order?, min_plain_places: Size, visit: fn(F
     }
 
     var tokens = attach_clues(join_spaced_fields(join_parted_letters(run)))
-    apply_headings(edit tokens, edit scope, grouper)
+    apply_headings(text, edit tokens, edit scope, grouper)
     if not continues { scope.in_force = none }
 
     for group in take grouper.add(tokens, continues) {
@@ -66,6 +67,13 @@ pub fn search(text: Str, convention: Order?, min_plain_places: Size, visit: fn(F
   }
 
   if take latest is some(last) { reader.report(last, text.size, visit) }
+}
+
+// Whether anything in these brackets would be rewritten or listed.
+pub fn holds_pair(inside: Str, min_plain_places: Size) -> Bool {
+  var has_find = false
+  search(inside, none, min_plain_places, (_, _) => { has_find = true })
+  has_find
 }
 
 // A find waits for the next one, since only the text between them can cast doubt on it.

@@ -34,6 +34,9 @@ fn main() {
     "\"gps_lon\",\"gps_lat\"\nPier,122°25.14'W, 37°46.44'N\n".repeat(100_000),
   )
 
+  remark = "Lat (°S), Lon\nA 1.5, 2.5 ({"in lat, lon order ".repeat(200_000)})\nB 1N 2E"
+  check("long remark", remark, remark)
+
   wide = "{"a_lat,".repeat(200_000)}\n"
   check("wide table", wide, wide)
 
@@ -61,6 +64,8 @@ fn main() {
     "(lon, lat of ",
     "1.5, 2.5 (in lon, lat order) ",
     "1.5, 2.5 (in ",
+    "1.5, 2.5 (lat) ",
+    "1.5, 2.5 (a lat 1.5 to 1.5, 2.5 (a lat)) ",
     "1,",
     "a1,",
     "1,1.5 ",
