@@ -12,14 +12,15 @@ data Span { start: Int, end: Int }
 
 fn Span.size(self) -> Int { @end - @start }
 
-pub fn join_spaced_fields(take run: List<Token>) -> List<Token> {
+// A cell `follows_label`, since its column's name does for it what a label in front would.
+pub fn join_spaced_fields(take run: List<Token>, follows_label: Bool = false) -> List<Token> {
   var spans = spans_of(run)
   if spans.size == run.size { return run }
   if split_off_degrees(edit run, spans) { spans = spans_of(run) }
 
   var tokens = List<Token>()
   for index, span in spans {
-    if is_one_angle(run, spans, index) {
+    if is_one_angle(run, spans, index, follows_label) {
       tokens.push(:half(Half { figure: joined(run[span.start..span.end]) }))
       continue
     }
@@ -80,10 +81,10 @@ fn could_be_next_field(previous: Token, next: Token) -> Bool {
 }
 
 // A clue in front shows where the degrees start. Without one, the other half has to match.
-fn is_one_angle(run: [Token], spans: [Span], index: Int) -> Bool {
+fn is_one_angle(run: [Token], spans: [Span], index: Int, follows_label: Bool) -> Bool {
   span = spans[index]
   if span.size() is not 2 | 3 { return false }
-  if run.get(span.start - 1) is some(:clue(_)) { return true }
+  if run.get(span.start - 1) is some(:clue(_)) or (follows_label and index == 0) { return true }
   is_compass(run.get(span.end))
     and [-1, 1].any(step => { neighbor_size(run, spans, index, step) == span.size() })
 }
