@@ -1,7 +1,8 @@
 // Parts a table into rows and cells, which know where they are in its text.
 
-import ./chars { is_dash, is_space, skip_spaces, skip_spaces_back }
+import ./chars { is_dash, is_space, skip_spaces, trim_spaces }
 import ./margin { count_line_breaks }
+import ./table_problems { TableError }
 
 pub table Separator | byte: u8 {
   comma             | ','
@@ -23,8 +24,6 @@ pub fn Cell.value(self) -> Text {
 
 // `end` is before the line break, and `line` is the number of the row's first line.
 pub data Row { start: Int, end: Int, line: Int, cells: List<Cell> }
-
-pub data UnclosedQuote { line: Int }
 
 pub type Rows { text: Str, separator: Separator, at: Int, line: Int = 1 }
 
@@ -53,7 +52,7 @@ fn Rows.read_row(edit self) -> Row {
   text = @text
   var row = Row { start: @at, end: @at, line: @line, cells: [] }
   loop {
-    cell = read_cell(text, @at, @separator) else fail UnclosedQuote { line: @line }
+    cell = read_cell(text, @at, @separator) else fail TableError.unclosed_quote(@line)
     if cell.quoting != :bare { @line += count_line_breaks(text[cell.start..cell.end]) }
     row.end = cell.end
     row.cells.push(cell)
@@ -91,7 +90,7 @@ fn read_cell(text: Str, start: Int, separator: Separator) -> Cell? {
 // The cell's content is what's between the last two offsets, without the spaces around it.
 fn trimmed(text: Str, start: Int, end: Int, quoting: Quoting, from: Int, to: Int) -> Cell {
   first = skip_spaces(text[..to], from)
-  last = first + skip_spaces_back(text[first..to], to - first)
+  last = first + trim_spaces(text[first..to]).size
   Cell {
     start,
     end,

@@ -29,7 +29,7 @@ test "a cell's spaces and quotes are apart from its content" {
 }
 
 test "a quote that never closes fails, with the line that it opens on" {
-  expect rows_of("a\n\"b\nc\",\"d{each("", "\"\"", "\ne")}") fails UnclosedQuote { line: 3 }
+  expect rows_of("a\n\"b\nc\",\"d{each("", "\"\"", "\ne")}") fails :unclosed_quote(3)
 }
 
 test "with bars, quotes mean nothing, an escaped bar parts nothing, and dashes are skipped" {

@@ -50,6 +50,11 @@ pub fn skip_spaces_back(text: Str, from: Int) -> Int {
   0
 }
 
+pub fn trim_spaces(text: Str) -> Str {
+  rest = text[skip_spaces(text, 0)..]
+  rest[..skip_spaces_back(rest, rest.size)]
+}
+
 // Returns the end of the first spelling that's at this offset, in either case. One that ends in a
 // letter has to end its word too.
 pub fn match_any(text: Str, at: Int, spellings: [Text]) -> Int? {

@@ -66,7 +66,7 @@ pub fn contains_lat(line: Str) -> Bool {
   false
 }
 
-fn axis_named_by(cell: Str) -> Axis? {
+pub fn axis_named_by(cell: Str) -> Axis? {
   axes = words_of(cell).filter_map(word => axis_of_label(word.text))
   axis = try axes.first()
   if axes.all(other => other == axis) { axis } else { none }
