@@ -3,11 +3,15 @@
 pub module
 
 import ./src/angle
+import ./src/cells
 import ./src/position
 import ./src/reading
 import ./src/rewriting
 import ./src/search
 import ./src/style
+import ./src/table_columns
+import ./src/table_problems
+import ./src/table_rewriting
 
 pub type Angle = angle.Angle
 pub type Precision = angle.Precision
@@ -22,6 +26,12 @@ pub type Problem = reading.Problem
 pub type Rewritten = rewriting.Rewritten
 pub type Ambiguous = rewriting.Ambiguous
 pub type Refused = rewriting.Refused
+pub type Separator = cells.Separator
+pub type AxisNames = table_columns.AxisNames
+pub type RewrittenTable = table_rewriting.RewrittenTable
+pub type RefusedRow = table_rewriting.RefusedRow
+pub type RowProblem = table_problems.RowProblem
+pub type TableError = table_problems.TableError
 
 // Prices and measurements seldom have three decimal places, and locations seldom have fewer.
 pub const default_min_plain_places = 3
@@ -39,6 +49,20 @@ pub fn rewrite(
   min_plain_places: Size = default_min_plain_places,
 ) -> Rewritten {
   rewriting.rewrite(text, in_style, convention, max_places, min_plain_places)
+}
+
+// Rewrites the latitude and longitude columns of a text that's one table, and lists the rows that
+// it left alone.
+//
+// The columns are the two whose names in the header name an axis, unless `names` gives them.
+pub fn rewrite_table(
+  text: Str,
+  separator: Separator,
+  in_style: Style,
+  max_places: Size? = none,
+  names: AxisNames? = none,
+) -> RewrittenTable fails TableError {
+  table_rewriting.rewrite_table(text, separator, in_style, max_places, names)
 }
 
 // Returns each pair in the text, in order, as `rewrite` would read it.

@@ -22,6 +22,16 @@ pub fn Cell.value(self) -> Text {
   if @quoting == :quoted { @content.replace(`""`, `"`) } else { @content }
 }
 
+// The cell's text with an angle in place of its content. A bare cell of a CSV file can't hold a
+// seconds mark, so it gets quotes.
+pub fn Cell.holding(self, angle: Str, separator: Separator) -> Text {
+  gains_quotes = @quoting == :bare and angle.has('"') and separator is :comma | :semicolon
+  if @quoting == :bare and not gains_quotes { return "{@lead}{angle}{@trail}" }
+
+  cell = "{@lead}{angle.replace(`"`, `""`)}{@trail}"
+  if gains_quotes { "\"{cell}\"" } else { cell }
+}
+
 // `end` is before the line break, and `line` is the number of the row's first line.
 pub data Row { start: Int, end: Int, line: Int, cells: List<Cell> }
 

@@ -40,6 +40,15 @@ pub fn Half.end(self) -> Int {
 
 pub fn Half.axis(self) -> Axis? { @compass?.axis else @label?.axis }
 
+// Returns none if its sign contradicts its letter. "-74 W" says west twice, and is never meant as a
+// double negative.
+pub fn Half.is_negative(self) -> Bool? {
+  sign = @figure.sign
+  compass = @compass else return sign == :minus
+  if sign != :absent and (sign == :minus) != compass.is_negative { return none }
+  compass.is_negative
+}
+
 pub fn Half.has_clue(self) -> Bool { @axis() is not none or @is_unclear }
 
 pub fn Half.is_labeled(self) -> Bool { @label is not none or @heading is not none }

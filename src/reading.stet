@@ -166,13 +166,7 @@ fn Pair.is_convincing(self, min_plain_places: Size) -> Bool {
   @first.is_convincing(min_plain_places) and @second.is_convincing(min_plain_places)
 }
 
-// "-74 W" says west twice, and is never meant as a double negative.
-fn is_negative(half: Half) -> Bool {
-  sign = half.figure.sign
-  compass = half.compass else return sign == :minus
-  if sign != :absent and (sign == :minus) != compass.is_negative { fail Problem.conflicting_sign }
-  compass.is_negative
-}
+fn is_negative(half: Half) -> Bool { half.is_negative() else fail Problem.conflicting_sign }
 
 // Returns the order that every clue agrees on, or none if there are no clues.
 fn Pair.stated_order(self) -> Order? {

@@ -3,7 +3,7 @@
 import ./cells { Cell }
 import ./chars { trim_spaces }
 import ./columns { axis_named_by }
-import ./position { Axis }
+import ./position { Axis, Order }
 import ./table_problems { TableError }
 
 // The exact names of a table's two columns.
@@ -13,6 +13,10 @@ pub data Column { axis: Axis, index: Int, name: Text }
 
 // `count` is how many cells the header has.
 pub data Columns { latitude: Column, longitude: Column, count: Int }
+
+pub fn Columns.order(self) -> Order {
+  if @latitude.index < @longitude.index { :latitude_first } else { :longitude_first }
+}
 
 pub fn find_columns(header: [Cell], given: AxisNames?) -> Columns {
   names = header.map(cell => cell.value())

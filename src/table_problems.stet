@@ -1,4 +1,6 @@
-// Why a table can't be rewritten.
+// Why a table, or one of its rows, can't be rewritten.
+
+import ./reading { Problem }
 
 pub type TableError =
   | unclosed_quote(line: Int)
@@ -21,4 +23,27 @@ pub TableError is Shown {
 
 fn listed(names: [Text]) -> Text {
   if names.is_empty() { "nothing" } else { names.map(name => "\"{name}\"").join(" and ") }
+}
+
+pub type RowProblem =
+  | wrong_cell_count  // It has more or fewer cells than the header.
+  | text_after_quote  // "Big" hut
+  | not_an_angle      // n/a
+  | wrong_axis        // 74.5W, as a latitude
+  | conflicting_sign  // -40.7°N
+  | malformed         // 40°75'N
+  | out_of_range      // 95°N
+
+pub RowProblem is Shown {
+  fn text(self) -> Text {
+    match self {
+      :wrong_cell_count => "the row has more or fewer cells than the header"
+      :text_after_quote => "a cell goes on after its closing quote"
+      :not_an_angle => "the latitude's cell or the longitude's doesn't hold just one angle"
+      :wrong_axis => "an angle has a compass letter of the other axis"
+      :conflicting_sign => "{Problem.conflicting_sign}"
+      :malformed => "{Problem.malformed}"
+      :out_of_range => "{Problem.out_of_range}"
+    }
+  }
 }

@@ -1,6 +1,6 @@
 // Short ways to say what became of a text.
 
-import mapcoords { Order, Style, find, rewrite }
+import mapcoords { AxisNames, Order, Separator, Style, find, rewrite, rewrite_table }
 
 // The rewritten text, followed by each pair that was listed.
 pub fn outcome(text: Str, convention: Order? = none, style: Style = :decimal_degrees) -> Text {
@@ -20,4 +20,15 @@ pub fn refuses(
 ) -> Bool {
   [found] = find(text, convention) else return false
   found.reading is :refused(_) and outcome(text, convention, style) == "{text} <refused {pair}>"
+}
+
+// The rewritten table, followed by the line of each row that was refused.
+pub fn table_outcome(
+  text: Str,
+  style: Style = :decimal_degrees,
+  separator: Separator = :comma,
+  names: AxisNames? = none,
+) -> Text {
+  result = rewrite_table(text, separator, style, names: names)
+  result.text + result.refused.map(row => " <{row.line}>").join("")
 }

@@ -1,0 +1,51 @@
+// Decides what a table's row means, or why it has to be left alone.
+
+import ./angle { Angle }
+import ./cells { Row }
+import ./half { Half }
+import ./lone_angle { read_lone_half }
+import ./position { Position }
+import ./table_columns { Column, Columns }
+import ./table_problems { RowProblem }
+
+pub type Fate = position(Position) | skipped | refused(RowProblem)
+
+pub fn read_row(columns: Columns, row: Row) -> Fate {
+  position = read_position(columns, row) catch problem {
+    is_skipped = problem == :not_an_angle and is_empty(columns, row)
+    return if is_skipped { :skipped } else { :refused(problem) }
+  }
+
+  :position(position)
+}
+
+fn is_empty(columns: Columns, row: Row) -> Bool {
+  row.cells[columns.latitude.index].content.is_empty()
+    and row.cells[columns.longitude.index].content.is_empty()
+}
+
+fn read_position(columns: Columns, row: Row) -> Position {
+  if row.cells.size != columns.count { fail RowProblem.wrong_cell_count }
+
+  // The quote that closed it may have been the one that opens a cell of a later row.
+  if row.cells.any(cell => cell.quoting == :overrun) { fail RowProblem.text_after_quote }
+
+  latitude = read_angle(columns.latitude, row)
+  longitude = read_angle(columns.longitude, row)
+  Position.of(latitude, longitude) else fail RowProblem.out_of_range
+}
+
+fn read_angle(column: Column, row: Row) -> Angle {
+  text = row.cells[column.index].value()
+  half = read_lone_half(text) else fail RowProblem.not_an_angle
+  angle_of(half, column)
+}
+
+fn angle_of(half: Half, column: Column) -> Angle {
+  // A rewrite would delete the label.
+  if half.label is not none { fail RowProblem.not_an_angle }
+  if (half.axis() else column.axis) != column.axis { fail RowProblem.wrong_axis }
+
+  is_negative = half.is_negative() else fail RowProblem.conflicting_sign
+  half.figure.angle(is_negative) else fail RowProblem.malformed
+}
