@@ -4,9 +4,9 @@ import ./chars { char_at, char_before, is_digit_at, is_letter }
 import ./clue { meaning }
 import ./marks { degree_words, spell_out_degrees }
 
-type Direction = north_or_east | south_or_west
+pub type Direction = north_or_east | south_or_west
 
-table direction(word: Str) -> Direction? {
+pub table direction(word: Str) -> Direction? {
   "n" or "north" or "northern" or "e" or "east" or "eastern" => :north_or_east
   "s" or "south" or "southern" or "w" or "west" or "western" => :south_or_west
   "ne" or "northeast" => :north_or_east

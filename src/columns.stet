@@ -77,8 +77,11 @@ fn axis_of_label(word: Str) -> Axis? {
   if kind == :label { axis } else { none }
 }
 
-fn says_south_or_west(cell: Str) -> Bool {
-  words_of(cell).any(word => names_south_or_west(word.text) and not is_ending(cell, word))
+fn says_south_or_west(cell: Str) -> Bool { name_words(cell).any(word => names_south_or_west(word)) }
+
+// A cell's words in lower case, without their endings.
+pub fn name_words(cell: Str) -> List<Text> {
+  words_of(cell).filter(word => not is_ending(cell, word)).map(word => word.text.lower_ascii())
 }
 
 // Whether a word is just the s of "(s)" or "'s".

@@ -4,12 +4,13 @@ import ./cells { Cell }
 import ./chars { trim_spaces }
 import ./columns { axis_named_by }
 import ./position { Axis, Order }
+import ./sides { Sides, sides_named_by }
 import ./table_problems { TableError }
 
 // The exact names of a table's two columns.
 pub data AxisNames { latitude: Text, longitude: Text }
 
-pub data Column { axis: Axis, index: Int, name: Text }
+pub data Column { axis: Axis, index: Int, name: Text, sides: Sides }
 
 // `count` is how many cells the header has.
 pub data Columns { latitude: Column, longitude: Column, count: Int }
@@ -45,7 +46,9 @@ fn columns_of(axis: Axis, names: [Text], given: Text?) -> List<Column> {
       axis_named_by(name) == axis
     }
 
-    if is_match { columns.push(Column { axis, index, name }) }
+    if is_match {
+      columns.push(Column { axis, index, name, sides: sides_named_by(name, axis) })
+    }
   }
 
   columns

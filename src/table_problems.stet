@@ -33,6 +33,7 @@ pub type RowProblem =
   | conflicting_sign  // -40.7°N
   | malformed         // 40°75'N
   | out_of_range      // 95°N
+  | unclear_side      // -122.5, under "Lon (°W)"
 
 pub RowProblem is Shown {
   fn text(self) -> Text {
@@ -44,6 +45,8 @@ pub RowProblem is Shown {
       :conflicting_sign => "{Problem.conflicting_sign}"
       :malformed => "{Problem.malformed}"
       :out_of_range => "{Problem.out_of_range}"
+      :unclear_side =>
+        "a south or west in a name, in units or in the next cell leaves a side unclear"
     }
   }
 }

@@ -5,18 +5,22 @@ import ./cells { Row }
 import ./half { Half }
 import ./lone_angle { read_lone_half }
 import ./position { Position }
+import ./style { Style }
 import ./table_columns { Column, Columns }
 import ./table_problems { RowProblem }
 
 pub type Fate = position(Position) | skipped | refused(RowProblem)
 
-pub fn read_row(columns: Columns, row: Row) -> Fate {
+pub fn read_row(columns: Columns, row: Row, style: Style) -> Fate {
   position = read_position(columns, row) catch problem {
     is_skipped = problem == :not_an_angle and is_empty(columns, row)
     return if is_skipped { :skipped } else { :refused(problem) }
   }
 
-  :position(position)
+  // A reader couldn't tell whether a minus sign under "°W" repeats the west or undoes it.
+  is_noted =
+    columns.latitude.sides.has_south_or_west() or columns.longitude.sides.has_south_or_west()
+  if is_noted and style is :signed(_) { :refused(:unclear_side) } else { :position(position) }
 }
 
 fn is_empty(columns: Columns, row: Row) -> Bool {
@@ -47,5 +51,12 @@ fn angle_of(half: Half, column: Column) -> Angle {
   if (half.axis() else column.axis) != column.axis { fail RowProblem.wrong_axis }
 
   is_negative = half.is_negative() else fail RowProblem.conflicting_sign
-  half.figure.angle(is_negative) else fail RowProblem.malformed
+  is_clear = match column.sides {
+    :unsaid | :north_or_east => true
+    :south_or_west => if half.compass is none { half.figure.sign == :absent } else { is_negative }
+    :mixed => half.compass is not none
+  }
+
+  if not is_clear { fail RowProblem.unclear_side }
+  half.figure.angle(is_negative or column.sides == :south_or_west) else fail RowProblem.malformed
 }

@@ -22,7 +22,7 @@ pub fn rewrite_table(
   var rows = Rows(text, separator)
   columns = find_columns(rows.next_row()?.cells else [], names)
   var draft = Draft { original: text, separator, style, max_places }
-  while rows.next_row() is some(row) { draft.add(row, read_row(columns, row), columns) }
+  while rows.next_row() is some(row) { draft.add(row, read_row(columns, row, style), columns) }
   draft.finish()
 }
 

@@ -1,0 +1,37 @@
+// What a table's cells say about the side that a column's numbers are on.
+
+import ./brackets { direction }
+import ./columns { name_words }
+import ./position { Axis }
+
+pub type Sides =
+  | unsaid         // Lon
+  | north_or_east  // Lon (°E)
+  | south_or_west  // Lon (°W), whose only direction is its own axis's
+  | mixed          // Lon (E/W), or any other name with a south or west
+
+pub fn Sides.has_south_or_west(self) -> Bool { self is :south_or_west | :mixed }
+
+pub fn Sides.joined(self, other: Sides) -> Sides {
+  if self == :unsaid { return other }
+  if other == :unsaid or other == self { self } else { :mixed }
+}
+
+pub fn sides_named_by(cell: Str, axis: Axis) -> Sides {
+  var sides = Sides.unsaid
+  for word in name_words(cell) { sides = sides.joined(sides_of_word(word, axis)) }
+  sides
+}
+
+fn sides_of_word(word: Str, axis: Axis) -> Sides {
+  match direction(word) else return :unsaid {
+    :north_or_east => :north_or_east
+    :south_or_west => if is_south_or_west_of(axis, word) { :south_or_west } else { :mixed }
+  }
+}
+
+table is_south_or_west_of(axis: Axis, word: Str) -> Bool {
+  :latitude  | "s" or "south" or "southern" => true
+  :longitude | "w" or "west" or "western"   => true
+  _          | _                            => false
+}

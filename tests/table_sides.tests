@@ -1,0 +1,38 @@
+// South and west in a table's names, units and neighboring cells.
+
+import mapcoords { AxisNames, Order, Style, rewrite_table }
+import ./outcomes { table_outcome }
+
+const western = "Lat,Lon (°W)\n37.7749,122.4194\n37.5,-122.5\n37.5,122.5E\n-0.5,0.5W"
+
+test "under a name that says only west, a number is west, and one that says east is refused" {
+  expect table_outcome(western)
+    == "Lat,Lon (°W)\n37.7749°N,122.4194°W\n37.5,-122.5\n37.5,122.5E\n0.5°S,0.5°W <3> <4>"
+  expect table_outcome("Lat,Lon (°W)\n1,+2\n1,-2W\n1,0")
+    == "Lat,Lon (°W)\n1,+2\n1°N,2°W\n1°N,0°W <2>"
+}
+
+test "such a name may say it in any way, and may be a given one" {
+  top = "{each("lat_s", "South Latitude", "southern lat (ºS)", "latDegS")},lon\n"
+  expect table_outcome("{top}1,2") == "{top}1°S,2°E"
+  expect table_outcome("y,x (W)\n1,2", names: AxisNames { latitude: "y", longitude: "x (W)" })
+    == "y,x (W)\n1°N,2°W"
+}
+
+test "under any other name with a south or west, only lettered angles are read" {
+  top = "{each("Lat (N/S)", "sw_lat", "Lat (°W)", "Lat (south or east)", "Lat (south west)")},Lon\n"
+  expect table_outcome("{top}33.5,70.5\n33.5S,70.5\n-33.5,70.5\nN33.5,70.5")
+    == "{top}33.5,70.5\n33.5°S,70.5°E\n-33.5,70.5\n33.5°N,70.5°E <2> <4>"
+}
+
+test "north, east, a plural and another column's name change nothing" {
+  top = each("Lat (°N),Lon (°E),a\n", "Lat(s),ne_lon,a\n", "ship's lat,lon,wind (°W)\n")
+  expect table_outcome("{top}1,-2,3\n1S,2,3") == "{top}1°N,2°W,3\n1°S,2°E,3"
+}
+
+test "under a south or west, the signed style refuses every row" {
+  style = Style.signed(each(Order.all))
+  expect table_outcome(western, style) == "{western} <2> <3> <4> <5>"
+  expect table_outcome("Lat (N/S),Lon\n1N,2\n,", style) == "Lat (N/S),Lon\n1N,2\n, <2>"
+  expect rewrite_table(western, :comma, style).refused.all(row => row.problem == :unclear_side)
+}
