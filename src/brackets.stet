@@ -79,15 +79,20 @@ const other_letters = ascii_set("bcfjkmpqvxyzBCFJKMPQVXYZ")
 // Whether a remark holds only angle words and compass words, as "degrees west" or "lat N, lon W"
 // does. It takes an angle word, and a south or west.
 pub fn is_southwest_unit(remark: Str) -> Bool {
-  if remark.bytes.find_in(other_letters) is not none { return false }
-  if remark.bytes.find_in(southwest_letters) is none { return false }
+  remark.bytes.find_in(southwest_letters) is not none
+    and unit_words(remark) is some(words)
+    and words.any(word => is_angle_word(word))
+    and words.any(word => direction(word) == :south_or_west)
+}
+
+// Returns a remark's words, if it has no number, and they're all angle words or compass words.
+pub fn unit_words(remark: Str) -> List<Text>? {
+  if remark.bytes.find_in(other_letters) is not none { return none }
 
   spelled = spell_out_degrees(remark)
+  if spelled.bytes.any(byte => byte.is_digit()) { return none }
   words = words_in(spelled).filter(word => word != "and")
-  not spelled.bytes.any(byte => byte.is_digit())
-    and words.all(word => is_angle_word(word) or direction(word) is not none)
-    and words.any(word => is_angle_word(word))
-    and names_south_or_west(spelled)
+  if words.all(word => is_angle_word(word) or direction(word) is not none) { words } else { none }
 }
 
 fn is_angle_word(word: Str) -> Bool {

@@ -1,6 +1,6 @@
 // What a table's cells say about the side that a column's numbers are on.
 
-import ./brackets { direction }
+import ./brackets { direction, southwest_letters, unit_words }
 import ./columns { name_words }
 import ./position { Axis }
 
@@ -21,6 +21,13 @@ pub fn sides_named_by(cell: Str, axis: Axis) -> Sides {
   var sides = Sides.unsaid
   for word in name_words(cell) { sides = sides.joined(sides_of_word(word, axis)) }
   sides
+}
+
+// Whether a cell holds only an axis's south or west, apart from any punctuation or units.
+pub fn is_only_south_or_west(cell: Str, axis: Axis) -> Bool {
+  cell.bytes.find_in(southwest_letters) is not none
+    and unit_words(cell) is not none
+    and sides_named_by(cell, axis) == :south_or_west
 }
 
 fn sides_of_word(word: Str, axis: Axis) -> Sides {

@@ -5,6 +5,7 @@ import ./cells { Row }
 import ./half { Half }
 import ./lone_angle { read_lone_half }
 import ./position { Position }
+import ./sides { is_only_south_or_west }
 import ./style { Style }
 import ./table_columns { Column, Columns }
 import ./table_problems { RowProblem }
@@ -42,17 +43,24 @@ fn read_position(columns: Columns, row: Row) -> Position {
 fn read_angle(column: Column, row: Row) -> Angle {
   text = row.cells[column.index].value()
   half = read_lone_half(text) else fail RowProblem.not_an_angle
-  angle_of(half, column)
+  angle_of(half, column, has_south_or_west_beside(column, row))
 }
 
-fn angle_of(half: Half, column: Column) -> Angle {
+fn has_south_or_west_beside(column: Column, row: Row) -> Bool {
+  [column.index - 1, column.index + 1].any(index => {
+    row.cells.get(index) is some(cell) and is_only_south_or_west(cell.content, column.axis)
+  })
+}
+
+fn angle_of(half: Half, column: Column, is_beside_south_or_west: Bool) -> Angle {
   // A rewrite would delete the label.
   if half.label is not none { fail RowProblem.not_an_angle }
   if (half.axis() else column.axis) != column.axis { fail RowProblem.wrong_axis }
 
   is_negative = half.is_negative() else fail RowProblem.conflicting_sign
   is_clear = match column.sides {
-    :unsaid | :north_or_east => true
+    :unsaid | :north_or_east =>
+      half.compass is not none or is_negative or not is_beside_south_or_west
     :south_or_west => if half.compass is none { half.figure.sign == :absent } else { is_negative }
     :mixed => half.compass is not none
   }

@@ -1,6 +1,6 @@
 // South and west in a table's names, units and neighboring cells.
 
-import mapcoords { AxisNames, Order, Style, rewrite_table }
+import mapcoords { AxisNames, Order, RefusedRow, Style, rewrite_table }
 import ./outcomes { table_outcome }
 
 const western = "Lat,Lon (°W)\n37.7749,122.4194\n37.5,-122.5\n37.5,122.5E\n-0.5,0.5W"
@@ -35,4 +35,29 @@ test "under a south or west, the signed style refuses every row" {
   expect table_outcome(western, style) == "{western} <2> <3> <4> <5>"
   expect table_outcome("Lat (N/S),Lon\n1N,2\n,", style) == "Lat (N/S),Lon\n1N,2\n, <2>"
   expect rewrite_table(western, :comma, style).refused.all(row => row.problem == :unclear_side)
+}
+
+test "a row is refused if the next cell has the south or west that its angle lacks" {
+  top = "lat,ns,lon,ew\n33.5,S,70.5,W\n"
+  result = rewrite_table("{top}33.5,N,70.5,E", :comma, :decimal_degrees)
+  expect result.text == "{top}33.5°N,N,70.5°E,E"
+  expect result.refused
+    == [RefusedRow { text: "33.5,S,70.5,W", start: 14, end: 27, line: 2, problem: :unclear_side }]
+}
+
+test "that cell may be on either side, and hold a letter or a word" {
+  side = each("W", "w", " West ", `"WEST"`, "western", "W.", "°W", "deg W")
+  text = "lat,a,lon,b\n1,{each("@,2,", ",2,@", "@,+2,", ",0,@").replace("@", side)}"
+  expect table_outcome(text) == "{text} <2>"
+}
+
+test "it says nothing of an angle that has a letter, or is south or west already" {
+  expect table_outcome("lat,a,lon,b\n-1,S,2E,W") == "lat,a,lon,b\n1°S,S,2°E,W"
+  expect table_outcome("lat_S,a,lon\n1,S,2") == "lat_S,a,lon\n1°S,S,2°E"
+}
+
+test "nor does the other axis's, one among other words, or one that's further off" {
+  cell = each("W", "SW", "S1", "South Pier", "N/S")
+  expect table_outcome("a,lat,b,c,lon\n{cell},1,{cell},S,2")
+    == "a,lat,b,c,lon\n{cell},1°N,{cell},S,2°E"
 }
