@@ -85,6 +85,11 @@ pub fn is_southwest_unit(remark: Str) -> Bool {
     and words.any(word => direction(word) == :south_or_west)
 }
 
+// Whether a remark is units of any direction, or of none.
+pub fn is_unit(remark: Str) -> Bool {
+  unit_words(remark) is some(words) and words.any(word => is_angle_word(word))
+}
+
 // Returns a remark's words, if it has no number, and they're all angle words or compass words.
 pub fn unit_words(remark: Str) -> List<Text>? {
   if remark.bytes.find_in(other_letters) is not none { return none }

@@ -1,8 +1,11 @@
-// Finds a table's latitude and longitude columns in its header.
+// Finds a table's latitude and longitude columns in its header, and heeds what later rows say of
+// them.
 
+import ./brackets { is_unit }
 import ./cells { Cell }
 import ./chars { trim_spaces }
 import ./columns { axis_named_by }
+import ./lone_angle { read_lone_half }
 import ./position { Axis, Order }
 import ./sides { Sides, sides_named_by }
 import ./table_problems { TableError }
@@ -12,8 +15,14 @@ pub data AxisNames { latitude: Text, longitude: Text }
 
 pub data Column { axis: Axis, index: Int, name: Text, sides: Sides }
 
-// `count` is how many cells the header has.
-pub data Columns { latitude: Column, longitude: Column, count: Int }
+pub data Columns {
+  latitude: Column,
+  longitude: Column,
+  // How many cells the header has.
+  count: Int,
+  // A cell in one of them has named the other axis, so nothing says which is which from there on.
+  are_disputed: Bool = false,
+}
 
 pub fn Columns.order(self) -> Order {
   if @latitude.index < @longitude.index { :latitude_first } else { :longitude_first }
@@ -52,4 +61,31 @@ fn columns_of(axis: Axis, names: [Text], given: Text?) -> List<Column> {
   }
 
   columns
+}
+
+// Heeds any names and units in a row that has no position. Returns whether it has units.
+pub fn Columns.heed(edit self, cells: [Cell]) -> Bool {
+  latitude = cells.get(@latitude.index)?.value() else ""
+  longitude = cells.get(@longitude.index)?.value() else ""
+  if @longitude.is_named_by(latitude) or @latitude.is_named_by(longitude) { @are_disputed = true }
+
+  @latitude.heed(latitude)
+  @longitude.heed(longitude)
+  is_unit(latitude) or is_unit(longitude)
+}
+
+// A given name may be empty, or a number, and then a cell that's the same needn't be a name.
+fn Column.is_named_by(self, cell: Str) -> Bool {
+  axis_named_by(cell) == @axis
+    or (cell == @name and not cell.is_empty() and read_lone_half(cell) is none)
+}
+
+fn Column.heed(edit self, cell: Str) {
+  joined = @sides.joined(sides_named_by(cell, @axis))
+  if is_unit(cell) {
+    @sides = joined
+  } else if axis_named_by(cell) == @axis and read_lone_half(cell) is none {
+    // It may be a second header or just a remark, so its south or west is neither lost nor trusted.
+    if joined != @sides and joined.has_south_or_west() { @sides = :mixed }
+  }
 }

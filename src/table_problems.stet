@@ -34,6 +34,7 @@ pub type RowProblem =
   | malformed         // 40°75'N
   | out_of_range      // 95°N
   | unclear_side      // -122.5, under "Lon (°W)"
+  | disputed_columns  // It's at or below a cell that names the other axis.
 
 pub RowProblem is Shown {
   fn text(self) -> Text {
@@ -45,6 +46,7 @@ pub RowProblem is Shown {
       :conflicting_sign => "{Problem.conflicting_sign}"
       :malformed => "{Problem.malformed}"
       :out_of_range => "{Problem.out_of_range}"
+      :disputed_columns => "a cell in this row or above it names the other column's axis"
       :unclear_side =>
         "a south or west in a name, in units or in the next cell leaves a side unclear"
     }

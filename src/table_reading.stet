@@ -12,10 +12,16 @@ import ./table_problems { RowProblem }
 
 pub type Fate = position(Position) | skipped | refused(RowProblem)
 
-pub fn read_row(columns: Columns, row: Row, style: Style) -> Fate {
+pub fn read_row(edit columns: Columns, row: Row, style: Style) -> Fate {
+  if columns.are_disputed { return :refused(:disputed_columns) }
+
   position = read_position(columns, row) catch problem {
-    is_skipped = problem == :not_an_angle and is_empty(columns, row)
-    return if is_skipped { :skipped } else { :refused(problem) }
+    has_units = columns.heed(row.cells)
+    if columns.are_disputed { return :refused(:disputed_columns) }
+
+    // Where the cells may have shifted, the row's position may be in some others.
+    if problem is :wrong_cell_count | :text_after_quote { return :refused(problem) }
+    return if has_units or is_empty(columns, row) { :skipped } else { :refused(problem) }
   }
 
   // A reader couldn't tell whether a minus sign under "°W" repeats the west or undoes it.

@@ -20,9 +20,13 @@ pub fn rewrite_table(
   names: AxisNames?,
 ) -> RewrittenTable {
   var rows = Rows(text, separator)
-  columns = find_columns(rows.next_row()?.cells else [], names)
+  var columns = find_columns(rows.next_row()?.cells else [], names)
   var draft = Draft { original: text, separator, style, max_places }
-  while rows.next_row() is some(row) { draft.add(row, read_row(columns, row, style), columns) }
+  while rows.next_row() is some(row) {
+    fate = read_row(edit columns, row, style)
+    draft.add(row, fate, columns)
+  }
+
   draft.finish()
 }
 

@@ -61,3 +61,35 @@ test "nor does the other axis's, one among other words, or one that's further of
   expect table_outcome("a,lat,b,c,lon\n{cell},1,{cell},S,2")
     == "a,lat,b,c,lon\n{cell},1°N,{cell},S,2°E"
 }
+
+test "units join their column's name for later rows, and their row is skipped" {
+  top = "lat,lon\n{each("degrees_north,degrees_west", ",°W", "n/a,(deg W)", "Lat,Lon (°W)")}\n"
+  expect table_outcome("{top}37.5,122.5") == "{top}37.5°N,122.5°W"
+  expect table_outcome("lat,lon\n1,2\n°S,°\n1,2") == "lat,lon\n1°N,2°E\n°S,°\n1°S,2°E"
+  expect table_outcome("lat,lon\n1,2\n°S,°\n1,2", :signed(:latitude_first))
+    == "lat,lon\n1,2\n°S,°\n1,2 <4>"
+}
+
+test "units cancel nothing, and if they oppose a name, only lettered angles are read" {
+  expect table_outcome("lat,lon_W\ndeg,deg\n1,2") == "lat,lon_W\ndeg,deg\n1°N,2°W"
+
+  top = each("lat,lon_W\n°N,°E\n", "lat,lon_E\n°N,°W\n", "lat,lon\n°N,°S\n")
+  expect table_outcome("{top}1,2\n1,2E") == "{top}1,2\n1°N,2°E <3>"
+}
+
+test "units count even in a row that's refused for its length" {
+  expect table_outcome("lat,lon,h\n°N,°W\n1,2,3") == "lat,lon,h\n°N,°W\n1°N,2°W,3 <2>"
+}
+
+test "a bare direction, an angle and another column's units aren't the column's units" {
+  row = each("N,W,", "1,lon 2 W,", "1,200°W,", "n/a,n/a,°W")
+  expect table_outcome("lat,lon,wind\n{row}\n1,2,3") == "lat,lon,wind\n{row}\n1°N,2°E,3 <2>"
+}
+
+test "below a second header that brings a west or opposes one, only lettered angles are read" {
+  top = each("lat,lon\ngps_lat,gps_lon_W\n", "lat,lon_W\ngps_lat,gps_lon_E\n")
+  expect table_outcome("{top}1,2\n1,2W") == "{top}1,2\n1°N,2°W <2> <3>"
+
+  same = "gps_lat,gps_lon_W\n".repeat(2)
+  expect table_outcome("{same}1,2") == "{same}1°N,2°W <2>"
+}

@@ -93,3 +93,31 @@ test "a row that can't be read is unchanged, and is listed with its place and it
   expect result.refused
     == [RefusedRow { text: fault.row, start: top.size, end, line: 5, problem: fault.problem }]
 }
+
+test "no row is swapped to make it fit, and none is read below a header in the other order" {
+  top = "name,lat,lon\nA,151.2093,-33.8688\nB,,\n\nC,40.5,\nD,n/a,n/a\nE,74.5W,40.5N\n"
+    + "F, Jr,40.5,74.5\n"
+
+  rest = "\nname,lon,lat\nH,40.5,74.5"
+  expect table_outcome("{top}G,40.5,74.5{rest}")
+    == "{top}G,40.5°N,74.5°E{rest} <2> <5> <6> <7> <8> <10> <11>"
+}
+
+test "one cell that names the other axis is enough, and nothing undoes it" {
+  header = each("gps_lon,", "1,lat", "lon 2,1", "lon", "lon,lat,height")
+  text = "lat,lon\n{header}\n1N,2E\n\n,\nlat,lon\n1,2"
+  result = rewrite_table(text, :comma, :decimal_degrees)
+  expect result.text == text and result.refused.map(row => row.line) == [2, 3, 5, 6, 7]
+  expect result.refused.all(row => row.problem == :disputed_columns)
+}
+
+test "a given name names its axis too, unless it's an angle" {
+  expect table_outcome("y,x\nx,y\n1,2", names: AxisNames { latitude: "y", longitude: "x" })
+    == "y,x\nx,y\n1,2 <2> <3>"
+  expect table_outcome("0,1\n1,\n1,0", names: AxisNames { latitude: "0", longitude: "1" })
+    == "0,1\n1,\n1°N,0°E <2>"
+}
+
+test "an open quote fails the table even below such a header" {
+  expect table_outcome("lat,lon\nlon,lat\n\"1,2") fails :unclosed_quote(3)
+}
