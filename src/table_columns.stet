@@ -15,14 +15,17 @@ pub data AxisNames { latitude: Text, longitude: Text }
 
 pub data Column { axis: Axis, index: Int, name: Text, sides: Sides }
 
-pub data Columns {
-  latitude: Column,
-  longitude: Column,
+pub type Columns {
+  pub readonly latitude: Column,
+  pub readonly longitude: Column,
   // How many cells the header has.
-  count: Int,
+  pub readonly count: Int,
   // A cell in one of them has named the other axis, so nothing says which is which from there on.
-  are_disputed: Bool = false,
+  pub readonly are_disputed: Bool = false,
 }
+  claim @latitude.axis == :latitude and @longitude.axis == :longitude
+  claim 0 <= @latitude.index < @count and 0 <= @longitude.index < @count
+  claim @latitude.index != @longitude.index
 
 pub fn Columns.order(self) -> Order {
   if @latitude.index < @longitude.index { :latitude_first } else { :longitude_first }
@@ -43,6 +46,10 @@ pub fn find_columns(header: [Cell], given: AxisNames?) -> Columns {
 }
 
 fn columns_of(axis: Axis, names: [Text], given: Text?) -> List<Column> {
+  claim if succeeds {
+    every column in result { column.axis == axis and 0 <= column.index < names.size }
+  }
+
   if given is some(name) and (axis_named_by(name) else axis) != axis {
     fail TableError.name_of_other_axis(name)
   }
@@ -65,6 +72,8 @@ fn columns_of(axis: Axis, names: [Text], given: Text?) -> List<Column> {
 
 // Heeds any names and units in a row that has no position. Returns whether it has units.
 pub fn Columns.heed(edit self, cells: [Cell]) -> Bool {
+  claim @carries_on(old self)
+
   latitude = cells.get(@latitude.index)?.value() else ""
   longitude = cells.get(@longitude.index)?.value() else ""
   if @longitude.is_named_by(latitude) or @latitude.is_named_by(longitude) { @are_disputed = true }
@@ -87,5 +96,22 @@ fn Column.heed(edit self, cell: Str) {
   } else if axis_named_by(cell) == @axis and read_lone_half(cell) is none {
     // It may be a second header or just a remark, so its south or west is neither lost nor trusted.
     if joined != @sides and joined.has_south_or_west() { @sides = :mixed }
+  }
+}
+
+// They're the same columns, and nothing that was said against them or their sides is forgotten.
+pub spec fn Columns.carries_on(self, earlier: Columns) -> Bool {
+  @latitude.carries_on(earlier.latitude)
+    and @longitude.carries_on(earlier.longitude)
+    and @count == earlier.count
+    and (@are_disputed or not earlier.are_disputed)
+}
+
+spec fn Column.carries_on(self, earlier: Column) -> Bool {
+  @index == earlier.index and match earlier.sides {
+    :unsaid => true
+    :north_or_east => @sides is :north_or_east | :mixed
+    :south_or_west => @sides is :south_or_west | :mixed
+    :mixed => @sides == :mixed
   }
 }

@@ -41,6 +41,46 @@ type Draft {
 }
 
 fn Draft.add(edit self, row: Row, fate: Fate, columns: Columns) {
+  spec before = old @out
+
+  // Only a position changes the text, and only in its two cells. Each gets its own axis's angle.
+  claim if fate is :position(position) {
+    north = row.cells[columns.latitude.index]
+    east = row.cells[columns.longitude.index]
+    (latitude, longitude) = write_both(position, :latitude_first, @style, @max_places)
+    is_latitude_first = columns.latitude.index < columns.longitude.index
+    (first, one) = if is_latitude_first { (north, latitude) } else { (east, longitude) }
+    (second, other) = if is_latitude_first { (east, longitude) } else { (north, latitude) }
+    @out.text
+        == before.text
+          + @original[old @copied..first.start]
+          + first.holding(one, @separator)
+          + @original[first.end..second.start]
+          + second.holding(other, @separator)
+      and @copied == second.end
+  } else {
+    @out.text == before.text and @copied == old @copied
+  }
+
+  // A refused row is listed once, with its own text.
+  claim @out.refused
+    == if fate is :refused(problem) {
+      before.refused + [
+        RefusedRow {
+          text: @original[row.start..row.end],
+          start: row.start,
+          end: row.end,
+          line: row.line,
+          problem,
+        },
+      ]
+    } else {
+      before.refused
+    }
+
+  claim @original == old @original and @separator == old @separator
+  claim @style == old @style and @max_places == old @max_places
+
   match fate {
     :position(position) => {
       first = row.cells[min(columns.latitude.index, columns.longitude.index)]
@@ -64,6 +104,11 @@ fn Draft.add(edit self, row: Row, fate: Fate, columns: Columns) {
 }
 
 fn Draft.finish(take self) -> RewrittenTable {
+  spec before = old self
+
+  claim result.text == before.out.text + before.original[before.copied..]
+  claim result.refused == before.out.refused
+
   @out.text.add(@original[@copied..])
   take @out
 }
