@@ -77,7 +77,9 @@ fn axis_of_label(word: Str) -> Axis? {
   if kind == :label { axis } else { none }
 }
 
-fn says_south_or_west(cell: Str) -> Bool { name_words(cell).any(word => names_south_or_west(word)) }
+fn says_south_or_west(cell: Str) -> Bool {
+  words_of(cell).any(word => names_south_or_west(word.text) and not is_ending(cell, word))
+}
 
 // A cell's words in lower case, without their endings.
 pub fn name_words(cell: Str) -> List<Text> {
