@@ -1,11 +1,10 @@
 # Notes
 
 ## Open questions
-- **Does every name whose only direction is south or west give its numbers that side?** In a table
-  it does, as the ticket says. But `west_lon` may be the edge of a box, and `Lon (negative is west)`
-  says that a number with no sign is east. Under both, `2.5` is written as `2.5°W`.
-- **Should units that point along the other axis stop a table?** Only a label names an axis, so
-  `degrees_east` under `lat` is skipped like any units, and the numbers below are latitudes.
+- **Should a name that speaks of signs ever give a side?** `Lon (negative is degrees west)` ends as
+  the ticket asks, so `2.5` under it is written as `2.5°W`, though it means east.
+- **Should a header's own name stop a table if it points along the other axis?** The ticket says so
+  only of units. So `Lat (°E)` in a later row stops one, but as the header it's over latitudes.
 
 ## Rules that must always hold
 1. My location doesn't move: what's written is the nearest value that its digits can show.
@@ -34,6 +33,8 @@
     untouched.
 17. No angle leaves its column, and its south or west is never lost or flipped.
 18. Every row of a table is rewritten whole, listed, or of a kind that's skipped.
+19. Asking for a decimal comma never changes an angle's digits or its side.
+20. A number isn't made south or west just because its column's name mentions that side.
 
 A table that's rewritten by its columns has rule 17 in place of the refusals of rules 9, 12 and 15
 under names and units.
@@ -147,6 +148,14 @@ under names and units.
 - A given name is compared, in its own case, with what's inside a cell's quotes. Spaces around
   either don't count. In the other column, it names the other axis, unless it's an angle.
 - A cell with a label beside its angle, as in `lat 40.7`, is refused.
+- A name or units give a bare number a side only if their last word is that axis's south or west,
+  right after a degree sign or word, and they have no other direction. The sign may be mangled, the
+  word may be in any case, as in `latDegS`, and the side may come twice, as in `west_lon (°W)`.
+- A name and its units are judged apart. If either has a south or west that gives no side, only
+  lettered angles are read, as under `lon_W` with `degrees_west` below it.
+- Units name the other axis if they have a direction, and each one is that axis's, as in `°N/S`
+  under `lon`. `°NE` and `°SW` are neither axis's.
+- With commas between cells, a bare cell that gets a decimal comma is quoted whole.
 - `-122.5W` is read under `Lon (°W)`, since it has that letter. `+122.5` is refused.
 - A bare label is units, so a second `lat,lon` is skipped. Any other cell that names its own axis is
   refused. If it brings a south or west, or opposes one, only lettered angles are read below it.
