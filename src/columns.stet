@@ -3,8 +3,9 @@
 
 import unicode
 import ./brackets { is_southwest_unit, names_south_or_west, southwest_letters }
-import ./chars { char_at, char_before, is_letter }
+import ./chars { char_at, char_before, is_letter, is_space }
 import ./clue { meaning }
+import ./marks { degree_words, spell_out_degrees }
 import ./position { Axis, Order }
 
 pub data ColumnNames { order: Order, say_south_or_west: Bool }
@@ -84,6 +85,17 @@ fn says_south_or_west(cell: Str) -> Bool {
 // A cell's words in lower case, without their endings.
 pub fn name_words(cell: Str) -> List<Text> {
   words_of(cell).filter(word => not is_ending(cell, word)).map(word => word.text.lower_ascii())
+}
+
+// Returns a cell's last word in lower case, if at most spaces or underscores part it from a degree
+// sign or word before it.
+pub fn last_word_after_degrees(cell: Str) -> Text? {
+  words = words_of(cell)
+  last = try words.last_where(word => not is_ending(cell, word))
+  spelled = spell_out_degrees(cell[..last.start])
+  (before, _) = unicode.split_suffix_where(spelled, c => is_space(c) or c == '_')
+  start = try words_of(before).last()?.start
+  if degree_words.has(before[start..].lower_ascii()) { last.text.lower_ascii() } else { none }
 }
 
 // Whether a word is just the s of "(s)" or "'s".

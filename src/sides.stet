@@ -1,14 +1,14 @@
 // What a table's cells say about the side that a column's numbers are on.
 
 import ./brackets { direction, southwest_letters, unit_words }
-import ./columns { name_words }
+import ./columns { last_word_after_degrees, name_words }
 import ./position { Axis }
 
 pub type Sides =
   | unsaid         // Lon
   | north_or_east  // Lon (°E)
   | south_or_west  // Lon (°W), whose only direction is its own axis's
-  | mixed          // Lon (E/W), or any other name with a south or west
+  | mixed          // Lon (E/W), west_lon, or any other name with a south or west
 
 pub fn Sides.has_south_or_west(self) -> Bool { self is :south_or_west | :mixed }
 
@@ -17,7 +17,17 @@ pub fn Sides.joined(self, other: Sides) -> Sides {
   if other == :unsaid or other == self { self } else { :mixed }
 }
 
+// "west_lon" may be the edge of a box, and "negative is west" says that a bare number is east. So a
+// south or west is only trusted where it's written as a unit.
 pub fn sides_named_by(cell: Str, axis: Axis) -> Sides {
+  sides = sides_mentioned_in(cell, axis)
+  if sides != :south_or_west { return sides }
+
+  last = last_word_after_degrees(cell) else return :mixed
+  if is_south_or_west_of(axis, last) { :south_or_west } else { :mixed }
+}
+
+fn sides_mentioned_in(cell: Str, axis: Axis) -> Sides {
   var sides = Sides.unsaid
   for word in name_words(cell) { sides = sides.joined(sides_of_word(word, axis)) }
   sides
@@ -27,7 +37,7 @@ pub fn sides_named_by(cell: Str, axis: Axis) -> Sides {
 pub fn is_only_south_or_west(cell: Str, axis: Axis) -> Bool {
   cell.bytes.find_in(southwest_letters) is not none
     and unit_words(cell) is not none
-    and sides_named_by(cell, axis) == :south_or_west
+    and sides_mentioned_in(cell, axis) == :south_or_west
 }
 
 fn sides_of_word(word: Str, axis: Axis) -> Sides {

@@ -13,12 +13,16 @@ fn Axis.spell(self, form: Str) -> Text {
   form.replace("+", @positive).replace("-", @negative).replace("?", @foreign)
 }
 
+// Among the directions, ~ is a south or west that's only mentioned.
 table Note | text: Str | directions: Str {
   absent   | ""        | ""
   datum    | " (deg)"  | ""
   positive | " (°+)"   | "+"
   snake    | "_+"      | "+"
   negative | " (°-)"   | "-"
+  spelled  | "_deg_-"  | "-"
+  remark   | " (-)"    | "~"
+  not_last | " °- deg" | "~"
   both     | " (+/-)"  | "+-"
   foreign  | "_?"      | "?"
 }
@@ -107,7 +111,7 @@ fn Entry.read(self, axis: Axis, directions: Str, neighbors: [Other]) -> Text? {
   if number.whole_degrees >= axis.limit { return none }
 
   var is_negative = side.sign == "-" or side.letter == "-"
-  if directions.has('-') and not directions.has('+') and not directions.has('?') {
+  if directions.has('-') and directions.bytes.all(direction => direction == '-') {
     if side != :absent and side.letter != "-" { return none }
     is_negative = true
   } else if says_south_or_west(directions) and side.letter == "" {
@@ -121,7 +125,9 @@ fn Entry.read(self, axis: Axis, directions: Str, neighbors: [Other]) -> Text? {
   number.marked + if is_negative { axis.negative } else { axis.positive }
 }
 
-fn says_south_or_west(directions: Str) -> Bool { directions.has('-') or directions.has('?') }
+fn says_south_or_west(directions: Str) -> Bool {
+  directions.bytes.any(mark => mark is '-' | '~' | '?')
+}
 
 fn Table.row(self, row: Row, written: (Text, Text)?) -> Text {
   quoted = Dress { is_quoted: true, is_padded: false }

@@ -12,11 +12,84 @@ test "under a name that says only west, a number is west, and one that says east
     == "Lat,Lon (°W)\n1,+2\n1°N,2°W\n1°N,0°W <2>"
 }
 
-test "such a name may say it in any way, and may be a given one" {
-  top = "{each("lat_s", "South Latitude", "southern lat (ºS)", "latDegS")},lon\n"
+test "such a name ends with degrees and then the side, and may be a given one" {
+  top = "{each("lat_deg_s", "Latitude in Degrees South", "southern lat (ºS)", "latDegS")},lon\n"
   expect table_outcome("{top}1,2") == "{top}1°S,2°E"
+  expect table_outcome("y,x (°W)\n1,2", names: AxisNames { latitude: "y", longitude: "x (°W)" })
+    == "y,x (°W)\n1°N,2°W"
+}
+
+test "a name that only mentions a side gives it to no number" {
+  top = each(
+    "south_lat;west_lon",
+    "lat;Lon (negative is west)",
+    "lat;Lon (-W)",
+    "lat;lon_W",
+    "lat_s;lon",
+    "South Latitude;lon",
+  )
+
+  expect table_outcome("{top}\n48.5;2.5\n48.5N;2.5E", separator: :semicolon)
+    == "{top}\n48.5;2.5\n48.5°N;2.5°E <2>"
   expect table_outcome("y,x (W)\n1,2", names: AxisNames { latitude: "y", longitude: "x (W)" })
-    == "y,x (W)\n1°N,2°W"
+    == "y,x (W)\n1,2 <2>"
+}
+
+test "one that gives a side has the opposite letter refused" {
+  top = each("lat;Lon (°W)", "lat;lon_deg_west")
+  expect table_outcome("{top}\n48.5;2.5\n48.5N;2.5E", separator: :semicolon)
+    == "{top}\n48.5°N;2.5°W\n48.5N;2.5E <3>"
+}
+
+// Whether a bare longitude is read as west below these lines. If it isn't, it has to be refused.
+fn gives_west(top: Str) -> Bool {
+  result = rewrite_table("{top}\n1;2\n1;2W", :semicolon, :decimal_degrees)
+  if result.text == "{top}\n1°N;2°W\n1°N;2°W" and result.refused.is_empty() { return true }
+
+  expect result.text == "{top}\n1;2\n1°N;2°W"
+  expect result.refused.map(row => row.problem) == [:unclear_side]
+  false
+}
+
+test "any degree sign or word will do, with only spaces or underscores after it" {
+  degrees = each("°", "º", "˚", "Â°", "Âº", "&deg;", "&#176;", "deg", "Degree", "degrees")
+  units = "{degrees}{each("", " ", "_", " _\u{a0}")}{each("W", "West")}"
+  expect gives_west(each("lat;\"lon (@)\"", "lat;lon\n;\"@\"").replace("@", units))
+}
+
+test "nothing else may come between them or after them, in a name or in units" {
+  units = each("deg. W", "deg-W", "° (W)", "deg/W", "deg lon W", "W deg", "W°", "°W lon", "°W deg")
+  expect not gives_west(each("lat;lon (@)", "lat;lon\n;@").replace("@", units))
+}
+
+fn name_gives_west(name: Str) -> Bool { gives_west("lat;{name}") }
+
+test name_gives_west {
+  "LON_DEGREES_WEST"     => true
+  "west_lon (°W)"        => true
+  "Lon [°W]*"            => true
+  "lon_deg_west_edge"    => false
+  "Lon (°W is negative)" => false
+  "west_lon (° decimal)" => false
+  "lon_degc_W"           => false
+  "lon_nodeg_W"          => false
+  "lon_deg_2_W"          => false
+  "Lon (°E or °W)"       => false
+  "east_lon (°W)"        => false
+  "south_lon (°W)"       => false
+  "Lon (°SW)"            => false
+}
+
+test "a name and its units are judged apart, and neither makes up for the other" {
+  expect gives_west("lat;Lon (°W)\n;degrees_west")
+  expect not gives_west(
+    each(
+      "lat;lon_W\ndeg;deg",
+      "lat;lon_W\n;degrees_west",
+      "lat;Lon (°W)\n;west deg",
+      "lat;lon_deg\nlat;lon_W",
+    )
+  )
 }
 
 test "under any other name with a south or west, only lettered angles are read" {
@@ -53,7 +126,7 @@ test "that cell may be on either side, and hold a letter or a word" {
 
 test "it says nothing of an angle that has a letter, or is south or west already" {
   expect table_outcome("lat,a,lon,b\n-1,S,2E,W") == "lat,a,lon,b\n1°S,S,2°E,W"
-  expect table_outcome("lat_S,a,lon\n1,S,2") == "lat_S,a,lon\n1°S,S,2°E"
+  expect table_outcome("lat_deg_S,a,lon\n1,S,2") == "lat_deg_S,a,lon\n1°S,S,2°E"
 }
 
 test "nor does the other axis's, one among other words, or one that's further off" {
@@ -71,9 +144,14 @@ test "units join their column's name for later rows, and their row is skipped" {
 }
 
 test "units cancel nothing, and if they oppose a name, only lettered angles are read" {
-  expect table_outcome("lat,lon_W\ndeg,deg\n1,2") == "lat,lon_W\ndeg,deg\n1°N,2°W"
+  expect table_outcome("lat,lon_deg_W\ndeg,deg\n1,2") == "lat,lon_deg_W\ndeg,deg\n1°N,2°W"
 
-  top = each("lat,lon_W\n°N,°E\n", "lat,lon_E\n°N,°W\n", "lat,lon\n°N,°S\n")
+  top = each(
+    "lat,lon_W\n°N,°E\n",
+    "lat,lon_deg_W\n°N,°E\n",
+    "lat,lon_E\n°N,°W\n",
+    "lat,lon\n°N,°S\n",
+  )
   expect table_outcome("{top}1,2\n1,2E") == "{top}1,2\n1°N,2°E <3>"
 }
 
@@ -87,9 +165,16 @@ test "a bare direction, an angle and another column's units aren't the column's 
 }
 
 test "below a second header that brings a west or opposes one, only lettered angles are read" {
-  top = each("lat,lon\ngps_lat,gps_lon_W\n", "lat,lon_W\ngps_lat,gps_lon_E\n")
+  top = each(
+    "lat,lon\ngps_lat,gps_lon_W\n",
+    "lat,lon\ngps_lat,gps_lon_deg_W\n",
+    "lat,lon_W\ngps_lat,gps_lon_E\n",
+    "lat,lon_deg_W\ngps_lat,gps_lon_E\n",
+    "lat,lon_deg_W\ngps_lat,gps_lon_W\n",
+  )
+
   expect table_outcome("{top}1,2\n1,2W") == "{top}1,2\n1°N,2°W <2> <3>"
 
-  same = "gps_lat,gps_lon_W\n".repeat(2)
+  same = "gps_lat,gps_lon_deg_W\n".repeat(2)
   expect table_outcome("{same}1,2") == "{same}1°N,2°W <2>"
 }
