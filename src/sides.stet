@@ -1,6 +1,6 @@
 // What a table's cells say about the side that a column's numbers are on.
 
-import ./brackets { direction, southwest_letters, unit_words }
+import ./brackets { direction, is_unit, southwest_letters, unit_words }
 import ./columns { last_word_after_degrees, name_words }
 import ./position { Axis }
 
@@ -40,11 +40,26 @@ pub fn is_only_south_or_west(cell: Str, axis: Axis) -> Bool {
     and sides_mentioned_in(cell, axis) == :south_or_west
 }
 
+// Whether a cell is units that have a direction, and only this axis's, as "°E/W" has a longitude's.
+pub fn is_unit_of(axis: Axis, cell: Str) -> Bool {
+  if not is_unit(cell) { return false }
+
+  directions = name_words(cell).filter(word => direction(word) is not none)
+  not directions.is_empty()
+    and directions.all(word => is_north_or_east_of(axis, word) or is_south_or_west_of(axis, word))
+}
+
 fn sides_of_word(word: Str, axis: Axis) -> Sides {
   match direction(word) else return :unsaid {
     :north_or_east => :north_or_east
     :south_or_west => if is_south_or_west_of(axis, word) { :south_or_west } else { :mixed }
   }
+}
+
+table is_north_or_east_of(axis: Axis, word: Str) -> Bool {
+  :latitude  | "n" or "north" or "northern" => true
+  :longitude | "e" or "east" or "eastern"   => true
+  _          | _                            => false
 }
 
 table is_south_or_west_of(axis: Axis, word: Str) -> Bool {

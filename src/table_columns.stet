@@ -7,7 +7,7 @@ import ./chars { trim_spaces }
 import ./columns { axis_named_by }
 import ./lone_angle { read_lone_half }
 import ./position { Axis, Order }
-import ./sides { Sides, sides_named_by }
+import ./sides { Sides, is_unit_of, sides_named_by }
 import ./table_problems { TableError }
 
 // The exact names of a table's two columns.
@@ -86,6 +86,7 @@ pub fn Columns.heed(edit self, cells: [Cell]) -> Bool {
 // A given name may be empty, or a number, and then a cell that's the same needn't be a name.
 fn Column.is_named_by(self, cell: Str) -> Bool {
   axis_named_by(cell) == @axis
+    or is_unit_of(@axis, cell)
     or (cell == @name and not cell.is_empty() and read_lone_half(cell) is none)
 }
 

@@ -25,6 +25,7 @@ table Note | text: Str | directions: Str {
   not_last | " °- deg" | "~"
   both     | " (+/-)"  | "+-"
   foreign  | "_?"      | "?"
+  crossed  | " (°?/-)" | "?-"
 }
 
 table Number | text: Str    | marked: Str  | whole_degrees: Int {
@@ -105,6 +106,8 @@ fn Entry.text(self, axis: Axis) -> Text {
   }
 }
 
+fn Entry.names_other_axis(self) -> Bool { self is :other_name | :units(:foreign) }
+
 // Returns the angle with its letter, as ordinary text would have it, or none if it's refused.
 fn Entry.read(self, axis: Axis, directions: Str, neighbors: [Other]) -> Text? {
   :angle(number, side) = self else return none
@@ -163,7 +166,7 @@ data Said { latitude: Text, longitude: Text, is_disputed: Bool = false }
 type Fate = written(Text, Text) | skipped | refused
 
 fn fate_of(row: Row, edit said: Said, style: Style) -> Fate {
-  if row.latitude is :other_name or row.longitude is :other_name { said.is_disputed = true }
+  if row.latitude.names_other_axis() or row.longitude.names_other_axis() { said.is_disputed = true }
   if said.is_disputed { return :refused }
 
   if row.latitude is :units(note) { said.latitude.add(note.directions) }

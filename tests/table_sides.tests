@@ -150,7 +150,7 @@ test "units cancel nothing, and if they oppose a name, only lettered angles are 
     "lat,lon_W\n°N,°E\n",
     "lat,lon_deg_W\n°N,°E\n",
     "lat,lon_E\n°N,°W\n",
-    "lat,lon\n°N,°S\n",
+    "lat,lon\n°N,°SW\n",
   )
   expect table_outcome("{top}1,2\n1,2E") == "{top}1,2\n1°N,2°E <3>"
 }

@@ -111,6 +111,34 @@ test "one cell that names the other axis is enough, and nothing undoes it" {
   expect result.refused.all(row => row.problem == :disputed_columns)
 }
 
+test "units whose directions are all the other axis's name it" {
+  units = each(
+    "degrees_east;degrees_north",
+    "°W;",
+    "°N;°S",
+    "deg;deg N/S",
+    "eastern and western degrees;n/a",
+    "lat (ºE);1",
+    ";northern deg;m",
+  )
+
+  text = "lat;lon\n{units}\n2.5;48.5\n°N;°E\n2.5N;48.5E"
+  result = rewrite_table(text, :semicolon, :decimal_degrees)
+  expect result.text == text and result.refused.map(row => row.line) == [2, 3, 4, 5]
+  expect result.refused.all(row => row.problem == :disputed_columns)
+}
+
+test "other units are still skipped" {
+  top = "lat;lon\n{each("degrees_north;degrees_east", "deg;°", "°NE;°NE", "°N/E;", ";deg (s)")}\n"
+  expect table_outcome("{top}2.5;48.5", separator: :semicolon) == "{top}2.5°N;48.5°E"
+}
+
+test "a bare direction, the header's own name and another column's units don't name an axis so" {
+  expect table_outcome("lat,lon\nE,N\n1,2") == "lat,lon\nE,N\n1°N,2°E <2>"
+  expect table_outcome("Lat (°E),Lon\n1,2") == "Lat (°E),Lon\n1°N,2°E"
+  expect table_outcome("lat,lon,wind\n°,°,°N\n1,2,3") == "lat,lon,wind\n°,°,°N\n1°N,2°E,3"
+}
+
 test "a given name names its axis too, unless it's an angle" {
   expect table_outcome("y,x\nx,y\n1,2", names: AxisNames { latitude: "y", longitude: "x" })
     == "y,x\nx,y\n1,2 <2> <3>"
