@@ -20,6 +20,7 @@ pub type Position = position.Position
 pub type Order = position.Order
 pub type Basis = position.Basis
 pub type Style = style.Style
+pub type DecimalMark = style.DecimalMark
 pub type Found = search.Found
 pub type Reading = reading.Reading
 pub type Problem = reading.Problem
@@ -55,14 +56,16 @@ pub fn rewrite(
 // it left alone.
 //
 // The columns are the two whose names in the header name an axis, unless `names` gives them.
+// `decimal_mark` is for the angles that are written. Either mark is read.
 pub fn rewrite_table(
   text: Str,
   separator: Separator,
   in_style: Style,
   max_places: Size? = none,
   names: AxisNames? = none,
+  decimal_mark: DecimalMark = :point,
 ) -> RewrittenTable fails TableError {
-  table_rewriting.rewrite_table(text, separator, in_style, max_places, names)
+  table_rewriting.rewrite_table(text, separator, in_style, max_places, names, decimal_mark)
 }
 
 // Returns each pair in the text, in order, as `rewrite` would read it.

@@ -23,9 +23,12 @@ pub fn Cell.value(self) -> Text {
 }
 
 // The cell's text with an angle in place of its content. A bare cell of a CSV file can't hold a
-// seconds mark, so it gets quotes.
+// seconds mark or its own separator, so it gets quotes.
 pub fn Cell.holding(self, angle: Str, separator: Separator) -> Text {
-  gains_quotes = @quoting == :bare and angle.has('"') and separator is :comma | :semicolon
+  gains_quotes = @quoting == :bare
+    and separator is :comma | :semicolon
+    and (angle.has('"') or angle.has(separator.byte))
+
   if @quoting == :bare and not gains_quotes { return "{@lead}{angle}{@trail}" }
 
   cell = "{@lead}{angle.replace(`"`, `""`)}{@trail}"

@@ -4,9 +4,9 @@ import big { power }
 import ./angle { Angle }
 
 // The text of an angle without its side, such as 40°42'46.1".
-pub spec fn numeral(angle: Angle, degree_mark: [u8]) -> [u8] {
+pub spec fn numeral(angle: Angle, decimal_mark: [u8], degree_mark: [u8]) -> [u8] {
   Digits { degrees, minutes, seconds, decimals } = digits_of(angle)
-  tail = if angle.precision.places == 0 { decimals } else { "." + decimals }
+  tail = if angle.precision.places == 0 { decimals } else { decimal_mark + decimals }
   match angle.precision.unit {
     :degrees => degrees + tail + degree_mark
     :minutes => degrees + degree_mark + minutes + tail + "'"

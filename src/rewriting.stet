@@ -146,6 +146,7 @@ fn write_halves(
     :latitude,
     style,
     max_places,
+    :point,
   )
   claim is_written(
     if is_longitude_first { result.0 } else { result.1 },
@@ -153,11 +154,12 @@ fn write_halves(
     :longitude,
     style,
     max_places,
+    :point,
   )
 
   // Labels and headings stay where they are, so their numbers have to as well.
   new_order = if pair.is_labeled() or pair.is_under_heading() { order } else { style.order() }
-  write_both(position, new_order, style, max_places)
+  write_both(position, new_order, style, max_places, :point)
 }
 
 // What's between the numbers becomes a comma, unless it has a label or is part of the layout.
@@ -231,6 +233,6 @@ spec fn is_rewriting_of(
   max_places: Size?,
 ) -> Bool {
   any angle: Angle {
-    half.means(angle) and is_written(text, angle, axis, style, max_places)
+    half.means(angle) and is_written(text, angle, axis, style, max_places, :point)
   }
 }

@@ -11,6 +11,11 @@ pub type Style =
   | degrees_minutes_seconds  // 40°42'46.1"N, 74°00'21.6"W
   | signed(Order)  // 40.7128, -74.0060. No letter shows its order, so the caller has to choose one.
 
+pub table DecimalMark | text: Str {
+  point               | "."
+  comma               | ","
+}
+
 table smallest_unit(style: Style) -> Unit {
   :decimal_degrees or :signed(_) => :degrees
   :degrees_minutes               => :minutes
@@ -25,7 +30,7 @@ pub fn Style.order(self) -> Order {
 pub fn format(position: Position, style: Style, max_places: Size? = none) -> Text {
   claim is_formatted(result, position, style, max_places)
 
-  (first, second) = write_both(position, style.order(), style, max_places)
+  (first, second) = write_both(position, style.order(), style, max_places, :point)
   "{first}, {second}"
 }
 
@@ -35,17 +40,18 @@ pub fn write_both(
   order: Order,
   style: Style,
   max_places: Size?,
+  mark: DecimalMark,
 ) -> (Text, Text) {
   spec latitude_text = if order == :latitude_first { result.0 } else { result.1 }
   spec longitude_text = if order == :latitude_first { result.1 } else { result.0 }
 
-  claim is_written(latitude_text, position.latitude, :latitude, style, max_places)
-  claim is_written(longitude_text, position.longitude, :longitude, style, max_places)
+  claim is_written(latitude_text, position.latitude, :latitude, style, max_places, mark)
+  claim is_written(longitude_text, position.longitude, :longitude, style, max_places, mark)
   claim shows_side(latitude_text, position.latitude, :latitude, style)
   claim shows_side(longitude_text, position.longitude, :longitude, style)
 
-  latitude = write(converted(position.latitude, style, max_places), :latitude, style)
-  longitude = write(converted(position.longitude, style, max_places), :longitude, style)
+  latitude = write(converted(position.latitude, style, max_places), :latitude, style, mark)
+  longitude = write(converted(position.longitude, style, max_places), :longitude, style, mark)
   match order {
     :latitude_first => (latitude, longitude)
     :longitude_first => (longitude, latitude)
@@ -60,14 +66,14 @@ fn converted(angle: Angle, style: Style, max_places: Size?) -> Angle {
   angle.rounded(equivalent.with_at_most(max_places else equivalent.places))
 }
 
-fn write(angle: Angle, axis: Axis, style: Style) -> Text {
-  claim result == spelling(angle, axis, style)
+fn write(angle: Angle, axis: Axis, style: Style, mark: DecimalMark) -> Text {
+  claim result == spelling(angle, axis, style, mark)
   claim shows_side(result, angle, axis, style)
 
   if style is :signed(_) {
-    "{if angle.is_negative { "-" } else { "" }}{unsigned(angle, degree_mark: "")}"
+    "{if angle.is_negative { "-" } else { "" }}{unsigned(angle, mark.text, degree_mark: "")}"
   } else {
-    "{unsigned(angle, degree_mark: "°")}{hemisphere(axis, angle.is_negative)}"
+    "{unsigned(angle, mark.text, degree_mark: "°")}{hemisphere(axis, angle.is_negative)}"
   }
 }
 
@@ -78,14 +84,14 @@ table hemisphere(axis: Axis, is_negative: Bool) -> Str {
   :longitude | true  => "W"
 }
 
-fn unsigned(angle: Angle, degree_mark: Str) -> Text {
-  claim result == numeral(angle, degree_mark)
+fn unsigned(angle: Angle, decimal_mark: Str, degree_mark: Str) -> Text {
+  claim result == numeral(angle, decimal_mark, degree_mark)
 
   Fields { degrees, minutes, seconds, fraction } = fields_of(angle)
   places = angle.precision.places
-  decimals = if places == 0 { "" } else { ".{padded(fraction, places)}" }
+  decimals = if places == 0 { "" } else { "{decimal_mark}{padded(fraction, places)}" }
   spec digits = digits_of(angle)
-  prove decimals == if places == 0 { digits.decimals } else { "." + digits.decimals }
+  prove decimals == if places == 0 { digits.decimals } else { decimal_mark + digits.decimals }
   prove decimal(degrees) == digits.degrees
   prove angle.precision.unit == :degrees or zero_padded(minutes, 2) == digits.minutes
   prove angle.precision.unit != :seconds or zero_padded(seconds, 2) == digits.seconds
@@ -148,6 +154,7 @@ pub spec fn is_formatted(text: [u8], position: Position, style: Style, max_place
         :latitude,
         style,
         max_places,
+        :point,
       )
       and is_written(
         if is_swapped { first } else { second },
@@ -155,6 +162,7 @@ pub spec fn is_formatted(text: [u8], position: Position, style: Style, max_place
         :longitude,
         style,
         max_places,
+        :point,
       )
   }
 }
@@ -166,10 +174,11 @@ pub spec fn is_written(
   axis: Axis,
   style: Style,
   max_places: Size?,
+  mark: DecimalMark,
 ) -> Bool {
   opaque
   any shown: Angle {
-    is_conversion(shown, original, style, max_places) and text == spelling(shown, axis, style)
+    is_conversion(shown, original, style, max_places) and text == spelling(shown, axis, style, mark)
   }
 }
 
@@ -198,12 +207,14 @@ spec fn is_conversion(shown: Angle, original: Angle, style: Style, max_places: S
     and (shown.is_at_most(180) or not original.is_at_most(180))
 }
 
-spec fn spelling(angle: Angle, axis: Axis, style: Style) -> [u8] {
+spec fn spelling(angle: Angle, axis: Axis, style: Style, mark: DecimalMark) -> [u8] {
+  decimal_mark = if mark == :comma { "," } else { "." }
   if style is :signed(_) {
-    return if angle.is_negative { "-" + numeral(angle, "") } else { numeral(angle, "") }
+    number = numeral(angle, decimal_mark, "")
+    return if angle.is_negative { "-" + number } else { number }
   }
 
-  numeral(angle, "°") + match axis {
+  numeral(angle, decimal_mark, "°") + match axis {
     :latitude => if angle.is_negative { "S" } else { "N" }
     :longitude => if angle.is_negative { "W" } else { "E" }
   }

@@ -1,7 +1,7 @@
 // Rewrites the two columns of a table that hold its positions.
 
 import ./cells { Row, Rows, Separator }
-import ./style { Style, write_both }
+import ./style { DecimalMark, Style, write_both }
 import ./table_columns { AxisNames, Columns, find_columns }
 import ./table_problems { RowProblem }
 import ./table_reading { Fate, read_row }
@@ -18,10 +18,11 @@ pub fn rewrite_table(
   style: Style,
   max_places: Size?,
   names: AxisNames?,
+  decimal_mark: DecimalMark,
 ) -> RewrittenTable {
   var rows = Rows(text, separator)
   var columns = find_columns(rows.next_row()?.cells else [], names)
-  var draft = Draft { original: text, separator, style, max_places }
+  var draft = Draft { original: text, separator, style, max_places, decimal_mark }
   while rows.next_row() is some(row) {
     fate = read_row(edit columns, row, style)
     draft.add(row, fate, columns)
@@ -36,6 +37,7 @@ type Draft {
   separator: Separator,
   style: Style,
   max_places: Size?,
+  decimal_mark: DecimalMark,
   out: RewrittenTable = RewrittenTable { text: "", refused: [] },
   copied: Int = 0,
 }
@@ -47,7 +49,8 @@ fn Draft.add(edit self, row: Row, fate: Fate, columns: Columns) {
   claim if fate is :position(position) {
     north = row.cells[columns.latitude.index]
     east = row.cells[columns.longitude.index]
-    (latitude, longitude) = write_both(position, :latitude_first, @style, @max_places)
+    (latitude, longitude) =
+      write_both(position, :latitude_first, @style, @max_places, @decimal_mark)
     is_latitude_first = columns.latitude.index < columns.longitude.index
     (first, one) = if is_latitude_first { (north, latitude) } else { (east, longitude) }
     (second, other) = if is_latitude_first { (east, longitude) } else { (north, latitude) }
@@ -79,13 +82,15 @@ fn Draft.add(edit self, row: Row, fate: Fate, columns: Columns) {
     }
 
   claim @original == old @original and @separator == old @separator
-  claim @style == old @style and @max_places == old @max_places
+  claim @style == old @style
+    and @max_places == old @max_places
+    and @decimal_mark == old @decimal_mark
 
   match fate {
     :position(position) => {
       first = row.cells[min(columns.latitude.index, columns.longitude.index)]
       second = row.cells[max(columns.latitude.index, columns.longitude.index)]
-      (one, other) = write_both(position, columns.order(), @style, @max_places)
+      (one, other) = write_both(position, columns.order(), @style, @max_places, @decimal_mark)
       @out.text.add(@original[@copied..first.start])
       @out.text.add(first.holding(one, @separator))
       @out.text.add(@original[first.end..second.start])

@@ -1,6 +1,6 @@
 // Short ways to say what became of a text.
 
-import mapcoords { AxisNames, Order, Separator, Style, find, rewrite, rewrite_table }
+import mapcoords { AxisNames, DecimalMark, Order, Separator, Style, find, rewrite, rewrite_table }
 
 // The rewritten text, followed by each pair that was listed.
 pub fn outcome(text: Str, convention: Order? = none, style: Style = :decimal_degrees) -> Text {
@@ -28,7 +28,8 @@ pub fn table_outcome(
   style: Style = :decimal_degrees,
   separator: Separator = :comma,
   names: AxisNames? = none,
+  decimal_mark: DecimalMark = :point,
 ) -> Text {
-  result = rewrite_table(text, separator, style, names: names)
+  result = rewrite_table(text, separator, style, names: names, decimal_mark: decimal_mark)
   result.text + result.refused.map(row => " <{row.line}>").join("")
 }

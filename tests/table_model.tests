@@ -1,7 +1,7 @@
 // Builds tables from rows of known kinds, and works out what should become of each row.
 
 import csv
-import mapcoords { Separator, Style, rewrite, rewrite_table }
+import mapcoords { DecimalMark, Separator, Style, rewrite, rewrite_table }
 
 table Axis  | label: Str | limit: Int | positive: Str | negative: Str | foreign: Str {
   latitude  | "lat"      | 90         | "N"           | "S"           | "W"
@@ -79,7 +79,7 @@ table mark_of(separator: Separator) -> Str {
   :bar       => "|"
 }
 
-data Table { separator: Separator, ending: Ending, is_reversed: Bool }
+data Table { separator: Separator, ending: Ending, is_reversed: Bool, mark: DecimalMark }
 
 fn Table.line(self, cells: [Text]) -> Text {
   (if @is_reversed { cells.reversed() } else { copy cells }).join(mark_of(@separator))
@@ -145,9 +145,10 @@ fn Table.row(self, row: Row, written: (Text, Text)?) -> Text {
 
 fn Table.angle_cell(self, before: Str, after: Text?, dress: Dress) -> Text {
   own = @dress_for(before, dress)
-  angle = after else return @cell(before, own)
+  with_point = after else return @cell(before, own)
+  angle = if @mark == :comma { with_point.replace(".", ",") } else { with_point }
   gains_quotes = angle.has('"') and @separator is :comma | :semicolon
-  @cell(angle, Dress { ..own, is_quoted: own.is_quoted or gains_quotes })
+  @cell(angle, @dress_for(angle, Dress { ..own, is_quoted: own.is_quoted or gains_quotes }))
 }
 
 fn Angles.row(self) -> Row {
@@ -206,7 +207,7 @@ fn agrees_with_model(form: Table, north: Note, east: Note, lines: [Line], style:
     expected.add("{form.ending.text}{after}")
   }
 
-  result = rewrite_table(text, form.separator, style)
+  result = rewrite_table(text, form.separator, style, decimal_mark: form.mark)
   expect result.text == expected
   expect result.refused.map(row => (row.start, row.end, row.line)) == refused
   expect result.refused.all(row => row.text == text[row.start..row.end])
@@ -254,8 +255,9 @@ test "so does each way to give a side, beside each neighbor" (
 test "another CSV reader finds the same rows and cells in the result" (
   rows: List<(Text, Angles, Text)>,
   style: Style,
+  mark: DecimalMark,
 ) {
-  form = Table { separator: :comma, ending: :unix, is_reversed: false }
+  form = Table { separator: :comma, ending: :unix, is_reversed: false, mark }
   quoted = Dress { is_quoted: true, is_padded: false }
   var text = "a,lat,b,lon"
   for (before, angles, between) in rows {
@@ -265,6 +267,6 @@ test "another CSV reader finds the same rows and cells in the result" (
   }
 
   before = csv.rows(text, ',')
-  after = csv.rows(rewrite_table(text, :comma, style).text, ',')
+  after = csv.rows(rewrite_table(text, :comma, style, decimal_mark: mark).text, ',')
   expect after.map(row => (row.size, row[0], row[2])) == before.map(row => (4, row[0], row[2]))
 }
