@@ -78,9 +78,9 @@ pub fn Columns.heed(edit self, cells: [Cell]) -> Bool {
   longitude = cells.get(@longitude.index)?.value() else ""
   if @longitude.is_named_by(latitude) or @latitude.is_named_by(longitude) { @are_disputed = true }
 
-  @latitude.heed(latitude)
-  @longitude.heed(longitude)
-  is_unit(latitude) or is_unit(longitude)
+  has_latitude_units = @latitude.heed(latitude)
+  has_longitude_units = @longitude.heed(longitude)
+  has_latitude_units or has_longitude_units
 }
 
 // A given name may be empty, or a number, and then a cell that's the same needn't be a name.
@@ -90,14 +90,20 @@ fn Column.is_named_by(self, cell: Str) -> Bool {
     or (cell == @name and not cell.is_empty() and read_lone_half(cell) is none)
 }
 
-fn Column.heed(edit self, cell: Str) {
+// Returns whether the cell is units.
+fn Column.heed(edit self, cell: Str) -> Bool {
   joined = @sides.joined(sides_named_by(cell, @axis))
   if is_unit(cell) {
     @sides = joined
-  } else if axis_named_by(cell) == @axis and read_lone_half(cell) is none {
+    return true
+  }
+
+  if axis_named_by(cell) == @axis and read_lone_half(cell) is none {
     // It may be a second header or just a remark, so its south or west is neither lost nor trusted.
     if joined != @sides and joined.has_south_or_west() { @sides = :mixed }
   }
+
+  false
 }
 
 // They're the same columns, and nothing that was said against them or their sides is forgotten.
