@@ -69,6 +69,23 @@ pub proof fn digits_read_back(angle: Angle) {
   }
 }
 
+pub spec fn with_commas(text: [u8]) -> [u8] {
+  text.map(byte => if byte == '.' { ',' } else { byte })
+}
+
+pub proof fn numeral_with_comma(angle: Angle, degree_mark: [u8]) {
+  require not degree_mark.has('.')
+  claim numeral(angle, ",", degree_mark) == with_commas(numeral(angle, ".", degree_mark))
+
+  digits_read_back(angle)
+  digits = digits_of(angle)
+  prove with_commas(digits.degrees) == digits.degrees
+  prove with_commas(digits.minutes) == digits.minutes
+  prove with_commas(digits.seconds) == digits.seconds
+  prove with_commas(digits.decimals) == digits.decimals
+  prove with_commas(degree_mark) == degree_mark
+}
+
 proof fn padded_reads_back(number: Int, width: Int) {
   require width >= 1, 0 <= number < power(10, width)
   decreases width

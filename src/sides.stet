@@ -20,6 +20,11 @@ pub fn Sides.joined(self, other: Sides) -> Sides {
 // "west_lon" may be the edge of a box, and "negative is west" says that a bare number is east. So a
 // south or west is only trusted where it's written as a unit.
 pub fn sides_named_by(cell: Str, axis: Axis) -> Sides {
+  claim if result == :south_or_west { ends_with_side_in_degrees(cell, axis) }
+
+  // One that isn't trusted isn't forgotten either.
+  claim result.has_south_or_west() == sides_mentioned_in(cell, axis).has_south_or_west()
+
   sides = sides_mentioned_in(cell, axis)
   if sides != :south_or_west { return sides }
 
@@ -66,4 +71,11 @@ table is_south_or_west_of(axis: Axis, word: Str) -> Bool {
   :latitude  | "s" or "south" or "southern" => true
   :longitude | "w" or "west" or "western"   => true
   _          | _                            => false
+}
+
+pub spec fn ends_with_side_in_degrees(cell: Str, axis: Axis) -> Bool {
+  last_word_after_degrees(cell) is some(word) and match axis {
+    :latitude => word == "s" or word == "south" or word == "southern"
+    :longitude => word == "w" or word == "west" or word == "western"
+  }
 }

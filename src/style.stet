@@ -3,7 +3,7 @@
 import big { Nat, power }
 import ./angle { Angle, Precision, Unit }
 import ./position { Axis, Order, Position }
-import ./numeral { digits_are_single_bytes, digits_of, numeral }
+import ./numeral { digits_are_single_bytes, digits_of, numeral, numeral_with_comma, with_commas }
 
 pub type Style =
   | decimal_degrees  // 40.7128°N, 74.0060°W
@@ -139,6 +139,29 @@ fn fields_of(angle: Angle) -> Fields {
       Fields { degrees: whole / 3600, minutes: whole / 60 % 60, seconds: whole % 60, fraction }
     }
   }
+}
+
+// Asking for a decimal comma turns each point into a comma, and changes no other byte.
+pub proof fn comma_changes_only_the_point(
+  position: Position,
+  order: Order,
+  style: Style,
+  max_places: Size?,
+) {
+  claim if write_both(position, order, style, max_places, :point) returns (first, second)
+      and write_both(position, order, style, max_places, :comma) returns (one, other) {
+    one == with_commas(first) and other == with_commas(second)
+  }
+
+  spelling_with_comma(converted(position.latitude, style, max_places), :latitude, style)
+  spelling_with_comma(converted(position.longitude, style, max_places), :longitude, style)
+}
+
+proof fn spelling_with_comma(angle: Angle, axis: Axis, style: Style) {
+  claim spelling(angle, axis, style, :comma) == with_commas(spelling(angle, axis, style, :point))
+
+  numeral_with_comma(angle, "")
+  numeral_with_comma(angle, "°")
 }
 
 // The text is a position's two angles in the style's order, with a comma between them.

@@ -7,7 +7,7 @@ import ./chars { trim_spaces }
 import ./columns { axis_named_by }
 import ./lone_angle { read_lone_half }
 import ./position { Axis, Order }
-import ./sides { Sides, is_unit_of, sides_named_by }
+import ./sides { Sides, ends_with_side_in_degrees, is_unit_of, sides_named_by }
 import ./table_problems { TableError }
 
 // The exact names of a table's two columns.
@@ -50,6 +50,12 @@ fn columns_of(axis: Axis, names: [Text], given: Text?) -> List<Column> {
     every column in result { column.axis == axis and 0 <= column.index < names.size }
   }
 
+  claim if succeeds {
+    every column in result {
+      if column.sides == :south_or_west { ends_with_side_in_degrees(names[column.index], axis) }
+    }
+  }
+
   if given is some(name) and (axis_named_by(name) else axis) != axis {
     fail TableError.name_of_other_axis(name)
   }
@@ -73,6 +79,8 @@ fn columns_of(axis: Axis, names: [Text], given: Text?) -> List<Column> {
 // Heeds any names and units in a row that has no position. Returns whether it has units.
 pub fn Columns.heed(edit self, cells: [Cell]) -> Bool {
   claim @carries_on(old self)
+  claim @latitude.gains_side_only_by_units((old self).latitude, cells)
+  claim @longitude.gains_side_only_by_units((old self).longitude, cells)
 
   latitude = cells.get(@latitude.index)?.value() else ""
   longitude = cells.get(@longitude.index)?.value() else ""
@@ -112,6 +120,12 @@ pub spec fn Columns.carries_on(self, earlier: Columns) -> Bool {
     and @longitude.carries_on(earlier.longitude)
     and @count == earlier.count
     and (@are_disputed or not earlier.are_disputed)
+}
+
+spec fn Column.gains_side_only_by_units(self, earlier: Column, cells: [Cell]) -> Bool {
+  if @sides != :south_or_west or earlier.sides == :south_or_west { return true }
+  cell = cells.get(@index)?.value() else ""
+  is_unit(cell) and ends_with_side_in_degrees(cell, @axis)
 }
 
 spec fn Column.carries_on(self, earlier: Column) -> Bool {
