@@ -77,12 +77,6 @@ pub proof fn numeral_with_comma(angle: Angle, degree_mark: [u8]) {
   require not degree_mark.has('.')
   claim numeral(angle, ",", degree_mark) == with_commas(numeral(angle, ".", degree_mark))
 
-  digits_read_back(angle)
-  digits = digits_of(angle)
-  prove with_commas(digits.degrees) == digits.degrees
-  prove with_commas(digits.minutes) == digits.minutes
-  prove with_commas(digits.seconds) == digits.seconds
-  prove with_commas(digits.decimals) == digits.decimals
   prove with_commas(degree_mark) == degree_mark
 }
 
