@@ -22,6 +22,12 @@ pub fn refuses(
   found.reading is :refused(_) and outcome(text, convention, style) == "{text} <refused {pair}>"
 }
 
+// The same, and its problem is that it's unclear what goes together.
+pub fn is_unclear(text: Str, pair: Str, convention: Order? = none) -> Bool {
+  refuses(text, pair, convention)
+    and find(text, convention)[0].reading == :refused(:unclear_grouping)
+}
+
 // The rewritten table, followed by the line of each row that was refused.
 pub fn table_outcome(
   text: Str,
