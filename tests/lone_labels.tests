@@ -1,6 +1,7 @@
 // A label before a pair's first number, which may not be that number's own.
 
 import mapcoords { Order, find }
+import ./noise { Noise, text_of }
 import ./outcomes { is_unclear, outcome }
 
 const paris = "48.8584, 2.2945"
@@ -37,4 +38,29 @@ test "so does one label, past a number, a blank line or its own axis's label" {
 
 test "such a pair keeps a problem of its own" {
   expect find("Lat | Lon: 37.7749, -122.4194")[0].reading == :refused(:out_of_range)
+}
+
+// The first label is <, the second is >, and each ~ is noise.
+table Joined | text: Str {
+  plain      | "<~>: "
+  wrapped    | "at a <~\n~> of "
+  with_words | "<~ and also ~> = "
+  with_datum | "< (WGS84)~> "
+  in_prose   | "The drive was long; <~ > of "
+}
+
+test "whatever joins two labels, the pair after them is never read in the other order" (
+  drawn: List<Noise>,
+  order: Order,
+  has_convention: Bool,
+) {
+  labels = each(["lat", "lon"], ["Latitude", "Longitude"], ["LAT.", "LNG."])
+  (one, other) = if order == :latitude_first { (0, 1) } else { (1, 0) }
+  for joined in Joined.all {
+    top = joined.text.replace("<", labels[one]).replace(">", labels[other])
+    text = "{top.replace("~", text_of(drawn))}{paris}"
+    for found in find(text, if has_convention { order } else { none }) {
+      if found.reading is :position(_, read_order, _) { expect (text, read_order) == (text, order) }
+    }
+  }
 }
