@@ -96,6 +96,8 @@ under names and units.
   so `- 33.8688` is north.
 - A letter or a label on just one number settles the order, unless it may be part of the sentence,
   as in `74.006 south entrance`. Then the pair is refused.
+- Between two labels, the digits of a word such as `WGS84`, of an HTML entity or of a tag aren't a
+  number. A heading that starts with "long" may be prose, so its labels count against a lone one.
 - A pair is refused if a letter is near a number but not clearly its own, as in `74.006 (W side)` or
   `N 40.712W 74.006`, or if `O` follows it, which is west in some languages and east in others.
 - A loose S, W, south or west is one that's the next word before or after a pair, past any

@@ -14,6 +14,8 @@ pub data Doubts {
   has_west: Bool = false,
   // A number beside the pair may be the rest of one of its angles.
   is_cut_short: Bool = false,
+  // Only the first number has a label, which may be the end of a heading or a sentence.
+  has_doubtful_label: Bool = false,
 }
 
 pub fn find_doubts(first: Half, second: Half, margins: Margins) -> Doubts {

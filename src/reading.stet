@@ -98,6 +98,9 @@ pub fn Pair.read(self, text: Str, convention: Order?, min_plain_places: Size) ->
   // Nor is an angle that may have more to it.
   claim if @doubts.is_cut_short { result is none | some(:refused(_)) }
 
+  // Nor is a label that may belong to the words before it.
+  claim if @doubts.has_doubtful_label { result is none | some(:refused(_)) }
+
   // As in 1.234E5, it's part of something longer. But "S1,40°42'N" may be a name and a latitude.
   may_follow_name = @first.is_unclear and @first.figure.fields[0].has_decimal_comma
   if is_word_char(char_before(text, @first.start())) and not may_follow_name { return none }
@@ -113,8 +116,11 @@ pub fn Pair.read(self, text: Str, convention: Order?, min_plain_places: Size) ->
     return if is_plain and problem is :out_of_range | :malformed { none } else { :refused(problem) }
   }
 
-  reading
+  if @may_be_misread() { :refused(:unclear_grouping) } else { reading }
 }
+
+// These are asked last, since any other problem says more about the pair.
+fn Pair.may_be_misread(self) -> Bool { @doubts.has_doubtful_label }
 
 fn is_marked_out(half: Half) -> Bool {
   half.has_clue() or half.is_labeled() or half.figure.fields.size > 1

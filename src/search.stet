@@ -6,6 +6,7 @@ import ./doubts { Doubts, find_doubts }
 import ./heading { Heading, headings_in_brackets }
 import ./heading_scope { Scope, apply_bracketed_heading, apply_column_names, apply_headings }
 import ./json_arrays { JsonArray, find_json_arrays, is_inside }
+import ./lone_label { has_doubtful_label }
 import ./margin { Margins }
 import ./pairing { Group, Grouper }
 import ./parted { join_parted_letters }
@@ -13,6 +14,7 @@ import ./position { Order }
 import ./reading { Pair, Reading }
 import ./spaced { join_spaced_fields }
 import ./tokens { is_blank_line, leads_on, read_run }
+import ./unwrapping { unwrap_lines }
 
 // `start` and `end` are byte offsets into the text, and take in the pair's letters and labels.
 pub data Found { start: Int, end: Int, reading: Reading }
@@ -21,7 +23,8 @@ pub data Found { start: Int, end: Int, reading: Reading }
 // numbers.
 // allow(may-not-terminate): Brackets are searched as a text of their own, and nest only two deep.
 pub fn search(text: Str, convention: Order?, min_plain_places: Size, visit: fn(Found, Pair?)) {
-  reader = Reader { text, arrays: find_json_arrays(text), convention, min_plain_places }
+  arrays = find_json_arrays(text)
+  reader = Reader { text, unwrapped: unwrap_lines(text), arrays, convention, min_plain_places }
   var at = 0, grouper = Grouper(min_plain_places), scope = Scope {}, line = Line { start: 0 }
   var latest: Find? = none
 
@@ -82,7 +85,13 @@ data Find { found: Found, pair: Pair?, margin_start: Int }
 // What's been seen so far of the line that's being read.
 data Line { start: Int, last_heading: Heading? = none, has_pair: Bool = false }
 
-data Reader { text: Str, arrays: List<JsonArray>, convention: Order?, min_plain_places: Size }
+data Reader {
+  text: Str,
+  unwrapped: Text,
+  arrays: List<JsonArray>,
+  convention: Order?,
+  min_plain_places: Size,
+}
 
 // Nothing is found in a JSON array, and since a bracket parts figures, no find is half in one.
 fn Reader.read(self, group: Group) -> Found? {
@@ -118,6 +127,7 @@ fn Reader.report(self, take find: Find, margin_end: Int, visit: fn(Found, Pair?)
     before = @text[find.margin_start..find.found.start]
     after = @text[find.found.end..margin_end]
     pair.doubts = find_doubts(pair.first, pair.second, Margins(before, after))
+    pair.doubts.has_doubtful_label = has_doubtful_label(pair, @text, @unwrapped, find.margin_start)
     headings = headings_in_brackets(after)
     for heading in headings { apply_bracketed_heading(heading, edit pair) }
     if pair.doubts != Doubts {} or not headings.is_empty() {

@@ -1,0 +1,29 @@
+// A text as it may have been before its lines were wrapped.
+
+import ./chars { skip_spaces }
+import ./tokens { read_separator }
+
+pub const line_ends = ascii_set("\r\n")
+
+// A mail's quoted lines start with these.
+const indent = ascii_set(" >")
+
+// Puts spaces in the place of each line break and its indent, so that every offset stays the same.
+// A break is only left before a blank line.
+pub fn unwrap_lines(text: Str) -> Text {
+  var unwrapped = "", at = 0
+  while text.bytes[at..].find_in(line_ends) is some(distance) {
+    start = at + distance
+    (_, end) = read_separator(text, start) else panic("a line break is a separator")
+    unwrapped.add(text[at..start])
+    at = text.bytes.skip(end, indent)
+    if text.get(skip_spaces(text, end)) is some('\r' | '\n') {
+      unwrapped.add(text[start..at])
+    } else {
+      for _ in start..at { unwrapped.push(' ') }
+    }
+  }
+
+  unwrapped.add(text[at..])
+  unwrapped
+}
