@@ -1,0 +1,43 @@
+// A heading that a line break has cut in two.
+
+import mapcoords { Order }
+import ./outcomes { is_unclear, outcome }
+
+const paris = "2.2945, 48.8584"
+
+table Wrapped | text: Str {
+  before_line | "longitude and\nlatitude\n@"
+  in_sentence | "The longitude\nand latitude are @"
+  with_notes  | "Lon (deg),\nLat (deg): @"
+  inside_note | "Lon (decimal\ndegrees), Lat (deg): @"
+  bracketed   | "(lon,\nlat): @"
+  quoted      | "> lon/\n> lat of the tower: @"
+  after       | "@ (lon,\nlat)"
+  after_comma | "@, lon/\nlat"
+}
+
+test "no pair is read against a wrapped heading" {
+  expect is_unclear(each(Wrapped.all).text.replace("@", paris), paris, :latitude_first)
+}
+
+test "it supplies no order, but a convention that agrees is followed" {
+  layout = each(Wrapped.all).text
+  text = layout.replace("@", paris)
+  expect outcome(text) == "{text} <ambiguous {paris}>"
+  expect outcome(text, :longitude_first) == layout.replace("@", "2.2945°E, 48.8584°N")
+}
+
+test "its second label isn't the first number's, even past a note with a number" {
+  pair = "Lat: {paris}"
+  expect is_unclear("Lon [-180, 180],\n{pair}", pair, each(Order.all))
+}
+
+test "labels aren't a heading across a blank line, or if the second is a labeled pair's" {
+  top = each("lon,\n\nlat of the tower: ", "It was long\nlat 1°N, lon 2°E, then ")
+  expect outcome("{top}48.8584, 2.2945", :latitude_first) == "{top}48.8584°N, 2.2945°E"
+}
+
+test "brackets that open on the next line still aren't the pair's" {
+  expect outcome("48.8584, 2.2945\n(lon, lat)", :latitude_first)
+    == "48.8584°N, 2.2945°E\n(lon, lat)"
+}
