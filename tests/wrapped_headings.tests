@@ -1,6 +1,6 @@
 // A heading that a line break has cut in two.
 
-import mapcoords { Order }
+import mapcoords { Order, find }
 import ./outcomes { is_unclear, outcome }
 
 const paris = "2.2945, 48.8584"
@@ -40,4 +40,53 @@ test "labels aren't a heading across a blank line, or if the second is a labeled
 test "brackets that open on the next line still aren't the pair's" {
   expect outcome("48.8584, 2.2945\n(lon, lat)", :latitude_first)
     == "48.8584°N, 2.2945°E\n(lon, lat)"
+}
+
+// The first label is <, the second is >, and a line may be wrapped at each ~.
+table Heading | text: Str {
+  slash       | "<~/~>"
+  comma       | "<,~>"
+  semicolon   | "<;~>"
+  words       | "<~and~>"
+  notes       | "<~(decimal~degrees),~>~(decimal~degrees)"
+  limits      | "<~[-180,~180]~&~>"
+}
+
+// The heading is #, and a pair is @.
+table Sentence | text: Str {
+  colon        | "#: @"
+  list         | "At a # of @; @"
+  verb         | "The # are @"
+  above        | "#\nPier @\nHut @"
+  bracketed    | "(#): @"
+  after        | "@ (#) is the tower"
+  remark       | "@ (in # order)"
+}
+
+test "wherever a heading is wrapped, no pair is read against it" (
+  wraps: u8,
+  order: Order,
+  convention: Order?,
+) {
+  line_break = each("\n", "\r\n", "\n> ")
+  (one, other) = if order == :latitude_first { ("lat", "longitude") } else { ("long", "latitude") }
+  for heading in Heading.all {
+    var wrapped = ""
+    for index, part in heading.text.replace("<", one).replace(">", other).split_text("~") {
+      if index > 0 {
+        wrapped.add(if (Int(wraps) >> index) % 2 == 1 { line_break } else { " " })
+      }
+
+      wrapped.add(part)
+    }
+
+    for sentence in Sentence.all {
+      text = sentence.text.replace("#", wrapped).replace("@", paris)
+      for found in find(text, convention) {
+        if found.reading is :position(_, found_order, _) {
+          expect (text, found_order) == (text, order)
+        }
+      }
+    }
+  }
 }
