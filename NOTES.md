@@ -70,11 +70,15 @@ under names and units.
   doesn't.
 - A pair is refused if one heading gives it an order and a heading right after it has the other. The
   second one counts if it's in brackets, or has no colon and no pair after it on its line.
-- A heading's note closes on its own line, and its brackets nest no more than two deep. Brackets
-  that hold a pair, a heading or just a value, as in `Lat (40.7128)`, aren't a note. `(0.5 grid)`
-  is one.
-- Labels that a semicolon or a note parts aren't a heading if the second is plainly something
-  else's, as in `it was long; lat 40.7, lon -74.0`.
+- A heading's note closes on its own line, unless the heading is wrapped, and its brackets nest no
+  more than two deep. Brackets that hold a pair, a heading or just a value, as in `Lat (40.7128)`,
+  aren't a note. `(0.5 grid)` is one.
+- A wrapped heading may have a mail's `>` at the start of a line, but no blank line. If its second
+  label is a pair's only one, the pair is refused, even with a number in the note between them.
+- A heading in brackets that open right after a pair counts for it even if they close on a later
+  line.
+- Labels that a semicolon, a note or a line break parts aren't a heading if the second is plainly
+  something else's, as in `it was long; lat 40.7, lon -74.0`.
 - A line holds a pair, and so has no column names, if anything that's rewritten or listed ends on
   it. A line of prose can have column names, as in `a long day, at this latitude`.
 - A line ends with LF, CR, CR LF or CR CR LF. One of only spaces or tabs is blank.

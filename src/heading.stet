@@ -73,6 +73,14 @@ pub fn read_heading(text: Str, start: Int, follows_figure: Bool) -> Heading? {
   }
 }
 
+// Reads a heading that may run over the end of its line.
+pub fn read_wrapped_heading(unwrapped: Str, start: Int) -> Heading? {
+  heading = try read_heading(unwrapped, start, false)
+
+  // The line break may also part two clauses, as a semicolon does.
+  if labels_one_figure(unwrapped, heading.end, false) { none } else { heading }
+}
+
 // Whether a heading opens brackets that have no pair of their own, unlike "(lon/lat: 2.29, 48.85)".
 fn is_bracketed(text: Str, start: Int, end: Int) -> Bool {
   (_, after) = read_brackets(text, skip_spaces_back(text, start) - 1) else return false
@@ -81,17 +89,28 @@ fn is_bracketed(text: Str, start: Int, end: Int) -> Bool {
 
 // Returns what's in the brackets right after a pair that ends at this offset, and their end.
 pub fn brackets_after(text: Str, pair_end: Int) -> (Str, Int)? {
+  read_brackets(text, skip_lead(text, pair_end))
+}
+
+fn skip_lead(text: Str, pair_end: Int) -> Int {
   (lead, _) = unicode.split_prefix_where(text[pair_end..], c => {
     is_space(c) or is_dash(c) or c is ')' | ']' | ',' | ':' | '='
   })
 
-  read_brackets(text, pair_end + lead.size)
+  pair_end + lead.size
 }
 
-// The headings anywhere in the brackets that come right after a pair, as in "(in lon, lat order)".
-// The margin stops at the next pair, so brackets that hold one never close.
-pub fn headings_in_brackets(margin: Str) -> List<Heading> {
-  (inside, _) = brackets_after(margin, 0) else return []
+// The headings anywhere in the brackets that open right after a pair, as in "(in lon, lat order)",
+// or else a wrapped one that starts there. The margin stops at the next pair, so brackets that hold
+// one never close.
+pub fn headings_after(margin: Str, unwrapped: Str) -> List<Heading> {
+  start = skip_lead(margin, 0)
+  if read_wrapped_heading(unwrapped, start) is some(heading) {
+    is_wrapped = read_heading(margin, start, false) is none
+    return if is_wrapped and not heading.introduces { [heading] } else { [] }
+  }
+
+  (inside, _) = read_brackets(unwrapped, start) else return []
   var headings = List<Heading>(), at = 0
   while at < inside.size {
     for token in read_run(inside, edit at) {

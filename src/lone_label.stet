@@ -33,6 +33,10 @@ fn may_end_heading(text: Str, unwrapped: Str, label: Clue, from: Int) -> Bool {
     word = rest.next_word()
     if is_number(word) { has_other = false }
     some((:label, axis, _)) = meaning(word.lower_ascii()) else continue
+    if read_heading(unwrapped, start, false) is some(wrapped) and wrapped.end > label.start {
+      return true
+    }
+
     if end_of_known_heading(text, start) is some(end) and end <= label.start {
       rest.rest = unwrapped[end..label.start]
     } else if axis != label.axis {

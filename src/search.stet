@@ -1,9 +1,9 @@
 // Goes through a text, and reads each pair in it.
 
 import ./attach { attach_clues }
-import ./columns { has_southwest_units, read_column_names }
+import ./columns { ColumnNames, has_southwest_units, read_column_names }
 import ./doubts { Doubts, find_doubts }
-import ./heading { Heading, headings_in_brackets }
+import ./heading { Heading, headings_after, read_wrapped_heading }
 import ./heading_scope { Scope, apply_bracketed_heading, apply_column_names, apply_headings }
 import ./json_arrays { JsonArray, find_json_arrays, is_inside }
 import ./lone_label { has_doubtful_label }
@@ -43,6 +43,7 @@ pub fn search(text: Str, convention: Order?, min_plain_places: Size, visit: fn(F
     ends_line = run.last() is some(:separator(:line_break))
     for token in run {
       if token is :heading(heading) { line.last_heading = heading }
+      if token is :clue(clue) and clue.kind == :label { line.last_label = clue.start }
     }
 
     var tokens = attach_clues(join_spaced_fields(join_parted_letters(run)))
@@ -63,6 +64,7 @@ pub fn search(text: Str, convention: Order?, min_plain_places: Size, visit: fn(F
 
     if ends_line {
       if not line.has_pair { reader.read_cells(line, at, grouper, edit scope) }
+      if line.last_label is some(start) { reader.heed_wrapped_heading(start, edit scope) }
       line = Line { start: at }
     }
 
@@ -83,7 +85,12 @@ pub fn holds_pair(inside: Str, min_plain_places: Size) -> Bool {
 data Find { found: Found, pair: Pair?, margin_start: Int }
 
 // What's been seen so far of the line that's being read.
-data Line { start: Int, last_heading: Heading? = none, has_pair: Bool = false }
+data Line {
+  start: Int,
+  last_heading: Heading? = none,
+  last_label: Int? = none,
+  has_pair: Bool = false,
+}
 
 data Reader {
   text: Str,
@@ -121,6 +128,13 @@ fn Reader.read_cells(self, line: Line, end: Int, grouper: Grouper, edit scope: S
   if column_names is some(names) { apply_column_names(names, line.last_heading, edit scope) }
 }
 
+// The two labels may not belong together, so like column names, they can only veto an order.
+fn Reader.heed_wrapped_heading(self, start: Int, edit scope: Scope) {
+  heading = read_wrapped_heading(@unwrapped, start) else return
+  names = ColumnNames { order: heading.order, say_south_or_west: heading.notes_south_or_west }
+  apply_column_names(names, none, edit scope)
+}
+
 // Hands over a find, after reading it again if the text around it gives cause.
 fn Reader.report(self, take find: Find, margin_end: Int, visit: fn(Found, Pair?)) {
   if edit find.pair is some(pair) {
@@ -128,7 +142,7 @@ fn Reader.report(self, take find: Find, margin_end: Int, visit: fn(Found, Pair?)
     after = @text[find.found.end..margin_end]
     pair.doubts = find_doubts(pair.first, pair.second, Margins(before, after))
     pair.doubts.has_doubtful_label = has_doubtful_label(pair, @text, @unwrapped, find.margin_start)
-    headings = headings_in_brackets(after)
+    headings = headings_after(after, @unwrapped[find.found.end..margin_end])
     for heading in headings { apply_bracketed_heading(heading, edit pair) }
     if pair.doubts != Doubts {} or not headings.is_empty() {
       find.found.reading = pair.read(@text, @convention, @min_plain_places)
