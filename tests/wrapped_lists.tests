@@ -1,0 +1,55 @@
+// Lists of positions whose lines end inside a pair.
+
+import mapcoords { Order, find }
+import ./outcomes { is_unclear, outcome }
+
+test "each line that starts and ends inside a pair is refused" {
+  text = "Marks: 37.7749,\n-122.4194; 34.0522,\n-118.2437; 47.6062,\n-122.3321"
+  expect outcome(text) == "{text} <refused -122.4194; 34.0522> <refused -118.2437; 47.6062>"
+  expect is_unclear("Marks: 41°30'N\n73°00'W, 42°10'N\n72°15'W", "73°00'W, 42°10'N")
+}
+
+test "so is every pair on such a line, and one on two lines" {
+  text = "1N\n2W, 3N 4W, 5N\n6W"
+  expect outcome(text) == "{text} <refused 2W, 3N> <refused 4W, 5N>"
+
+  narrow = "1N 2W, 3N\n4W,\n5N\n6W, 7N 8W"
+  expect outcome(narrow) == "{narrow} <refused 1N 2W, 3N> <refused 4W,\n5N> <refused 6W, 7N 8W>"
+}
+
+test "it needn't go on, if the angle above could be a pair with its first number" {
+  pair = "34.0522, -118.2437"
+  expect is_unclear("{each("37.7749,", "Depth 12.5,")}\n{pair}", pair)
+  expect is_unclear("9W\n1N 2W", "1N 2W")
+}
+
+test "if it couldn't on two lines, a later line has to end the last pair" {
+  text = "Marks: 37.7749\n-122.4194, 34.0522\n-118.2437, 47.6062\n-122.3321"
+  expect outcome(text) == "{text} <refused -122.4194, 34.0522> <refused -118.2437, 47.6062>"
+  expect outcome("Scale 0.500\n37.7749, -122.4194\n34.0522, -118.2437")
+    == "Scale 0.500\n37.7749°N, 122.4194°W\n34.0522°N, 118.2437°W"
+}
+
+test "whole pairs on each line, and one pair on two lines, are still read" {
+  expect outcome("37.7749, -122.4194,\n34.0522, -118.2437")
+    == "37.7749°N, 122.4194°W,\n34.0522°N, 118.2437°W"
+  expect outcome("Marks: 37.7749,\n-122.4194") == "Marks: 37.7749°N,\n122.4194°W"
+  expect outcome("Scale 0.5\n37.7749,\n-122.4194") == "Scale 0.5\n37.7749°N,\n122.4194°W"
+}
+
+test "so are rows that end with a height, and a line below one that's back in step" {
+  rows = each("@ 10.5\n@ 12.5", "@, 10.500,\n@, 12.500,", "@ 10.5\n@\n@ 12.5", "@ alt 9.5\n@ 9.5")
+  expect outcome(rows.replace("@", "1N 2W")) == rows.replace("@", "1°N, 2°W")
+  expect outcome("1N\n2W, 3N 4W\n5N 6W") == "1N\n2W, 3N 4W\n5°N, 6°W <refused 2W, 3N 4W>"
+}
+
+test "nothing is left over if it's no coordinate, is on the same axis, or isn't at the line's end" {
+  top = each("May 5,\n", "1234.5,\n", "9N\n", "9W\n\n", "9W and so on\n", "(9W)\n")
+  expect outcome("{top}1N 2W") == "{top}1°N, 2°W"
+  expect outcome("150.500,\n-122.4194, 37.7749") == "150.500,\n37.7749°N, 122.4194°W"
+}
+
+test "such a pair keeps a problem of its own" {
+  expect find("37.77,\n-122.41; 34.05,\n-118.24", each(Order.all))[0].reading
+    == :refused(:too_few_places)
+}
