@@ -1,6 +1,6 @@
 // Lists of positions whose lines end inside a pair.
 
-import mapcoords { Order, find }
+import mapcoords { Angle, Order, find }
 import ./outcomes { is_unclear, outcome }
 
 test "each line that starts and ends inside a pair is refused" {
@@ -52,4 +52,72 @@ test "nothing is left over if it's no coordinate, is on the same axis, or isn't 
 test "such a pair keeps a problem of its own" {
   expect find("37.77,\n-122.41; 34.05,\n-118.24", each(Order.all))[0].reading
     == :refused(:too_few_places)
+}
+
+// A line may be wrapped at each ~. The # is a number that tells the places apart.
+table Notation | latitude: Str | longitude: Str {
+  plain        | "1#.7749"     | "-12#.4194"
+  either_way   | "1#.7749"     | "2#.4194"
+  short        | "1#.5"        | "12#.25"
+  minutes      | "1#°30'"      | "-2#°15'"
+  lettered     | "1#°30'N"     | "7#°00'W"
+  letter_first | "S 1#.5"      | "E 7#.5"
+  one_letter   | "1#.7749"     | "12#.4194W"
+  spaced       | "1# 42 46 N"  | "7# 00 22 W"
+  labeled      | "lat~1#.77"   | "lon~-2#.41"
+}
+
+table Link  | text: Str {
+  comma     | ",~"
+  space     | "~"
+  semicolon | ";~"
+  slash     | "~/~"
+  and_word  | "~and~"
+}
+
+data Place { notation: Notation, is_reversed: Bool }
+
+type Places = List<Place> where it.size <= 9
+
+// Wraps at each ~ whose bit is set.
+fn wrapped(text: Str, line_break: Str, wraps: u64) -> Text {
+  var result = ""
+  for index, part in text.split_text("~") {
+    if index > 0 {
+      result.add(if (wraps >> index) % 2 == 1 { line_break } else { " " })
+    }
+
+    result.add(part)
+  }
+
+  result
+}
+
+fn Place.text(self, number: Int, link: Link) -> Text {
+  halves = [@notation.latitude, @notation.longitude].map(half => half.replace("#", "{number}"))
+  (if @is_reversed { halves.reversed() } else { halves }).join(link.text)
+}
+
+// The digit that stood for # in an angle.
+fn place_of(angle: Angle) -> Int {
+  (angle.to_degrees()?.abs().floor().to_int() else panic("it's in range")) % 10
+}
+
+test "wherever a list is wrapped, no position is made from halves of two" (
+  places: Places,
+  is_mixed: Bool,
+  wraps: u64,
+) {
+  line_break = each("\n", "\r\n", "\n> ")
+  for inner in [Link.comma, :space, :slash] {
+    for outer in Link.all {
+      texts =
+        List.filled_by(places.size, at => places[if is_mixed { at } else { 0 }].text(at, inner))
+      text = wrapped("Marks: {texts.join(outer.text)}", line_break, wraps)
+      for found in find(text, :latitude_first) {
+        :position(position, _, _) = found.reading else continue
+        expect (text, place_of(position.latitude)) == (text, place_of(position.longitude))
+      }
+    }
+  }
 }
