@@ -35,6 +35,8 @@
 18. Every row of a table is rewritten whole, listed, or of a kind that's skipped.
 19. Asking for a decimal comma never changes an angle's digits or its side.
 20. A number isn't made south or west just because its column's name mentions that side.
+21. A pair is never made from halves of two positions, or put on the wrong axes, just because a line
+    was wrapped between two angles or inside a heading.
 
 A table that's rewritten by its columns has rule 17 in place of the refusals of rules 9, 12 and 15
 under names and units.
@@ -132,6 +134,11 @@ under names and units.
 - A pair that only a comma parts from a digit has the problem `:unclear_grouping`, unless it has one
   of its own. In `1,40°42'N,74°00'W` the `1,40` is read as degrees, so that's `:malformed`.
 - A pair may span two lines if both halves have clues, or if the first ends with a comma.
+- An angle at the end of a line isn't left over for the next line's first number if both name one
+  axis, or if it's plain and too large to go with that number.
+- Where the two couldn't be a pair on two lines, as after a `/` or before a mail's `>`, the lines
+  below are refused only as far as one that starts with another lone angle. The same goes for a
+  height above a lettered pair. So the rows between two that each lack a number are refused too.
 - A pair with a comma or a semicolon before each letter is listed only if it's on one line, and its
   letters name both axes. So flags and rows, as in `12,N,5,N`, or `1,N` above `2,E`, aren't.
 - A pair with a mark before a decimal point is listed if it has a letter, a label or a heading.

@@ -49,6 +49,8 @@ pub fn Half.is_negative(self) -> Bool? {
   compass.is_negative
 }
 
+pub fn Half.fits(self, axis: Axis) -> Bool { @figure.angle(false)?.is_within(axis.limit) == true }
+
 pub fn Half.has_clue(self) -> Bool { @axis() is not none or @is_unclear }
 
 pub fn Half.is_labeled(self) -> Bool { @label is not none or @heading is not none }

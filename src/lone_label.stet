@@ -4,7 +4,7 @@ import ./clue { Clue, meaning, read_clue }
 import ./heading { read_heading }
 import ./margin { Margin }
 import ./reading { Pair }
-import ./unwrapping { line_ends }
+import ./unwrapping { has_line_break }
 import ./words { ascii_letters }
 
 // `margin_start` is the end of the find before this pair.
@@ -27,7 +27,7 @@ fn may_end_sentence(text: Str, label: Clue) -> Bool {
 fn may_end_heading(text: Str, unwrapped: Str, label: Clue, from: Int) -> Bool {
   var rest = Margin { rest: unwrapped[from..label.start], side: :after }, has_other = false
   while not rest.rest.is_empty() {
-    if rest.next_gap().bytes.find_in(line_ends) is not none { has_other = false }
+    if has_line_break(rest.next_gap()) { has_other = false }
 
     start = label.start - rest.rest.size
     word = rest.next_word()

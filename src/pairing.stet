@@ -1,7 +1,6 @@
 // Works out which of a run's figures go together.
 
 import ./half { Half }
-import ./position { Axis }
 import ./reading { Pair }
 import ./tokens { Separator, Token }
 
@@ -9,9 +8,9 @@ import ./tokens { Separator, Token }
 pub type Group = pair(Pair) | crowd(start: Int, end: Int)
 
 // What stands between two figures.
-type Gap = space | single(Separator) | comma_and_line_break | apart
+pub type Gap = space | single(Separator) | comma_and_line_break | apart
 
-data Item { half: Half, gap_before: Gap }
+pub data Item { half: Half, gap_before: Gap }
 
 // Takes a text's runs one at a time. It holds back the last row, which the next line may add to.
 pub type Grouper { pub readonly min_plain_places: Size, items: List<Item> = [], gap: Gap = :apart }
@@ -20,19 +19,26 @@ pub fn Grouper.new(min_plain_places: Size) -> Grouper { Grouper { min_plain_plac
 
 // Returns the groups that are now complete. Unless the run `leads_on`, that's all of them.
 pub fn Grouper.add(edit self, take run: List<Token>, leads_on: Bool) -> List<Group> {
+  var groups = List<Group>()
+  for row in @add_rows(run, leads_on) { groups.append(group_row(row, @min_plain_places)) }
+  groups
+}
+
+// The same, but returns the rows before they're grouped.
+pub fn Grouper.add_rows(edit self, take run: List<Token>, leads_on: Bool) -> List<List<Item>> {
   first_new = @items.size
   for token in take run { @add_token(token) }
   if not leads_on { @gap = :apart }
 
-  var groups = List<Group>(), start = 0
+  var rows = List<List<Item>>(), start = 0
   for end in max(first_new, 1)..=@items.size {
     if continues_row(@items, end) or (end == @items.size and leads_on) { continue }
-    groups.append(group_row(@items[start..end], @min_plain_places))
+    rows.push(copy @items[start..end])
     start = end
   }
 
   @items.remove_range(0, start)
-  groups
+  rows
 }
 
 pub fn Grouper.is_empty(self) -> Bool { @items.is_empty() }
@@ -88,9 +94,13 @@ fn continues_row(items: [Item], index: Int) -> Bool {
   if is_on_same_line(items, index) { return true }
   item = items.get(index) else return false
   if is_on_same_line(items, index - 1) or is_on_same_line(items, index + 1) { return false }
-  match item.gap_before {
+  can_span_lines(items[index - 1].half, item)
+}
+
+pub fn can_span_lines(above: Half, below: Item) -> Bool {
+  match below.gap_before {
     :comma_and_line_break => true
-    :single(:line_break) => item.half.has_clue() and items[index - 1].half.has_clue()
+    :single(:line_break) => above.has_clue() and below.half.has_clue()
     else => false
   }
 }
@@ -100,7 +110,7 @@ fn is_on_same_line(items: [Item], index: Int) -> Bool {
   item.gap_before is not :apart | :comma_and_line_break | :single(:line_break)
 }
 
-fn group_row(items: [Item], min_plain_places: Size) -> List<Group> {
+pub fn group_row(items: [Item], min_plain_places: Size) -> List<Group> {
   row = if items.size > 2 and is_surely_tail(items[0].half) { items[1..] } else { items }
   if row.size <= 2 { return group_short(row) }
 
@@ -115,9 +125,7 @@ fn group_row(items: [Item], min_plain_places: Size) -> List<Group> {
 
 // The end of "1,250.50" is too large for a coordinate, so it makes no crowd of the pair after it.
 fn is_surely_tail(half: Half) -> Bool {
-  half.figure.may_be_tail
-    and not half.has_clue()
-    and half.figure.angle(false)?.is_within(Axis.longitude.limit) != true
+  half.figure.may_be_tail and not half.has_clue() and not half.fits(:longitude)
 }
 
 fn group_short(row: [Item]) -> List<Group> {

@@ -38,7 +38,13 @@ pub type Reading =
   | ambiguous(latitude_first: Position, longitude_first: Position)
   | refused(Problem)
 
-pub data Pair { first: Half, second: Half, doubts: Doubts = Doubts {} }
+pub data Pair {
+  first: Half,
+  second: Half,
+  doubts: Doubts = Doubts {},
+  // Its row may start inside a pair that began on the line above.
+  is_out_of_step: Bool = false,
+}
 
 pub fn Pair.is_labeled(self) -> Bool { @first.is_labeled() or @second.is_labeled() }
 
@@ -101,6 +107,9 @@ pub fn Pair.read(self, text: Str, convention: Order?, min_plain_places: Size) ->
   // Nor is a label that may belong to the words before it.
   claim if @doubts.has_doubtful_label { result is none | some(:refused(_)) }
 
+  // Nor is a pair that may be the halves of two others.
+  claim if @is_out_of_step { result is none | some(:refused(_)) }
+
   // As in 1.234E5, it's part of something longer. But "S1,40°42'N" may be a name and a latitude.
   may_follow_name = @first.is_unclear and @first.figure.fields[0].has_decimal_comma
   if is_word_char(char_before(text, @first.start())) and not may_follow_name { return none }
@@ -120,7 +129,7 @@ pub fn Pair.read(self, text: Str, convention: Order?, min_plain_places: Size) ->
 }
 
 // These are asked last, since any other problem says more about the pair.
-fn Pair.may_be_misread(self) -> Bool { @doubts.has_doubtful_label }
+fn Pair.may_be_misread(self) -> Bool { @doubts.has_doubtful_label or @is_out_of_step }
 
 fn is_marked_out(half: Half) -> Bool {
   half.has_clue() or half.is_labeled() or half.figure.fields.size > 1

@@ -15,6 +15,7 @@ import ./reading { Pair, Reading }
 import ./spaced { join_spaced_fields }
 import ./tokens { is_blank_line, leads_on, read_run }
 import ./unwrapping { unwrap_lines }
+import ./wrapped_rows { Wraps }
 
 // `start` and `end` are byte offsets into the text, and take in the pair's letters and labels.
 pub data Found { start: Int, end: Int, reading: Reading }
@@ -26,7 +27,7 @@ pub fn search(text: Str, convention: Order?, min_plain_places: Size, visit: fn(F
   arrays = find_json_arrays(text)
   reader = Reader { text, unwrapped: unwrap_lines(text), arrays, convention, min_plain_places }
   var at = 0, grouper = Grouper(min_plain_places), scope = Scope {}, line = Line { start: 0 }
-  var latest: Find? = none
+  var wraps = Wraps(text, reader.unwrapped, min_plain_places), latest: Find? = none
 
   loop {
     run_start = at
@@ -50,7 +51,9 @@ pub fn search(text: Str, convention: Order?, min_plain_places: Size, visit: fn(F
     apply_headings(text, edit tokens, edit scope, grouper)
     if not continues { scope.in_force = none }
 
-    for group in take grouper.add(tokens, continues) {
+    var groups = List<Group>()
+    for row in take grouper.add_rows(tokens, continues) { groups.append(wraps.group(row)) }
+    for group in take groups {
       found = reader.read(group) else continue
       if found.end > line.start { line.has_pair = true }
       margin_start = latest?.found.end else 0

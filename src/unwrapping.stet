@@ -3,7 +3,7 @@
 import ./chars { skip_spaces }
 import ./tokens { read_separator }
 
-pub const line_ends = ascii_set("\r\n")
+const line_ends = ascii_set("\r\n")
 
 // A mail's quoted lines start with these.
 const indent = ascii_set(" >")
@@ -27,3 +27,5 @@ pub fn unwrap_lines(text: Str) -> Text {
   unwrapped.add(text[at..])
   unwrapped
 }
+
+pub fn has_line_break(text: Str) -> Bool { text.bytes.find_in(line_ends) is not none }

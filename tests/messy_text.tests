@@ -279,7 +279,10 @@ test "a convention changes only the pairs that were ambiguous" (seed: u32, conve
     followed = find(text, convention)
     expect followed.size == without.size
     for index, found in without {
-      expect found.reading is :ambiguous(_, _) or followed[index] == found
+      // A doubtful pair keeps a problem of its own, but only an order shows that it's too short.
+      is_short_too = found.reading == :refused(:unclear_grouping)
+        and followed[index] == Found { ..found, reading: :refused(:too_few_places) }
+      expect found.reading is :ambiguous(_, _) or followed[index] == found or is_short_too
     }
   }
 }

@@ -52,6 +52,11 @@ test "nothing is left over if it's no coordinate, is on the same axis, or isn't 
 test "such a pair keeps a problem of its own" {
   expect find("37.77,\n-122.41; 34.05,\n-118.24", each(Order.all))[0].reading
     == :refused(:too_few_places)
+
+  // With no convention, a short pair that works either way has none.
+  text = "48.85,\n2.29; 51.50,\n-0.12"
+  expect find(text)[0].reading == :refused(:unclear_grouping)
+  expect find(text, :latitude_first)[0].reading == :refused(:too_few_places)
 }
 
 // A line may be wrapped at each ~. The # is a number that tells the places apart.
@@ -64,7 +69,7 @@ table Notation | latitude: Str | longitude: Str {
   letter_first | "S 1#.5"      | "E 7#.5"
   one_letter   | "1#.7749"     | "12#.4194W"
   spaced       | "1# 42 46 N"  | "7# 00 22 W"
-  labeled      | "lat~1#.77"   | "lon~-2#.41"
+  labeled      | "lat 1#.77"   | "lon -2#.41"
 }
 
 table Link  | text: Str {
@@ -109,10 +114,12 @@ test "wherever a list is wrapped, no position is made from halves of two" (
   wraps: u64,
 ) {
   line_break = each("\n", "\r\n", "\n> ")
-  for inner in [Link.comma, :space, :slash] {
+  for inner in Link.all {
     for outer in Link.all {
-      texts =
-        List.filled_by(places.size, at => places[if is_mixed { at } else { 0 }].text(at, inner))
+      // Some mixtures are misread on one line too. A plain number may be a lettered pair's height,
+      // or after only a space, the seconds of the angle before it.
+      mixes = is_mixed and outer != :space and places.all(place => place.notation != :one_letter)
+      texts = List.filled_by(places.size, at => places[if mixes { at } else { 0 }].text(at, inner))
       text = wrapped("Marks: {texts.join(outer.text)}", line_break, wraps)
       for found in find(text, :latitude_first) {
         :position(position, _, _) = found.reading else continue
