@@ -1,0 +1,36 @@
+// A compass letter or word on just one number of a labeled pair.
+
+import mapcoords { Order, find }
+import ./outcomes { is_unclear, outcome }
+
+test "a labeled pair is refused if its one direction may be part of the sentence" {
+  (pair, rest) = each(
+    ("Lat: -31.9523 Lon: 115.8613 West", " Perth"),
+    ("Lat: 40.7128 Lon: -74.0060 West", " Village"),
+    ("lat 48.8584, lon 2.2945 w", "/ Sam"),
+    ("lon 2.2945, lat 48.8584 south", " of the river"),
+    ("lat -31.9523, 115.8613 West", " Perth"),
+  )
+
+  expect is_unclear("{pair}{rest}", pair)
+}
+
+test "so is one whose direction may end the words before it" {
+  pair = "West 2.2945 lon, 48.8584 lat"
+  expect is_unclear("Key {pair}", pair)
+}
+
+fn in_decimal(text: Str) -> Text { outcome(text) }
+
+test in_decimal {
+  "lat 37.7749, lon 122.4194 W, at dawn"   => "lat 37.7749°N, lon 122.4194°W, at dawn"
+  "lat 37.7749 N, lon 122.4194 W at dawn"  => "lat 37.7749°N, lon 122.4194°W at dawn"
+  "lat 33.8688 S lon 151.2093"             => "lat 33.8688°S lon 151.2093°E"
+  "lat 33 s, lon 151 at dawn"              => "lat 33°S, lon 151°E at dawn"
+  "at lat S 33.8688, lon 151.2093"         => "at lat 33.8688°S, lon 151.2093°E"
+  "37.7 lat, 122.4 west longitude at dawn" => "37.7°N lat, 122.4°W longitude at dawn"
+}
+
+test "such a pair keeps a problem of its own" {
+  expect find("lat 31.9523, lon 115.8613 South Perth")[0].reading == :refused(:conflicting_axes)
+}
