@@ -34,3 +34,40 @@ test in_decimal {
 test "such a pair keeps a problem of its own" {
   expect find("lat 31.9523, lon 115.8613 South Perth")[0].reading == :refused(:conflicting_axes)
 }
+
+// A and B are the numbers, and < and > are their labels.
+table Layout  | text: Str {
+  bare        | "A, B"
+  labels      | "<: A >: B"
+  first_label | "< A, B"
+  after       | "A <, B >"
+  two_lines   | "< A\n> B"
+  heading     | "</>: A, B"
+}
+
+table Word | text: Str {
+  north    | "north"
+  south    | "South"
+  east     | "East"
+  west     | "west"
+  capital  | "W"
+  small    | "s"
+}
+
+test "however a pair is labeled, the words of the sentence around it are kept" (
+  order: Order,
+  convention: Order?,
+  is_signed: Bool,
+) {
+  (one, other) = if order == :latitude_first { ("lat", "lon") } else { ("lon", "lat") }
+  sign = if is_signed { "-" } else { "" }
+  for layout in Layout.all {
+    numbers = layout.text.replace("A", "{sign}31.9523").replace("B", "{sign}15.8613")
+    pair = numbers.replace("<", one).replace(">", other)
+    for word in Word.all {
+      (before, after) = ("Key {word.text} ", " {word.text} Perth")
+      expect outcome("{before}{pair}", convention).starts_with(before)
+      expect outcome("{pair}{after}", convention).contains(after)
+    }
+  }
+}
