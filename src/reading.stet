@@ -125,11 +125,13 @@ pub fn Pair.read(self, text: Str, convention: Order?, min_plain_places: Size) ->
     return if is_plain and problem is :out_of_range | :malformed { none } else { :refused(problem) }
   }
 
-  if @may_be_misread() { :refused(:unclear_grouping) } else { reading }
+  if @may_be_misread(text) { :refused(:unclear_grouping) } else { reading }
 }
 
 // These are asked last, since any other problem says more about the pair.
-fn Pair.may_be_misread(self) -> Bool { @doubts.has_doubtful_label or @is_out_of_step }
+fn Pair.may_be_misread(self, text: Str) -> Bool {
+  @doubts.has_doubtful_label or @is_out_of_step or @has_doubtful_direction(text)
+}
 
 fn is_marked_out(half: Half) -> Bool {
   half.has_clue() or half.is_labeled() or half.figure.fields.size > 1
@@ -231,8 +233,8 @@ fn Pair.is_unclear(self, text: Str) -> Bool {
   }
 
   match (@first.has_clue(), @second.has_clue()) {
-    (true, false) => not @can_trust_lone_clue(text, @first, @second)
-    (false, true) => @second.label is not none or not @can_trust_lone_clue(text, @second, @first)
+    (true, false) => not @can_trust_lone_clue(text, @first)
+    (false, true) => @second.label is not none or not @can_trust_lone_clue(text, @second)
     else => false
   }
 }
@@ -285,17 +287,28 @@ fn has_dash_before_letter(text: Str, half: Half) -> Bool {
 }
 
 // A clue on just one half is all that the order rests on, and it may be part of the sentence.
-fn Pair.can_trust_lone_clue(self, text: Str, half: Half, other: Half) -> Bool {
-  if half.label is some(label) {
-    return label.spelling == :term and label.start < half.start()
-  }
+fn Pair.can_trust_lone_clue(self, text: Str, half: Half) -> Bool {
+  label = half.label else return not @has_doubtful_direction(text)
+  label.spelling == :term and label.start < half.start()
+}
 
-  compass = half.compass else panic("a clear half with a clue has a letter or a label")
-  if compass.spelling == :small_letter or half.figure.form == :whole { return false }
+// Whether just one half has a compass letter or word, and that may be part of the sentence.
+fn Pair.has_doubtful_direction(self, text: Str) -> Bool {
+  (half, other) = if @first.compass is none { (@second, @first) } else { (@first, @second) }
+  compass = half.compass else return false
+  if other.compass is not none { return false }
+
+  // One of the pair's labels may stand between it and the sentence, as in "lat 33.8 S lon 151.2".
+  is_prefix = compass.start < half.figure.start
+  is_enclosed = [@first.label, @second.label].any(label => {
+    label is some(clue) and (clue.start < compass.start) == is_prefix
+  })
+
+  if is_enclosed { return false }
+  if compass.spelling == :small_letter or half.figure.form == :whole { return true }
 
   // A word on the letter's side may go with the letter, as in "74.006 W entrance". Or it may be
   // the other half's direction in another language, as in "40°25' N, 3°42' oeste".
-  is_prefix = compass.start < half.figure.start
   neighbor = if is_prefix {
     char_before(text, skip_spaces_back(text, @first.start()))
   } else {
@@ -303,7 +316,7 @@ fn Pair.can_trust_lone_clue(self, text: Str, half: Half, other: Half) -> Bool {
   }
 
   touches_figure = compass.end == half.figure.start or compass.start == half.figure.end
-  not is_letter(neighbor) or (touches_figure and other.figure.sign != :absent)
+  is_letter(neighbor) and not (touches_figure and other.figure.sign != :absent)
 }
 
 pub spec fn Pair.means(self, position: Position, order: Order) -> Bool {
