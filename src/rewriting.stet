@@ -208,6 +208,20 @@ pub proof fn numbers_keep_their_places(
   }
 }
 
+// From reading to writing: of the text that a position replaces, only what's between its angles can
+// have a tab, and that's then kept.
+pub proof fn no_tab_is_removed(text: Str, pair: Pair, convention: Order?, min_plain_places: Size) {
+  claim if pair.read(text, convention, min_plain_places) returns some(:position(_, _, _))
+      and separator(text, pair) returns between {
+    every at in pair.first.start()..pair.second.end() {
+      if text.get(at) == '\t' {
+        pair.first.end() <= at < pair.second.start()
+          and between == text[pair.first.end()..pair.second.start()]
+      }
+    }
+  }
+}
+
 // The axis that a reader expects first, from the words that a rewrite leaves where they are.
 spec fn expected_first(pair: Pair) -> Axis? {
   if pair.first.label is some(label) {

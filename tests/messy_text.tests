@@ -225,6 +225,14 @@ test "nothing is added, lost or changed but a position's angles and its plain se
   }
 }
 
+test "no tab is removed" (seed: u32, style: Style, convention: Order?) {
+  var rng = random.new(seed)
+  for _ in 0..20 {
+    text = jumble(edit rng).replace(" ", "\t")
+    expect (text, rewrite(text, style, convention).text.count("\t")) == (text, text.count("\t"))
+  }
+}
+
 test "the check of a rewritten text notices what's added, lost or moved" {
   text = "A lat: 1N; lon: 2E, 3N\t4E. B"
   finds = find(text)
