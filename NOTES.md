@@ -37,6 +37,7 @@
 20. A number isn't made south or west just because its column's name mentions that side.
 21. A pair is never made from halves of two positions, or put on the wrong axes, just because a line
     was wrapped between two angles or inside a heading.
+22. Rewriting ordinary text never removes a tab.
 
 A table that's rewritten by its columns has rule 17 in place of the refusals of rules 9, 12 and 15
 under names and units.

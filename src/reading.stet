@@ -110,6 +110,12 @@ pub fn Pair.read(self, text: Str, convention: Order?, min_plain_places: Size) ->
   // Nor is a pair that may be the halves of two others.
   claim if @is_out_of_step { result is none | some(:refused(_)) }
 
+  // No angle reaches across a tab.
+  claim if result is some(:position(_, _, _)) {
+    not text[@first.start()..@first.end()].has('\t')
+      and not text[@second.start()..@second.end()].has('\t')
+  }
+
   // As in 1.234E5, it's part of something longer. But "S1,40°42'N" may be a name and a latitude.
   may_follow_name = @first.is_unclear and @first.figure.fields[0].has_decimal_comma
   if is_word_char(char_before(text, @first.start())) and not may_follow_name { return none }
@@ -130,8 +136,15 @@ pub fn Pair.read(self, text: Str, convention: Order?, min_plain_places: Size) ->
 
 // These are asked last, since any other problem says more about the pair.
 fn Pair.may_be_misread(self, text: Str) -> Bool {
-  @doubts.has_doubtful_label or @is_out_of_step or @has_doubtful_direction(text)
+  @doubts.has_doubtful_label
+    or @is_out_of_step
+    or @has_doubtful_direction(text)
+    or spans_cells(text, @first)
+    or spans_cells(text, @second)
 }
+
+// What's beyond a tab may be another cell, which a rewrite would take out of its row.
+fn spans_cells(text: Str, half: Half) -> Bool { text[half.start()..half.end()].has('\t') }
 
 fn is_marked_out(half: Half) -> Bool {
   half.has_clue() or half.is_labeled() or half.figure.fields.size > 1

@@ -128,11 +128,10 @@ fn is_angle(text: Str) -> Bool {
 
 fn is_number(text: Str) -> Bool {
   digits = text.trim_prefix("-").trim_prefix("\u{2014}")
-  has_only(digits, "0123456789.,:°'\" \t")
+  has_only(digits, "0123456789.,:°'\" ")
     and digits.get(0) is some('0'..='9')
     and digits.chars.last() is some('0'..='9' | '°' | '\'' | '"')
     and not digits.contains(", ")
-    and not digits.contains(",\t")
 }
 
 fn is_separator(text: Str) -> Bool {
