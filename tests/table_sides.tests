@@ -178,3 +178,32 @@ test "below a second header that brings a west or opposes one, only lettered ang
   same = "gps_lat,gps_lon_deg_W\n".repeat(2)
   expect table_outcome("{same}1,2") == "{same}1°N,2°W <2>"
 }
+
+test "below any other cell that says its axis's south or west, only lettered angles are read" {
+  row = each(
+    "decimal degrees north,decimal degrees west",
+    "°N (WGS84),°W (WGS84)",
+    "N,W",
+    ",0-360 W",
+    "1,W = -1",
+    "n/a,SW corner",
+  )
+
+  top = "lat,lon\n{row}\n37.7749,122.4194\n"
+  expect table_outcome("{top}37.7749,122.4194W") == "{top}37.7749°N,122.4194°W <2> <3>"
+}
+
+test "that holds for a south, under a name that gives a side, and beside units" {
+  expect table_outcome("lat,lon\nsouthern,\n1,2\n1N,2")
+    == "lat,lon\nsouthern,\n1,2\n1°N,2°E <2> <3>"
+
+  top = "lat,lon (°W)\n,west is negative\n"
+  expect table_outcome("{top}1,2") == "{top}1,2 <2> <3>"
+  expect table_outcome("lat,lon\n°N,all west\n1,2") == "lat,lon\n°N,all west\n1,2 <3>"
+}
+
+test "a mistyped angle, an east and the other axis's south affect only their own rows" {
+  cell = each("122°61'W", "122.41.94W", "W 122..5", "-122.5 W.", "south", "ship's")
+  top = "lat,lon\ndecimal degrees north,decimal degrees east\n37.5,{cell}\nn/a,n/a\n"
+  expect table_outcome("{top}48.5,2.5") == "{top}48.5°N,2.5°E <2> <3> <4>"
+}
