@@ -46,7 +46,15 @@ table Side | sign: Str | letter: Str {
   twice    | "-"       | "-"
 }
 
-type Entry = angle(Number, Side) | empty | words | other_letter | units(Note) | other_name
+type Entry =
+  | angle(Number, Side)
+  | mistyped
+  | empty
+  | words
+  | other_letter
+  | units(Note)
+  | remark(Note)
+  | other_name
 
 table Other | text: Str   | says: Axis? {
   empty     | ""          | none
@@ -98,15 +106,26 @@ fn Table.dress_for(self, value: Str, dress: Dress) -> Dress {
 fn Entry.text(self, axis: Axis) -> Text {
   match self {
     :angle(number, side) => "{side.sign}{number.text}{axis.spell(side.letter)}"
+    :mistyped => axis.spell("1°61'-")
     :empty => ""
     :words => "n/a"
     :other_letter => axis.spell("5?")
     :units(note) => axis.spell("degrees{note.text}")
+    :remark(note) => axis.spell("decimal degrees{note.text}")
     :other_name => if axis == :latitude { "gps_lon" } else { "gps_lat" }
   }
 }
 
 fn Entry.names_other_axis(self) -> Bool { self is :other_name | :units(:foreign) }
+
+// The directions that it adds to its column's.
+fn Entry.directions(self) -> Str {
+  match self {
+    :units(note) => note.directions
+    :remark(note) if note.directions.has('-') or note.directions.has('~') => "~"
+    else => ""
+  }
+}
 
 // Returns the angle with its letter, as ordinary text would have it, or none if it's refused.
 fn Entry.read(self, axis: Axis, directions: Str, neighbors: [Other]) -> Text? {
@@ -170,8 +189,8 @@ fn fate_of(row: Row, edit said: Said, style: Style) -> Fate {
   if row.latitude.names_other_axis() or row.longitude.names_other_axis() { said.is_disputed = true }
   if said.is_disputed { return :refused }
 
-  if row.latitude is :units(note) { said.latitude.add(note.directions) }
-  if row.longitude is :units(note) { said.longitude.add(note.directions) }
+  said.latitude.add(row.latitude.directions())
+  said.longitude.add(row.longitude.directions())
   if row.latitude is :units(_) or row.longitude is :units(_) { return :skipped }
   if row.latitude is :empty and row.longitude is :empty { return :skipped }
 
@@ -249,6 +268,17 @@ test "so does each way to give a side, beside each neighbor" (
 
     agrees_with_model(form, note, :absent, lines, style)
     agrees_with_model(form, :absent, note, lines, style)
+  }
+}
+
+test "so do the rows below each remark" (form: Table, name: Note, angles: Angles, style: Style) {
+  for note in Note.all {
+    for row in [
+      Row { ..angles.row(), latitude: :remark(note) },
+      Row { ..angles.row(), longitude: :remark(note) },
+    ] {
+      agrees_with_model(form, name, name, [:row(row), :angles(angles)], style)
+    }
   }
 }
 
