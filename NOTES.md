@@ -1,10 +1,7 @@
 # Notes
 
 ## Open questions
-- **Should a name that speaks of signs ever give a side?** `Lon (negative is degrees west)` ends as
-  the ticket asks, so `2.5` under it is written as `2.5°W`, though it means east.
-- **Should a header's own name stop a table if it points along the other axis?** The ticket says so
-  only of units. So `Lat (°E)` in a later row stops one, but as the header it's over latitudes.
+None.
 
 ## Rules that must always hold
 1. My location doesn't move: what's written is the nearest value that its digits can show.
@@ -38,6 +35,8 @@
 21. A pair is never made from halves of two positions, or put on the wrong axes, just because a line
     was wrapped between two angles or inside a heading.
 22. Rewriting ordinary text never removes a tab.
+23. A number with no letter is never written as north or east below a cell of its column that says
+    that axis's south or west, and isn't an angle, even a mistyped one.
 
 A table that's rewritten by its columns has rule 17 in place of the refusals of rules 9, 12 and 15
 under names and units.
@@ -175,7 +174,11 @@ under names and units.
 - With commas between cells, a bare cell that gets a decimal comma is quoted whole.
 - `-122.5W` is read under `Lon (°W)`, since it has that letter. `+122.5` is refused.
 - A bare label is units, so a second `lat,lon` is skipped. Any other cell that names its own axis is
-  refused. If it brings a south or west, or opposes one, only lettered angles are read below it.
+  refused. If it has a south or west, or opposes one, only lettered angles are read below it, even
+  if it just repeats the header.
+- A cell's `SW` says both south and west, and `NW` and `SE` each say one.
+- A cell is a mistyped angle if its only word is its direction, and the rest is a number with only
+  points, commas, colons, spaces and plain marks in it, as in `122.41.94W`. `0-360 W` isn't one.
 - A neighboring south or west may be in either case, or be `southern` or `western`, and may have
   punctuation or units with it, as in `W.` or `°W`.
 - A refused row's text and offsets leave out its line's end.

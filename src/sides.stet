@@ -45,6 +45,12 @@ pub fn is_only_south_or_west(cell: Str, axis: Axis) -> Bool {
     and sides_mentioned_in(cell, axis) == :south_or_west
 }
 
+// Whether any of a cell's words is this axis's south or west, alone or as half of one like "SW".
+pub fn mentions_south_or_west(cell: Str, axis: Axis) -> Bool {
+  cell.bytes.find_in(southwest_letters) is not none
+    and name_words(cell).any(word => is_south_or_west_of(axis, word) or is_corner_of(axis, word))
+}
+
 // Whether a cell is units that have a direction, and only this axis's, as "°E/W" has a longitude's.
 pub fn is_unit_of(axis: Axis, cell: Str) -> Bool {
   if not is_unit(cell) { return false }
@@ -71,6 +77,13 @@ table is_south_or_west_of(axis: Axis, word: Str) -> Bool {
   :latitude  | "s" or "south" or "southern" => true
   :longitude | "w" or "west" or "western"   => true
   _          | _                            => false
+}
+
+table is_corner_of(axis: Axis, word: Str) -> Bool {
+  _          | "sw" or "southwest" => true
+  :latitude  | "se" or "southeast" => true
+  :longitude | "nw" or "northwest" => true
+  _          | _                   => false
 }
 
 pub spec fn ends_with_side_in_degrees(cell: Str, axis: Axis) -> Bool {

@@ -5,9 +5,11 @@ import ./brackets { is_unit }
 import ./cells { Cell }
 import ./chars { trim_spaces }
 import ./columns { axis_named_by }
-import ./lone_angle { read_lone_half }
+import ./lone_angle { is_meant_as_angle, read_lone_half }
 import ./position { Axis, Order }
-import ./sides { Sides, ends_with_side_in_degrees, is_unit_of, sides_named_by }
+import ./sides {
+  Sides, ends_with_side_in_degrees, is_unit_of, mentions_south_or_west, sides_named_by,
+}
 import ./table_problems { TableError }
 
 // The exact names of a table's two columns.
@@ -76,9 +78,10 @@ fn columns_of(axis: Axis, names: [Text], given: Text?) -> List<Column> {
   columns
 }
 
-// Heeds any names and units in a row that has no position. Returns whether it has units.
+// Heeds any names, units and remarks in a row that has no position. Returns whether it has units.
 pub fn Columns.heed(edit self, cells: [Cell]) -> Bool {
   claim @carries_on(old self)
+  claim @latitude.has_heeded_remark(cells) and @longitude.has_heeded_remark(cells)
   claim @latitude.gains_side_only_by_units((old self).latitude, cells)
   claim @longitude.gains_side_only_by_units((old self).longitude, cells)
 
@@ -106,8 +109,10 @@ fn Column.heed(edit self, cell: Str) -> Bool {
     return true
   }
 
-  if axis_named_by(cell) == @axis and read_lone_half(cell) is none {
-    // It may be a second header or just a remark, so its south or west is neither lost nor trusted.
+  // It may be a second header or just a remark, so its south or west is neither lost nor trusted.
+  if mentions_south_or_west(cell, @axis) and not is_meant_as_angle(cell) {
+    @sides = :mixed
+  } else if axis_named_by(cell) == @axis and read_lone_half(cell) is none {
     if joined != @sides and joined.has_south_or_west() { @sides = :mixed }
   }
 
@@ -120,6 +125,16 @@ pub spec fn Columns.carries_on(self, earlier: Columns) -> Bool {
     and @longitude.carries_on(earlier.longitude)
     and @count == earlier.count
     and (@are_disputed or not earlier.are_disputed)
+}
+
+// If its cell in this row says its south or west, and is neither units nor an angle, only lettered
+// angles are read from now on.
+pub spec fn Column.has_heeded_remark(self, cells: [Cell]) -> Bool {
+  cell = cells.get(@index)?.value() else ""
+  @sides == :mixed
+    or not mentions_south_or_west(cell, @axis)
+    or is_unit(cell)
+    or is_meant_as_angle(cell)
 }
 
 spec fn Column.gains_side_only_by_units(self, earlier: Column, cells: [Cell]) -> Bool {

@@ -18,6 +18,11 @@ pub fn read_row(edit columns: Columns, row: Row, style: Style) -> Fate {
   claim if columns.are_disputed { result is :refused(_) }
   claim if row.cells.size != columns.count { result is :refused(_) }
 
+  // No remark's south or west is passed over.
+  claim columns.are_disputed
+    or (columns.latitude.has_heeded_remark(row.cells)
+      and columns.longitude.has_heeded_remark(row.cells))
+
   // Each angle comes from its own column's cell.
   claim if result is :position(position) {
     is_in_cell(position.latitude, columns.latitude, row)

@@ -159,8 +159,8 @@ test "units count even in a row that's refused for its length" {
   expect table_outcome("lat,lon,h\n°N,°W\n1,2,3") == "lat,lon,h\n°N,°W\n1°N,2°W,3 <2>"
 }
 
-test "a bare direction, an angle and another column's units aren't the column's units" {
-  row = each("N,W,", "1,lon 2 W,", "1,200°W,", "n/a,n/a,°W")
+test "an angle and another column's units aren't the column's units" {
+  row = each("1,lon 2 W,", "1,200°W,", "n/a,n/a,°W")
   expect table_outcome("lat,lon,wind\n{row}\n1,2,3") == "lat,lon,wind\n{row}\n1°N,2°E,3 <2>"
 }
 
@@ -176,7 +176,7 @@ test "below a second header that brings a west or opposes one, only lettered ang
   expect table_outcome("{top}1,2\n1,2W") == "{top}1,2\n1°N,2°W <2> <3>"
 
   same = "gps_lat,gps_lon_deg_W\n".repeat(2)
-  expect table_outcome("{same}1,2") == "{same}1°N,2°W <2>"
+  expect table_outcome("{same}1,2\n1,2W") == "{same}1,2\n1°N,2°W <2> <3>"
 }
 
 test "below any other cell that says its axis's south or west, only lettered angles are read" {
