@@ -16,6 +16,11 @@ test "so is one below them" {
   expect refuses("Site\t°N\t°W\nA\t37.7749\t122.4194", "37.7749\t122.4194")
 }
 
+test "even if the line above them ends with a pair" {
+  top = "1°N, 2°E\nLat N Lon W\n"
+  expect outcome("{top}{pair}") == "{top}{pair} <refused {pair}>"
+}
+
 test "east, a distance or a bare direction isn't such a unit" {
   layout = each(
     "@ (degrees east)",
