@@ -105,6 +105,12 @@ test "no unlabeled pair is rewritten under units that say south or west" (
   expect refuses(text, sample.text, convention, style)
 }
 
+test "nor whatever is on the line above those units" (sample: Sample, above: Sample, unit: Unit) {
+  top = each("@", "Pier @,", "@; @", "@, 10.500").replace("@", above.text)
+  text = "{top}\n{each("#", "#,", "lat,#").replace("#", unit.text())}\n{sample.text}"
+  expect (text, outcome(text).ends_with("<refused {sample.text}>")) == (text, true)
+}
+
 test "units leave labeled pairs alone, and end at a blank line or a heading" {
   top = "Site\t°N\t°W\n"
   expect outcome("{top}lat 48.5, lon 2.5") == "{top}lat 48.5°N, lon 2.5°E"
