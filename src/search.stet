@@ -125,7 +125,8 @@ fn Reader.read_cells(self, line: Line, end: Int, grouper: Grouper, edit scope: S
   column_names = read_column_names(cells)
   has_units = has_southwest_units(cells)
   if column_names is none and not has_units { return }
-  if grouper.held_back().any(group => @read(group) is not none) { return }
+  held_back = grouper.held_back().filter_map(group => @read(group))
+  if held_back.any(found => found.end > line.start) { return }
 
   if has_units { scope.notes_south_or_west = true }
   if column_names is some(names) { apply_column_names(names, line.last_heading, edit scope) }
