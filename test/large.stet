@@ -34,6 +34,23 @@ fn main() {
     "\"gps_lon\",\"gps_lat\"\nPier,122°25.14'W, 37°46.44'N\n".repeat(100_000),
   )
 
+  for first_line in ["37.774,\n", "37.774\n"] {
+    list = "{first_line}{"-122.419; 37.774,\n-122.419; 37.774\n".repeat(50_000)}-122.419"
+    check("wrapped list", list, list)
+  }
+
+  check(
+    "track below a number",
+    "0.5\n{"-122.419,37.774\n".repeat(100_000)}",
+    "0.5\n{"37°46.44'N, 122°25.14'W\n".repeat(100_000)}",
+  )
+
+  check("heights", "1N 2E 10.5\n".repeat(100_000), "1°N, 2°E 10.5\n".repeat(100_000))
+  check("lone labels", "<lat 1N, 2E> ".repeat(100_000), "<lat 1°N, 2°E> ".repeat(100_000))
+
+  labels = "{"lat (a) | ".repeat(200_000)}lon 1.5, 2.5"
+  check("many labels", labels, labels)
+
   remark = "Lat (°S), Lon\nA 1.5, 2.5 ({"in lat, lon order ".repeat(200_000)})\nB 1N 2E"
   check("long remark", remark, remark)
 
@@ -75,6 +92,10 @@ fn main() {
     "1°30'.5N 2°07'.6W ",
     "1,40.7128,-74.0060\n",
     "1,40 42 46 N,74 00 22 W ",
+    "lat (\n",
+    "lon,\nlat (a) ",
+    "1.5, 2.5 (lon,\nlat) ",
+    "0.5\n1.5, 2.5\n",
   ] {
     text = piece.repeat(200_000)
     check("repeated <{piece}>", text, text)

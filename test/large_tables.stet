@@ -53,7 +53,7 @@ fn main() {
   long_name = "lat,lon{" w".repeat(200_000)} deg{"_ ".repeat(200_000)}W\n"
   check("long name", :comma, "{long_name}1,2", "{long_name}1°N,2°W", 0)
 
-  for row in ["n/a,n/a\n", "1,200\n", "1\r", "lon,lat\n", "°E,°N\n"] {
+  for row in ["n/a,n/a\n", "1,200\n", "1\r", "lon,lat\n", "°E,°N\n", "N,W\n", "1,1.2.3W\n"] {
     text = "lat,lon\n{row.repeat(200_000)}"
     check("rows of <{row.trim()}>", :comma, text, text, 200_000)
   }
