@@ -103,8 +103,7 @@ under names and units.
 - A letter or a label on just one number settles the order, unless it may be part of the sentence,
   as in `74.006 south entrance`. Then the pair is refused.
 - A lone direction isn't part of the sentence if either label stands between them, as in
-  `at lat S 33.8, lon 151.2`. Nor does a word count against one that touches its number, if
-  the other number has a sign.
+  `at lat S 33.8, lon 151.2`.
 - Between two labels, the digits of a word such as `WGS84`, of an HTML entity or of a tag aren't a
   number. A heading that starts with "long" may be prose, so its labels count against a lone one.
 - A pair is refused if a letter is near a number but not clearly its own, as in `74.006 (W side)` or

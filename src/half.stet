@@ -38,6 +38,10 @@ pub fn Half.end(self) -> Int {
   max(@figure.end, @compass?.end else @figure.end)
 }
 
+pub fn Half.touches_compass(self) -> Bool {
+  @compass is some(clue) and (clue.end == @figure.start or clue.start == @figure.end)
+}
+
 pub fn Half.axis(self) -> Axis? { @compass?.axis else @label?.axis }
 
 // Returns none if its sign contradicts its letter. "-74 W" says west twice, and is never meant as a

@@ -246,8 +246,8 @@ fn Pair.is_unclear(self, text: Str) -> Bool {
   }
 
   match (@first.has_clue(), @second.has_clue()) {
-    (true, false) => not @can_trust_lone_clue(text, @first)
-    (false, true) => @second.label is not none or not @can_trust_lone_clue(text, @second)
+    (true, false) => not @can_trust_lone_clue(text, @first, @second)
+    (false, true) => @second.label is not none or not @can_trust_lone_clue(text, @second, @first)
     else => false
   }
 }
@@ -300,36 +300,47 @@ fn has_dash_before_letter(text: Str, half: Half) -> Bool {
 }
 
 // A clue on just one half is all that the order rests on, and it may be part of the sentence.
-fn Pair.can_trust_lone_clue(self, text: Str, half: Half) -> Bool {
-  label = half.label else return not @has_doubtful_direction(text)
-  label.spelling == :term and label.start < half.start()
+fn Pair.can_trust_lone_clue(self, text: Str, half: Half, other: Half) -> Bool {
+  if half.label is some(label) {
+    return label.spelling == :term and label.start < half.start()
+  }
+
+  compass = half.compass else panic("a clear half with a clue has a letter or a label")
+  if compass.spelling == :small_letter or half.figure.form == :whole { return false }
+
+  // A word on the letter's side may go with the letter, as in "74.006 W entrance". Or it may be
+  // the other half's direction in another language, as in "40°25' N, 3°42' oeste".
+  not @has_word_beside(text, compass.start < half.figure.start)
+    or (half.touches_compass() and other.figure.sign != :absent)
 }
 
-// Whether just one half has a compass letter or word, and that may be part of the sentence.
-fn Pair.has_doubtful_direction(self, text: Str) -> Bool {
-  (half, other) = if @first.compass is none { (@second, @first) } else { (@first, @second) }
-  compass = half.compass else return false
-  if other.compass is not none { return false }
+fn Pair.has_word_beside(self, text: Str, is_before: Bool) -> Bool {
+  is_letter(
+    if is_before {
+      char_before(text, skip_spaces_back(text, @first.start()))
+    } else {
+      char_at(text, skip_spaces(text, @second.end()))
+    }
+  )
+}
 
-  // One of the pair's labels may stand between it and the sentence, as in "lat 33.8 S lon 151.2".
+// Whether just one half has a compass letter or word, and that may be part of the sentence. Labels
+// settle the order, but don't make it the number's own.
+fn Pair.has_doubtful_direction(self, text: Str) -> Bool {
+  if (@first.compass is none) == (@second.compass is none) { return false }
+  half = if @first.compass is none { @second } else { @first }
+  compass = half.compass else panic("one of them has it")
+  if half.touches_compass() and compass.spelling != :everyday_word { return false }
+
+  // A label may stand between it and the sentence, as in "lat 33.8 S lon 151.2".
   is_prefix = compass.start < half.figure.start
   is_enclosed = [@first.label, @second.label].any(label => {
     label is some(clue) and (clue.start < compass.start) == is_prefix
   })
 
   if is_enclosed { return false }
-  if compass.spelling == :small_letter or half.figure.form == :whole { return true }
-
-  // A word on the letter's side may go with the letter, as in "74.006 W entrance". Or it may be
-  // the other half's direction in another language, as in "40°25' N, 3°42' oeste".
-  neighbor = if is_prefix {
-    char_before(text, skip_spaces_back(text, @first.start()))
-  } else {
-    char_at(text, skip_spaces(text, @second.end()))
-  }
-
-  touches_figure = compass.end == half.figure.start or compass.start == half.figure.end
-  is_letter(neighbor) and not (touches_figure and other.figure.sign != :absent)
+  is_at_end = compass.start == @first.start() or compass.end == @second.end()
+  compass.spelling == :small_letter or (is_at_end and @has_word_beside(text, is_prefix))
 }
 
 pub spec fn Pair.means(self, position: Position, order: Order) -> Bool {

@@ -26,6 +26,9 @@ test in_decimal {
   "lat 37.7749, lon 122.4194 W, at dawn"   => "lat 37.7749°N, lon 122.4194°W, at dawn"
   "lat 37.7749 N, lon 122.4194 W at dawn"  => "lat 37.7749°N, lon 122.4194°W at dawn"
   "lat 33.8688 S lon 151.2093"             => "lat 33.8688°S lon 151.2093°E"
+  "lat 37.7749, lon 122.4194W at dawn"     => "lat 37.7749°N, lon 122.4194°W at dawn"
+  "lat 37, lon 122 W"                      => "lat 37°N, lon 122°W"
+  "lat 33.8688 S, 151.2093 at dawn"        => "lat 33.8688°S, 151.2093°E at dawn"
   "lat 33 s, lon 151 at dawn"              => "lat 33°S, lon 151°E at dawn"
   "at lat S 33.8688, lon 151.2093"         => "at lat 33.8688°S, lon 151.2093°E"
   "37.7 lat, 122.4 west longitude at dawn" => "37.7°N lat, 122.4°W longitude at dawn"
