@@ -1,7 +1,10 @@
 # Notes
 
 ## Open questions
-None.
+- **Is a bare whole number an angle that's left over?** For now it isn't, since `May 5,` above a
+  pair looks the same. So rule 21 doesn't hold for a list that's wrapped after `37,`.
+- **Should a plain number beside lettered ones stop being taken for a height?** For now it's one. So
+  rule 21 can fail in a list that mixes `37.7749, 122.4194W` with pairs that have both letters.
 
 ## Rules that must always hold
 1. My location doesn't move: what's written is the nearest value that its digits can show.

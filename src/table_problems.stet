@@ -48,7 +48,7 @@ pub RowProblem is Shown {
       :out_of_range => "{Problem.out_of_range}"
       :disputed_columns => "a cell in this row or above it names the other column's axis"
       :unclear_side =>
-        "a south or west in a name, in units or in the next cell leaves a side unclear"
+        "a south or west in a name, in a cell above or in the next cell leaves a side unclear"
     }
   }
 }
