@@ -1,12 +1,8 @@
 # Notes
 
-## Open questions
-- **Is a bare whole number an angle that's left over?** For now it isn't, since `May 5,` above a
-  pair looks the same. So rule 21 doesn't hold for a list that's wrapped after `37,`.
-- **Should a plain number beside lettered ones stop being taken for a height?** For now it's one. So
-  rule 21 can fail in a list that mixes `37.7749, 122.4194W` with pairs that have both letters.
-
 ## Rules that must always hold
+README.md's limits give the known cases where one of these fails.
+
 1. My location doesn't move: what's written is the nearest value that its digits can show.
 2. I don't lose precision unless I ask to, and I don't get digits that the original can't support.
 3. Minutes and seconds never print as sixty.
@@ -14,35 +10,31 @@
 5. Latitude and longitude are never swapped by a guess. A pair that works in either order follows
    my convention, or is left alone and listed.
 6. No latitude is written beyond 90°, and no longitude beyond 180°.
-7. The rest of my text is untouched, byte for byte.
-8. A pair with no labels of its own is never read or written in the opposite order to a heading that
-   still counts for it, whatever words come between them.
-9. A pair that brackets or a heading's notes mark as south or west is never written as north or
-   east.
-10. A JSON array under a key comes back byte for byte.
-11. A pair with no labels of its own is never read or written in the opposite order to the column
-    names above it, up to a blank line or a heading that starts afresh, or to a heading in brackets
-    right after it.
-12. A pair with no labels of its own, under column names that say south or west, is never written as
-    north or east.
-13. A row's position is never passed over unlisted just because the cell before it ends in a digit.
-14. Column names never cancel an order, south or west from earlier in their paragraph.
-15. A pair with no labels of its own, under units that say south or west, is never written as north
-    or east.
-16. A table reads back with the same rows and cells, and every byte outside its two columns is
-    untouched.
-17. No angle leaves its column, and its south or west is never lost or flipped.
-18. Every row of a table is rewritten whole, listed, or of a kind that's skipped.
-19. Asking for a decimal comma never changes an angle's digits or its side.
-20. A number isn't made south or west just because its column's name mentions that side.
-21. A pair is never made from halves of two positions, or put on the wrong axes, just because a line
-    was wrapped between two angles or inside a heading.
-22. Rewriting ordinary text never removes a tab.
-23. A number with no letter is never written as north or east below a cell of its column that says
-    that axis's south or west, and isn't an angle, even a mistyped one.
+7. The rest of my text is untouched, byte for byte, and so is a JSON array under a key. Rewriting
+   ordinary text never removes a tab.
+8. A pair with no labels of its own is never read or written in the opposite order to a heading or
+   column names above it, whatever words come between, or to a heading in brackets right after it.
+   Those above count up to a blank line or a heading that starts afresh. Column names never cancel
+   an order, south or west from earlier in their paragraph.
+9. A pair that brackets mark as south or west is never written as north or east. Nor is one with no
+   labels of its own, under a heading's notes, column names or units that say south or west.
+10. A row's position is never passed over unlisted just because the cell before it ends in a digit.
+11. A pair is never made from halves of two positions, or put on the wrong axes, just because a line
+    was wrapped between two angles or inside a heading. There are two exceptions: a list that's
+    wrapped after a bare whole number, such as `37,`, and one that mixes `37.7749, 122.4194W` with
+    pairs that have both letters.
 
-A table that's rewritten by its columns has rule 17 in place of the refusals of rules 9, 12 and 15
+These are for a table that's rewritten by its columns. It has rule 13 in place of rule 9's refusals
 under names and units.
+
+12. A table reads back with the same rows and cells, and every byte outside its two columns is
+    untouched.
+13. No angle leaves its column, and its south or west is never lost or flipped. So a number with no
+    letter is never written as north or east below a cell of its column that says that axis's south
+    or west, and isn't an angle, even a mistyped one.
+14. A number isn't made south or west just because its column's name mentions that side.
+15. Every row is rewritten whole, listed, or of a kind that's skipped.
+16. Asking for a decimal comma never changes an angle's digits or its side.
 
 ## Other rules
 - Numbers with no letter, label or minutes are rewritten only if both have three decimal places.
