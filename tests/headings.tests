@@ -1,4 +1,4 @@
-import ./outcomes { outcome }
+import ./helpers/outcomes { outcome, with_latitude_first }
 
 test "a table's numbers stay in their columns, though each row starts with a name" {
   text = "name,lon,lat\nSydney,151.2093,-33.8688\nNYC,-74.0060,40.7128"
@@ -19,8 +19,6 @@ test "a heading in a sentence counts up to a blank line" {
   expect outcome("{top}Car: 48.8584, 2.2945", :latitude_first)
     == "{top}Car: 48.8584°N, 2.2945°E <refused -74.0060, 40.7128>"
 }
-
-fn with_latitude_first(text: Str) -> Text { outcome(text, :latitude_first) }
 
 test "the next heading takes over, unless it only covers the pair before it" {
   expect with_latitude_first("lon/lat\nlat/lon\nA 1.111, 2.222")

@@ -1,6 +1,6 @@
 import mapcoords { Order, Style, find, rewrite }
 import random
-import ./outcomes { outcome }
+import ./helpers/outcomes { outcome }
 
 test "a GeoJSON point is left alone, and isn't listed" {
   text = `{"type":"Point","coordinates":[-122.4194,37.7749]}`

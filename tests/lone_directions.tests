@@ -1,7 +1,7 @@
 // A compass letter or word on just one number of a labeled pair.
 
 import mapcoords { Order, find }
-import ./outcomes { is_unclear, outcome }
+import ./helpers/outcomes { is_unclear, outcome }
 
 test "a labeled pair is refused if its one direction may be part of the sentence" {
   (pair, rest) = each(
@@ -20,9 +20,7 @@ test "so is one whose direction may end the words before it" {
   expect is_unclear("Key {pair}", pair)
 }
 
-fn in_decimal(text: Str) -> Text { outcome(text) }
-
-test in_decimal {
+test outcome {
   "lat 37.7749, lon 122.4194 W, at dawn"   => "lat 37.7749°N, lon 122.4194°W, at dawn"
   "lat 37.7749 N, lon 122.4194 W at dawn"  => "lat 37.7749°N, lon 122.4194°W at dawn"
   "lat 33.8688 S lon 151.2093"             => "lat 33.8688°S lon 151.2093°E"

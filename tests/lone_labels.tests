@@ -1,8 +1,8 @@
 // A label before a pair's first number, which may not be that number's own.
 
 import mapcoords { Order, find }
-import ./noise { Noise, text_of }
-import ./outcomes { is_unclear, outcome }
+import ./helpers/noise { Noise, text_of }
+import ./helpers/outcomes { is_unclear, outcome }
 
 const paris = "48.8584, 2.2945"
 

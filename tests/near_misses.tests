@@ -1,6 +1,6 @@
 // Texts in which one small check is all that keeps a pair from being misread or missed.
 
-import ./outcomes { outcome, refuses }
+import ./helpers/outcomes { outcome, refuses }
 
 fn is_passed_over(text: Str) -> Bool { outcome(text, :latitude_first) == text }
 

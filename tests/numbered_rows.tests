@@ -1,7 +1,7 @@
 // Pairs that only a comma parts from a digit.
 
 import mapcoords { Order, Style, rewrite }
-import ./outcomes { outcome, refuses }
+import ./helpers/outcomes { outcome, refuses }
 
 test "each numbered row is left alone and listed" {
   text = "id,lat,lon\n1,40.7128,-74.0060\nWP2,48.8584,2.2945\n2024-05-01,35.6762,139.6503"

@@ -1,7 +1,8 @@
 // South and west, when it's brackets, a heading or a column's name that says so.
 
 import mapcoords { Order, Style }
-import ./outcomes { outcome, refuses }
+import ./helpers/outcomes { outcome, refuses }
+import ./helpers/south_west { Brackets, NorthEast, SouthOrWest }
 
 test "a pair with compass words in brackets is refused" {
   expect refuses("37.7749, 122.4194 (west)", "37.7749, 122.4194")
@@ -19,49 +20,8 @@ test "a table whose heading says south and west is refused, up to a blank line" 
     == "{top}Home: 37.7749°N, 122.4194°W <refused 17.5334\t149.5667>"
 }
 
-// Pairs that would be north and east if nothing else were said.
-table Sample    | text: Str {
-  by_size       | "17.5334, 149.5667"
-  either_way    | "17.5334 49.5667"
-  short         | "17.5, 149.5"
-  one_letter    | "17.5334 N, 149.5667"
-  two_letters   | "17.5334°N 149.5667°E"
-  letters_first | "N17.5334 E149.5667"
-  with_minutes  | "17°32', 149°34'"
-}
-
-table SouthOrWest | text: Str {
-  south           | "south"
-  west            | "West"
-  shouted         | "WEST"
-  capital         | "S"
-  small           | "w"
-  marked          | "°W"
-  ordinal         | "ºS"
-  compound        | "southwest"
-  hyphenated      | "north-west"
-  initials        | "SW"
-  adjective       | "southern"
-}
-
-table Company | before: Str  | after: Str {
-  alone       | ""           | ""
-  spaced      | " "          | " "
-  first       | ""           | ", east"
-  last        | "north "     | ""
-  slashed     | "N/"         | ""
-  joined      | "north and " | ""
-}
-
-data Brackets { side: SouthOrWest, company: Company, are_square: Bool }
-
-fn Brackets.text(self, other_word: Str = "") -> Text {
-  inside = "{other_word}{@company.before}{@side.text}{@company.after}"
-  if @are_square { "[{inside}]" } else { "({inside})" }
-}
-
 test "no pair is rewritten beside brackets that say south or west" (
-  sample: Sample,
+  sample: NorthEast,
   brackets: Brackets,
   style: Style,
   convention: Order?,
@@ -87,7 +47,7 @@ test "no pair is rewritten beside brackets that say south or west" (
 }
 
 test "no unlabeled pair is rewritten under a heading that says south or west" (
-  sample: Sample,
+  sample: NorthEast,
   brackets: Brackets,
   style: Style,
   convention: Order?,
@@ -100,7 +60,7 @@ test "no unlabeled pair is rewritten under a heading that says south or west" (
 }
 
 test "no unlabeled pair is rewritten under column names that say south or west" (
-  sample: Sample,
+  sample: NorthEast,
   side: SouthOrWest,
   style: Style,
   convention: Order?,

@@ -1,8 +1,8 @@
 // An angle that goes on past where it can be read.
 
 import mapcoords { Order, find }
-import ./noise { Noise, text_of }
-import ./outcomes { outcome, refuses }
+import ./helpers/noise { Noise, text_of }
+import ./helpers/outcomes { outcome, refuses }
 
 test "a pair is refused if its last angle may go on" {
   expect refuses("N 40°42', W 74°\n30'", "N 40°42', W 74°")

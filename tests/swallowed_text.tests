@@ -1,7 +1,7 @@
 // Text after a pair that looks like the end of its last angle.
 
 import mapcoords { Style, rewrite }
-import ./outcomes { outcome, refuses }
+import ./helpers/outcomes { outcome, refuses }
 
 test "the quote that closes a quotation isn't deleted as a mark" {
   expect refuses("'N 40° 42.767 W 74° 00.360'", "N 40° 42.767 W 74° 00.360'")

@@ -1,7 +1,7 @@
 // Tabs in ordinary text, which part a row's cells.
 
 import mapcoords { find }
-import ./outcomes { is_unclear, outcome }
+import ./helpers/outcomes { is_unclear, outcome }
 
 test "a pair is refused if an angle takes in something from beyond a tab" {
   (layout, pair) = each(

@@ -1,7 +1,8 @@
 // Units that say south or west, such as "degrees west", in brackets or in a cell above.
 
 import mapcoords { Order, Style }
-import ./outcomes { outcome, refuses }
+import ./helpers/outcomes { outcome, refuses }
+import ./helpers/south_west { NorthEast }
 
 const pair = "37.7749, 122.4194"
 const north_east = "37.7749°N, 122.4194°E"
@@ -32,14 +33,6 @@ test "east, a distance or a bare direction isn't such a unit" {
   expect outcome(layout.replace("@", pair)) == layout.replace("@", north_east)
 }
 
-// Pairs that would be north and east if nothing else were said.
-table Sample   | text: Str {
-  by_size      | "17.5334, 149.5667"
-  either_way   | "17.5334 49.5667"
-  two_letters  | "17.5334°N 149.5667°E"
-  with_minutes | "17°32', 149°34'"
-}
-
 table AngleWord | text: Str {
   sign          | "°"
   ordinal       | "º"
@@ -56,14 +49,14 @@ table AngleWord | text: Str {
   heading       | "lat/lon"
 }
 
-table Side  | text: Str {
-  south     | "south"
-  west      | "West"
-  capital   | "S"
-  small     | "w"
-  compound  | "southwest"
-  initials  | "NW"
-  adjective | "western"
+table CompassWord | text: Str {
+  south           | "south"
+  west            | "West"
+  capital         | "S"
+  small           | "w"
+  compound        | "southwest"
+  initials        | "NW"
+  adjective       | "western"
 }
 
 // @ is the angle word, and # is the south or west.
@@ -76,14 +69,14 @@ table Wording | text: Str {
   with_east   | "# @ / °E"
 }
 
-data Unit { word: AngleWord, side: Side, wording: Wording }
+data Unit { word: AngleWord, side: CompassWord, wording: Wording }
 
 fn Unit.text(self) -> Text {
   @wording.text.replace("@", @word.text).replace("#", @side.text)
 }
 
 test "no pair is rewritten beside brackets of units that say south or west" (
-  sample: Sample,
+  sample: NorthEast,
   unit: Unit,
   style: Style,
   convention: Order?,
@@ -94,7 +87,7 @@ test "no pair is rewritten beside brackets of units that say south or west" (
 }
 
 test "no unlabeled pair is rewritten under units that say south or west" (
-  sample: Sample,
+  sample: NorthEast,
   unit: Unit,
   style: Style,
   convention: Order?,
@@ -105,7 +98,11 @@ test "no unlabeled pair is rewritten under units that say south or west" (
   expect refuses(text, sample.text, convention, style)
 }
 
-test "nor whatever is on the line above those units" (sample: Sample, above: Sample, unit: Unit) {
+test "nor whatever is on the line above those units" (
+  sample: NorthEast,
+  above: NorthEast,
+  unit: Unit,
+) {
   top = each("@", "Pier @,", "@; @", "@, 10.500").replace("@", above.text)
   text = "{top}\n{each("#", "#,", "lat,#").replace("#", unit.text())}\n{sample.text}"
   expect (text, outcome(text).ends_with("<refused {sample.text}>")) == (text, true)

@@ -1,7 +1,8 @@
 // A heading that a line break has cut in two.
 
 import mapcoords { Order, find }
-import ./outcomes { is_unclear, outcome }
+import ./helpers/outcomes { is_unclear, outcome }
+import ./helpers/wrapping { wrapped }
 
 const paris = "2.2945, 48.8584"
 
@@ -71,17 +72,9 @@ test "wherever a heading is wrapped, no pair is read against it" (
   line_break = each("\n", "\r\n", "\n> ")
   (one, other) = if order == :latitude_first { ("lat", "longitude") } else { ("long", "latitude") }
   for heading in Heading.all {
-    var wrapped = ""
-    for index, part in heading.text.replace("<", one).replace(">", other).split_text("~") {
-      if index > 0 {
-        wrapped.add(if (Int(wraps) >> index) % 2 == 1 { line_break } else { " " })
-      }
-
-      wrapped.add(part)
-    }
-
+    labels = heading.text.replace("<", one).replace(">", other)
     for sentence in Sentence.all {
-      text = sentence.text.replace("#", wrapped).replace("@", paris)
+      text = sentence.text.replace("#", wrapped(labels, line_break, wraps)).replace("@", paris)
       for found in find(text, convention) {
         if found.reading is :position(_, found_order, _) {
           expect (text, found_order) == (text, order)

@@ -1,7 +1,8 @@
 // Lists of positions whose lines end inside a pair.
 
 import mapcoords { Angle, Order, find }
-import ./outcomes { is_unclear, outcome }
+import ./helpers/outcomes { is_unclear, outcome }
+import ./helpers/wrapping { wrapped }
 
 test "each line that starts and ends inside a pair is refused" {
   text = "Marks: 37.7749,\n-122.4194; 34.0522,\n-118.2437; 47.6062,\n-122.3321"
@@ -83,20 +84,6 @@ table Link  | text: Str {
 data Place { notation: Notation, is_reversed: Bool }
 
 type Places = List<Place> where it.size <= 9
-
-// Wraps at each ~ whose bit is set.
-fn wrapped(text: Str, line_break: Str, wraps: u64) -> Text {
-  var result = ""
-  for index, part in text.split_text("~") {
-    if index > 0 {
-      result.add(if (wraps >> index) % 2 == 1 { line_break } else { " " })
-    }
-
-    result.add(part)
-  }
-
-  result
-}
 
 fn Place.text(self, number: Int, link: Link) -> Text {
   halves = [@notation.latitude, @notation.longitude].map(half => half.replace("#", "{number}"))

@@ -11,6 +11,8 @@ pub fn outcome(text: Str, convention: Order? = none, style: Style = :decimal_deg
   summary
 }
 
+pub fn with_latitude_first(text: Str) -> Text { outcome(text, :latitude_first) }
+
 // Whether finding and rewriting both refuse this pair, and nothing else happens to the text.
 pub fn refuses(
   text: Str,
