@@ -1,4 +1,4 @@
-import ./helpers/outcomes { outcome, with_latitude_first }
+import ../helpers/outcomes { outcome, with_latitude_first }
 
 test "a table's numbers stay in their columns, though each row starts with a name" {
   text = "name,lon,lat\nSydney,151.2093,-33.8688\nNYC,-74.0060,40.7128"

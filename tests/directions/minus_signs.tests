@@ -2,7 +2,7 @@
 
 import mapcoords { Order, Style, find, rewrite }
 import unicode
-import ./helpers/outcomes { outcome, refuses }
+import ../helpers/outcomes { outcome, refuses }
 
 test "a dash before the second half's letter doesn't become its minus sign" (style: Style) {
   pair = each("N40.7\n-E74.0", "N40.7\t-E74.0", "N40.7\n\u{2013}W74.0", "40.7 lat -E74.0 lon")

@@ -1,8 +1,8 @@
 // South and west, when it's brackets, a heading or a column's name that says so.
 
 import mapcoords { Order, Style }
-import ./helpers/outcomes { outcome, refuses }
-import ./helpers/south_west { Brackets, NorthEast, SouthOrWest }
+import ../helpers/outcomes { outcome, refuses }
+import ../helpers/south_west { Brackets, NorthEast, SouthOrWest }
 
 test "a pair with compass words in brackets is refused" {
   expect refuses("37.7749, 122.4194 (west)", "37.7749, 122.4194")

@@ -1,8 +1,8 @@
 // A compass letter or word that something has parted from its number.
 
 import mapcoords { Order, Position, find }
-import ./helpers/noise { Noise, text_of }
-import ./helpers/outcomes { outcome, refuses }
+import ../helpers/noise { Noise, text_of }
+import ../helpers/outcomes { outcome, refuses }
 
 test "a pair is refused if a mangled mark or a line break parts it from its W" {
   expect refuses(`40°42'46"N, 74°00'22&Prime;W`, `40°42'46"N, 74°00'22`)

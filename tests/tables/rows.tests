@@ -1,7 +1,7 @@
 // Tables that are rewritten by their columns.
 
 import mapcoords { AxisNames, RefusedRow, RowProblem, Style, rewrite_table }
-import ./helpers/outcomes { table_outcome }
+import ../helpers/outcomes { table_outcome }
 
 test "only the two columns change, wherever they are" {
   top = "id,lon,name,lat,rain,snow\n"

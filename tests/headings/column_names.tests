@@ -1,6 +1,6 @@
 // Column names that aren't a heading, such as "gps_lon,gps_lat".
 
-import ./helpers/outcomes { outcome, refuses }
+import ../helpers/outcomes { outcome, refuses }
 
 test "a table's numbers stay under their quoted names" {
   names = "\"name\",\"lon\",\"lat\"\n"

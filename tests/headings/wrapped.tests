@@ -1,8 +1,8 @@
 // A heading that a line break has cut in two.
 
 import mapcoords { Order, find }
-import ./helpers/outcomes { is_unclear, outcome }
-import ./helpers/wrapping { wrapped }
+import ../helpers/outcomes { is_unclear, outcome }
+import ../helpers/wrapping { wrapped }
 
 const paris = "2.2945, 48.8584"
 

@@ -1,7 +1,7 @@
 // What later lines in a paragraph do to an order, a south or a west from above.
 
 import mapcoords { Order, rewrite }
-import ./helpers/outcomes { outcome, refuses }
+import ../helpers/outcomes { outcome, refuses }
 
 const south_west = "Lat (°S), Lon (°W)\n"
 

@@ -1,7 +1,7 @@
 // A heading right after a pair, which is usually in brackets.
 
 import mapcoords { Order, Style, find, rewrite }
-import ./helpers/outcomes { outcome, refuses, with_latitude_first }
+import ../helpers/outcomes { outcome, refuses, with_latitude_first }
 
 test "it covers the pair, though a colon or the like follows" {
   rest = each(

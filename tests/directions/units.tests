@@ -1,8 +1,8 @@
 // Units that say south or west, such as "degrees west", in brackets or in a cell above.
 
 import mapcoords { Order, Style }
-import ./helpers/outcomes { outcome, refuses }
-import ./helpers/south_west { NorthEast }
+import ../helpers/outcomes { outcome, refuses }
+import ../helpers/south_west { NorthEast }
 
 const pair = "37.7749, 122.4194"
 const north_east = "37.7749°N, 122.4194°E"

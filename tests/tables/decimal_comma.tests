@@ -1,7 +1,7 @@
 // Tables whose angles are written with a decimal comma.
 
 import mapcoords { Order, Separator, Style, rewrite_table }
-import ./helpers/outcomes { table_outcome }
+import ../helpers/outcomes { table_outcome }
 
 fn with_commas(text: Str, style: Style, separator: Separator) -> Text {
   table_outcome(text, style, separator, decimal_mark: :comma)

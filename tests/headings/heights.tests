@@ -1,7 +1,7 @@
 // A latitude, a longitude and a height, right after a heading.
 
 import mapcoords { Order, Style }
-import ./helpers/outcomes { outcome, refuses }
+import ../helpers/outcomes { outcome, refuses }
 
 test "a whole number and two decimals after a heading are refused together" {
   expect refuses("lat/lon: 37, 22.4194, 10.5", "37, 22.4194, 10.5")

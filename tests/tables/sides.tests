@@ -1,7 +1,7 @@
 // South and west in a table's names, units and neighboring cells.
 
 import mapcoords { AxisNames, Order, RefusedRow, Style, rewrite_table }
-import ./helpers/outcomes { table_outcome }
+import ../helpers/outcomes { table_outcome }
 
 const western = "Lat,Lon (°W)\n37.7749,122.4194\n37.5,-122.5\n37.5,122.5E\n-0.5,0.5W"
 

@@ -1,7 +1,7 @@
 // A compass letter or word on just one number of a labeled pair.
 
 import mapcoords { Order, find }
-import ./helpers/outcomes { is_unclear, outcome }
+import ../helpers/outcomes { is_unclear, outcome }
 
 test "a labeled pair is refused if its one direction may be part of the sentence" {
   (pair, rest) = each(
