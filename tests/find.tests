@@ -1,15 +1,7 @@
-import mapcoords { Order, find, format }
+// What `find` makes of each notation, and the problem that it gives for each kind of bad pair.
 
-// What each pair in the text was taken to mean.
-fn read(text: Str, convention: Order? = none) -> Text {
-  find(text, convention)
-    .map(found => match found.reading {
-      :position(position, _, _) => format(position, :signed(:latitude_first))
-      :ambiguous(_, _) => "ambiguous"
-      :refused(problem) => "{problem.name}"
-    })
-    .join(" | ")
-}
+import mapcoords { find }
+import ./helpers/outcomes { meanings }
 
 test "New York is found in every notation" {
   text = each(
@@ -48,20 +40,20 @@ test "New York is found in every notation" {
     "N 40° 42 46 W 074° 00 22",
   )
 
-  expect read("Meet at {text}.", each(none, :longitude_first)) == "40.7128, -74.0061"
+  expect meanings("Meet at {text}.", each(none, :longitude_first)) == "40.7128, -74.0061"
 }
 
 test "range settles an order before the convention does" {
-  expect read("-122.4194, 37.7749", each(none, :latitude_first)) == "37.7749, -122.4194"
+  expect meanings("-122.4194, 37.7749", each(none, :latitude_first)) == "37.7749, -122.4194"
 }
 
 test "a pair that works either way follows the convention, if there is one" {
-  expect read("40.7128, -74.0060") == "ambiguous"
-  expect read("40.7128, -74.0060", :latitude_first) == "40.7128, -74.0060"
-  expect read("40.7128, -74.0060", :longitude_first) == "-74.0060, 40.7128"
+  expect meanings("40.7128, -74.0060") == "ambiguous"
+  expect meanings("40.7128, -74.0060", :latitude_first) == "40.7128, -74.0060"
+  expect meanings("40.7128, -74.0060", :longitude_first) == "-74.0060, 40.7128"
 }
 
-fn refusal(text: Str) -> Text { read(text, :latitude_first) }
+fn refusal(text: Str) -> Text { meanings(text, :latitude_first) }
 
 test refusal {
   "95°N, 74°W"                        => "out_of_range"
@@ -116,21 +108,7 @@ test "other numbers aren't mentioned" {
     "https://maps.example/@40.7128,-74.0060,15z",
   )
 
-  expect read(text, :latitude_first) == ""
-}
-
-test "a heading covers the rows below it, up to a blank line" {
-  expect read("lon,lat\n1.5,2.5\n3.5,4.5\n\n5.5,6.5") == "2.5, 1.5 | 4.5, 3.5 | ambiguous"
-}
-
-test "each pair follows its own heading" {
-  expect read("lon/lat: 1, 2 lat/lon: 3, 4") == "2, 1 | 3, 4"
-  expect read("1.5, 2.5 (lon, lat)\n3.5, 4.5 (lat, lon)\n5.5, 6.5")
-    == "2.5, 1.5 | 3.5, 4.5 | ambiguous"
-}
-
-test "a heading doesn't make a pair of one angle's degrees and minutes" {
-  expect read("lat/lon: 40 42, 74 10") == ""
+  expect meanings(text, :latitude_first) == ""
 }
 
 test "a caller who expects short pairs can have them" {

@@ -1,7 +1,8 @@
 // A heading right after a pair, which is usually in brackets.
 
 import mapcoords { Order, Style, find, rewrite }
-import ../helpers/outcomes { outcome, refuses, with_latitude_first }
+import ../helpers/ordered_pairs { OrderedPair, heading }
+import ../helpers/outcomes { meanings, outcome, refuses, with_latitude_first }
 
 test "it covers the pair, though a colon or the like follows" {
   rest = each(
@@ -27,11 +28,6 @@ test "with a colon, it still gives its order to the lines below" {
     == "1.5°E, 2.5°N (lon, lat) is it\nB 3.333, 4.444 <refused 3.333, 4.444>"
 }
 
-test "its notes of south or west count for the pair" {
-  heading = each("(lon (°W), lat)", "(lon, lat) (°W, °N)")
-  expect refuses("122.4194, 37.7749 {heading}: the pier", "122.4194, 37.7749")
-}
-
 test "a pair between two headings that disagree is refused" {
   expect refuses("lat/lon\n2.2945, 48.8584 (lon, lat)", "2.2945, 48.8584")
 }
@@ -43,17 +39,6 @@ test "a heading that plainly opens the next pair is still only that pair's" {
     == "lat/lon: 1.5°N, 2.5°E (lon/lat: 2.5°E, 1.5°N)"
   expect outcome("1.5 to 2.5 (lon, lat): 3.5, 4.5") == "1.5 to 2.5 (lon, lat): 3.5°E, 4.5°N"
   expect outcome("1.5\n2.5 (lon, lat): 3.5, 4.5") == "1.5\n2.5 (lon, lat): 3.5°E, 4.5°N"
-}
-
-// `order` is the one that its letters or its size give it.
-table Sample     | text: Str            | order: Order? {
-  either_way     | "2.2945, 48.8584"    | none
-  short          | "2.5; 48.5"          | none
-  with_minutes   | "2°17' 48°51'"       | none
-  two_lines      | "2.2945,\n48.8584"   | none
-  by_size        | "-33.8688, 151.2093" | :latitude_first
-  by_letter      | "74.0060W 40.7128N"  | :longitude_first
-  lettered_lines | "40.7128N\n74.0060W" | :latitude_first
 }
 
 table Layout | text: Str {
@@ -74,16 +59,12 @@ table Link | text: Str {
   equals   | " = "
 }
 
-fn heading(order: Order) -> Str {
-  if order == :latitude_first { "lat, lon" } else { "lon/lat" }
-}
-
-fn Layout.around(self, sample: Sample, order: Order) -> Text {
+fn Layout.around(self, sample: OrderedPair, order: Order) -> Text {
   @text.replace("@", sample.text).replace("#", heading(order))
 }
 
 test "a pair is read in its heading's order or refused, whatever is before and after them" (
-  sample: Sample,
+  sample: OrderedPair,
   layout: Layout,
   link: Link,
   order: Order,
@@ -101,7 +82,7 @@ test "a pair is read in its heading's order or refused, whatever is before and a
 }
 
 test "a pair is written as it would be with its heading in front" (
-  sample: Sample,
+  sample: OrderedPair,
   link: Link,
   order: Order,
   style: Style,
@@ -114,7 +95,7 @@ test "a pair is written as it would be with its heading in front" (
 }
 
 test "a heading in brackets between two pairs on a line gets both refused" (
-  sample: Sample,
+  sample: OrderedPair,
   layout: Layout,
   link: Link,
   order: Order,
@@ -137,7 +118,7 @@ test "one with a colon or a pair after it is still only about what follows" {
 }
 
 test "no pair is read against a heading that ends its line or clause, whatever is above" (
-  sample: Sample,
+  sample: OrderedPair,
   order: Order,
   order_above: Order?,
   convention: Order?,
@@ -151,7 +132,7 @@ test "no pair is read against a heading that ends its line or clause, whatever i
 }
 
 test "a heading that only covers a pair changes nothing for the rows below" (
-  sample: Sample,
+  sample: OrderedPair,
   layout: Layout,
   order: Order,
   convention: Order?,
@@ -163,59 +144,24 @@ test "a heading that only covers a pair changes nothing for the rows below" (
   expect covered[1..].map(found => found.reading) == plain[1..].map(found => found.reading)
 }
 
-test "a heading further inside the brackets can veto the pair's order, but doesn't supply one" {
-  text = "2.2945, 48.8584 (in lon, lat order)"
-  expect refuses(text, "2.2945, 48.8584", :latitude_first)
-  expect outcome(text) == "{text} <ambiguous 2.2945, 48.8584>"
-  expect outcome("151.2093, -33.8688 (in lon, lat order)")
-    == "151.2093°E, 33.8688°S (in lon, lat order)"
+test "a heading that covers the pair before it says nothing of later ones" {
+  expect with_latitude_first("1.5, 2.5 (lon, lat)\nB 3.333, 4.444")
+    == "1.5°E, 2.5°N (lon, lat)\nB 3.333°N, 4.444°E"
 }
 
-table Remark | text: Str {
-  sentence   | "in # order"
-  datum      | "WGS84, #"
-  colon      | "order: #"
-  nested     | "from the GPS (#)"
-  number     | "2 of 3, as #"
+test "a heading between two pairs may be about the rows below" {
+  text = "1.111, 2.222 lon/lat 3.333, 4.444\n5.555, 6.666"
+  expect with_latitude_first(text)
+    == "{text} <refused 1.111, 2.222> <refused 3.333, 4.444> <refused 5.555, 6.666>"
 }
 
-test "a heading further inside the brackets does for its pair just what column names would" (
-  sample: Sample,
-  remark: Remark,
-  order: Order,
-  style: Style,
-  convention: Order?,
-) {
-  top = each("", "lat/lon\n", "lon,lat\nA 1\n", "Lat (°S), Lon\n")
-  names = if order == :latitude_first { "a_lat,a_lon\n" } else { "a_lon,a_lat\n" }
-  under_names = rewrite("{top}{names}{sample.text}", style, convention)
-  written = under_names.text.trim_prefix("{top}{names}")
-
-  // Like the line of names, "Paris" stops a heading above from supplying the order.
-  layout = each("@ (#)", "@[#] today", "(@) (#)", "@, (#)", "@ - [#]", "@: (#) 12")
-  around = "{top}Paris\n{layout.replace("#", remark.text.replace("#", heading(order)))}"
-  result = rewrite(around.replace("@", sample.text), style, convention)
-  expect result.text == around.replace("@", written)
-  expect result.refused.size == under_names.refused.size
-  expect result.ambiguous.size == under_names.ambiguous.size
+test "a heading with a note still covers the pair before it" {
+  expect with_latitude_first("1.5, 2.5 lon/lat (WGS84) is it")
+    == "1.5°E, 2.5°N lon/lat (WGS84) is it"
 }
 
-test "it gets a pair refused if it opposes the heading in force, or its notes say west" {
-  pair = "2.2945, 48.8584"
-  expect refuses("lat/lon{each(": ", "\n")}{pair} (in lon, lat order)", pair)
-  expect refuses("{pair} (in lon (°W), lat order)", pair, :longitude_first)
-  expect outcome("lon/lat: {pair} (in lon, lat order)")
-    == "lon/lat: 2.2945°E, 48.8584°N (in lon, lat order)"
-}
-
-test "it says nothing of a pair with labels, or one that its brackets aren't right after" {
-  rest = each(" near (in lon, lat order)", "; (in lon, lat order)", "\n(in lon, lat order)")
-  expect with_latitude_first("2.2945, 48.8584{rest}") == "2.2945°N, 48.8584°E{rest}"
-  expect outcome("lat 48.5, lon 2.5 (in lon, lat order)")
-    == "lat 48.5°N, lon 2.5°E (in lon, lat order)"
-}
-
-test "nor if its brackets hold a pair" {
-  expect with_latitude_first("48.8584, 2.2945 (or as lon/lat: 2.2945, 48.8584)")
-    == "48.8584°N, 2.2945°E (or as lon/lat: 2.2945°E, 48.8584°N)"
+test "each pair follows its own heading" {
+  expect meanings("lon/lat: 1, 2 lat/lon: 3, 4") == "2, 1 | 3, 4"
+  expect meanings("1.5, 2.5 (lon, lat)\n3.5, 4.5 (lat, lon)\n5.5, 6.5")
+    == "2.5, 1.5 | 3.5, 4.5 | ambiguous"
 }

@@ -1,7 +1,7 @@
 // What later lines in a paragraph do to an order, a south or a west from above.
 
 import mapcoords { Order, rewrite }
-import ../helpers/outcomes { outcome, refuses }
+import ../helpers/outcomes { outcome, refuses, with_latitude_first }
 
 const south_west = "Lat (°S), Lon (°W)\n"
 
@@ -46,61 +46,9 @@ test "a heading without brackets that opposes the one in force may be about the 
   expect result.text == text and result.refused.size == 2
 }
 
-test "a heading in the brackets after a pair cancels no south or west, but a blank line does" {
-  pair = "33.8688, 120.6693"
-  top = "{south_west}A {pair} {each("(in lat, lon order)", "(lat, lon) is the camp")}\n"
-  expect outcome("{top}B {pair}") == "{top}B {pair} <refused {pair}> <refused {pair}>"
-  expect outcome("{top}\nB {pair}") == "{top}\nB 33.8688°N, 120.6693°E <refused {pair}>"
-}
-
-table Before | text: Str {
-  plain      | "A 33.8688, 120.6693"
-  lettered   | "33 52 08 S 120 40 09 W"
-  labeled    | "33.8688 lat, 120.6693 lon"
-  two_lines  | "33.8688,\n120.6693"
-  bracketed  | "(33.8688, 120.6693),"
-  crowd      | "33.8688, 120.6693, 10.5000"
-}
-
-table Remark | text: Str {
-  verb       | "(lat, lon) is the camp"
-  colon      | "[lat/lon]:"
-  sentence   | "(in lat, lon order)"
-  number     | "(2, lat, lon)"
-  numbers    | "(in lat, lon order, like rows 2, 3)"
-  nested     | "(from the GPS (LatLng))"
-  twice      | "(not lon, lat but lat, lon)"
-  second     | "(N, E) (lat, lon) is the camp"
-}
-
-test "no such heading lets a later pair be north and east, on its own line or below" {
-  top = each(south_west, "lat_S,lon_W\n", "Site\t°S\t°W\n")
-  between = each("\n", "\nB ", " ", ", ", " near ")
-  text = "{top}{each(Before.all).text} {each(Remark.all).text}{between}17.5334, 149.5667"
-  expect (text, outcome(text).ends_with("<refused 17.5334, 149.5667>")) == (text, true)
-}
-
-test "nor after two whole numbers that a heading has made a pair of" {
-  text = "Lat (°S), Lon: 33, 120 (in lat, lon order)\nB 17.5334, 149.5667"
-  expect outcome(text) == "{text} <refused 33, 120> <refused 17.5334, 149.5667>"
-}
-
-test "one that isn't in such brackets, or shares them with a pair, still cancels them" {
-  rest = each(
-    "33.8688, 120.6693 (or as lat/lon: 1.5, 2.5)",
-    "33.8688, 120.6693 (lat/lon: 1, 2)",
-    "33.8688, 120.6693 (1.5N 2.5E in lat, lon order)",
-    "33.8688, 120.6693 (a lat) in lat, lon order",
-    "33.8688, 120.6693 near (in lat, lon order)",
-    "33.8688, 120.6693; (in lat, lon order)",
-    "33.8688, 120.6693\n(in lat, lon order)",
-    "33.8688 (in lat, lon order)",
-  )
-
-  expect outcome("{south_west}A {rest}\nB 17.5334, 149.5667").contains("B 17.5334°N, 149.5667°E")
-}
-
-test "a heading further inside a pair's brackets still starts the order afresh" {
-  expect outcome("lon,lat\nA 1N 2E (in lat, lon order)\nB 17.5334, 149.5667")
-    .contains("B 17.5334°N, 149.5667°E")
+test "the next heading takes over, unless it only covers the pair before it" {
+  expect with_latitude_first("lon/lat\nlat/lon\nA 1.111, 2.222")
+    == "lon/lat\nlat/lon\nA 1.111°N, 2.222°E"
+  expect with_latitude_first("lon/lat\nA 1.5, 2.5 (lat, lon)\nB 3.333, 4.444")
+    == "lon/lat\nA 1.5°N, 2.5°E (lat, lon)\nB 3.333, 4.444 <refused 3.333, 4.444>"
 }

@@ -1,6 +1,8 @@
 // Column names that aren't a heading, such as "gps_lon,gps_lat".
 
+import mapcoords { Order, Style }
 import ../helpers/outcomes { outcome, refuses }
+import ../helpers/south_west { NorthEast, SouthOrWest }
 
 test "a table's numbers stay under their quoted names" {
   names = "\"name\",\"lon\",\"lat\"\n"
@@ -127,4 +129,18 @@ test "the heading still wins if its labels have their cells to themselves" {
 
 test "a bar parts cells" {
   expect refuses("lon|lat\n2.2945, 48.8584", "2.2945, 48.8584", :latitude_first)
+}
+
+test "no unlabeled pair is rewritten under column names that say south or west" (
+  sample: NorthEast,
+  side: SouthOrWest,
+  style: Style,
+  convention: Order?,
+) {
+  name = each("@ #", "@_#", "# @", "\"@ (#)\"", "gps.#.@", "'#' @", "Sam's @(s) #")
+  names = each("@,Lon", "\"site\";\"lon\";@", "id\t@\tgps_lon\tdepth")
+    .replace("@", name.replace("@", "Lat").replace("#", side.text))
+
+  text = "{names}\n{each("", "all from memory\nPapeete\t")}{sample.text}"
+  expect refuses(text, sample.text, convention, style)
 }

@@ -2,6 +2,7 @@
 // become of each pair from what was put above it.
 
 import mapcoords { Order, Style, find, format, rewrite }
+import ../helpers/ordered_pairs { heading }
 
 table Words | text: Str {
   name      | "Sydney,"

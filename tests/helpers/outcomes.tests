@@ -1,6 +1,8 @@
 // Short ways to say what became of a text.
 
-import mapcoords { AxisNames, DecimalMark, Order, Separator, Style, find, rewrite, rewrite_table }
+import mapcoords {
+  AxisNames, DecimalMark, Order, Separator, Style, find, format, rewrite, rewrite_table,
+}
 
 // The rewritten text, followed by each pair that was listed.
 pub fn outcome(text: Str, convention: Order? = none, style: Style = :decimal_degrees) -> Text {
@@ -40,4 +42,15 @@ pub fn table_outcome(
 ) -> Text {
   result = rewrite_table(text, separator, style, names: names, decimal_mark: decimal_mark)
   result.text + result.refused.map(row => " <{row.line}>").join("")
+}
+
+// What each pair in the text was taken to mean.
+pub fn meanings(text: Str, convention: Order? = none) -> Text {
+  find(text, convention)
+    .map(found => match found.reading {
+      :position(position, _, _) => format(position, :signed(:latitude_first))
+      :ambiguous(_, _) => "ambiguous"
+      :refused(problem) => "{problem.name}"
+    })
+    .join(" | ")
 }
