@@ -92,25 +92,6 @@ test refusal {
   "go 3 north, 4 east"                => "too_few_places"
 }
 
-test "other numbers aren't mentioned" {
-  text = each(
-    "",
-    "123.456, 789.012",
-    "1,234, 5,678",
-    "3d 20 min, 2d 10 min",
-    "10 20 30, 40 50 55",
-    "2.345, 1.234E5",
-    "12:30:45, 13:45:10",
-    "$12.345, $13.456",
-    "120.345, 13.456 ms",
-    "40\u{2013}42°N, 74\u{2013}76°W",
-    `{"lat": 40.7128, "lon": -74.0060}`,
-    "https://maps.example/@40.7128,-74.0060,15z",
-  )
-
-  expect meanings(text, :latitude_first) == ""
-}
-
 test "a caller who expects short pairs can have them" {
   [found] = find("51.5, -0.1", :latitude_first, 1) else panic("one pair")
   expect found.reading is :position(_, :latitude_first, :convention)

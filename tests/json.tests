@@ -1,6 +1,8 @@
+// JSON arrays under a key, which are left alone.
+
 import mapcoords { Order, Style, find, rewrite }
 import random
-import ./helpers/outcomes { outcome }
+import ./helpers/outcomes { is_passed_over, outcome }
 
 test "a GeoJSON point is left alone, and isn't listed" {
   text = `{"type":"Point","coordinates":[-122.4194,37.7749]}`
@@ -98,4 +100,13 @@ test "a pair in a string outside any array is still rewritten" {
 test "a stray quote before the JSON doesn't hide its keys" {
   text = each(`6" nails, {"]":"]","]": [1.111, 2.222]}`, `He said, "use {":at": [1.111, 2.222]}`)
   expect outcome(text) == text
+}
+
+test "a key ends at its colon" {
+  expect outcome(`"camp"x: [-122.4194, 37.7749]`) == `"camp"x: [37.7749°N, 122.4194°W]`
+}
+
+test "an inch mark or an escaped quote doesn't open a string that hides an array" {
+  json = each(`6" {":a": [1.111, 2.222], ":b": 1}`, `\" {":": [1.111, 2.222], ":b": 1}`)
+  expect is_passed_over(json)
 }

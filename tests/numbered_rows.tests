@@ -110,3 +110,7 @@ test "plain numbers after a digit and a comma are listed just if they would be a
   text = "{each("1", "WP1", "2024-05-01")},{pair}"
   expect outcome(text, convention) == if is_pair { "{text} <refused {pair}>" } else { text }
 }
+
+test "a lettered number after a digit and a comma still makes a crowd" {
+  expect refuses("1,250.5E 40.7N 74.0W", "250.5E 40.7N 74.0W")
+}

@@ -115,3 +115,7 @@ test "wherever a list is wrapped, no position is made from halves of two" (
     }
   }
 }
+
+test "a number before other words doesn't keep a pair from spanning two lines" {
+  expect outcome("3.5 then 40.7N\n74.0W") == "3.5 then 40.7°N\n74.0°W"
+}

@@ -126,3 +126,12 @@ test "however its letters are spaced, a pair is read as it was meant or refused"
     if found.reading is :position(_, read_order, _) { expect (text, read_order) == (text, order) }
   }
 }
+
+test "a stray letter or figure at the end of a chain doesn't shift the others" {
+  expect outcome("Gate E 40.7 north 74.0 west") == "Gate E 40.7°N, 74.0°W"
+  expect outcome("5° N 40°42' W 74°00'") == "5° 40.70°N, 74.00°W"
+}
+
+test "a small letter doesn't belong to the number after it" {
+  expect refuses("n 40.7 w 74.0", "40.7 w 74.0")
+}

@@ -165,3 +165,9 @@ test "each pair follows its own heading" {
   expect meanings("1.5, 2.5 (lon, lat)\n3.5, 4.5 (lat, lon)\n5.5, 6.5")
     == "2.5, 1.5 | 3.5, 4.5 | ambiguous"
 }
+
+test "a heading in brackets keeps the pair before it unless a pair comes straight after" {
+  top = "1.5°E, 2.5°N (lon, lat): "
+  expect outcome("1.5, 2.5 (lon, lat): 3.5 to 4.5") == "{top}3.5 to 4.5"
+  expect outcome("1.5, 2.5 (lon, lat): - 3.5, 4.5") == "{top}- 3.5°E, 4.5°N"
+}

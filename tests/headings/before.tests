@@ -1,6 +1,6 @@
 // A heading before its pairs: how far it reaches, and when it only vetoes an order.
 
-import ../helpers/outcomes { meanings, outcome, with_latitude_first }
+import ../helpers/outcomes { gives_no_order, meanings, outcome, with_latitude_first }
 
 test "a table's numbers stay in their columns, though each row starts with a name" {
   text = "name,lon,lat\nSydney,151.2093,-33.8688\nNYC,-74.0060,40.7128"
@@ -38,4 +38,8 @@ test "a heading covers the rows below it, up to a blank line" {
 
 test "a heading doesn't make a pair of one angle's degrees and minutes" {
   expect meanings("lat/lon: 40 42, 74 10") == ""
+}
+
+test "one word is enough to stop a heading from giving an order" {
+  expect gives_no_order("lon/lat Paris ")
 }

@@ -1,6 +1,6 @@
 // Which labels make a heading, and which brackets are its notes.
 
-import ../helpers/outcomes { outcome, with_latitude_first }
+import ../helpers/outcomes { gives_no_order, outcome, with_latitude_first }
 
 test with_latitude_first {
   "lon;lat\n2.2945;48.8584"                => "lon;lat\n2.2945°E;48.8584°N"
@@ -41,4 +41,22 @@ test "a clause that ends in long doesn't take the next one's label" {
 test "a number after a heading doesn't take its second label" {
   text = "lon;lat of 3 sites\nParis;2.2945;48.8584"
   expect with_latitude_first(text) == "{text} <refused 2.2945;48.8584>"
+}
+
+test "two labels of one axis aren't a heading" {
+  expect gives_no_order(each("lat/lat: ", "lon,lng\n"))
+}
+
+test "the first two of three labels are the heading" {
+  top = each("Lon; Lat, Lon\n", "long;lat;lon\n")
+  expect outcome("{top}2.2945, 48.8584") == "{top}2.2945°E, 48.8584°N"
+}
+
+test "a heading keeps its second label though figures are on both sides" {
+  expect outcome("12 lon;lat 2.5, 48.5") == "12 lon;lat 2.5°E, 48.5°N"
+}
+
+test "a note may hold a number that isn't a label's value" {
+  top = each("Lon (to 0.001), Lat\n", "Lon (0.5 accuracy class), Lat\n", "lon/lat (0.5 grid): ")
+  expect outcome("{top}2.2945, 48.8584") == "{top}2.2945°E, 48.8584°N"
 }

@@ -47,3 +47,12 @@ test "a heading's south or west counts for the pair before it" {
   heading = each("(lon (°W), lat)", "(lon, lat) (°W, °N)")
   expect refuses("122.4194, 37.7749 {heading}: the pier", "122.4194, 37.7749")
 }
+
+test "a note of west reaches a pair that began on the line before" {
+  expect refuses("37.7749,\n122.4194 (lat, lon (°W))", "37.7749,\n122.4194")
+}
+
+test "one label of its own frees a pair from a heading's south" {
+  top = "Lat (°S), Lon\nParis: "
+  expect outcome("{top}lat 48.5, 2.500") == "{top}lat 48.5°N, 2.500°E"
+}

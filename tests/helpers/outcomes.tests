@@ -54,3 +54,14 @@ pub fn meanings(text: Str, convention: Order? = none) -> Text {
     })
     .join(" | ")
 }
+
+// Whether nothing in the text is rewritten or listed, even with a convention.
+pub fn is_passed_over(text: Str) -> Bool { outcome(text, :latitude_first) == text }
+
+// Whether this start of a text gives no order to a pair that works either way.
+pub fn gives_no_order(top: Str) -> Bool {
+  outcome("{top}2.2945, 48.8584") == "{top}2.2945, 48.8584 <ambiguous 2.2945, 48.8584>"
+}
+
+// The rewritten text alone, whatever was listed.
+pub fn in_decimal(text: Str) -> Text { rewrite(text, :decimal_degrees).text }
