@@ -1,6 +1,6 @@
 // What `rewrite` writes and lists.
 
-import mapcoords { format, rewrite }
+import mapcoords { Rewritten, format, rewrite }
 import ./helpers/outcomes { in_decimal }
 
 test in_decimal {
@@ -51,4 +51,12 @@ test "a letter that's written against the next word still reads as a letter" {
   once = rewrite("74.1W\n40.7128, 74°00'/N", :degrees_minutes, :latitude_first).text
   expect once == "74.1W\n40°42.768'N, 74°00'E/N"
   expect rewrite(once, :degrees_minutes, :latitude_first).text == once
+}
+
+test "a carry may reach the date line, and a south that rounds to zero keeps its sign" {
+  text = `Buoy: 0°00'29"S 179°59'59.99"W`
+  expect rewrite(text, :degrees_minutes, max_places: 0)
+    == Rewritten { text: "Buoy: 0°00'S, 180°00'W", ambiguous: [], refused: [] }
+  expect rewrite(text, :signed(:longitude_first), max_places: 1)
+    == Rewritten { text: "Buoy: -180.0, -0.0", ambiguous: [], refused: [] }
 }

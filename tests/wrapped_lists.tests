@@ -1,7 +1,7 @@
 // Lists of positions whose lines end inside a pair.
 
 import mapcoords { Angle, Order, find }
-import ./helpers/outcomes { is_unclear, outcome }
+import ./helpers/outcomes { is_unclear, meanings, outcome }
 import ./helpers/wrapping { wrapped }
 
 test "each line that starts and ends inside a pair is refused" {
@@ -118,4 +118,16 @@ test "wherever a list is wrapped, no position is made from halves of two" (
 
 test "a number before other words doesn't keep a pair from spanning two lines" {
   expect outcome("3.5 then 40.7N\n74.0W") == "3.5 then 40.7°N\n74.0°W"
+}
+
+test "a list is wrapped alike by each kind of line break, and ends at a blank line" {
+  list = "Marks: 37.7749,~-122.4194; 34.0522,~-118.2437~~".replace("~", each("\r", "\r\r\n"))
+  expect outcome("{list}1N 2W") == "{list}1°N, 2°W <refused -122.4194; 34.0522>"
+  expect meanings("{list}1N 2W") == "unclear_grouping | 1, -2"
+}
+
+test "a later line with a comma before each letter counts as starting with a lone angle" {
+  top = "0.5\n37.7749, -122.4194\n"
+  expect meanings("{top}37.7749,N,122.4194,W") == "unclear_grouping | unclear_grouping"
+  expect meanings("{top}37.7749 N,122.4194 W") == "37.7749, -122.4194 | 37.7749, -122.4194"
 }

@@ -1,7 +1,7 @@
-// A compass letter or word on just one number of a labeled pair.
+// A compass letter or word on just one number of a pair.
 
 import mapcoords { Order, find }
-import ../helpers/outcomes { is_unclear, outcome }
+import ../helpers/outcomes { is_unclear, meanings, outcome }
 
 test "a labeled pair is refused if its one direction may be part of the sentence" {
   (pair, rest) = each(
@@ -71,4 +71,16 @@ test "however a pair is labeled, the words of the sentence around it are kept" (
       expect outcome("{pair}{after}", convention).contains(after)
     }
   }
+}
+
+test "with no labels, a letter that touches its number needs more to be trusted" {
+  expect is_unclear("40.7128, 74.0060W today", "40.7128, 74.0060W")
+  expect is_unclear("40.7128, 74.0060w", "40.7128, 74.0060w")
+  expect outcome("-40.7128, 74.0060W today") == "40.7128°S, 74.0060°W today"
+  expect outcome("lat 40.7128, lon 74.0060w") == "lat 40.7128°N, lon 74.0060°W"
+}
+
+test "a doubt about a pair's only clue outranks its other problems, unlike one among labels" {
+  expect meanings("95.5, 200.5 west today") == "unclear_grouping"
+  expect meanings("lat 95.5, lon 200.5 west today") == "out_of_range"
 }

@@ -2,7 +2,7 @@
 
 import mapcoords { Order, Style, rewrite }
 import ../helpers/ordered_pairs { OrderedPair, heading }
-import ../helpers/outcomes { outcome, refuses, with_latitude_first }
+import ../helpers/outcomes { meanings, outcome, refuses, with_latitude_first }
 
 const south_west = "Lat (°S), Lon (°W)\n"
 
@@ -120,4 +120,12 @@ test "one that isn't in such brackets, or shares them with a pair, still cancels
 test "a heading further inside a pair's brackets still starts the order afresh" {
   expect outcome("lon,lat\nA 1N 2E (in lat, lon order)\nB 17.5334, 149.5667")
     .contains("B 17.5334°N, 149.5667°E")
+}
+
+test "a wrapped heading in an aside cancels no south or west either" {
+  top = "{south_west}A 33.8688, 120.6693 (in lat,\nlon order)\nB 17.5334, 149.5667\n\n"
+  text = "{top}C 17.5334, 149.5667"
+  expect outcome(text)
+    == "{top}C 17.5334°N, 149.5667°E <refused 33.8688, 120.6693> <refused 17.5334, 149.5667>"
+  expect meanings(text) == "unclear_grouping | unclear_grouping | 17.5334, 149.5667"
 }

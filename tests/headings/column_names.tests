@@ -1,7 +1,7 @@
 // Column names that aren't a heading, such as "gps_lon,gps_lat".
 
 import mapcoords { Order, Style }
-import ../helpers/outcomes { outcome, refuses }
+import ../helpers/outcomes { is_unclear, outcome, refuses }
 import ../helpers/south_west { NorthEast, SouthOrWest }
 
 test "a table's numbers stay under their quoted names" {
@@ -143,4 +143,13 @@ test "no unlabeled pair is rewritten under column names that say south or west" 
 
   text = "{names}\n{each("", "all from memory\nPapeete\t")}{sample.text}"
   expect refuses(text, sample.text, convention, style)
+}
+
+test "a south is found after any small letter or in square brackets, but not in an ending" {
+  row = "\nA,37.7749,122.4194"
+  south = each("Lat (degreesSouth), Lon", "caféSouth_lat,a_lon", "a_lat[s],a_lon")
+  expect is_unclear("{south}{row}", "37.7749,122.4194")
+
+  ending = each("Lat (café\u{2019}s), Lon", "a_lat(s),a_lon")
+  expect outcome("{ending}{row}") == "{ending}\nA,37.7749°N, 122.4194°E"
 }

@@ -83,3 +83,9 @@ test "wherever a heading is wrapped, no pair is read against it" (
     }
   }
 }
+
+test "a heading may be wrapped by CR CR LF" {
+  top = "Lon (deg),\r\r\nLat (deg): "
+  expect outcome("{top}151.2093, -33.8688") == "{top}151.2093°E, 33.8688°S"
+  expect is_unclear("{top}-33.8688, 151.2093", "-33.8688, 151.2093")
+}

@@ -149,3 +149,10 @@ test "a given name names its axis too, unless it's an angle" {
 test "an open quote fails the table even below such a header" {
   expect table_outcome("lat,lon\nlon,lat\n\"1,2") fails :unclosed_quote(3)
 }
+
+test "CR CR LF is one line break, between rows and inside a cell" {
+  top = "name,lat,lon\r\r\n\"A\r\r\nB\","
+  result = rewrite_table("{top}1,2\r\r\nC,n/a,2\r\r\nD,-0.5,0.25\r\r\n", :comma, :decimal_degrees)
+  expect result.text == "{top}1°N,2°E\r\r\nC,n/a,2\r\r\nD,0.5°S,0.25°E\r\r\n"
+  expect result.refused.map(row => (row.line, row.problem)) == [(4, :not_an_angle)]
+}

@@ -207,3 +207,13 @@ test "a mistyped angle, an east and the other axis's south affect only their own
   top = "lat,lon\ndecimal degrees north,decimal degrees east\n37.5,{cell}\nn/a,n/a\n"
   expect table_outcome("{top}48.5,2.5") == "{top}48.5°N,2.5°E <2> <3> <4>"
 }
+
+test "a corner in a remark counts only for the axis whose south or west it has" {
+  west = rewrite_table("lat,lon\nn/a,NW corner\n1,2\n1,2E", :comma, :decimal_degrees)
+  expect west.text == "lat,lon\nn/a,NW corner\n1,2\n1°N,2°E"
+  expect west.refused.map(row => (row.line, row.problem))
+    == [(2, :not_an_angle), (3, :unclear_side)]
+
+  top = "lat,lon\nnorthwest corner,southeast corner\n"
+  expect table_outcome("{top}1,2") == "{top}1°N,2°E <2>"
+}
