@@ -20,7 +20,7 @@ pub fn attach_clues(take run: List<Token>) -> List<Token> {
       if edit tokens[index] is :half(half) { half.is_unclear = true }
     }
 
-    if tokens[index] is :separator(:compass_brackets) {
+    if tokens[index] is :connector(:compass_brackets) {
       mark_figure_beside(edit tokens, index, -1)
       mark_figure_beside(edit tokens, index, 1)
     }
@@ -39,9 +39,9 @@ fn mark_figure_beside(edit tokens: List<Token>, brackets: Int, step: Int) {
         if edit tokens[at] is :half(half) { half.is_unclear = true }
         return
       }
-      :heading(_) | :separator(:bracket | :colon) => {}
-      :separator(:comma | :dash) if step < 0 => {}
-      :clue(_) | :separator(_) => return
+      :heading(_) | :connector(:bracket | :colon) => {}
+      :connector(:comma | :dash) if step < 0 => {}
+      :clue(_) | :connector(_) => return
     }
   }
 }
@@ -53,7 +53,7 @@ fn has_stray_compass(tokens: [Token], index: Int, step: Int) -> Bool {
   for distance in 1..=3 {
     token = tokens.get(index + step * distance) else break
     if token is :clue(clue) { return clue.spelling == :capital }
-    if token is not :separator(:bracket | :colon) { break }
+    if token is not :connector(:bracket | :colon) { break }
   }
 
   false
@@ -181,6 +181,6 @@ fn is_everyday(token: Token) -> Bool {
   match token {
     :half(half) => half.figure.form is :whole | :unmarked_fields
     :clue(clue) => clue.spelling is :everyday_word | :small_letter
-    :heading(_) | :separator(_) => false
+    :heading(_) | :connector(_) => false
   }
 }

@@ -1,4 +1,4 @@
-// Remarks in round or square brackets, and the directions that they name.
+// Phrases in round or square brackets, and the directions that they name.
 
 import ./chars { char_at, char_before, is_digit_at, is_letter }
 import ./clue { meaning }
@@ -76,25 +76,25 @@ fn find_opening(text: Str, closing: Int) -> Int? {
 pub const southwest_letters = ascii_set("swSW")
 const other_letters = ascii_set("bcfjkmpqvxyzBCFJKMPQVXYZ")
 
-// Whether a remark holds only angle words and compass words, as "degrees west" or "lat N, lon W"
+// Whether a phrase holds only angle words and compass words, as "degrees west" or "lat N, lon W"
 // does. It takes an angle word, and a south or west.
-pub fn is_southwest_unit(remark: Str) -> Bool {
-  remark.bytes.find_in(southwest_letters) is not none
-    and unit_words(remark) is some(words)
+pub fn is_southwest_unit(phrase: Str) -> Bool {
+  phrase.bytes.find_in(southwest_letters) is not none
+    and unit_words(phrase) is some(words)
     and words.any(word => is_angle_word(word))
     and words.any(word => direction(word) == :south_or_west)
 }
 
-// Whether a remark is units of any direction, or of none.
-pub fn is_unit(remark: Str) -> Bool {
-  unit_words(remark) is some(words) and words.any(word => is_angle_word(word))
+// Whether a phrase is units of any direction, or of none.
+pub fn is_unit(phrase: Str) -> Bool {
+  unit_words(phrase) is some(words) and words.any(word => is_angle_word(word))
 }
 
-// Returns a remark's words, if it has no number, and they're all angle words or compass words.
-pub fn unit_words(remark: Str) -> List<Text>? {
-  if remark.bytes.find_in(other_letters) is not none { return none }
+// Returns a phrase's words, if it has no number, and they're all angle words or compass words.
+pub fn unit_words(phrase: Str) -> List<Text>? {
+  if phrase.bytes.find_in(other_letters) is not none { return none }
 
-  spelled = spell_out_degrees(remark)
+  spelled = spell_out_degrees(phrase)
   if spelled.bytes.any(byte => byte.is_digit()) { return none }
   words = words_in(spelled).filter(word => word != "and")
   if words.all(word => is_angle_word(word) or direction(word) is not none) { words } else { none }
@@ -109,27 +109,27 @@ fn opens_plural(text: Str, at: Int) -> Bool {
   text.bytes.slice(at, at + 3) is some("(s)" | "[s]") and is_letter(char_before(text, at))
 }
 
-pub fn names_south_or_west(remark: Str) -> Bool {
-  words_in(remark).any(word => direction(word) == :south_or_west)
+pub fn names_south_or_west(phrase: Str) -> Bool {
+  words_in(phrase).any(word => direction(word) == :south_or_west)
 }
 
 // The words in lower case. "degS" and "ºS" each end with a word S, but "Sam's" is all one.
-fn words_in(remark: Str) -> List<Text> {
+fn words_in(phrase: Str) -> List<Text> {
   var words = List<Text>(), start = 0, at = 0
-  while char_at(remark, at) is some(c) {
-    end = at + if opens_plural(remark, at) { "(s)".size } else { c.utf8_size() }
-    is_apostrophe = c is '\'' | '\u{2019}' and at > start and remark.get(end) == 's'
+  while char_at(phrase, at) is some(c) {
+    end = at + if opens_plural(phrase, at) { "(s)".size } else { c.utf8_size() }
+    is_apostrophe = c is '\'' | '\u{2019}' and at > start and phrase.get(end) == 's'
     if (not is_letter(c) and not is_apostrophe) or c == 'º' {
-      words.push(remark[start..at].lower_ascii())
+      words.push(phrase[start..at].lower_ascii())
       start = end
-    } else if c is 'A'..='Z' and remark.get(at - 1) is some('a'..='z') {
-      words.push(remark[start..at].lower_ascii())
+    } else if c is 'A'..='Z' and phrase.get(at - 1) is some('a'..='z') {
+      words.push(phrase[start..at].lower_ascii())
       start = at
     }
 
     at = end
   }
 
-  words.push(remark[start..].lower_ascii())
+  words.push(phrase[start..].lower_ascii())
   words.filter(word => not word.is_empty())
 }

@@ -50,11 +50,11 @@ pub fn is_alone_in_cell(text: Str, start: Int, end: Int) -> Bool {
 // Whether a character is neither in a word nor at the end of a cell.
 fn is_filler(c: Char) -> Bool {
   ends_cell = c is '\r' | '\n' or (u8.of(Int(c)) is some(byte) and cell_breaks.has(byte))
-  not ends_cell and not is_in_word(c)
+  not ends_cell and not is_word_letter(c)
 }
 
 // Unicode counts "º" as a letter, but here it's a degree sign.
-fn is_in_word(c: Char) -> Bool { is_letter(c) and c != 'º' }
+fn is_word_letter(c: Char) -> Bool { is_letter(c) and c != 'º' }
 
 // Each label of a latitude starts this way, so most lines needn't be parted into words.
 pub fn contains_lat(line: Str) -> Bool {
@@ -111,7 +111,7 @@ fn is_ending(cell: Str, word: Word) -> Bool {
 fn words_of(cell: Str) -> List<Word> {
   var words = List<Word>(), start = 0, previous = ' '
   for (at, c) in unicode.char_indices(cell) {
-    is_gap = not is_in_word(c)
+    is_gap = not is_word_letter(c)
     if is_gap or (unicode.is_upper(c) and unicode.is_lower(previous)) {
       if at > start { words.push(Word { text: cell[start..at], start }) }
       start = if is_gap { at + c.utf8_size() } else { at }

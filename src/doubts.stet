@@ -51,7 +51,11 @@ fn loose_directions(margin: Margin, is_expected: Bool) -> List<Axis> {
 
 // Brackets have their own rules, by which "(south entrance)" says nothing.
 fn enters_brackets(gap: Str, margin: Margin) -> Bool {
-  gap.bytes.any(byte => if margin.side == :after { byte is '(' | '[' } else { byte is ')' | ']' })
+  gap.bytes.any(byte => if margin.placement == :after {
+    byte is '(' | '['
+  } else {
+    byte is ')' | ']'
+  })
 }
 
 // Unlike the s of "it's" and "s = 2", the S of "U.S." or the West of "Key West".
@@ -62,7 +66,7 @@ fn is_direction(word: Str, beyond: Margin, is_expected: Bool) -> Bool {
   has_other_word =
     not neighbor.is_empty() and neighbor != "and" and meaning(neighbor.lower_ascii()) is none
 
-  is_ending = beyond.side == :before and gap is "." | "'" | "\u{2019}" | "/" | "&" | "-"
+  is_ending = beyond.placement == :before and gap is "." | "'" | "\u{2019}" | "/" | "&" | "-"
   if has_other_word and is_ending { return false }
   if is_expected { return true }
   if word.size == 1 { return word[0] is 'A'..='Z' }

@@ -10,7 +10,7 @@ import ./clue { after_colon, meaning, read_clue }
 import ./columns { is_alone_in_cell }
 import ./figure { read_figure }
 import ./position { Axis, Order }
-import ./tokens { Token, read_run, read_separator }
+import ./tokens { Token, read_run, read_connector }
 import ./words { ascii_letters, continues_word }
 
 // One that ends with a colon or the like introduces what follows it.
@@ -171,7 +171,7 @@ fn labels_one_figure(text: Str, label_end: Int, follows_figure: Bool) -> Bool {
     } else if read_clue(text, at) is some(clue) {
       if clue.kind == :label { return has_figure }
       at = clue.end
-    } else if has_figure and read_separator(text, at) is some((_, end)) {
+    } else if has_figure and read_connector(text, at) is some((_, end)) {
       at = end
     } else {
       return has_figure and follows_figure
@@ -203,7 +203,7 @@ fn is_note(inside: Str, may_be_whole_pair: Bool) -> Bool {
       and ends_text(run[run.size - 1], inside)
 
     has_pair = run
-      .split_where(token => token is :separator(:to_word))
+      .split_where(token => token is :connector(:to_word))
       .any(part => part.count(token => could_be_half(token, may_be_whole_pair)) > 1)
 
     if is_value or has_pair or run.any(token => token is :heading(_)) { return false }
@@ -217,7 +217,7 @@ fn ends_text(token: Token, text: Str) -> Bool {
   match token {
     :half(half) => skip_spaces(text, half.end()) == text.size
     :clue(clue) => skip_spaces(text, clue.end) == text.size
-    :heading(_) | :separator(_) => false
+    :heading(_) | :connector(_) => false
   }
 }
 

@@ -6,7 +6,7 @@ import ./pairing { Grouper, is_one_pair }
 import ./position { Order }
 import ./reading { Pair }
 import ./search { holds_pair }
-import ./tokens { Separator, Token }
+import ./tokens { Connector, Token }
 
 // What the paragraph has said since its last heading. That heading is `in_force` until some other
 // word comes. The rest holds until a blank line.
@@ -16,20 +16,20 @@ pub data Scope {
   // Both orders have been given, so no later pair can follow either.
   is_disputed: Bool = false,
   notes_south_or_west: Bool = false,
-  // The end of the latest remark: brackets that come right after a pair, and hold none.
-  remark_end: Int = 0,
+  // The end of the latest aside: brackets that come right after a pair, and hold none.
+  aside_end: Int = 0,
 }
 
-// A heading in a remark may only be about the pair before it, so it cancels no south or west.
-fn Scope.start_afresh(edit self, heading: Heading, in_force: Order?, is_in_remark: Bool) {
-  claim if heading.notes_south_or_west or (is_in_remark and old @notes_south_or_west) {
+// A heading in an aside may only be about the pair before it, so it cancels no south or west.
+fn Scope.start_afresh(edit self, heading: Heading, in_force: Order?, is_in_aside: Bool) {
+  claim if heading.notes_south_or_west or (is_in_aside and old @notes_south_or_west) {
     @notes_south_or_west
   }
 
   @in_force = in_force
   @above = heading.order
   @is_disputed = false
-  @notes_south_or_west = heading.notes_south_or_west or (is_in_remark and @notes_south_or_west)
+  @notes_south_or_west = heading.notes_south_or_west or (is_in_aside and @notes_south_or_west)
 }
 
 // Adds an order that may be about the later pairs, but can't take over from an earlier one.
@@ -44,7 +44,7 @@ fn Scope.add_order(edit self, order: Order) {
 // A heading stays in force for the figures that follow, as a table's does. But in "-74.0, 40.7
 // (lon, lat)" it covers the pair before it. The grouper has what's left of the line before.
 pub fn apply_headings(text: Str, edit run: List<Token>, edit scope: Scope, grouper: Grouper) {
-  has_brackets = run.any(token => token is :separator(:bracket | :compass_brackets))
+  has_brackets = run.any(token => token is :connector(:bracket | :compass_brackets))
   for index in 0..run.size {
     if edit run[index] is :half(half) {
       half.heading = scope.in_force
@@ -53,8 +53,8 @@ pub fn apply_headings(text: Str, edit run: List<Token>, edit scope: Scope, group
       half.is_noted_south_or_west = scope.notes_south_or_west
     }
 
-    if has_brackets and end_of_remark(text, run, index, grouper) is some(end) {
-      scope.remark_end = end
+    if has_brackets and end_of_aside(text, run, index, grouper) is some(end) {
+      scope.aside_end = end
     }
 
     :heading(heading) = run[index] else continue
@@ -75,8 +75,7 @@ pub fn apply_headings(text: Str, edit run: List<Token>, edit scope: Scope, group
     looks_back = heading.is_bracketed or leads_nowhere
     covered = if looks_back { pair_right_before(run, index, before, grouper) } else { none }
     follows_unheaded_pair = follows_pair and scope.in_force is none
-    is_in_remark =
-      heading.start < scope.remark_end or (heading.is_bracketed and covered is not none)
+    is_in_aside = heading.start < scope.aside_end or (heading.is_bracketed and covered is not none)
 
     if leads_nowhere and (follows_unheaded_pair or covered is not none) {
       if follows_unheaded_pair { announce(edit run, before[..2], order) }
@@ -85,12 +84,12 @@ pub fn apply_headings(text: Str, edit run: List<Token>, edit scope: Scope, group
       // Without brackets, it may also head a pair that was wrapped to the next line.
       if not heading.is_bracketed and scope.in_force is not none { scope.add_order(order) }
     } else if heading.introduces or not follows_unheaded_pair {
-      scope.start_afresh(heading, order, is_in_remark)
+      scope.start_afresh(heading, order, is_in_aside)
       if after.size == 2 { announce(edit run, after, order) }
       if may_be_pair_and_height(run, after) { announce(edit run, after[..1], order) }
     } else {
       // With a pair on each side, it could be about either.
-      scope.start_afresh(heading, none, is_in_remark)
+      scope.start_afresh(heading, none, is_in_aside)
       mark_unclear(edit run, before[..2] + after[..2])
     }
 
@@ -101,8 +100,8 @@ pub fn apply_headings(text: Str, edit run: List<Token>, edit scope: Scope, group
   }
 }
 
-// Returns the end of the remark after the token at this index, if it could have a heading in it.
-fn end_of_remark(text: Str, run: [Token], index: Int, grouper: Grouper) -> Int? {
+// Returns the end of the aside after the token at this index, if it could have a heading in it.
+fn end_of_aside(text: Str, run: [Token], index: Int, grouper: Grouper) -> Int? {
   :half(half) = run[index] else return none
   (inside, end) = try brackets_after(text, half.end_with_label())
   if not contains_lat(inside) { return none }
@@ -120,7 +119,7 @@ fn end_of_remark(text: Str, run: [Token], index: Int, grouper: Grouper) -> Int? 
 fn pair_right_before(run: [Token], heading: Int, before: [Int], grouper: Grouper) -> List<Int>? {
   last = try before.first()
   is_beside = run[last + 1..heading].all(
-    token => token is :separator(:bracket | :compass_brackets | :colon | :comma | :dash)
+    token => token is :connector(:bracket | :compass_brackets | :colon | :comma | :dash)
   )
 
   if not is_beside { return none }
@@ -132,7 +131,7 @@ fn pair_right_before(run: [Token], heading: Int, before: [Int], grouper: Grouper
 
 fn has_pair_straight_after(run: [Token], heading: Int, after: [Int]) -> Bool {
   after.size >= 2
-    and run[heading + 1..after[0]].all(token => token is :separator(:bracket | :colon))
+    and run[heading + 1..after[0]].all(token => token is :connector(:bracket | :colon))
     and is_one_pair(run[after[0]..after[1] + 1])
 }
 
@@ -143,7 +142,7 @@ fn may_be_pair_and_height(run: [Token], after: [Int]) -> Bool {
     and half.figure.is_whole_degrees()
     and is_plain_decimal(run[second])
     and is_plain_decimal(run[third])
-    and separators_in(run[first..second]) == separators_in(run[second..third])
+    and connectors_in(run[first..second]) == connectors_in(run[second..third])
 }
 
 fn is_plain_decimal(token: Token) -> Bool {
@@ -153,8 +152,8 @@ fn is_plain_decimal(token: Token) -> Bool {
     and half.figure.fields.size == 1
 }
 
-fn separators_in(tokens: [Token]) -> List<Separator> {
-  tokens.filter_map(token => if token is :separator(separator) { some(separator) } else { none })
+fn connectors_in(tokens: [Token]) -> List<Connector> {
+  tokens.filter_map(token => if token is :connector(connector) { some(connector) } else { none })
 }
 
 // Gives a pair the heading that follows it. If the one in force disagrees, neither can be trusted.
@@ -214,8 +213,8 @@ fn figures_beside(run: [Token], heading: Int, step: Int) -> List<Int> {
     token = run.get(at) else break
     match token {
       :half(_) => found.push(at)
-      :heading(_) | :separator(:line_break) => break
-      :clue(_) | :separator(_) => {}
+      :heading(_) | :connector(:line_break) => break
+      :clue(_) | :connector(_) => {}
     }
   }
 

@@ -25,7 +25,7 @@ fn may_end_sentence(text: Str, label: Clue) -> Bool {
 
 // Whether the other axis's label leads up to this one, as in "Latitude &amp; Longitude".
 fn may_end_heading(text: Str, unwrapped: Str, label: Clue, from: Int) -> Bool {
-  var rest = Margin { rest: unwrapped[from..label.start], side: :after }, has_other = false
+  var rest = Margin { rest: unwrapped[from..label.start], placement: :after }, has_other = false
   while not rest.rest.is_empty() {
     if has_line_break(rest.next_gap()) { has_other = false }
 

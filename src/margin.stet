@@ -3,26 +3,26 @@
 import unicode
 import ./chars { char_at, char_before, is_letter }
 
-pub type Side = before | after
+pub type Placement = before | after
 
-pub data Margin { rest: Str, side: Side }
+pub data Margin { rest: Str, placement: Placement }
 
 pub data Margins { before: Margin, after: Margin }
 
 pub fn Margins.new(before: Str, after: Str) -> Margins {
   Margins {
-    before: Margin { rest: before, side: :before },
-    after: Margin { rest: after, side: :after },
+    before: Margin { rest: before, placement: :before },
+    after: Margin { rest: after, placement: :after },
   }
 }
 
 // Takes the letters and digits that come next.
-pub fn Margin.next_word(edit self) -> Str { @cut(@size_while(c => is_in_word(c))) }
+pub fn Margin.next_word(edit self) -> Str { @cut(@size_while(c => is_letter_or_digit(c))) }
 
 // Takes all that comes before the next word, including HTML's entities and tags.
 pub fn Margin.next_gap(edit self) -> Str {
   var ahead = copy self
-  while ahead.nearest() is some(c) and not is_in_word(c) {
+  while ahead.nearest() is some(c) and not is_letter_or_digit(c) {
     _ = ahead.cut(ahead.markup_size() else c.utf8_size())
   }
 
@@ -30,20 +30,20 @@ pub fn Margin.next_gap(edit self) -> Str {
 }
 
 // Unicode counts "º" as a letter, but here it's a degree sign.
-fn is_in_word(c: Char) -> Bool { c.is_digit() or (is_letter(c) and c != 'º') }
+fn is_letter_or_digit(c: Char) -> Bool { c.is_digit() or (is_letter(c) and c != 'º') }
 
 fn Margin.markup_size(self) -> Int? {
   var ahead = copy self
   near = ahead.cut((try @nearest()).utf8_size())
-  is_entity = near == if @side == :after { "&" } else { ";" }
-  is_tag = near == if @side == :after { "<" } else { ">" }
+  is_entity = near == if @placement == :after { "&" } else { ";" }
+  is_tag = near == if @placement == :after { "<" } else { ">" }
   if not is_entity and not is_tag { return none }
 
   _ = ahead.cut(ahead.size_while(c => {
-    if is_entity { is_in_word(c) or c == '#' } else { c is not '<' | '>' | '\r' | '\n' }
+    if is_entity { is_letter_or_digit(c) or c == '#' } else { c is not '<' | '>' | '\r' | '\n' }
   }))
 
-  far = match @side {
+  far = match @placement {
     :after => if is_entity { ';' } else { '>' }
     :before => if is_entity { '&' } else { '<' }
   }
@@ -52,11 +52,11 @@ fn Margin.markup_size(self) -> Int? {
 }
 
 fn Margin.nearest(self) -> Char? {
-  if @side == :after { char_at(@rest, 0) } else { char_before(@rest, @rest.size) }
+  if @placement == :after { char_at(@rest, 0) } else { char_before(@rest, @rest.size) }
 }
 
 fn Margin.size_while(self, f: fn(Char) -> Bool) -> Int {
-  match @side {
+  match @placement {
     :after => unicode.split_prefix_where(@rest, f).0.size
     :before => unicode.split_suffix_where(@rest, f).1.size
   }
@@ -64,9 +64,9 @@ fn Margin.size_while(self, f: fn(Char) -> Bool) -> Int {
 
 fn Margin.cut(edit self, size: Int) -> Str {
   all = @rest
-  at = if @side == :after { size } else { all.size - size }
-  @rest = if @side == :after { all[at..] } else { all[..at] }
-  if @side == :after { all[..at] } else { all[at..] }
+  at = if @placement == :after { size } else { all.size - size }
+  @rest = if @placement == :after { all[at..] } else { all[..at] }
+  if @placement == :after { all[..at] } else { all[at..] }
 }
 
 pub fn count_line_breaks(gap: Str) -> Int {

@@ -31,7 +31,7 @@ pub fn join_parted_letters(take run: List<Token>) -> List<Token> {
 fn second_letter(run: [Token], first: Int) -> Int? {
   axis = try axis_of_parted_letter(run, first)
   var start = first + 1
-  if run.get(start) is some(:separator(:comma | :semicolon | :slash | :and_word | :dash)) {
+  if run.get(start) is some(:connector(:comma | :semicolon | :slash | :and_word | :dash)) {
     start += 1
   }
 
@@ -47,7 +47,7 @@ fn second_letter(run: [Token], first: Int) -> Int? {
 fn axis_of_parted_letter(run: [Token], at: Int) -> Axis? {
   some(:clue(clue)) = run.get(at) else return none
   is_parted =
-    run.get(at - 1) is some(:separator(:comma | :semicolon)) and is_figure(run.get(at - 2))
+    run.get(at - 1) is some(:connector(:comma | :semicolon)) and is_figure(run.get(at - 2))
   if is_parted and clue.kind == :compass { clue.axis } else { none }
 }
 

@@ -42,7 +42,7 @@ pub data Pair {
   first: Half,
   second: Half,
   doubts: Doubts = Doubts {},
-  // Its row may start inside a pair that began on the line above.
+  // Its sequence may start inside a pair that began on the line above.
   is_out_of_step: Bool = false,
 }
 

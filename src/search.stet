@@ -15,7 +15,7 @@ import ./reading { Pair, Reading }
 import ./spaced { join_spaced_fields }
 import ./tokens { is_blank_line, leads_on, read_run }
 import ./unwrapping { unwrap_lines }
-import ./wrapped_rows { Wraps }
+import ./wrapped_lists { Wraps }
 
 // `start` and `end` are byte offsets into the text, and take in the pair's letters and labels.
 pub data Found { start: Int, end: Int, reading: Reading }
@@ -41,7 +41,7 @@ pub fn search(text: Str, convention: Order?, min_plain_places: Size, visit: fn(F
 
     if is_blank_line(text, run_start, run) { scope = Scope {} }
     continues = leads_on(run)
-    ends_line = run.last() is some(:separator(:line_break))
+    ends_line = run.last() is some(:connector(:line_break))
     for token in run {
       if token is :heading(heading) { line.last_heading = heading }
       if token is :clue(clue) and clue.kind == :label { line.last_label = clue.start }
@@ -52,7 +52,10 @@ pub fn search(text: Str, convention: Order?, min_plain_places: Size, visit: fn(F
     if not continues { scope.in_force = none }
 
     var groups = List<Group>()
-    for row in take grouper.add_rows(tokens, continues) { groups.append(wraps.group(row)) }
+    for sequence in take grouper.add_sequences(tokens, continues) {
+      groups.append(wraps.group(sequence))
+    }
+
     for group in take groups {
       found = reader.read(group) else continue
       if found.end > line.start { line.has_pair = true }

@@ -89,13 +89,13 @@ fn is_one_angle(run: [Token], spans: [Span], index: Int, follows_label: Bool) ->
     and [-1, 1].any(step => { neighbor_size(run, spans, index, step) == span.size() })
 }
 
-// The size of the nearest span of figures in one direction, past a letter and a separator.
+// The size of the nearest span of figures in one direction, past a letter and a connector.
 fn neighbor_size(run: [Token], spans: [Span], index: Int, step: Int) -> Int? {
   for distance in 1..=3 {
     span = try spans.get(index + step * distance)
     match run[span.start] {
       :half(_) => return span.size()
-      :clue(_) | :separator(:comma | :slash | :semicolon | :and_word) => {}
+      :clue(_) | :connector(:comma | :slash | :semicolon | :and_word) => {}
       else => return none
     }
   }

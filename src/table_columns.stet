@@ -79,6 +79,7 @@ fn columns_of(axis: Axis, names: [Text], given: Text?) -> List<Column> {
 }
 
 // Heeds any names, units and remarks in a row that has no position. Returns whether it has units.
+// A remark is a cell that's neither units nor an angle.
 pub fn Columns.heed(edit self, cells: [Cell]) -> Bool {
   claim @carries_on(old self)
   claim @latitude.has_heeded_remark(cells) and @longitude.has_heeded_remark(cells)

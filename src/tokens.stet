@@ -1,4 +1,4 @@
-// Breaks text into runs of the figures, clues and separators that coordinates are made of. Anything
+// Breaks text into runs of the figures, clues and connectors that coordinates are made of. Anything
 // else ends a run, so no pair can reach across it.
 
 import ./brackets { bounds_southwest_units, read_compass_brackets }
@@ -11,7 +11,8 @@ import ./half { Half }
 import ./heading { Heading, read_heading }
 import ./words { ascii_letters, continues_word, em_dash, skip_word }
 
-pub type Separator =
+// The punctuation and small words that may stand between figures.
+pub type Connector =
   | comma
   | slash
   | semicolon
@@ -24,7 +25,7 @@ pub type Separator =
   | colon
   | line_break
 
-pub type Token = half(Half) | clue(Clue) | heading(Heading) | separator(Separator)
+pub type Token = half(Half) | clue(Clue) | heading(Heading) | connector(Connector)
 
 const and_words: List<Text> = ["and"]
 const to_words: List<Text> = ["to"]
@@ -48,7 +49,7 @@ pub fn read_run(text: Str, edit at: Int, first_half: read Half? = none) -> List<
 
     at = end
     if token is :half(half) { doubles_quotes = half.figure.has_doubled_mark(text) }
-    is_line_break = token is :separator(:line_break)
+    is_line_break = token is :connector(:line_break)
     run.push(token)
     if is_line_break { return run }
   }
@@ -56,12 +57,12 @@ pub fn read_run(text: Str, edit at: Int, first_half: read Half? = none) -> List<
 
 // Whether the next run carries on from this one. It does after a line break, but not a blank line.
 pub fn leads_on(run: [Token]) -> Bool {
-  run.size > 1 and run.last() is some(:separator(:line_break))
+  run.size > 1 and run.last() is some(:connector(:line_break))
 }
 
 // Whether the run that was read from this offset is a whole line with nothing on it.
 pub fn is_blank_line(text: Str, start: Int, run: [Token]) -> Bool {
-  run is [:separator(:line_break)] and text.get(start - 1) is some('\n' | '\r')
+  run is [:connector(:line_break)] and text.get(start - 1) is some('\n' | '\r')
 }
 
 // The run is what's been read of it so far.
@@ -82,8 +83,8 @@ fn read_token(text: Str, at: Int, run: [Token], doubles_quotes: Bool) -> (Token,
   }
 
   if read_clue(text, at) is some(clue) { return (:clue(clue), clue.end) }
-  (separator, end) = try read_separator(text, at)
-  (:separator(separator), end)
+  (connector, end) = try read_connector(text, at)
+  (:connector(connector), end)
 }
 
 // After a heading, a whole number may be a latitude even if only a comma parts it from the next.
@@ -91,11 +92,11 @@ fn read_headed_whole(text: Str, at: Int, run: [Token]) -> Figure? {
   from text
 
   figure = try read_first_of_three(text, at)
-  previous = run.last_where(token => token is not :separator(_))
+  previous = run.last_where(token => token is not :connector(_))
   if previous is some(:heading(_)) { figure } else { none }
 }
 
-pub fn read_separator(text: Str, at: Int) -> (Separator, Int)? {
+pub fn read_connector(text: Str, at: Int) -> (Connector, Int)? {
   c = try char_at(text, at)
   if read_compass_brackets(text, at) is some(after) { return (:compass_brackets, after) }
 
@@ -159,10 +160,10 @@ fn is_quantity(text: Str, figure: Figure) -> Bool {
   if char_at(text, at) is some('%' | '€') { return true }
   end = text.bytes.skip(at, ascii_letters)
   if is_word_char(char_at(text, end)) { return false }
-  if figure.form == :marked { text[at..end] is "C" | "F" } else { is_unit(text[at..end]) }
+  if figure.form == :marked { text[at..end] is "C" | "F" } else { is_measure(text[at..end]) }
 }
 
-table is_unit(word: Str) -> Bool {
+table is_measure(word: Str) -> Bool {
   "mm" or "cm" or "m" or "km" or "meters" or "metres" => true
   "ft" or "feet" or "mi" or "miles" or "mph" => true
   "g" or "kg" or "lb" or "ms" or "sec" or "seconds" => true

@@ -16,7 +16,7 @@ fn describe(text: Str, token: Token) -> Text {
     :half(half) => "<{text[half.start()..half.end()]}>"
     :clue(clue) => text[clue.start..clue.end]
     :heading(heading) => heading.order.name
-    :separator(separator) => separator.name
+    :connector(connector) => connector.name
   }
 }
 

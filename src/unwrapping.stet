@@ -1,7 +1,7 @@
 // A text as it may have been before its lines were wrapped.
 
 import ./chars { skip_spaces }
-import ./tokens { read_separator }
+import ./tokens { read_connector }
 
 const line_ends = ascii_set("\r\n")
 
@@ -14,7 +14,7 @@ pub fn unwrap_lines(text: Str) -> Text {
   var unwrapped = "", at = 0
   while text.bytes[at..].find_in(line_ends) is some(distance) {
     start = at + distance
-    (_, end) = read_separator(text, start) else panic("a line break is a separator")
+    (_, end) = read_connector(text, start) else panic("a line break is a connector")
     unwrapped.add(text[at..start])
     at = text.bytes.skip(end, indent)
     if text.get(skip_spaces(text, end)) is some('\r' | '\n') {

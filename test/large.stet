@@ -51,8 +51,8 @@ fn main() {
   labels = "{"lat (a) | ".repeat(200_000)}lon 1.5, 2.5"
   check("many labels", labels, labels)
 
-  remark = "Lat (°S), Lon\nA 1.5, 2.5 ({"in lat, lon order ".repeat(200_000)})\nB 1N 2E"
-  check("long remark", remark, remark)
+  aside = "Lat (°S), Lon\nA 1.5, 2.5 ({"in lat, lon order ".repeat(200_000)})\nB 1N 2E"
+  check("long aside", aside, aside)
 
   wide = "{"a_lat,".repeat(200_000)}\n"
   check("wide table", wide, wide)

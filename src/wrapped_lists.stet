@@ -1,26 +1,26 @@
-// Finds the rows of a wrapped list that start inside a pair, so that their own pairs are wrong.
+// Finds the sequences of a wrapped list that start inside a pair, and so are out of step.
 
 import ./attach { attach_clues }
 import ./clue { meaning }
 import ./half { Half }
 import ./margin { Margin }
-import ./pairing { Group, Grouper, Item, can_span_lines, group_row }
+import ./pairing { Group, Grouper, Item, can_span_lines, group_sequence }
 import ./spaced { join_spaced_fields }
 import ./tokens { leads_on, read_run }
 import ./unwrapping { has_line_break }
 
-// A row's last figure, which isn't known to end a pair.
+// A sequence's last figure, which isn't known to end a pair.
 data Leftover {
   half: Half,
-  // Counting the row off in twos leaves it over.
+  // Counting the sequence off in twos leaves it over.
   is_odd: Bool,
   may_be_height: Bool,
 }
 
-// What looking ahead has shown of the rows that start before `end`.
+// What looking ahead has shown of the sequences that start before `end`.
 data Outlook { end: Int = 0, has_lone_end: Bool = false }
 
-// Takes each of a text's rows in turn.
+// Takes each of a text's sequences in turn.
 pub type Wraps {
   text: Str,
   unwrapped: Str,
@@ -33,59 +33,61 @@ pub fn Wraps.new(text: Str, unwrapped: Str, min_plain_places: Size) -> Wraps {
   Wraps { text, unwrapped, min_plain_places }
 }
 
-// Returns the row's groups, with any pairs that may be out of step marked.
-pub fn Wraps.group(edit self, take row: List<Item>) -> List<Group> {
-  var groups = group_row(row, @min_plain_places)
-  has_first_pair = starts_with_pair(row, groups)
-  is_shifted = @leftover.take() is some(leftover) and @may_finish(leftover, row, has_first_pair)
+// Returns the sequence's groups, with any pairs that may be out of step marked.
+pub fn Wraps.group(edit self, take sequence: List<Item>) -> List<Group> {
+  var groups = group_sequence(sequence, @min_plain_places)
+  has_first_pair = starts_with_pair(sequence, groups)
+  is_shifted =
+    @leftover.take() is some(leftover) and @may_finish(leftover, sequence, has_first_pair)
   if is_shifted and has_first_pair {
     for edit group in groups {
       if edit group is :pair(pair) { pair.is_out_of_step = true }
     }
   }
 
-  if is_shifted or not ends_with_pair(row, groups) {
-    last = row[row.size - 1].half
+  if is_shifted or not ends_with_pair(sequence, groups) {
+    last = sequence[sequence.size - 1].half
     @leftover = Leftover {
       half: last,
-      is_odd: (row.size - Int(is_shifted)) % 2 == 1,
-      may_be_height: not last.has_clue() and row.get(row.size - 2)?.half.has_clue() == true,
+      is_odd: (sequence.size - Int(is_shifted)) % 2 == 1,
+      may_be_height: not last.has_clue()
+        and sequence.get(sequence.size - 2)?.half.has_clue() == true,
     }
   }
 
   groups
 }
 
-// Whether the row's first figure may be the second half of the leftover.
-fn Wraps.may_finish(edit self, leftover: Leftover, row: [Item], has_first_pair: Bool) -> Bool {
-  first = row[0].half
+// Whether the sequence's first figure may be the second half of the leftover.
+fn Wraps.may_finish(edit self, leftover: Leftover, sequence: [Item], has_first_pair: Bool) -> Bool {
+  first = sequence[0].half
   is_height = leftover.may_be_height and first.has_clue()
-  if leftover.is_odd and not is_height and can_span_lines(leftover.half, row[0]) {
+  if leftover.is_odd and not is_height and can_span_lines(leftover.half, sequence[0]) {
     return could_be_position(leftover.half, first)
   }
 
   // Any number may end a line, so here it takes another that's left over where the list ends.
-  if not has_first_pair or row.size % 2 == 1 { return false }
+  if not has_first_pair or sequence.size % 2 == 1 { return false }
   if not @is_wrap(leftover.half, first) { return false }
   if first.start() >= @outlook.end { @outlook = @look_ahead(first.start_with_label()) }
   @outlook.has_lone_end and could_be_position(leftover.half, first)
 }
 
-// Follows the rows from this offset, while they're even and only a wrap parts them.
+// Follows the sequences from this offset, while they're even and only a wrap parts them.
 fn Wraps.look_ahead(self, start: Int) -> Outlook {
   var at = start, grouper = Grouper(@min_plain_places), last: Half? = none
   loop {
     run = read_run(@text, edit at)
     continues = leads_on(run)
-    for row in take grouper.add_rows(attach_clues(join_spaced_fields(run)), continues) {
-      end = row[0].half.start()
-      if last is some(above) and not @is_wrap(above, row[0].half) { return Outlook { end } }
-      if row.size % 2 == 1 {
-        has_lone_end = not starts_with_pair(row, group_row(row, @min_plain_places))
+    for sequence in take grouper.add_sequences(attach_clues(join_spaced_fields(run)), continues) {
+      end = sequence[0].half.start()
+      if last is some(above) and not @is_wrap(above, sequence[0].half) { return Outlook { end } }
+      if sequence.size % 2 == 1 {
+        has_lone_end = not starts_with_pair(sequence, group_sequence(sequence, @min_plain_places))
         return Outlook { end, has_lone_end }
       }
 
-      last = row[row.size - 1].half
+      last = sequence[sequence.size - 1].half
     }
 
     if at == @text.size and not continues { return Outlook { end: at } }
@@ -97,7 +99,7 @@ fn Wraps.look_ahead(self, start: Int) -> Outlook {
 fn Wraps.is_wrap(self, above: Half, below: Half) -> Bool {
   (start, end) = (above.end_with_label(), below.start_with_label())
   between = @text[start..end]
-  var rest = Margin { rest: between, side: :after }
+  var rest = Margin { rest: between, placement: :after }
   while not rest.rest.is_empty() {
     if rest.next_gap().bytes.any(byte => byte is '(' | ')' | '[' | ']') { return false }
     word = rest.next_word().lower_ascii()
@@ -116,10 +118,11 @@ fn could_be_position(first: Half, second: Half) -> Bool {
   first.has_clue() or first.fits(:latitude) or (first.fits(:longitude) and second.fits(:latitude))
 }
 
-fn starts_with_pair(row: [Item], groups: [Group]) -> Bool {
-  groups.first() is some(:pair(pair)) and pair.first.start() == row[0].half.start()
+fn starts_with_pair(sequence: [Item], groups: [Group]) -> Bool {
+  groups.first() is some(:pair(pair)) and pair.first.start() == sequence[0].half.start()
 }
 
-fn ends_with_pair(row: [Item], groups: [Group]) -> Bool {
-  groups.last() is some(:pair(pair)) and pair.second.start() == row[row.size - 1].half.start()
+fn ends_with_pair(sequence: [Item], groups: [Group]) -> Bool {
+  groups.last() is some(:pair(pair))
+    and pair.second.start() == sequence[sequence.size - 1].half.start()
 }
