@@ -88,8 +88,7 @@ fn may_start_earlier(half: Half, other: Half, margin: Margin) -> Bool {
 
   // The number may have a letter or a word for its mark, as in "40d" or "40 degrees".
   word = rest.next_word()
-  word.trim_suffix("d").trim_suffix("o").to_u64() is not none
-    or read_mark(word, 0, false) is not none
+  word.trim_suffix("d").trim_suffix("o").to_u64() is not none or read_mark(word, 0) is not none
 }
 
 // Whether a number after the second half may be its minutes, its seconds or its decimals.
@@ -105,7 +104,7 @@ fn may_go_on(half: Half, other: Half, margin: Margin) -> Bool {
   if figure.fields.size < other.figure.fields.size or could_be_point(gap) { return true }
 
   number = read_figure(next, 0) else return false
-  match read_mark(next, number.end, false) {
+  match read_mark(next, number.end) {
     some(mark) => Int(mark.unit) >= figure.fields.size
     none => figure.form == :whole and number.end <= 2 and gap.chars.all(c => c == ' ')
   }

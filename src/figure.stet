@@ -69,14 +69,14 @@ pub fn read_figure(text: Str, start: Int) -> Figure? {
 
   may_be_tail = sign == :absent and text.get(start - 1) == ',' and is_digit_at(text, start - 2)
   var figure = Figure { start, end: degrees.end, sign, form, fields: [degrees], may_be_tail }
-  if read_mark(text, degrees.end, false) is some(mark) and mark.unit == :degrees {
+  if read_mark(text, degrees.end) is some(mark) and mark.unit == :degrees {
     figure.form = :marked
     figure.end = mark.end
-    figure.read_marked_fields(text, skip_spaces(text, degrees.end) > degrees.end)
+    figure.read_marked_fields(text, has_spaced_marks: skip_spaces(text, degrees.end) > degrees.end)
   } else if has_typed_degree_sign(text, degrees.end) {
     figure.form = :marked
     figure.end += 1
-    figure.read_marked_fields(text, false)
+    figure.read_marked_fields(text, has_spaced_marks: false)
   } else {
     figure.read_colon_fields(text)
 
@@ -112,7 +112,7 @@ pub fn read_first_of_three(text: Str, start: Int) -> Figure? {
 }
 
 fn has_degree_sign(text: Str, at: Int) -> Bool {
-  read_mark(text, at, false)?.unit == :degrees or has_typed_degree_sign(text, at)
+  read_mark(text, at)?.unit == :degrees or has_typed_degree_sign(text, at)
 }
 
 // A keyboard's stand-ins for a degree sign mean too much else, so it takes marked minutes as well.
@@ -121,7 +121,7 @@ fn has_typed_degree_sign(text: Str, at: Int) -> Bool {
   start = skip_spaces(text, at + 1)
   minutes = read_field(text, start) else return false
   is_digit_at(text, start)
-    and read_mark(text, minutes.end, false)?.unit == :minutes
+    and read_mark(text, minutes.end)?.unit == :minutes
     // "3d 20 min" is a duration.
     and text.get(skip_spaces(text, minutes.end)) is not some('m' | 'M')
 }

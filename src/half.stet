@@ -53,7 +53,9 @@ pub fn Half.is_negative(self) -> Bool? {
   compass.is_negative
 }
 
-pub fn Half.fits(self, axis: Axis) -> Bool { @figure.angle(false)?.is_within(axis.limit) == true }
+pub fn Half.fits(self, axis: Axis) -> Bool {
+  @figure.angle(is_negative: false)?.is_within(axis.limit) == true
+}
 
 pub fn Half.has_clue(self) -> Bool { @axis() is not none or @is_unclear }
 

@@ -41,7 +41,7 @@ const longitude_first_words: List<Text> = ["lonlat", "longlat", "lnglat"]
 
 // allow(may-not-terminate): A note is read as a text of its own, and notes nest only two deep. And
 // read_labels calls itself only after "long", on labels that start with a latitude.
-pub fn read_heading(text: Str, start: Int, follows_figure: Bool) -> Heading? {
+pub fn read_heading(text: Str, start: Int, follows_figure: Bool = false) -> Heading? {
   if text.get(start) is not some('l' | 'L') { return none }
   labels = try read_labels(text, start)
   if continues_word(text, labels.end) { return none }
@@ -75,10 +75,10 @@ pub fn read_heading(text: Str, start: Int, follows_figure: Bool) -> Heading? {
 
 // Reads a heading that may run over the end of its line.
 pub fn read_wrapped_heading(unwrapped: Str, start: Int) -> Heading? {
-  heading = try read_heading(unwrapped, start, false)
+  heading = try read_heading(unwrapped, start)
 
   // The line break may also part two clauses, as a semicolon does.
-  if labels_one_figure(unwrapped, heading.end, false) { none } else { heading }
+  if labels_one_figure(unwrapped, heading.end, follows_figure: false) { none } else { heading }
 }
 
 // Whether a heading opens brackets that have no pair of their own, unlike "(lon/lat: 2.29, 48.85)".
@@ -106,7 +106,7 @@ fn skip_lead(text: Str, pair_end: Int) -> Int {
 pub fn headings_after(margin: Str, unwrapped: Str) -> List<Heading> {
   start = skip_lead(margin, 0)
   if read_wrapped_heading(unwrapped, start) is some(heading) {
-    is_wrapped = read_heading(margin, start, false) is none
+    is_wrapped = read_heading(margin, start) is none
     return if is_wrapped and not heading.introduces { [heading] } else { [] }
   }
 
@@ -198,7 +198,7 @@ fn is_note(inside: Str, may_be_whole_pair: Bool) -> Bool {
     is_first = at == 0
     run = read_run(inside, edit at)
     is_value = is_first
-      and run.any(token => could_be_half(token, false))
+      and run.any(token => could_be_half(token, even_if_whole: false))
       and run.all(token => token is :half(_) | :clue(_))
       and ends_text(run[run.size - 1], inside)
 

@@ -1,7 +1,9 @@
 import ./angle as angles { Angle }
 import ./samples { angle }
 
-fn size_of(text: Str) -> Angle? { try (try read_lone_half(text)).figure.angle(false) }
+fn size_of(text: Str) -> Angle? {
+  try (try read_lone_half(text)).figure.angle(is_negative: false)
+}
 
 test "a number needs no letter, marks or places" {
   expect size_of("40") == angle(40)

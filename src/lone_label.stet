@@ -33,9 +33,7 @@ fn may_end_heading(text: Str, unwrapped: Str, label: Clue, from: Int) -> Bool {
     word = rest.next_word()
     if is_number(word) { has_other = false }
     some((:label, axis, _)) = meaning(word.lower_ascii()) else continue
-    if read_heading(unwrapped, start, false) is some(wrapped) and wrapped.end > label.start {
-      return true
-    }
+    if read_heading(unwrapped, start) is some(wrapped) and wrapped.end > label.start { return true }
 
     if end_of_known_heading(text, start) is some(end) and end <= label.start {
       rest.rest = unwrapped[end..label.start]
@@ -53,5 +51,5 @@ fn is_number(word: Str) -> Bool { word.bytes.first_items(2).any(byte => byte.is_
 // A heading uses up its labels, unless it may be prose, as in "it was long, latitude and ...".
 fn end_of_known_heading(text: Str, start: Int) -> Int? {
   if read_clue(text, start)?.spelling == :everyday_word { return none }
-  read_heading(text, start, false)?.end
+  read_heading(text, start)?.end
 }

@@ -58,7 +58,7 @@ const double_quotes: List<Text> = [
 
 // Reads the mark after a number that ends at `from`. A quote after a space usually opens a
 // quotation, so it only counts if `allows_spaced_quote` is set.
-pub fn read_mark(text: Str, from: Int, allows_spaced_quote: Bool) -> Mark? {
+pub fn read_mark(text: Str, from: Int, allows_spaced_quote: Bool = false) -> Mark? {
   at = skip_spaces(text, from)
   if (match_any(text, at, degree_signs) else match_any(text, at, degree_words)) is some(end) {
     return Mark { unit: :degrees, end }

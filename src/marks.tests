@@ -1,6 +1,6 @@
 // The unit of the mark at the start of the text, and what's left after it.
 fn marked(text: Str) -> Text {
-  mark = read_mark(text, 0, false) else return "none"
+  mark = read_mark(text, 0) else return "none"
   "{mark.unit.name}|{text[mark.end..]}"
 }
 

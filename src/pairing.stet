@@ -59,13 +59,13 @@ pub fn Grouper.held_back(self) -> List<Group> { group_sequence(@items, @min_plai
 pub fn Grouper.is_completed_by(self, tokens: [Token]) -> Bool {
   if @items.size != 1 { return false }
   var trial = copy self
-  trial.add(copy tokens, false) is [:pair(_)]
+  trial.add(copy tokens, leads_on: false) is [:pair(_)]
 }
 
 // Whether these tokens would be one pair if they stood alone.
 pub fn is_one_pair(tokens: [Token]) -> Bool {
   var trial = Grouper(0)
-  trial.add(copy tokens, false) is [:pair(_)]
+  trial.add(copy tokens, leads_on: false) is [:pair(_)]
 }
 
 fn Grouper.add_token(edit self, take token: Token) {

@@ -203,10 +203,10 @@ fn Pair.stated_order(self) -> Order? {
   votes = [
     @first.heading,
     @second.heading,
-    order_by(@first.compass, true),
-    order_by(@first.label, true),
-    order_by(@second.compass, false),
-    order_by(@second.label, false),
+    order_by(@first.compass, is_on_first: true),
+    order_by(@first.label, is_on_first: true),
+    order_by(@second.compass, is_on_first: false),
+    order_by(@second.label, is_on_first: false),
   ].filter_map(vote => vote)
 
   if votes.any(vote => vote != votes[0]) { fail Problem.conflicting_axes }
