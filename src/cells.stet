@@ -1,7 +1,7 @@
 // Parts a table into rows and cells, which know where they are in its text.
 
 import ./chars { is_dash, is_space, skip_spaces, trim_spaces }
-import ./margin { count_line_breaks }
+import ./lines { count_line_breaks, skip_line_break }
 import ./table_problems { TableError }
 
 pub table Separator | byte: u8 {
@@ -73,15 +73,9 @@ fn Rows.read_row(edit self) -> Row {
     @at = row.end + 1
   }
 
-  @at = after_line_break(text, row.end)
+  @at = skip_line_break(text, row.end)
   @line += 1
   row
-}
-
-fn after_line_break(text: Str, at: Int) -> Int {
-  if text[at..].starts_with("\r\r\n") { return at + 3 }
-  if text[at..].starts_with("\r\n") { return at + 2 }
-  if at < text.size { at + 1 } else { at }
 }
 
 // Returns none if the cell's quote never closes.

@@ -4,7 +4,8 @@ import ./chars { char_at, is_dash, is_digit_at, is_space, skip_spaces }
 import ./clue { meaning }
 import ./figure { read_figure }
 import ./half { Half }
-import ./margin { Margin, Margins, count_line_breaks }
+import ./lines { count_line_breaks }
+import ./margin { Margin, Margins }
 import ./marks { read_mark }
 import ./position { Axis }
 

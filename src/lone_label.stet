@@ -2,9 +2,9 @@
 
 import ./clue { Clue, meaning, read_clue }
 import ./heading { read_heading }
+import ./lines { has_line_break }
 import ./margin { Margin }
 import ./reading { Pair }
-import ./unwrapping { has_line_break }
 import ./words { ascii_letters }
 
 // `margin_start` is the end of the find before this pair.

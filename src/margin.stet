@@ -68,7 +68,3 @@ fn Margin.cut(edit self, size: Int) -> Str {
   @rest = if @placement == :after { all[at..] } else { all[..at] }
   if @placement == :after { all[..at] } else { all[at..] }
 }
-
-pub fn count_line_breaks(gap: Str) -> Int {
-  gap.count("\n") + gap.count("\r") - gap.count("\r\n") - gap.count("\r\r\n")
-}

@@ -9,6 +9,7 @@ import ./clue { Clue, read_clue }
 import ./figure { Figure, read_figure, read_first_of_three }
 import ./half { Half }
 import ./heading { Heading, read_heading }
+import ./lines { skip_line_break }
 import ./words { ascii_letters, continues_word, em_dash, skip_word }
 
 // The punctuation and small words that may stand between figures.
@@ -110,9 +111,7 @@ pub fn read_connector(text: Str, at: Int) -> (Connector, Int)? {
     '(' | ')' | '[' | ']' => {
       (if bounds_southwest_units(text, at) { :compass_brackets } else { :bracket }, end)
     }
-    '\r' if text.get(end) == '\n' => (:line_break, end + 1)
-    '\r' if text[end..].starts_with("\r\n") => (:line_break, end + 2)  // From some CSV writers.
-    '\r' | '\n' => (:line_break, end)
+    '\r' | '\n' => (:line_break, skip_line_break(text, at))
     _ if is_dash(c) => (:dash, end)
     else => {
       if match_word(text, at, and_words) is some(after) { return (:and_word, after) }

@@ -1,9 +1,7 @@
 // A text as it may have been before its lines were wrapped.
 
 import ./chars { skip_spaces }
-import ./tokens { read_connector }
-
-const line_ends = ascii_set("\r\n")
+import ./lines { find_line_break, skip_line_break }
 
 // A mail's quoted lines start with these.
 const indent = ascii_set(" >")
@@ -12,9 +10,8 @@ const indent = ascii_set(" >")
 // A break is only left before a blank line.
 pub fn unwrap_lines(text: Str) -> Text {
   var unwrapped = "", at = 0
-  while text.bytes[at..].find_in(line_ends) is some(distance) {
-    start = at + distance
-    (_, end) = read_connector(text, start) else panic("a line break is a connector")
+  while find_line_break(text, at) is some(start) {
+    end = skip_line_break(text, start)
     unwrapped.add(text[at..start])
     at = text.bytes.skip(end, indent)
     if text.get(skip_spaces(text, end)) is some('\r' | '\n') {
@@ -27,5 +24,3 @@ pub fn unwrap_lines(text: Str) -> Text {
   unwrapped.add(text[at..])
   unwrapped
 }
-
-pub fn has_line_break(text: Str) -> Bool { text.bytes.find_in(line_ends) is not none }

@@ -3,11 +3,11 @@
 import ./attach { attach_clues }
 import ./clue { meaning }
 import ./half { Half }
+import ./lines { has_line_break }
 import ./margin { Margin }
 import ./pairing { Group, Grouper, Item, can_span_lines, group_sequence }
 import ./spaced { join_spaced_fields }
 import ./tokens { leads_on, read_run }
-import ./unwrapping { has_line_break }
 
 // A sequence's last figure, which isn't known to end a pair.
 data Leftover {
