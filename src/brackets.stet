@@ -1,18 +1,9 @@
 // Phrases in round or square brackets, and the directions that they name.
 
 import ./chars { char_at, char_before, is_digit_at, is_letter }
-import ./clue { meaning }
+import ./clue { axis_of_label }
+import ./compass { direction_of, is_south_or_west, may_say_south_or_west }
 import ./marks { degree_words, spell_out_degrees }
-
-pub type Direction = north_or_east | south_or_west
-
-pub table direction(word: Str) -> Direction? {
-  "n" or "north" or "northern" or "e" or "east" or "eastern" => :north_or_east
-  "s" or "south" or "southern" or "w" or "west" or "western" => :south_or_west
-  "ne" or "northeast" => :north_or_east
-  "nw" or "northwest" or "se" or "southeast" or "sw" or "southwest" => :south_or_west
-  else                => none
-}
 
 // Returns what's in the brackets that open here, and their end. They have to close on the same
 // line. They may hold others, but only one deep, so that no text is searched again and again.
@@ -41,7 +32,7 @@ pub fn read_compass_brackets(text: Str, start: Int) -> Int? {
   if opens_plural(text, start) or inside.bytes.any(byte => byte.is_digit()) { return none }
 
   words = words_in(inside).filter(word => word != "and")
-  if words.is_empty() or words.any(word => direction(word) is none) { none } else { end }
+  if words.is_empty() or words.any(word => direction_of(word) is none) { none } else { end }
 }
 
 // Whether brackets open or close here that hold only units with a south or west.
@@ -72,17 +63,16 @@ fn find_opening(text: Str, closing: Int) -> Int? {
   none
 }
 
-// These two rule out most text before it's parted into words. No unit has any of the second set.
-pub const southwest_letters = ascii_set("swSW")
+// No unit has any of these, which rules out most text before it's parted into words.
 const other_letters = ascii_set("bcfjkmpqvxyzBCFJKMPQVXYZ")
 
 // Whether a phrase holds only angle words and compass words, as "degrees west" or "lat N, lon W"
 // does. It takes an angle word, and a south or west.
 pub fn is_southwest_unit(phrase: Str) -> Bool {
-  phrase.bytes.find_in(southwest_letters) is not none
+  may_say_south_or_west(phrase)
     and unit_words(phrase) is some(words)
     and words.any(word => is_angle_word(word))
-    and words.any(word => direction(word) == :south_or_west)
+    and words.any(word => is_south_or_west(word))
 }
 
 // Whether a phrase is units of any direction, or of none.
@@ -97,12 +87,14 @@ pub fn unit_words(phrase: Str) -> List<Text>? {
   spelled = spell_out_degrees(phrase)
   if spelled.bytes.any(byte => byte.is_digit()) { return none }
   words = words_in(spelled).filter(word => word != "and")
-  if words.all(word => is_angle_word(word) or direction(word) is not none) { words } else { none }
+  if words.all(word => is_angle_word(word) or direction_of(word) is not none) {
+    words
+  } else {
+    none
+  }
 }
 
-fn is_angle_word(word: Str) -> Bool {
-  degree_words.has(word) or meaning(word) is some((:label, _, _))
-}
+fn is_angle_word(word: Str) -> Bool { degree_words.has(word) or axis_of_label(word) is not none }
 
 // As in "location(s)".
 fn opens_plural(text: Str, at: Int) -> Bool {
@@ -110,7 +102,7 @@ fn opens_plural(text: Str, at: Int) -> Bool {
 }
 
 pub fn names_south_or_west(phrase: Str) -> Bool {
-  words_in(phrase).any(word => direction(word) == :south_or_west)
+  words_in(phrase).any(word => is_south_or_west(word))
 }
 
 // The words in lower case. "degS" and "ºS" each end with a word S, but "Sam's" is all one.

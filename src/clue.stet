@@ -1,6 +1,7 @@
 // Compass letters and labels, which say what axis a number is on.
 
 import ./chars { char_at, char_before, is_digit_at, is_word_char, match_any, skip_spaces }
+import ./compass { plain_direction }
 import ./position { Axis }
 import ./words { ascii_letters, continues_word }
 
@@ -24,14 +25,16 @@ pub type Clue {
   claim @is_negative == @says_south_or_west()
   claim (@axis == :latitude) == @says_latitude()
 
-pub table meaning(word: Str) -> (ClueKind, Axis, Bool)? {
-  "n" or "north"                          => (:compass, :latitude, false)
-  "s" or "south"                          => (:compass, :latitude, true)
-  "e" or "east"                           => (:compass, :longitude, false)
-  "w" or "west"                           => (:compass, :longitude, true)
-  "lat" or "latitude"                     => (:label, :latitude, false)
-  "lon" or "lng" or "long" or "longitude" => (:label, :longitude, false)
+pub table axis_of_label(word: Str) -> Axis? {
+  "lat" or "latitude"                     => :latitude
+  "lon" or "lng" or "long" or "longitude" => :longitude
   else                                    => none
+}
+
+// Returns a clue's kind, its axis and whether it's south or west. The word is in lower case.
+pub fn meaning(word: Str) -> (ClueKind, Axis, Bool)? {
+  direction = plain_direction(word) else return (:label, try axis_of_label(word), false)
+  (:compass, try direction.axis, direction.has_south_or_west())
 }
 
 pub fn read_clue(text: Str, start: Int) -> Clue? {
@@ -78,7 +81,7 @@ pub fn after_colon(text: Str, from: Int) -> Int? {
   if text.get(at) is some(':' | '=') { at + 1 } else { match_any(text, at, linking_words) }
 }
 
-// These two look at the text that the clue was read from, and not at the table of meanings.
+// These two look at the text that the clue was read from, and not at the tables of words.
 pub spec fn Clue.says_south_or_west(self) -> Bool {
   @source.get(@start) is some('S' | 's' | 'W' | 'w')
 }

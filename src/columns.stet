@@ -2,9 +2,10 @@
 // their units.
 
 import unicode
-import ./brackets { is_southwest_unit, names_south_or_west, southwest_letters }
+import ./brackets { is_southwest_unit, names_south_or_west }
 import ./chars { char_at, char_before, is_letter, is_space }
-import ./clue { meaning }
+import ./clue { axis_of_label }
+import ./compass { may_say_south_or_west }
 import ./marks { degree_words, spell_out_degrees }
 import ./position { Axis, Order }
 
@@ -36,7 +37,7 @@ pub fn read_column_names(line: Str) -> ColumnNames? {
 
 // Whether a cell holds only units with a south or west, as in "site,°N,°W".
 pub fn has_southwest_units(line: Str) -> Bool {
-  if line.bytes.find_in(southwest_letters) is none { return false }
+  if not may_say_south_or_west(line) { return false }
   line.split_in(cell_breaks).any(cell => is_southwest_unit(cell) and says_south_or_west(cell))
 }
 
@@ -68,14 +69,9 @@ pub fn contains_lat(line: Str) -> Bool {
 }
 
 pub fn axis_named_by(cell: Str) -> Axis? {
-  axes = words_of(cell).filter_map(word => axis_of_label(word.text))
+  axes = words_of(cell).filter_map(word => axis_of_label(word.text.lower_ascii()))
   axis = try axes.first()
   if axes.all(other => other == axis) { axis } else { none }
-}
-
-fn axis_of_label(word: Str) -> Axis? {
-  (kind, axis, _) = try meaning(word.lower_ascii())
-  if kind == :label { axis } else { none }
 }
 
 fn says_south_or_west(cell: Str) -> Bool {

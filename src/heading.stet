@@ -6,7 +6,7 @@ import ./brackets {
   bounds_southwest_units, names_south_or_west, read_brackets, read_compass_brackets,
 }
 import ./chars { is_dash, is_space, match_any, skip_spaces, skip_spaces_back }
-import ./clue { after_colon, meaning, read_clue }
+import ./clue { after_colon, axis_of_label, read_clue }
 import ./columns { is_alone_in_cell }
 import ./figure { read_figure }
 import ./position { Axis, Order }
@@ -153,8 +153,7 @@ fn read_labels(text: Str, start: Int) -> Labels? {
 
 fn read_label(text: Str, start: Int) -> (Axis, Int)? {
   end = text.bytes.skip(start, ascii_letters)
-  (kind, axis, _) = try meaning(text[start..end].lower_ascii())
-  if kind != :label { return none }
+  axis = try axis_of_label(text[start..end].lower_ascii())
   (axis, if text.get(end) == '.' { end + 1 } else { end })
 }
 

@@ -1,6 +1,6 @@
 // Whether the one label of a pair may be about something other than its first number.
 
-import ./clue { Clue, meaning, read_clue }
+import ./clue { Clue, axis_of_label, read_clue }
 import ./heading { read_heading }
 import ./lines { has_line_break }
 import ./margin { Margin }
@@ -32,7 +32,7 @@ fn may_end_heading(text: Str, unwrapped: Str, label: Clue, from: Int) -> Bool {
     start = label.start - rest.rest.size
     word = rest.next_word()
     if is_number(word) { has_other = false }
-    some((:label, axis, _)) = meaning(word.lower_ascii()) else continue
+    axis = axis_of_label(word.lower_ascii()) else continue
     if read_heading(unwrapped, start) is some(wrapped) and wrapped.end > label.start { return true }
 
     if end_of_known_heading(text, start) is some(end) and end <= label.start {

@@ -1,7 +1,8 @@
 // What a table's cells say about the side that a column's numbers are on.
 
-import ./brackets { direction, is_unit, southwest_letters, unit_words }
+import ./brackets { is_unit, unit_words }
 import ./columns { last_word_after_degrees, name_words }
+import ./compass { direction_of, may_say_south_or_west }
 import ./position { Axis }
 
 pub type Sides =
@@ -29,7 +30,7 @@ pub fn sides_named_by(cell: Str, axis: Axis) -> Sides {
   if sides != :south_or_west { return sides }
 
   last = last_word_after_degrees(cell) else return :mixed
-  if is_south_or_west_of(axis, last) { :south_or_west } else { :mixed }
+  if sides_of_word(last, axis) == :south_or_west { :south_or_west } else { :mixed }
 }
 
 fn sides_mentioned_in(cell: Str, axis: Axis) -> Sides {
@@ -40,50 +41,29 @@ fn sides_mentioned_in(cell: Str, axis: Axis) -> Sides {
 
 // Whether a cell holds only an axis's south or west, apart from any punctuation or units.
 pub fn is_only_south_or_west(cell: Str, axis: Axis) -> Bool {
-  cell.bytes.find_in(southwest_letters) is not none
+  may_say_south_or_west(cell)
     and unit_words(cell) is not none
     and sides_mentioned_in(cell, axis) == :south_or_west
 }
 
 // Whether any of a cell's words is this axis's south or west, alone or as half of one like "SW".
 pub fn mentions_south_or_west(cell: Str, axis: Axis) -> Bool {
-  cell.bytes.find_in(southwest_letters) is not none
-    and name_words(cell).any(word => is_south_or_west_of(axis, word) or is_corner_of(axis, word))
+  may_say_south_or_west(cell)
+    and name_words(cell).any(word => direction_of(word)?.is_negative_on(axis) == true)
 }
 
 // Whether a cell is units that have a direction, and only this axis's, as "°E/W" has a longitude's.
 pub fn is_unit_of(axis: Axis, cell: Str) -> Bool {
   if not is_unit(cell) { return false }
 
-  directions = name_words(cell).filter(word => direction(word) is not none)
-  not directions.is_empty()
-    and directions.all(word => is_north_or_east_of(axis, word) or is_south_or_west_of(axis, word))
+  directions = name_words(cell).filter_map(word => direction_of(word))
+  not directions.is_empty() and directions.all(direction => direction.axis == axis)
 }
 
 fn sides_of_word(word: Str, axis: Axis) -> Sides {
-  match direction(word) else return :unsaid {
-    :north_or_east => :north_or_east
-    :south_or_west => if is_south_or_west_of(axis, word) { :south_or_west } else { :mixed }
-  }
-}
-
-table is_north_or_east_of(axis: Axis, word: Str) -> Bool {
-  :latitude  | "n" or "north" or "northern" => true
-  :longitude | "e" or "east" or "eastern"   => true
-  _          | _                            => false
-}
-
-table is_south_or_west_of(axis: Axis, word: Str) -> Bool {
-  :latitude  | "s" or "south" or "southern" => true
-  :longitude | "w" or "west" or "western"   => true
-  _          | _                            => false
-}
-
-table is_corner_of(axis: Axis, word: Str) -> Bool {
-  _          | "sw" or "southwest" => true
-  :latitude  | "se" or "southeast" => true
-  :longitude | "nw" or "northwest" => true
-  _          | _                   => false
+  direction = direction_of(word) else return :unsaid
+  if not direction.has_south_or_west() { return :north_or_east }
+  if direction.axis == axis { :south_or_west } else { :mixed }
 }
 
 pub spec fn ends_with_side_in_degrees(cell: Str, axis: Axis) -> Bool {
