@@ -1,9 +1,10 @@
 // Phrases in round or square brackets, and the directions that they name.
 
-import ./chars { char_at, char_before, is_digit_at, is_letter }
+import ./chars { is_digit_at }
 import ./clue { axis_of_label }
 import ./compass { direction_of, is_south_or_west, may_say_south_or_west }
 import ./marks { degree_words, spell_out_degrees }
+import ./word_splitting { lower_words, opens_plural }
 
 // Returns what's in the brackets that open here, and their end. They have to close on the same
 // line. They may hold others, but only one deep, so that no text is searched again and again.
@@ -31,7 +32,7 @@ pub fn read_compass_brackets(text: Str, start: Int) -> Int? {
   (inside, end) = try read_brackets(text, start)
   if opens_plural(text, start) or inside.bytes.any(byte => byte.is_digit()) { return none }
 
-  words = words_in(inside).filter(word => word != "and")
+  words = lower_words(inside, :phrase).filter(word => word != "and")
   if words.is_empty() or words.any(word => direction_of(word) is none) { none } else { end }
 }
 
@@ -86,7 +87,7 @@ pub fn unit_words(phrase: Str) -> List<Text>? {
 
   spelled = spell_out_degrees(phrase)
   if spelled.bytes.any(byte => byte.is_digit()) { return none }
-  words = words_in(spelled).filter(word => word != "and")
+  words = lower_words(spelled, :phrase).filter(word => word != "and")
   if words.all(word => is_angle_word(word) or direction_of(word) is not none) {
     words
   } else {
@@ -96,32 +97,6 @@ pub fn unit_words(phrase: Str) -> List<Text>? {
 
 fn is_angle_word(word: Str) -> Bool { degree_words.has(word) or axis_of_label(word) is not none }
 
-// As in "location(s)".
-fn opens_plural(text: Str, at: Int) -> Bool {
-  text.bytes.slice(at, at + 3) is some("(s)" | "[s]") and is_letter(char_before(text, at))
-}
-
 pub fn names_south_or_west(phrase: Str) -> Bool {
-  words_in(phrase).any(word => is_south_or_west(word))
-}
-
-// The words in lower case. "degS" and "ºS" each end with a word S, but "Sam's" is all one.
-fn words_in(phrase: Str) -> List<Text> {
-  var words = List<Text>(), start = 0, at = 0
-  while char_at(phrase, at) is some(c) {
-    end = at + if opens_plural(phrase, at) { "(s)".size } else { c.utf8_size() }
-    is_apostrophe = c is '\'' | '\u{2019}' and at > start and phrase.get(end) == 's'
-    if (not is_letter(c) and not is_apostrophe) or c == 'º' {
-      words.push(phrase[start..at].lower_ascii())
-      start = end
-    } else if c is 'A'..='Z' and phrase.get(at - 1) is some('a'..='z') {
-      words.push(phrase[start..at].lower_ascii())
-      start = at
-    }
-
-    at = end
-  }
-
-  words.push(phrase[start..].lower_ascii())
-  words.filter(word => not word.is_empty())
+  lower_words(phrase, :phrase).any(word => is_south_or_west(word))
 }

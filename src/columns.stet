@@ -2,16 +2,15 @@
 // their units.
 
 import unicode
-import ./brackets { is_southwest_unit, names_south_or_west }
+import ./brackets { is_southwest_unit }
 import ./chars { char_at, char_before, is_letter, is_space }
 import ./clue { axis_of_label }
-import ./compass { may_say_south_or_west }
+import ./compass { is_south_or_west, may_say_south_or_west }
 import ./marks { degree_words, spell_out_degrees }
 import ./position { Axis, Order }
+import ./word_splitting { is_word_letter, lower_words, split_words }
 
 pub data ColumnNames { order: Order, say_south_or_west: Bool }
-
-data Word { text: Str, start: Int }
 
 const cell_breaks = ascii_set("\t,;|")
 const label_initials = ascii_set("lL")
@@ -54,9 +53,6 @@ fn is_filler(c: Char) -> Bool {
   not ends_cell and not is_word_letter(c)
 }
 
-// Unicode counts "º" as a letter, but here it's a degree sign.
-fn is_word_letter(c: Char) -> Bool { is_letter(c) and c != 'º' }
-
 // Each label of a latitude starts this way, so most lines needn't be parted into words.
 pub fn contains_lat(line: Str) -> Bool {
   var rest = line.bytes
@@ -69,53 +65,22 @@ pub fn contains_lat(line: Str) -> Bool {
 }
 
 pub fn axis_named_by(cell: Str) -> Axis? {
-  axes = words_of(cell).filter_map(word => axis_of_label(word.text.lower_ascii()))
+  axes = split_words(cell, :name).filter_map(word => axis_of_label(word.text.lower_ascii()))
   axis = try axes.first()
   if axes.all(other => other == axis) { axis } else { none }
 }
 
 fn says_south_or_west(cell: Str) -> Bool {
-  words_of(cell).any(word => names_south_or_west(word.text) and not is_ending(cell, word))
-}
-
-// A cell's words in lower case, without their endings.
-pub fn name_words(cell: Str) -> List<Text> {
-  words_of(cell).filter(word => not is_ending(cell, word)).map(word => word.text.lower_ascii())
+  lower_words(cell, :name).any(word => is_south_or_west(word))
 }
 
 // Returns a cell's last word in lower case, if at most spaces or underscores part it from a degree
 // sign or word before it.
 pub fn last_word_after_degrees(cell: Str) -> Text? {
-  words = words_of(cell)
-  last = try words.last_where(word => not is_ending(cell, word))
+  words = split_words(cell, :name)
+  last = try words.last()
   spelled = spell_out_degrees(cell[..last.start])
   (before, _) = unicode.split_suffix_where(spelled, c => is_space(c) or c == '_')
-  start = try words_of(before).last()?.start
+  start = try split_words(before, :name).last()?.start
   if degree_words.has(before[start..].lower_ascii()) { last.text.lower_ascii() } else { none }
-}
-
-// Whether a word is just the s of "(s)" or "'s".
-fn is_ending(cell: Str, word: Word) -> Bool {
-  word.text == "s" and match char_before(cell, word.start) {
-    some('\'' | '\u{2019}') => true
-    some('(') => cell.get(word.start + 1) == ')'
-    else => false
-  }
-}
-
-// Words are parted by anything but a letter, and where a capital follows a small letter.
-fn words_of(cell: Str) -> List<Word> {
-  var words = List<Word>(), start = 0, previous = ' '
-  for (at, c) in unicode.char_indices(cell) {
-    is_gap = not is_word_letter(c)
-    if is_gap or (unicode.is_upper(c) and unicode.is_lower(previous)) {
-      if at > start { words.push(Word { text: cell[start..at], start }) }
-      start = if is_gap { at + c.utf8_size() } else { at }
-    }
-
-    previous = c
-  }
-
-  if start < cell.size { words.push(Word { text: cell[start..], start }) }
-  words
 }

@@ -2,10 +2,10 @@
 
 import ./attach { attach_clues }
 import ./chars { is_digit_at }
-import ./columns { name_words }
 import ./half { Half }
 import ./spaced { join_spaced_fields }
 import ./tokens { read_run }
+import ./word_splitting { lower_words }
 
 // Returns none unless all of the text is one figure, with any letter and label that it has.
 pub fn read_lone_half(text: Str) -> Half? {
@@ -24,5 +24,5 @@ pub fn is_meant_as_angle(text: Str) -> Bool {
   number = text.trim_chars(around_number)
   is_digit_at(number, 0)
     and number.chars.all(c => c is '0'..='9' | '.' | ',' | ':' | ' ' | '°' | '\'' | '"')
-    and name_words(text).size <= 1
+    and lower_words(text, :name).size <= 1
 }

@@ -1,7 +1,8 @@
 // The text on one side of a pair, as far as the next find, which is read outward from the pair.
 
 import unicode
-import ./chars { char_at, char_before, is_letter }
+import ./chars { char_at, char_before }
+import ./word_splitting { is_word_letter }
 
 pub type Placement = before | after
 
@@ -29,8 +30,7 @@ pub fn Margin.next_gap(edit self) -> Str {
   @cut(@rest.size - ahead.rest.size)
 }
 
-// Unicode counts "º" as a letter, but here it's a degree sign.
-fn is_letter_or_digit(c: Char) -> Bool { c.is_digit() or (is_letter(c) and c != 'º') }
+fn is_letter_or_digit(c: Char) -> Bool { c.is_digit() or is_word_letter(c) }
 
 fn Margin.markup_size(self) -> Int? {
   var ahead = copy self

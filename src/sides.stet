@@ -1,9 +1,10 @@
 // What a table's cells say about the side that a column's numbers are on.
 
 import ./brackets { is_unit, unit_words }
-import ./columns { last_word_after_degrees, name_words }
+import ./columns { last_word_after_degrees }
 import ./compass { direction_of, may_say_south_or_west }
 import ./position { Axis }
+import ./word_splitting { lower_words }
 
 pub type Sides =
   | unsaid         // Lon
@@ -35,7 +36,7 @@ pub fn sides_named_by(cell: Str, axis: Axis) -> Sides {
 
 fn sides_mentioned_in(cell: Str, axis: Axis) -> Sides {
   var sides = Sides.unsaid
-  for word in name_words(cell) { sides = sides.joined(sides_of_word(word, axis)) }
+  for word in lower_words(cell, :name) { sides = sides.joined(sides_of_word(word, axis)) }
   sides
 }
 
@@ -49,14 +50,14 @@ pub fn is_only_south_or_west(cell: Str, axis: Axis) -> Bool {
 // Whether any of a cell's words is this axis's south or west, alone or as half of one like "SW".
 pub fn mentions_south_or_west(cell: Str, axis: Axis) -> Bool {
   may_say_south_or_west(cell)
-    and name_words(cell).any(word => direction_of(word)?.is_negative_on(axis) == true)
+    and lower_words(cell, :name).any(word => direction_of(word)?.is_negative_on(axis) == true)
 }
 
 // Whether a cell is units that have a direction, and only this axis's, as "°E/W" has a longitude's.
 pub fn is_unit_of(axis: Axis, cell: Str) -> Bool {
   if not is_unit(cell) { return false }
 
-  directions = name_words(cell).filter_map(word => direction_of(word))
+  directions = lower_words(cell, :name).filter_map(word => direction_of(word))
   not directions.is_empty() and directions.all(direction => direction.axis == axis)
 }
 
