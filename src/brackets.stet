@@ -1,9 +1,8 @@
 // Phrases in round or square brackets, and the directions that they name.
 
 import ./chars { is_digit_at }
-import ./clue { axis_of_label }
-import ./compass { direction_of, is_south_or_west, may_say_south_or_west }
-import ./marks { degree_words, spell_out_degrees }
+import ./compass { direction_of }
+import ./units { is_southwest_unit }
 import ./word_splitting { lower_words, opens_plural }
 
 // Returns what's in the brackets that open here, and their end. They have to close on the same
@@ -62,41 +61,4 @@ fn find_opening(text: Str, closing: Int) -> Int? {
   }
 
   none
-}
-
-// No unit has any of these, which rules out most text before it's parted into words.
-const other_letters = ascii_set("bcfjkmpqvxyzBCFJKMPQVXYZ")
-
-// Whether a phrase holds only angle words and compass words, as "degrees west" or "lat N, lon W"
-// does. It takes an angle word, and a south or west.
-pub fn is_southwest_unit(phrase: Str) -> Bool {
-  may_say_south_or_west(phrase)
-    and unit_words(phrase) is some(words)
-    and words.any(word => is_angle_word(word))
-    and words.any(word => is_south_or_west(word))
-}
-
-// Whether a phrase is units of any direction, or of none.
-pub fn is_unit(phrase: Str) -> Bool {
-  unit_words(phrase) is some(words) and words.any(word => is_angle_word(word))
-}
-
-// Returns a phrase's words, if it has no number, and they're all angle words or compass words.
-pub fn unit_words(phrase: Str) -> List<Text>? {
-  if phrase.bytes.find_in(other_letters) is not none { return none }
-
-  spelled = spell_out_degrees(phrase)
-  if spelled.bytes.any(byte => byte.is_digit()) { return none }
-  words = lower_words(spelled, :phrase).filter(word => word != "and")
-  if words.all(word => is_angle_word(word) or direction_of(word) is not none) {
-    words
-  } else {
-    none
-  }
-}
-
-fn is_angle_word(word: Str) -> Bool { degree_words.has(word) or axis_of_label(word) is not none }
-
-pub fn names_south_or_west(phrase: Str) -> Bool {
-  lower_words(phrase, :phrase).any(word => is_south_or_west(word))
 }

@@ -1,6 +1,7 @@
 // The compass letters and words. Each is looked up in lower case.
 
 import ./position { Axis }
+import ./word_splitting { Wording, lower_words }
 
 // A corner, such as northwest, is on neither axis.
 pub table Direction | axis: Axis? | has_south: Bool | has_west: Bool {
@@ -46,6 +47,10 @@ table other_direction(word: Str) -> Direction? {
 pub fn direction_of(word: Str) -> Direction? { plain_direction(word) else other_direction(word) }
 
 pub fn is_south_or_west(word: Str) -> Bool { direction_of(word)?.has_south_or_west() == true }
+
+pub fn says_south_or_west(text: Str, wording: Wording) -> Bool {
+  lower_words(text, wording).any(word => is_south_or_west(word))
+}
 
 const southwest_letters = ascii_set("swSW")
 

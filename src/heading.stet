@@ -2,13 +2,12 @@
 // may have notes in brackets, as in "Lon (°E), Lat (°N)".
 
 import unicode
-import ./brackets {
-  bounds_southwest_units, names_south_or_west, read_brackets, read_compass_brackets,
-}
+import ./brackets { bounds_southwest_units, read_brackets, read_compass_brackets }
 import ./chars { is_dash, is_space, match_any, skip_spaces, skip_spaces_back }
 import ./clue { after_colon, axis_of_label, read_clue }
-import ./columns { is_alone_in_cell }
+import ./compass { says_south_or_west }
 import ./figure { read_figure }
+import ./header_lines { is_alone_in_cell }
 import ./position { Axis, Order }
 import ./tokens { Token, read_run, read_connector }
 import ./words { ascii_letters, continues_word }
@@ -59,7 +58,7 @@ pub fn read_heading(text: Str, start: Int, follows_figure: Bool = false) -> Head
   introduces = colon is some(after) and (end == labels.end or text[after - 1] is ':' | '=')
 
   // No label or link names a direction, but a note can, or the brackets of "(south lat, lon):".
-  notes_south_or_west = names_south_or_west(text[start..end])
+  notes_south_or_west = says_south_or_west(text[start..end], :phrase)
     or (closed > bracket and bounds_southwest_units(text, bracket))
 
   Heading {

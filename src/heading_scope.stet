@@ -1,6 +1,6 @@
 // Gives each heading to the figures that it's about.
 
-import ./columns { ColumnNames, contains_lat }
+import ./header_lines { ColumnNames, contains_lat }
 import ./heading { Heading, brackets_after }
 import ./pairing { Grouper, is_one_pair }
 import ./position { Order }

@@ -1,8 +1,8 @@
 // Goes through a text, and reads each pair in it.
 
 import ./attach { attach_clues }
-import ./columns { ColumnNames, has_southwest_units, read_column_names }
 import ./doubts { Doubts, find_doubts }
+import ./header_lines { ColumnNames, has_southwest_units, read_column_names }
 import ./heading { Heading, headings_after, read_wrapped_heading }
 import ./heading_scope { Scope, apply_bracketed_heading, apply_column_names, apply_headings }
 import ./json_arrays { JsonArray, find_json_arrays, is_inside }

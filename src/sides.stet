@@ -1,9 +1,9 @@
 // What a table's cells say about the side that a column's numbers are on.
 
-import ./brackets { is_unit, unit_words }
-import ./columns { last_word_after_degrees }
 import ./compass { direction_of, may_say_south_or_west }
+import ./names { last_word_after_degrees }
 import ./position { Axis }
+import ./units { is_unit, unit_words }
 import ./word_splitting { lower_words }
 
 pub type Sides =

@@ -1,16 +1,16 @@
 // Finds a table's latitude and longitude columns in its header, and heeds what later rows say of
 // them.
 
-import ./brackets { is_unit }
 import ./cells { Cell }
 import ./chars { trim_spaces }
-import ./columns { axis_named_by }
 import ./lone_angle { is_meant_as_angle, read_lone_half }
+import ./names { axis_named_by }
 import ./position { Axis, Order }
 import ./sides {
   Sides, ends_with_side_in_degrees, is_unit_of, mentions_south_or_west, sides_named_by,
 }
 import ./table_problems { TableError }
+import ./units { is_unit }
 
 // The exact names of a table's two columns.
 pub data AxisNames { latitude: Text, longitude: Text }

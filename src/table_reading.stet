@@ -1,7 +1,6 @@
 // Decides what a table's row means, or why it has to be left alone.
 
 import ./angle { Angle }
-import ./brackets { is_unit }
 import ./cells { Row }
 import ./half { Half }
 import ./lone_angle { read_lone_half }
@@ -10,6 +9,7 @@ import ./sides { is_only_south_or_west }
 import ./style { Style }
 import ./table_columns { Column, Columns }
 import ./table_problems { RowProblem }
+import ./units { is_unit }
 
 pub type Fate = position(Position) | skipped | refused(RowProblem)
 

@@ -1,14 +1,13 @@
-// The names of a table's latitude and longitude columns, as in "site,gps_lon,gps_lat", and
-// their units.
+// A line of ordinary text that's like a table's header, with column names such as
+// "site,gps_lon,gps_lat", or with units.
 
 import unicode
-import ./brackets { is_southwest_unit }
-import ./chars { char_at, char_before, is_letter, is_space }
-import ./clue { axis_of_label }
-import ./compass { is_south_or_west, may_say_south_or_west }
-import ./marks { degree_words, spell_out_degrees }
-import ./position { Axis, Order }
-import ./word_splitting { is_word_letter, lower_words, split_words }
+import ./chars { char_at, char_before, is_letter }
+import ./compass { may_say_south_or_west, says_south_or_west }
+import ./names { axis_named_by }
+import ./position { Order }
+import ./units { is_southwest_unit }
+import ./word_splitting { is_word_letter }
 
 pub data ColumnNames { order: Order, say_south_or_west: Bool }
 
@@ -27,7 +26,8 @@ pub fn read_column_names(line: Str) -> ColumnNames? {
     if first == second { continue }
     return ColumnNames {
       order: if first == :latitude { :latitude_first } else { :longitude_first },
-      say_south_or_west: says_south_or_west(cells[index - 1]) or says_south_or_west(cells[index]),
+      say_south_or_west: says_south_or_west(cells[index - 1], :name)
+        or says_south_or_west(cells[index], :name),
     }
   }
 
@@ -37,7 +37,8 @@ pub fn read_column_names(line: Str) -> ColumnNames? {
 // Whether a cell holds only units with a south or west, as in "site,°N,°W".
 pub fn has_southwest_units(line: Str) -> Bool {
   if not may_say_south_or_west(line) { return false }
-  line.split_in(cell_breaks).any(cell => is_southwest_unit(cell) and says_south_or_west(cell))
+  line.split_in(cell_breaks)
+    .any(cell => is_southwest_unit(cell) and says_south_or_west(cell, :name))
 }
 
 // Whether the cell around this part of a text has no other word.
@@ -62,25 +63,4 @@ pub fn contains_lat(line: Str) -> Bool {
   }
 
   false
-}
-
-pub fn axis_named_by(cell: Str) -> Axis? {
-  axes = split_words(cell, :name).filter_map(word => axis_of_label(word.text.lower_ascii()))
-  axis = try axes.first()
-  if axes.all(other => other == axis) { axis } else { none }
-}
-
-fn says_south_or_west(cell: Str) -> Bool {
-  lower_words(cell, :name).any(word => is_south_or_west(word))
-}
-
-// Returns a cell's last word in lower case, if at most spaces or underscores part it from a degree
-// sign or word before it.
-pub fn last_word_after_degrees(cell: Str) -> Text? {
-  words = split_words(cell, :name)
-  last = try words.last()
-  spelled = spell_out_degrees(cell[..last.start])
-  (before, _) = unicode.split_suffix_where(spelled, c => is_space(c) or c == '_')
-  start = try split_words(before, :name).last()?.start
-  if degree_words.has(before[start..].lower_ascii()) { last.text.lower_ascii() } else { none }
 }
