@@ -1,12 +1,10 @@
 // Decides what a pair means, or why it has to be left alone.
 
-import ./chars {
-  char_at, char_before, is_dash, is_digit_at, is_space, is_letter, is_word_char, skip_spaces,
-  skip_spaces_back,
-}
+import ./chars { char_at, char_before, is_dash, is_digit_at, is_space, is_word_char, skip_spaces }
 import ./clue { Clue }
 import ./doubts { Doubts }
 import ./half { Half }
+import ./lone_clues { doubt_lone_direction, rests_on_weak_label }
 import ./minus { may_follow_minus }
 import ./position { Basis, Order, Position, decide }
 import ./words { continues_word, em_dash }
@@ -138,7 +136,7 @@ pub fn Pair.read(self, text: Str, convention: Order?, min_plain_places: Size) ->
 fn Pair.may_be_misread(self, text: Str) -> Bool {
   @doubts.has_doubtful_label
     or @is_out_of_step
-    or @has_doubtful_direction(text)
+    or doubt_lone_direction(self, text) == :about_side
     or spans_cells(text, @first)
     or spans_cells(text, @second)
 }
@@ -245,11 +243,7 @@ fn Pair.is_unclear(self, text: Str) -> Bool {
     return true
   }
 
-  match (@first.has_clue(), @second.has_clue()) {
-    (true, false) => not @can_trust_lone_clue(text, @first, @second)
-    (false, true) => @second.label is not none or not @can_trust_lone_clue(text, @second, @first)
-    else => false
-  }
+  rests_on_weak_label(self) or doubt_lone_direction(self, text) == :about_order
 }
 
 // In "37.7749,N", the letter may be a cell of its own, which a rewrite would take out of its row.
@@ -297,50 +291,6 @@ fn starts_unclearly(text: Str, half: Half) -> Bool {
 // The dash of "-N40.7" would become a minus sign when the letter moves.
 fn has_dash_before_letter(text: Str, half: Half) -> Bool {
   half.start() < half.figure.start and is_dash(char_before(text, half.start()))
-}
-
-// A clue on just one half is all that the order rests on, and it may be part of the sentence.
-fn Pair.can_trust_lone_clue(self, text: Str, half: Half, other: Half) -> Bool {
-  if half.label is some(label) {
-    return label.spelling == :term and label.start < half.start()
-  }
-
-  compass = half.compass else panic("a clear half with a clue has a letter or a label")
-  if compass.spelling == :small_letter or half.figure.form == :whole { return false }
-
-  // A word on the letter's side may go with the letter, as in "74.006 W entrance". Or it may be
-  // the other half's direction in another language, as in "40°25' N, 3°42' oeste".
-  not @has_word_beside(text, compass.start < half.figure.start)
-    or (half.touches_compass() and other.figure.sign != :absent)
-}
-
-fn Pair.has_word_beside(self, text: Str, is_before: Bool) -> Bool {
-  is_letter(
-    if is_before {
-      char_before(text, skip_spaces_back(text, @first.start()))
-    } else {
-      char_at(text, skip_spaces(text, @second.end()))
-    }
-  )
-}
-
-// Whether just one half has a compass letter or word, and that may be part of the sentence. Labels
-// settle the order, but don't make it the number's own.
-fn Pair.has_doubtful_direction(self, text: Str) -> Bool {
-  if (@first.compass is none) == (@second.compass is none) { return false }
-  half = if @first.compass is none { @second } else { @first }
-  compass = half.compass else panic("one of them has it")
-  if half.touches_compass() and compass.spelling != :everyday_word { return false }
-
-  // A label may stand between it and the sentence, as in "lat 33.8 S lon 151.2".
-  is_prefix = compass.start < half.figure.start
-  is_enclosed = [@first.label, @second.label].any(label => {
-    label is some(clue) and (clue.start < compass.start) == is_prefix
-  })
-
-  if is_enclosed { return false }
-  is_at_end = compass.start == @first.start() or compass.end == @second.end()
-  compass.spelling == :small_letter or (is_at_end and @has_word_beside(text, is_prefix))
 }
 
 pub spec fn Pair.means(self, position: Position, order: Order) -> Bool {

@@ -6,7 +6,7 @@ import ./header_lines { ColumnNames, has_southwest_units, read_column_names }
 import ./heading { Heading, headings_after, read_wrapped_heading }
 import ./heading_scope { Scope, apply_bracketed_heading, apply_column_names, apply_headings }
 import ./json_arrays { JsonArray, find_json_arrays, is_inside }
-import ./lone_label { has_doubtful_label }
+import ./lone_clues { has_doubtful_label }
 import ./margin { Margins }
 import ./pairing { Group, Grouper }
 import ./parted { join_parted_letters }
