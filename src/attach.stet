@@ -13,11 +13,11 @@ pub fn attach_clues(take run: List<Token>) -> List<Token> {
 
   for index in 0..tokens.size {
     if has_stray_compass(tokens, index, -1) or has_stray_compass(tokens, index, 1) {
-      if edit tokens[index] is :half(half) and half.compass is none { half.is_unclear = true }
+      if edit tokens[index] is :half(half) and half.compass is none { half.doubt = :stray_clue }
     }
 
     if may_have_neighbors_letter(tokens, index, -1) or may_have_neighbors_letter(tokens, index, 1) {
-      if edit tokens[index] is :half(half) { half.is_unclear = true }
+      if edit tokens[index] is :half(half) { half.doubt = :stray_clue }
     }
 
     if tokens[index] is :connector(:compass_brackets) {
@@ -36,7 +36,7 @@ fn mark_figure_beside(edit tokens: List<Token>, brackets: Int, step: Int) {
     at = brackets + step * distance
     match tokens.get(at) else return {
       :half(_) => {
-        if edit tokens[at] is :half(half) { half.is_unclear = true }
+        if edit tokens[at] is :half(half) { half.doubt = :compass_brackets }
         return
       }
       :heading(_) | :connector(:bracket | :colon) => {}
@@ -132,7 +132,9 @@ fn attach_chain(chain: [Token], edit attached: List<Token>) {
       attached.push(copy chain[last])
     }
     none => for token in chain {
-      if token is :half(half) { attached.push(:half(Half { ..copy half, is_unclear: true })) }
+      if token is :half(half) {
+        attached.push(:half(Half { ..copy half, doubt: :stray_clue }))
+      }
     }
   }
 }

@@ -9,7 +9,7 @@ fn halves_of(text: Str) -> Text {
 fn describe(text: Str, token: Token) -> Text? {
   :half(half) = token else return none
   label = if half.label is some(clue) { " {clue.axis.name}" } else { "" }
-  "{text[half.start()..half.end()]}{label}{if half.is_unclear { "?" } else { "" }}"
+  "{text[half.start()..half.end()]}{label}{if half.is_unclear() { "?" } else { "" }}"
 }
 
 test halves_of {

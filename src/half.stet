@@ -2,6 +2,7 @@
 
 import ./angle { Angle }
 import ./clue { Clue }
+import ./doubts { HalfDoubt }
 import ./figure { Figure }
 import ./position { Axis, Order }
 
@@ -19,8 +20,8 @@ pub data Half {
   is_noted_south_or_west: Bool = false,
   // It's one of the two figures next to a heading, so even a whole number counts.
   is_announced: Bool = false,
-  // A clue beside it may or may not be its own.
-  is_unclear: Bool = false,
+  // Any of these gets its pair refused.
+  doubt: HalfDoubt? = none,
 }
 
 // The part that a rewrite replaces is the figure and its compass letter, but not its label.
@@ -57,7 +58,10 @@ pub fn Half.fits(self, axis: Axis) -> Bool {
   @figure.angle(is_negative: false)?.is_within(axis.limit) == true
 }
 
-pub fn Half.has_clue(self) -> Bool { @axis() is not none or @is_unclear }
+pub fn Half.is_unclear(self) -> Bool { @doubt is not none }
+
+// An unclear half counts as having one, so that its pair is listed.
+pub fn Half.has_clue(self) -> Bool { @axis() is not none or @is_unclear() }
 
 pub fn Half.is_labeled(self) -> Bool { @label is not none or @heading is not none }
 
@@ -67,7 +71,7 @@ pub fn Half.end_with_label(self) -> Int { max(@end(), @label?.end else @end()) }
 
 // Whether it could be a coordinate at all, unlike 12, 12:30, 1,234 or the S01 of S01E05.
 pub fn Half.is_candidate(self) -> Bool {
-  if @label is not none or @is_announced or @is_unclear { return true }
+  if @label is not none or @is_announced or @is_unclear() { return true }
   match @figure.form {
     :whole => @compass is some(clue) and clue.end != @figure.start
     :decimal => true

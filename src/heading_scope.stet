@@ -160,7 +160,7 @@ fn connectors_in(tokens: [Token]) -> List<Connector> {
 fn cover(edit run: List<Token>, pair: [Int], heading: Heading) {
   for at in pair {
     if edit run[at] is :half(half) {
-      if (half.heading else heading.order) != heading.order { half.is_unclear = true }
+      if (half.heading else heading.order) != heading.order { half.doubt = :unclear_heading }
       if heading.notes_south_or_west { half.is_noted_south_or_west = true }
     }
   }
@@ -223,7 +223,7 @@ fn figures_beside(run: [Token], heading: Int, step: Int) -> List<Int> {
 
 fn mark_unclear(edit run: List<Token>, positions: [Int]) {
   for at in positions {
-    if edit run[at] is :half(half) { half.is_unclear = true }
+    if edit run[at] is :half(half) { half.doubt = :unclear_heading }
   }
 }
 

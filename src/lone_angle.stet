@@ -12,7 +12,7 @@ pub fn read_lone_half(text: Str) -> Half? {
   var at = 0
   run = join_spaced_fields(read_run(text, edit at), follows_label: true)
   [:half(half)] = attach_clues(run) else return none
-  if half.is_unclear or half.end_with_label() < text.size { none } else { half }
+  if half.is_unclear() or half.end_with_label() < text.size { none } else { half }
 }
 
 const around_number = ascii_set_where(c => c is 'a'..='z' | 'A'..='Z' | ' ' | '.' | '+' | '-')

@@ -8,15 +8,6 @@ pub type Placement = before | after
 
 pub data Margin { rest: Str, placement: Placement }
 
-pub data Margins { before: Margin, after: Margin }
-
-pub fn Margins.new(before: Str, after: Str) -> Margins {
-  Margins {
-    before: Margin { rest: before, placement: :before },
-    after: Margin { rest: after, placement: :after },
-  }
-}
-
 // Takes the letters and digits that come next.
 pub fn Margin.next_word(edit self) -> Str { @cut(@size_while(c => is_letter_or_digit(c))) }
 

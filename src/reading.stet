@@ -36,13 +36,7 @@ pub type Reading =
   | ambiguous(latitude_first: Position, longitude_first: Position)
   | refused(Problem)
 
-pub data Pair {
-  first: Half,
-  second: Half,
-  doubts: Doubts = Doubts {},
-  // Its sequence may start inside a pair that began on the line above.
-  is_out_of_step: Bool = false,
-}
+pub data Pair { first: Half, second: Half, doubts: Doubts = Doubts {} }
 
 pub fn Pair.is_labeled(self) -> Bool { @first.is_labeled() or @second.is_labeled() }
 
@@ -81,8 +75,10 @@ pub fn Pair.read(self, text: Str, convention: Order?, min_plain_places: Size) ->
     result is none | some(:refused(_))
   }
 
-  // No pair is placed if a direction beside it isn't clearly its own.
-  claim if @first.is_unclear or @second.is_unclear { result is none | some(:refused(_)) }
+  // No pair is placed if either half is in doubt, as it is when a direction isn't clearly its own.
+  claim if @first.doubt is not none or @second.doubt is not none {
+    result is none | some(:refused(_))
+  }
 
   // Near a loose south or west, no angle is north or east unless its own letter says so.
   claim if result is some(:position(position, order, _)) {
@@ -106,7 +102,7 @@ pub fn Pair.read(self, text: Str, convention: Order?, min_plain_places: Size) ->
   claim if @doubts.has_doubtful_label { result is none | some(:refused(_)) }
 
   // Nor is a pair that may be the halves of two others.
-  claim if @is_out_of_step { result is none | some(:refused(_)) }
+  claim if @doubts.is_out_of_step { result is none | some(:refused(_)) }
 
   // No angle reaches across a tab.
   claim if result is some(:position(_, _, _)) {
@@ -115,7 +111,7 @@ pub fn Pair.read(self, text: Str, convention: Order?, min_plain_places: Size) ->
   }
 
   // As in 1.234E5, it's part of something longer. But "S1,40°42'N" may be a name and a latitude.
-  may_follow_name = @first.is_unclear and @first.figure.fields[0].has_decimal_comma
+  may_follow_name = @first.is_unclear() and @first.figure.fields[0].has_decimal_comma
   if is_word_char(char_before(text, @first.start())) and not may_follow_name { return none }
   if is_word_char(char_at(text, @second.end())) { return none }
 
@@ -135,7 +131,7 @@ pub fn Pair.read(self, text: Str, convention: Order?, min_plain_places: Size) ->
 // These are asked last, since any other problem says more about the pair.
 fn Pair.may_be_misread(self, text: Str) -> Bool {
   @doubts.has_doubtful_label
-    or @is_out_of_step
+    or @doubts.is_out_of_step
     or doubt_lone_direction(self, text) == :about_side
     or spans_cells(text, @first)
     or spans_cells(text, @second)
@@ -216,7 +212,7 @@ fn order_by(clue: Clue?, is_on_first: Bool) -> Order? {
 }
 
 fn Pair.is_unclear(self, text: Str) -> Bool {
-  if @first.is_unclear or @second.is_unclear or @doubts.is_cut_short { return true }
+  if @first.is_unclear() or @second.is_unclear() or @doubts.is_cut_short { return true }
 
   if has_parted_letter(text, @first) or has_parted_letter(text, @second) { return true }
 

@@ -1,18 +1,16 @@
 // Goes through a text, and reads each pair in it.
 
 import ./attach { attach_clues }
-import ./doubts { Doubts, find_doubts }
 import ./header_lines { ColumnNames, has_southwest_units, read_column_names }
 import ./heading { Heading, headings_after, read_wrapped_heading }
 import ./heading_scope { Scope, apply_bracketed_heading, apply_column_names, apply_headings }
 import ./json_arrays { JsonArray, find_json_arrays, is_inside }
-import ./lone_clues { has_doubtful_label }
-import ./margin { Margins }
 import ./pairing { Group, Grouper }
 import ./parted { join_parted_letters }
 import ./position { Order }
 import ./reading { Pair, Reading }
 import ./spaced { join_spaced_fields }
+import ./surroundings { find_doubts }
 import ./tokens { is_blank_line, leads_on, read_run }
 import ./unwrapping { unwrap_lines }
 import ./wrapped_lists { Wraps }
@@ -145,13 +143,12 @@ fn Reader.heed_wrapped_heading(self, start: Int, edit scope: Scope) {
 // Hands over a find, after reading it again if the text around it gives cause.
 fn Reader.report(self, take find: Find, margin_end: Int, visit: fn(Found, Pair?)) {
   if edit find.pair is some(pair) {
-    before = @text[find.margin_start..find.found.start]
-    after = @text[find.found.end..margin_end]
-    pair.doubts = find_doubts(pair.first, pair.second, Margins(before, after))
-    pair.doubts.has_doubtful_label = has_doubtful_label(pair, @text, @unwrapped, find.margin_start)
-    headings = headings_after(after, @unwrapped[find.found.end..margin_end])
-    for heading in headings { apply_bracketed_heading(heading, edit pair) }
-    if pair.doubts != Doubts {} or not headings.is_empty() {
+    doubts = find_doubts(pair, @text, @unwrapped, find.margin_start, margin_end)
+    end = find.found.end
+    headings = headings_after(@text[end..margin_end], @unwrapped[end..margin_end])
+    if doubts != pair.doubts or not headings.is_empty() {
+      pair.doubts = doubts
+      for heading in headings { apply_bracketed_heading(heading, edit pair) }
       find.found.reading = pair.read(@text, @convention, @min_plain_places)
         else panic("the text around a pair never gets it passed over")
     }

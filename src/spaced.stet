@@ -30,7 +30,7 @@ pub fn join_spaced_fields(take run: List<Token>, follows_label: Bool = false) ->
     // Otherwise "40 42 46 N, 74.5 W" would be read as 46°N.
     if span.size() > 1 and is_compass(run.get(span.end)) {
       if edit tokens[tokens.size - 1] is :half(half) {
-        half.is_unclear = span.size() > 2 or half.figure.form == :whole
+        if span.size() > 2 or half.figure.form == :whole { half.doubt = :spaced_fields }
       }
     }
   }

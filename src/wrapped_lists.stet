@@ -41,7 +41,7 @@ pub fn Wraps.group(edit self, take sequence: List<Item>) -> List<Group> {
     @leftover.take() is some(leftover) and @may_finish(leftover, sequence, has_first_pair)
   if is_shifted and has_first_pair {
     for edit group in groups {
-      if edit group is :pair(pair) { pair.is_out_of_step = true }
+      if edit group is :pair(pair) { pair.doubts.is_out_of_step = true }
     }
   }
 
@@ -105,7 +105,7 @@ fn Wraps.is_wrap(self, above: Half, below: Half) -> Bool {
     word = rest.next_word().lower_ascii()
 
     // With no other half on its line, only the seconds of "74 00 22 W" are a figure.
-    if below.is_unclear and word.to_u64() is not none { continue }
+    if below.is_unclear() and word.to_u64() is not none { continue }
     if not word.is_empty() and word != "and" and meaning(word) is none { return false }
   }
 
