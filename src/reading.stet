@@ -1,13 +1,10 @@
 // Decides what a pair means, or why it has to be left alone.
 
-import ./chars { char_at, char_before, is_dash, is_digit_at, is_space, is_word_char, skip_spaces }
+import ./chars { char_at, char_before, is_word_char }
 import ./clue { Clue }
-import ./doubts { Doubts }
+import ./doubts { Doubts, has_unclear_parts, is_ruled_out, may_be_misread }
 import ./half { Half }
-import ./lone_clues { doubt_lone_direction, rests_on_weak_label }
-import ./minus { may_follow_minus }
 import ./position { Basis, Order, Position, decide }
-import ./words { continues_word, em_dash }
 
 pub type Problem =
   | out_of_range      // 95°N, 74°W
@@ -120,70 +117,35 @@ pub fn Pair.read(self, text: Str, convention: Order?, min_plain_places: Size) ->
     return none
   }
 
-  reading = @interpret(text, convention, min_plain_places) catch problem {
+  @interpret(text, convention, min_plain_places) catch problem {
     is_plain = not is_marked_out(@first) and not is_marked_out(@second)
     return if is_plain and problem is :out_of_range | :malformed { none } else { :refused(problem) }
   }
-
-  if @may_be_misread(text) { :refused(:unclear_grouping) } else { reading }
 }
-
-// These are asked last, since any other problem says more about the pair.
-fn Pair.may_be_misread(self, text: Str) -> Bool {
-  @doubts.has_doubtful_label
-    or @doubts.is_out_of_step
-    or doubt_lone_direction(self, text) == :about_side
-    or spans_cells(text, @first)
-    or spans_cells(text, @second)
-}
-
-// What's beyond a tab may be another cell, which a rewrite would take out of its row.
-fn spans_cells(text: Str, half: Half) -> Bool { text[half.start()..half.end()].has('\t') }
 
 fn is_marked_out(half: Half) -> Bool {
   half.has_clue() or half.is_labeled() or half.figure.fields.size > 1
 }
 
+// Fails with the first of the pair's problems, so each step here outranks those below it.
 fn Pair.interpret(self, text: Str, convention: Order?, min_plain_places: Size) -> Reading {
-  if @is_unclear(text) { fail Problem.unclear_grouping }
+  if has_unclear_parts(self, text) { fail Problem.unclear_grouping }
+
   first = @first.figure.angle(is_negative(@first)) else fail Problem.malformed
   second = @second.figure.angle(is_negative(@second)) else fail Problem.malformed
-  match decide(first, second, @stated_order(), convention) {
+  reading: Reading = match decide(first, second, @stated_order(), convention) {
     :out_of_range => fail Problem.out_of_range
-    _ if @first.figure.may_be_tail or @is_ruled_out_from_above() => fail Problem.unclear_grouping
-    :ambiguous(one, other) => {
-      if @loses_side(one, :latitude_first) and @loses_side(other, :longitude_first) {
-        fail Problem.unclear_grouping
-      }
-
-      :ambiguous(one, other)
-    }
-    :settled(position, order, basis) => {
-      if @loses_side(position, order) { fail Problem.unclear_grouping }
-      if not @is_convincing(min_plain_places) { fail Problem.too_few_places }
-      if @distant_heading() is some(headed) and headed != order { fail Problem.unclear_grouping }
-      :position(position, order, basis)
-    }
+    :ambiguous(one, other) => :ambiguous(one, other)
+    :settled(position, order, basis) => :position(position, order, basis)
   }
-}
 
-// Whether a loose south or west could be about an angle that this reading has as north or east.
-fn Pair.loses_side(self, position: Position, order: Order) -> Bool {
-  latitude_letter = if order == :latitude_first { @first.compass } else { @second.compass }
-  longitude_letter = if order == :latitude_first { @second.compass } else { @first.compass }
-  (@doubts.has_south and latitude_letter is none and not position.latitude.is_negative)
-    or (@doubts.has_west and longitude_letter is none and not position.longitude.is_negative)
-}
+  if is_ruled_out(self, reading) { fail Problem.unclear_grouping }
+  if reading is :position(_, _, _) and not @is_convincing(min_plain_places) {
+    fail Problem.too_few_places
+  }
 
-// A heading after a pair that spans two lines settles a dispute only for its second half.
-fn Pair.is_ruled_out_from_above(self) -> Bool {
-  if @first.label is not none or @second.label is not none { return false }
-  @second.is_order_disputed or @first.is_noted_south_or_west or @second.is_noted_south_or_west
-}
-
-// The order of a heading that may or may not be about this pair, since other words came between.
-fn Pair.distant_heading(self) -> Order? {
-  if @is_labeled() { none } else { @first.heading_above }
+  if may_be_misread(self, reading, text) { fail Problem.unclear_grouping }
+  reading
 }
 
 fn Pair.is_convincing(self, min_plain_places: Size) -> Bool {
@@ -209,84 +171,6 @@ fn Pair.stated_order(self) -> Order? {
 
 fn order_by(clue: Clue?, is_on_first: Bool) -> Order? {
   if ((try clue).axis == :latitude) == is_on_first { :latitude_first } else { :longitude_first }
-}
-
-fn Pair.is_unclear(self, text: Str) -> Bool {
-  if @first.is_unclear() or @second.is_unclear() or @doubts.is_cut_short { return true }
-
-  if has_parted_letter(text, @first) or has_parted_letter(text, @second) { return true }
-
-  // The 12 of "N 40° W 74° 12 people" isn't minutes, since the other half has none.
-  is_loose = @first.figure.ends_loosely or @second.figure.ends_loosely
-  if is_loose and @first.figure.fields.size != @second.figure.fields.size { return true }
-
-  if @may_end_earlier(text) or @could_gain_digits(text) { return true }
-
-  // A tail is refused later, once it's known that the numbers could be a location.
-  if not @first.figure.may_be_tail and starts_unclearly(text, @first) { return true }
-
-  // A dash may join the halves, as in "N40.7-W74.0", and then it's replaced along with them.
-  if has_dash_before_letter(text, @second)
-      and text[@first.end()..@second.start()].char_count() > 1 {
-    return true
-  }
-
-  if @second.compass is none and may_follow_minus(text, @second.start()) { return true }
-
-  // O is west in Spanish and French, but east in German.
-  next = skip_spaces(text, @second.end())
-  if @second.compass is none and text.get(next) == 'O' and not continues_word(text, next + 1) {
-    return true
-  }
-
-  rests_on_weak_label(self) or doubt_lone_direction(self, text) == :about_order
-}
-
-// In "37.7749,N", the letter may be a cell of its own, which a rewrite would take out of its row.
-fn has_parted_letter(text: Str, half: Half) -> Bool {
-  half.compass is some(letter) and skip_spaces(text, half.figure.end) < letter.start
-}
-
-// Whether the end of the second figure may be other text, which a rewrite would delete. It takes
-// something that the first figure doesn't have, such as a closing quote or "5 min".
-fn Pair.may_end_earlier(self, text: Str) -> Bool {
-  first = @first.figure
-  second = @second.figure
-  if @second.end_with_label() > second.end { return false }
-  if second.ends_oddly and second.fields.size > first.fields.size { return true }
-  if first.form != :marked or first.fields.size == 1 or second.fields.size == 1 { return false }
-
-  usual_mark = first.last_mark(text)
-  (usual_mark.is_empty() or first.fields.size == second.fields.size)
-    and second.last_mark(text).strip_prefix(usual_mark) is some(extra)
-    and not extra.is_empty()
-}
-
-// In the signed style, "74W,5" would become "-74,5". Either half may be written last.
-fn Pair.could_gain_digits(self, text: Str) -> Bool {
-  end = @second.end()
-  text.get(end) is some(',' | '.' | ':')
-    and is_digit_at(text, end + 1)
-    and (@first.figure.is_whole_degrees() or @second.figure.is_whole_degrees())
-}
-
-// Whether what touches the front of a half could change its meaning, now or once it's rewritten.
-fn starts_unclearly(text: Str, half: Half) -> Bool {
-  // A long dash may be a minus sign, or may open an aside.
-  if char_at(text, half.start()) == em_dash { return true }
-  if has_dash_before_letter(text, half) or may_follow_minus(text, half.start()) { return true }
-
-  // When the letter moves, ".N 5" would become ".5", and "17,N40.7" would become one number.
-  before = char_before(text, half.start()) else return false
-  if before == '.' and char_before(text, half.start() - 1) != '.' { return true }
-  is_digit_at(text, half.start() - before.utf8_size() - 1)
-    and not is_space(before)
-    and before is not '\n' | '\r' | ';' | '(' | '['
-}
-
-// The dash of "-N40.7" would become a minus sign when the letter moves.
-fn has_dash_before_letter(text: Str, half: Half) -> Bool {
-  half.start() < half.figure.start and is_dash(char_before(text, half.start()))
 }
 
 pub spec fn Pair.means(self, position: Position, order: Order) -> Bool {

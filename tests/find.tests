@@ -106,3 +106,15 @@ test "a find says when the ranges settled its order" {
   [found] = find("-122.4194, 37.7749", each(none, :latitude_first)) else panic("one pair")
   expect found.reading is :position(_, :longitude_first, :range)
 }
+
+test "a pair with two problems is given the one that outranks the other" {
+  (text, problem) = each(
+    ("95.5, 200.5 (west)", "unclear_grouping"),
+    ("lat_S,lon_W\n95.5N 10.5E", "out_of_range"),
+    ("lat_S,lon_W\n120.5, 10.5", "unclear_grouping"),
+    ("a_lat,a_lon\n120.5, 10.5", "too_few_places"),
+    ("a_lat,a_lon\n120.500, 10.500", "unclear_grouping"),
+  )
+
+  expect meanings(text) == problem
+}
