@@ -1,17 +1,14 @@
 // Goes through a text, and reads each pair in it.
 
-import ./attach { attach_clues }
 import ./header_lines { ColumnNames, has_southwest_units, read_column_names }
-import ./heading { Heading, headings_after, read_wrapped_heading }
+import ./heading { headings_after, read_wrapped_heading }
 import ./heading_scope { Scope, apply_bracketed_heading, apply_column_names, apply_headings }
 import ./json_arrays { JsonArray, find_json_arrays, is_inside }
 import ./pairing { Group, Grouper }
-import ./parted { join_parted_letters }
 import ./position { Order }
 import ./reading { Pair, Reading }
-import ./spaced { join_spaced_fields }
+import ./scanner { Line, Scanner }
 import ./surroundings { find_doubts }
-import ./tokens { is_blank_line, leads_on, read_run }
 import ./unwrapping { unwrap_lines }
 import ./wrapped_lists { Wraps }
 
@@ -24,55 +21,35 @@ pub data Found { start: Int, end: Int, reading: Reading }
 pub fn search(text: Str, convention: Order?, min_plain_places: Size, visit: fn(Found, Pair?)) {
   arrays = find_json_arrays(text)
   reader = Reader { text, unwrapped: unwrap_lines(text), arrays, convention, min_plain_places }
-  var at = 0, grouper = Grouper(min_plain_places), scope = Scope {}, line = Line { start: 0 }
+  var scanner = Scanner(text, min_plain_places), scope = Scope {}
   var wraps = Wraps(text, reader.unwrapped, min_plain_places), latest: Find? = none
 
-  loop {
-    run_start = at
-    run = read_run(text, edit at, grouper.unpaired())
+  while scanner.next_run() is some(next) {
+    var run = next
+    if run.is_blank_line { scope = Scope {} }
+    if not run.carries_on { scope.in_force = none }
+    apply_headings(text, edit run.tokens, edit scope, scanner.grouper)
 
-    // Most of a text is other words, which only end a heading's force.
-    if run.is_empty() and grouper.is_empty() and at < text.size {
-      scope.in_force = none
-      continue
-    }
-
-    if is_blank_line(text, run_start, run) { scope = Scope {} }
-    continues = leads_on(run)
-    ends_line = run.last() is some(:connector(:line_break))
-    for token in run {
-      if token is :heading(heading) { line.last_heading = heading }
-      if token is :clue(clue) and clue.kind == :label { line.last_label = clue.start }
-    }
-
-    var tokens = attach_clues(join_spaced_fields(join_parted_letters(run)))
-    apply_headings(text, edit tokens, edit scope, grouper)
-    if not continues { scope.in_force = none }
-
-    var groups = List<Group>()
-    for sequence in take grouper.add_sequences(tokens, continues) {
-      groups.append(wraps.group(sequence))
-    }
-
-    for group in take groups {
-      found = reader.read(group) else continue
-      if found.end > line.start { line.has_pair = true }
-      margin_start = latest?.found.end else 0
-      if latest.take() is some(previous) { reader.report(previous, found.start, visit) }
-      latest = Find {
-        found,
-        pair: if take group is :pair(pair) { pair } else { none },
-        margin_start,
+    ended_line = run.ended_line
+    for sequence in take scanner.sequences_ended_by(run) {
+      for group in take wraps.group(sequence) {
+        found = reader.read(group) else continue
+        margin_start = latest?.found.end else 0
+        if latest.take() is some(previous) { reader.report(previous, found.start, visit) }
+        latest = Find {
+          found,
+          pair: if take group is :pair(pair) { pair } else { none },
+          margin_start,
+        }
       }
     }
 
-    if ends_line {
-      if not line.has_pair { reader.read_cells(line, at, grouper, edit scope) }
-      if line.last_label is some(start) { reader.heed_wrapped_heading(start, edit scope) }
-      line = Line { start: at }
+    line = ended_line else continue
+    if (latest?.found.end else 0) <= line.start {
+      reader.read_cells(line, scanner.grouper, edit scope)
     }
 
-    if at == text.size and not continues { break }
+    if line.last_label is some(start) { reader.heed_wrapped_heading(start, edit scope) }
   }
 
   if take latest is some(last) { reader.report(last, text.size, visit) }
@@ -87,14 +64,6 @@ pub fn holds_pair(inside: Str, min_plain_places: Size) -> Bool {
 
 // A find waits for the next one, since only the text between them can cast doubt on it.
 data Find { found: Found, pair: Pair?, margin_start: Int }
-
-// What's been seen so far of the line that's being read.
-data Line {
-  start: Int,
-  last_heading: Heading? = none,
-  last_label: Int? = none,
-  has_pair: Bool = false,
-}
 
 data Reader {
   text: Str,
@@ -121,8 +90,8 @@ fn Reader.read(self, group: Group) -> Found? {
 }
 
 // Heeds a line's column names and units, unless the grouper is holding back a pair of that line's.
-fn Reader.read_cells(self, line: Line, end: Int, grouper: Grouper, edit scope: Scope) {
-  cells = @text[line.start..end]
+fn Reader.read_cells(self, line: Line, grouper: Grouper, edit scope: Scope) {
+  cells = @text[line.start..line.end]
   column_names = read_column_names(cells)
   has_units = has_southwest_units(cells)
   if column_names is none and not has_units { return }

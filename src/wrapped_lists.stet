@@ -1,13 +1,11 @@
 // Finds the sequences of a wrapped list that start inside a pair, and so are out of step.
 
-import ./attach { attach_clues }
 import ./clue { meaning }
 import ./half { Half }
 import ./lines { has_line_break }
 import ./margin { Margin }
-import ./pairing { Group, Grouper, Item, can_span_lines, group_sequence }
-import ./spaced { join_spaced_fields }
-import ./tokens { leads_on, read_run }
+import ./pairing { Group, Item, can_span_lines, group_sequence }
+import ./scanner { Scanner }
 
 // A sequence's last figure, which isn't known to end a pair.
 data Leftover {
@@ -73,13 +71,12 @@ fn Wraps.may_finish(edit self, leftover: Leftover, sequence: [Item], has_first_p
   @outlook.has_lone_end and could_be_position(leftover.half, first)
 }
 
-// Follows the sequences from this offset, while they're even and only a wrap parts them.
+// Follows the sequences from this offset, while they're even and only a wrap parts them. Headings
+// aren't applied, so a whole number after one isn't a figure here.
 fn Wraps.look_ahead(self, start: Int) -> Outlook {
-  var at = start, grouper = Grouper(@min_plain_places), last: Half? = none
-  loop {
-    run = read_run(@text, edit at)
-    continues = leads_on(run)
-    for sequence in take grouper.add_sequences(attach_clues(join_spaced_fields(run)), continues) {
+  var scanner = Scanner.preview(@text, start, @min_plain_places), last: Half? = none
+  while scanner.next_run() is some(run) {
+    for sequence in take scanner.sequences_ended_by(run) {
       end = sequence[0].half.start()
       if last is some(above) and not @is_wrap(above, sequence[0].half) { return Outlook { end } }
       if sequence.size % 2 == 1 {
@@ -89,9 +86,9 @@ fn Wraps.look_ahead(self, start: Int) -> Outlook {
 
       last = sequence[sequence.size - 1].half
     }
-
-    if at == @text.size and not continues { return Outlook { end: at } }
   }
+
+  Outlook { end: @text.size }
 }
 
 // Whether two figures are on different lines of a paragraph, with only punctuation, "and" or clues
