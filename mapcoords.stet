@@ -4,6 +4,7 @@ pub module
 
 import ./src/angle
 import ./src/cells
+import ./src/finds
 import ./src/position
 import ./src/reading
 import ./src/rewriting
@@ -21,7 +22,7 @@ pub type Order = position.Order
 pub type Basis = position.Basis
 pub type Style = style.Style
 pub type DecimalMark = style.DecimalMark
-pub type Found = search.Found
+pub type Found = finds.Found
 pub type Reading = reading.Reading
 pub type Problem = reading.Problem
 pub type Rewritten = rewriting.Rewritten

@@ -1,57 +1,20 @@
 // Gives each heading to the figures that it's about.
 
-import ./header_lines { ColumnNames, contains_lat }
+import ./header_lines { contains_lat }
 import ./heading { Heading, brackets_after }
 import ./pairing { Grouper, is_one_pair }
 import ./position { Order }
 import ./reading { Pair }
+import ./scope { Scope }
 import ./search { holds_pair }
 import ./tokens { Connector, Token }
-
-// What the paragraph has said since its last heading. That heading is `in_force` until some other
-// word comes. The rest holds until a blank line.
-pub data Scope {
-  in_force: Order? = none,
-  above: Order? = none,
-  // Both orders have been given, so no later pair can follow either.
-  is_disputed: Bool = false,
-  notes_south_or_west: Bool = false,
-  // The end of the latest aside: brackets that come right after a pair, and hold none.
-  aside_end: Int = 0,
-}
-
-// A heading in an aside may only be about the pair before it, so it cancels no south or west.
-fn Scope.start_afresh(edit self, heading: Heading, in_force: Order?, is_in_aside: Bool) {
-  claim if heading.notes_south_or_west or (is_in_aside and old @notes_south_or_west) {
-    @notes_south_or_west
-  }
-
-  @in_force = in_force
-  @above = heading.order
-  @is_disputed = false
-  @notes_south_or_west = heading.notes_south_or_west or (is_in_aside and @notes_south_or_west)
-}
-
-// Adds an order that may be about the later pairs, but can't take over from an earlier one.
-fn Scope.add_order(edit self, order: Order) {
-  if @above is none { @above = order }
-  if @above != order {
-    @is_disputed = true
-    @in_force = none
-  }
-}
 
 // A heading stays in force for the figures that follow, as a table's does. But in "-74.0, 40.7
 // (lon, lat)" it covers the pair before it. The grouper has what's left of the line before.
 pub fn apply_headings(text: Str, edit run: List<Token>, edit scope: Scope, grouper: Grouper) {
   has_brackets = run.any(token => token is :connector(:bracket | :compass_brackets))
   for index in 0..run.size {
-    if edit run[index] is :half(half) {
-      half.heading = scope.in_force
-      half.heading_above = scope.above
-      half.is_order_disputed = scope.is_disputed
-      half.is_noted_south_or_west = scope.notes_south_or_west
-    }
+    if edit run[index] is :half(half) { scope.apply_to(edit half) }
 
     if has_brackets and end_of_aside(text, run, index, grouper) is some(end) {
       scope.aside_end = end
@@ -166,26 +129,6 @@ fn cover(edit run: List<Token>, pair: [Int], heading: Heading) {
   }
 
   announce(edit run, pair, heading.order)
-}
-
-// Column names can veto an order, and their south or west counts as a heading's note does. The
-// heading is the last one on their line, which may just be the ends of two names.
-pub fn apply_column_names(names: ColumnNames, heading: Heading?, edit scope: Scope) {
-  // They never cancel an order, a south or a west.
-  claim if old scope.above is some(order) { scope.above == order }
-  claim if old scope.is_disputed { scope.is_disputed }
-  claim if old scope.notes_south_or_west { scope.notes_south_or_west }
-
-  // They're heeded, and never supply an order.
-  claim scope.above == names.order
-    or scope.is_disputed
-    or (heading is some(own) and (own.fills_cells or own.order == names.order))
-  claim if names.say_south_or_west { scope.notes_south_or_west }
-  claim scope.in_force == old scope.in_force or (scope.in_force is none and scope.is_disputed)
-
-  heading_wins = heading is some(own) and (own.fills_cells or own.order == names.order)
-  if not heading_wins { scope.add_order(names.order) }
-  if names.say_south_or_west { scope.notes_south_or_west = true }
 }
 
 // A heading in the brackets after a pair does for it at least what column names would.

@@ -1,10 +1,11 @@
 // Puts rewritten pairs back into their text.
 
 import ./angle { Angle }
+import ./finds { Found }
 import ./half { Half }
 import ./position { Axis, Order, Position }
 import ./reading { Pair, Problem }
-import ./search { Found, search }
+import ./search { search }
 import ./style { Style, is_written, write_both }
 
 // A pair that was left alone because it works in either order. The offsets are in bytes, and are
