@@ -39,6 +39,13 @@ pub fn Half.end(self) -> Int {
   max(@figure.end, @compass?.end else @figure.end)
 }
 
+// Gives it the order of a heading right beside it, which settles any dispute.
+pub fn Half.announce(edit self, order: Order) {
+  @heading = order
+  @is_order_disputed = false
+  @is_announced = true
+}
+
 pub fn Half.touches_compass(self) -> Bool {
   @compass is some(clue) and (clue.end == @figure.start or clue.start == @figure.end)
 }

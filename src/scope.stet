@@ -42,8 +42,16 @@ pub fn Scope.start_afresh(edit self, heading: Heading, in_force: Order?, is_in_a
   @notes_south_or_west = heading.notes_south_or_west or (is_in_aside and @notes_south_or_west)
 }
 
+// A heading that only covers the pair before it cancels nothing.
+pub fn Scope.carry_past(edit self, heading: Heading) {
+  if heading.notes_south_or_west { @notes_south_or_west = true }
+
+  // Without brackets, it may also head a pair that was wrapped to the next line.
+  if not heading.is_bracketed and @in_force is not none { @add_order(heading.order) }
+}
+
 // Adds an order that may be about the later pairs, but can't take over from an earlier one.
-pub fn Scope.add_order(edit self, order: Order) {
+fn Scope.add_order(edit self, order: Order) {
   if @above is none { @above = order }
   if @above != order {
     @is_disputed = true

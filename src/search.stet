@@ -3,7 +3,7 @@
 import ./finds { Found, Reader }
 import ./header_lines { has_southwest_units, read_column_names }
 import ./heading { headings_after, read_wrapped_heading }
-import ./heading_scope { apply_bracketed_heading, apply_headings }
+import ./heading_roles { apply_bracketed_heading, apply_headings }
 import ./pairing { Group, Grouper }
 import ./position { Order }
 import ./reading { Pair }

@@ -9,58 +9,101 @@ import ./scope { Scope }
 import ./search { holds_pair }
 import ./tokens { Connector, Token }
 
-// A heading stays in force for the figures that follow, as a table's does. But in "-74.0, 40.7
-// (lon, lat)" it covers the pair before it. The grouper has what's left of the line before.
+// What a heading is about. A pair is given as the positions of its halves in the run.
+type Role =
+  | leading               // lon/lat: -74.0, 40.7
+  | trailing(List<Int>)   // -74.0, 40.7 (lon, lat)
+  | both_ways(List<Int>)  // -74.0, 40.7 (lon, lat): and what follows
+  | between(List<Int>)    // 1.111, 2.222 lon/lat 3.333, 4.444
+
+// What comes after a heading on its line. A colon includes whatever stands for one.
+type Ahead = colon | figures | nothing
+
+// `unheaded` is the two figures before the heading, if no other is in force for them. `covered` is
+// the pair that it's right after and looks back at.
+fn role_of(ahead: Ahead, take unheaded: List<Int>?, take covered: List<Int>?) -> Role {
+  match (ahead, unheaded, covered) {
+    (:nothing, some(pair), _) | (:nothing, _, some(pair)) => :trailing(pair)
+    (:figures, some(pair), _) => :between(pair)
+    (_, _, some(pair)) => :both_ways(pair)
+    else => :leading
+  }
+}
+
+// The grouper has what's left of the line before.
 pub fn apply_headings(text: Str, edit run: List<Token>, edit scope: Scope, grouper: Grouper) {
   has_brackets = run.any(token => token is :connector(:bracket | :compass_brackets))
   for index in 0..run.size {
-    if edit run[index] is :half(half) { scope.apply_to(edit half) }
-
+    apply_token(edit run, index, edit scope, grouper)
     if has_brackets and end_of_aside(text, run, index, grouper) is some(end) {
       scope.aside_end = end
     }
+  }
+}
 
-    :heading(heading) = run[index] else continue
-    order = heading.order
-    notes_south_or_west = heading.notes_south_or_west
-    before = figures_beside(run, index, -1)
-    after = figures_beside(run, index, 1)
-    follows_pair =
-      before.size >= 2 and before[..2].all(at => run[at] is :half(half) and half.is_candidate())
+fn apply_token(edit run: List<Token>, index: Int, edit scope: Scope, grouper: Grouper) {
+  if edit run[index] is :half(half) { scope.apply_to(edit half) }
+  if run[index] is :heading(heading) {
+    apply_heading(heading, edit run, index, edit scope, grouper)
+  }
+}
 
-    if notes_south_or_west and follows_pair and not heading.introduces {
-      for at in before[..2] {
-        if edit run[at] is :half(half) { half.is_noted_south_or_west = true }
-      }
+fn apply_heading(
+  heading: Heading,
+  edit run: List<Token>,
+  index: Int,
+  edit scope: Scope,
+  grouper: Grouper,
+) {
+  before = figures_beside(run, index, -1)
+  after = figures_beside(run, index, 1)
+  ahead: Ahead = if heading.introduces {
+    :colon
+  } else if after.size >= 2 {
+    :figures
+  } else {
+    :nothing
+  }
+
+  behind = nearest_candidates(run, before)
+  looks_back = heading.is_bracketed or ahead == :nothing
+  covered = if looks_back { pair_right_before(run, index, before, grouper) } else { none }
+  is_in_aside = heading.start < scope.aside_end or (heading.is_bracketed and covered is not none)
+
+  match role_of(ahead, if scope.in_force is none { behind } else { none }, covered) {
+    :leading => {
+      scope.start_afresh(heading, heading.order, is_in_aside)
+      announce_after(edit run, after, heading.order)
+
+      // With no colon, its notes may be about the figures before it too.
+      if ahead != :colon and behind is some(pair) { pass_on_notes(edit run, pair, heading) }
     }
-
-    leads_nowhere = not heading.introduces and after.size < 2
-    looks_back = heading.is_bracketed or leads_nowhere
-    covered = if looks_back { pair_right_before(run, index, before, grouper) } else { none }
-    follows_unheaded_pair = follows_pair and scope.in_force is none
-    is_in_aside = heading.start < scope.aside_end or (heading.is_bracketed and covered is not none)
-
-    if leads_nowhere and (follows_unheaded_pair or covered is not none) {
-      if follows_unheaded_pair { announce(edit run, before[..2], order) }
-      if notes_south_or_west { scope.notes_south_or_west = true }
-
-      // Without brackets, it may also head a pair that was wrapped to the next line.
-      if not heading.is_bracketed and scope.in_force is not none { scope.add_order(order) }
-    } else if heading.introduces or not follows_unheaded_pair {
-      scope.start_afresh(heading, order, is_in_aside)
-      if after.size == 2 { announce(edit run, after, order) }
-      if may_be_pair_and_height(run, after) { announce(edit run, after[..1], order) }
-    } else {
-      // With a pair on each side, it could be about either.
-      scope.start_afresh(heading, none, is_in_aside)
-      mark_unclear(edit run, before[..2] + after[..2])
+    :trailing(pair) => {
+      scope.carry_past(heading)
+      cover(edit run, pair, heading)
     }
-
-    if covered is some(pair) {
+    :both_ways(pair) => {
+      scope.start_afresh(heading, heading.order, is_in_aside)
+      announce_after(edit run, after, heading.order)
       cover(edit run, pair, heading)
       if has_pair_straight_after(run, index, after) { mark_unclear(edit run, pair + after[..2]) }
     }
+    :between(pair) => {
+      scope.start_afresh(heading, none, is_in_aside)
+      mark_unclear(edit run, pair + after[..2])
+    }
   }
+}
+
+// The nearest two of these figures, if both could be coordinates.
+fn nearest_candidates(run: [Token], figures: [Int]) -> List<Int>? {
+  two = try figures.slice(0, 2)
+  if two.all(at => run[at] is :half(half) and half.is_candidate()) { copy two } else { none }
+}
+
+fn announce_after(edit run: List<Token>, after: [Int], order: Order) {
+  if after.size == 2 { announce(edit run, after, order) }
+  if may_be_pair_and_height(run, after) { announce(edit run, after[..1], order) }
 }
 
 // Returns the end of the aside after the token at this index, if it could have a heading in it.
@@ -124,11 +167,18 @@ fn cover(edit run: List<Token>, pair: [Int], heading: Heading) {
   for at in pair {
     if edit run[at] is :half(half) {
       if (half.heading else heading.order) != heading.order { half.doubt = :unclear_heading }
-      if heading.notes_south_or_west { half.is_noted_south_or_west = true }
+      half.announce(heading.order)
     }
   }
 
-  announce(edit run, pair, heading.order)
+  pass_on_notes(edit run, pair, heading)
+}
+
+fn pass_on_notes(edit run: List<Token>, pair: [Int], heading: Heading) {
+  if not heading.notes_south_or_west { return }
+  for at in pair {
+    if edit run[at] is :half(half) { half.is_noted_south_or_west = true }
+  }
 }
 
 // A heading in the brackets after a pair does for it at least what column names would.
@@ -172,10 +222,6 @@ fn mark_unclear(edit run: List<Token>, positions: [Int]) {
 
 fn announce(edit run: List<Token>, positions: [Int], order: Order) {
   for at in positions {
-    if edit run[at] is :half(half) {
-      half.heading = order
-      half.is_order_disputed = false
-      half.is_announced = true
-    }
+    if edit run[at] is :half(half) { half.announce(order) }
   }
 }
