@@ -1,9 +1,8 @@
 // Two labels together, such as "lat/lon", which give the order of the pairs that they head. Either
 // may have notes in brackets, as in "Lon (°E), Lat (°N)".
 
-import unicode
 import ./brackets { bounds_southwest_units, read_brackets, read_compass_brackets }
-import ./chars { is_dash, is_space, match_any, skip_spaces, skip_spaces_back }
+import ./chars { match_any, skip_spaces, skip_spaces_back }
 import ./clue { after_colon, axis_of_label, read_clue }
 import ./compass { says_south_or_west }
 import ./figure { read_figure }
@@ -84,40 +83,6 @@ pub fn read_wrapped_heading(unwrapped: Str, start: Int) -> Heading? {
 fn is_bracketed(text: Str, start: Int, end: Int) -> Bool {
   (_, after) = read_brackets(text, skip_spaces_back(text, start) - 1) else return false
   after <= end or is_note(text[end..after - 1], may_be_whole_pair: true)
-}
-
-// Returns what's in the brackets right after a pair that ends at this offset, and their end.
-pub fn brackets_after(text: Str, pair_end: Int) -> (Str, Int)? {
-  read_brackets(text, skip_lead(text, pair_end))
-}
-
-fn skip_lead(text: Str, pair_end: Int) -> Int {
-  (lead, _) = unicode.split_prefix_where(text[pair_end..], c => {
-    is_space(c) or is_dash(c) or c is ')' | ']' | ',' | ':' | '='
-  })
-
-  pair_end + lead.size
-}
-
-// The headings anywhere in the brackets that open right after a pair, as in "(in lon, lat order)",
-// or else a wrapped one that starts there. The margin stops at the next pair, so brackets that hold
-// one never close.
-pub fn headings_after(margin: Str, unwrapped: Str) -> List<Heading> {
-  start = skip_lead(margin, 0)
-  if read_wrapped_heading(unwrapped, start) is some(heading) {
-    is_wrapped = read_heading(margin, start) is none
-    return if is_wrapped and not heading.introduces { [heading] } else { [] }
-  }
-
-  (inside, _) = read_brackets(unwrapped, start) else return []
-  var headings = List<Heading>(), at = 0
-  while at < inside.size {
-    for token in read_run(inside, edit at) {
-      if token is :heading(heading) { headings.push(heading) }
-    }
-  }
-
-  headings
 }
 
 fn read_labels(text: Str, start: Int) -> Labels? {

@@ -1,12 +1,14 @@
 // Gives each heading to the figures that it's about.
 
-import ./header_lines { contains_lat }
-import ./heading { Heading, brackets_after }
-import ./pairing { Grouper, is_one_pair }
+import ./finds { Reader }
+import ./heading { Heading }
+import ./heading_after {
+  aside_after, cover, has_pair_straight_after, pair_right_before, pass_on_notes,
+}
+import ./pairing { Grouper, group_sequence }
 import ./position { Order }
-import ./reading { Pair }
+import ./scanner { Scanner }
 import ./scope { Scope }
-import ./search { holds_pair }
 import ./tokens { Connector, Token }
 
 // What a heading is about. A pair is given as the positions of its halves in the run.
@@ -35,10 +37,31 @@ pub fn apply_headings(text: Str, edit run: List<Token>, edit scope: Scope, group
   has_brackets = run.any(token => token is :connector(:bracket | :compass_brackets))
   for index in 0..run.size {
     apply_token(edit run, index, edit scope, grouper)
-    if has_brackets and end_of_aside(text, run, index, grouper) is some(end) {
-      scope.aside_end = end
+    if not has_brackets { continue }
+    (inside, end) = aside_after(text, run, index, grouper) else continue
+    if not holds_pair(inside, grouper.min_plain_places) { scope.aside_end = end }
+  }
+}
+
+// Whether anything in these brackets would be rewritten or listed. That doesn't depend on any south
+// or west, so their own asides needn't be looked into.
+fn holds_pair(inside: Str, min_plain_places: Size) -> Bool {
+  reader = Reader(inside, none, min_plain_places)
+  var scanner = Scanner(inside, min_plain_places), scope = Scope {}
+  while scanner.next_run() is some(next) {
+    var run = next
+    scope.begin_run(run)
+    for index in 0..run.tokens.size {
+      apply_token(edit run.tokens, index, edit scope, scanner.grouper)
+    }
+
+    for sequence in scanner.sequences_ended_by(run) {
+      groups = group_sequence(sequence, min_plain_places)
+      if groups.any(group => reader.read(group) is not none) { return true }
     }
   }
+
+  false
 }
 
 fn apply_token(edit run: List<Token>, index: Int, edit scope: Scope, grouper: Grouper) {
@@ -106,41 +129,6 @@ fn announce_after(edit run: List<Token>, after: [Int], order: Order) {
   if may_be_pair_and_height(run, after) { announce(edit run, after[..1], order) }
 }
 
-// Returns the end of the aside after the token at this index, if it could have a heading in it.
-fn end_of_aside(text: Str, run: [Token], index: Int, grouper: Grouper) -> Int? {
-  :half(half) = run[index] else return none
-  (inside, end) = try brackets_after(text, half.end_with_label())
-  if not contains_lat(inside) { return none }
-
-  ends_pair = match run[..index].find_last_where(token => token is :half(_)) {
-    some(first) => is_one_pair(run[first..index + 1])
-    none => grouper.is_completed_by(run[..index + 1])
-  }
-
-  if ends_pair and not holds_pair(inside, grouper.min_plain_places) { end } else { none }
-}
-
-// The positions of the pair that a heading is right after. There's just one if the pair began on
-// the line before.
-fn pair_right_before(run: [Token], heading: Int, before: [Int], grouper: Grouper) -> List<Int>? {
-  last = try before.first()
-  is_beside = run[last + 1..heading].all(
-    token => token is :connector(:bracket | :compass_brackets | :colon | :comma | :dash)
-  )
-
-  if not is_beside { return none }
-  if before.size >= 2 and is_one_pair(run[before[1]..last + 1]) { return copy before[..2] }
-
-  // At most a bullet comes before a second half.
-  if last <= 1 and grouper.is_completed_by(run[..last + 1]) { [last] } else { none }
-}
-
-fn has_pair_straight_after(run: [Token], heading: Int, after: [Int]) -> Bool {
-  after.size >= 2
-    and run[heading + 1..after[0]].all(token => token is :connector(:bracket | :colon))
-    and is_one_pair(run[after[0]..after[1] + 1])
-}
-
 // In "lat/lon: 37, 22.4194, 10.5", ignoring the whole number would make the height a longitude.
 fn may_be_pair_and_height(run: [Token], after: [Int]) -> Bool {
   [first, second, third, ..] = after else return false
@@ -160,41 +148,6 @@ fn is_plain_decimal(token: Token) -> Bool {
 
 fn connectors_in(tokens: [Token]) -> List<Connector> {
   tokens.filter_map(token => if token is :connector(connector) { some(connector) } else { none })
-}
-
-// Gives a pair the heading that follows it. If the one in force disagrees, neither can be trusted.
-fn cover(edit run: List<Token>, pair: [Int], heading: Heading) {
-  for at in pair {
-    if edit run[at] is :half(half) {
-      if (half.heading else heading.order) != heading.order { half.doubt = :unclear_heading }
-      half.announce(heading.order)
-    }
-  }
-
-  pass_on_notes(edit run, pair, heading)
-}
-
-fn pass_on_notes(edit run: List<Token>, pair: [Int], heading: Heading) {
-  if not heading.notes_south_or_west { return }
-  for at in pair {
-    if edit run[at] is :half(half) { half.is_noted_south_or_west = true }
-  }
-}
-
-// A heading in the brackets after a pair does for it at least what column names would.
-pub fn apply_bracketed_heading(heading: Heading, edit pair: Pair) {
-  // It's heeded, and cancels nothing.
-  claim pair.second.is_order_disputed
-    or (pair.second.heading else pair.first.heading_above) == heading.order
-  claim if old pair.second.is_order_disputed { pair.second.is_order_disputed }
-  claim if old pair.first.heading_above is some(order) { pair.first.heading_above == order }
-
-  if pair.first.heading_above is none { pair.first.heading_above = heading.order }
-  if (pair.second.heading else pair.first.heading_above) != heading.order {
-    pair.second.is_order_disputed = true
-  }
-
-  if heading.notes_south_or_west { pair.second.is_noted_south_or_west = true }
 }
 
 // The positions of the figures on one side of a heading, nearest first, as far as the line's end or

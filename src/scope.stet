@@ -14,7 +14,7 @@ pub data Scope {
   // Both orders have been given, so no later pair can follow either.
   is_disputed: Bool = false,
   notes_south_or_west: Bool = false,
-  // The end of the latest aside: brackets that come right after a pair, and hold none.
+  // The end of the latest aside that holds no pair.
   aside_end: Int = 0,
 }
 

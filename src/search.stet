@@ -2,8 +2,9 @@
 
 import ./finds { Found, Reader }
 import ./header_lines { has_southwest_units, read_column_names }
-import ./heading { headings_after, read_wrapped_heading }
-import ./heading_roles { apply_bracketed_heading, apply_headings }
+import ./heading { read_wrapped_heading }
+import ./heading_after { apply_bracketed_heading, headings_after }
+import ./heading_roles { apply_headings }
 import ./pairing { Group, Grouper }
 import ./position { Order }
 import ./reading { Pair }
@@ -15,7 +16,6 @@ import ./wrapped_lists { Wraps }
 
 // Calls `visit` for each find, in order. It gets the pair too, unless the find is a crowd of
 // numbers.
-// allow(may-not-terminate): Brackets are searched as a text of their own, and nest only two deep.
 pub fn search(text: Str, convention: Order?, min_plain_places: Size, visit: fn(Found, Pair?)) {
   unwrapped = unwrap_lines(text)
   var scanner = Scanner(text, min_plain_places), wraps = Wraps(text, unwrapped, min_plain_places)
@@ -35,13 +35,6 @@ pub fn search(text: Str, convention: Order?, min_plain_places: Size, visit: fn(F
   }
 
   state.report_waiting(text.size, visit)
-}
-
-// Whether anything in these brackets would be rewritten or listed.
-pub fn holds_pair(inside: Str, min_plain_places: Size) -> Bool {
-  var has_find = false
-  search(inside, none, min_plain_places, (_, _) => { has_find = true })
-  has_find
 }
 
 type Search {
