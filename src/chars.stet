@@ -58,7 +58,9 @@ pub fn trim_spaces(text: Str) -> Str {
 // Returns the end of the first spelling that's at this offset, in either case. One that ends in a
 // letter has to end its word too.
 pub fn match_any(text: Str, at: Int, spellings: [Text]) -> Int? {
+  initial = (try text.get(at)).lower_ascii()
   for spelling in spellings {
+    if spelling[0].lower_ascii() != initial { continue }
     end = at + spelling.size
     found = text.bytes.slice(at, end) else continue
     if not found.equals_no_case_ascii(spelling) { continue }

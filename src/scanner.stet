@@ -16,6 +16,7 @@ pub data Run {
   carries_on: Bool,
   leads_on: Bool,
   is_blank_line: Bool,
+  // The line that it ends, unless that's blank.
   ended_line: Line?,
 }
 
@@ -46,11 +47,14 @@ pub fn Scanner.next_run(edit self) -> Run? {
   while not @is_done {
     start = @at
     tokens = read_run(text, edit @at, if @is_preview { none } else { @grouper.unpaired() })
-    carries_on = replace(edit @carries_on, leads_on(tokens))
 
     // Most of a text is other words, which make empty runs.
-    if tokens.is_empty() and @grouper.is_empty() and @at < text.size { continue }
+    if tokens.is_empty() and @grouper.is_empty() and @at < text.size {
+      @carries_on = false
+      continue
+    }
 
+    carries_on = replace(edit @carries_on, leads_on(tokens))
     @is_done = @at == text.size and not @carries_on
     is_blank = is_blank_line(text, start, tokens)
     ended_line = @follow_line(tokens)
@@ -60,7 +64,7 @@ pub fn Scanner.next_run(edit self) -> Run? {
       carries_on,
       leads_on: @carries_on,
       is_blank_line: is_blank,
-      ended_line,
+      ended_line: if is_blank { none } else { ended_line },
     }
   }
 
