@@ -156,3 +156,7 @@ test "CR CR LF is one line break, between rows and inside a cell" {
   expect result.text == "{top}1°N,2°E\r\r\nC,n/a,2\r\r\nD,0.5°S,0.25°E\r\r\n"
   expect result.refused.map(row => (row.line, row.problem)) == [(4, :not_an_angle)]
 }
+
+test "a row's number doesn't join its latitude, as it does in ordinary text" {
+  expect table_outcome("id,lat,lon\n3,40°N,74°W") == "id,lat,lon\n3,40°N,74°W"
+}
