@@ -116,7 +116,7 @@ fn could_gain_digits(pair: Pair, text: Str) -> Bool {
 
 // Whether what touches the front of a half could change its meaning, now or once it's rewritten.
 fn starts_unclearly(text: Str, half: Half) -> Bool {
-  // A long dash may be a minus sign, or may open an aside.
+  // A long dash may be a minus sign, or may just be punctuation.
   if char_at(text, half.start()) == em_dash { return true }
   if has_dash_before_letter(text, half) or may_follow_minus(text, half.start()) { return true }
 

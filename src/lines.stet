@@ -4,6 +4,8 @@ const line_break_bytes = ascii_set("\r\n")
 
 // Returns the end of the line break at this offset, or the offset itself if there's none.
 pub fn skip_line_break(text: Str, at: Int) -> Int {
+  require 0 <= at <= text.size
+
   match text.bytes[at..] {
     ['\r', '\r', '\n', ..] => at + 3
     ['\r', '\n', ..] => at + 2
